@@ -1,0 +1,22 @@
+// The tables, and the rules that the database keeps whichever route or program writes to them.
+import server/db
+import server/idempotency_sql
+
+pub type Migrations {}
+
+// At startup the server runs any of these that it hasn't run before. To change a table, add a step
+// at the end, and never edit one that has run.
+pub Migrations is db.Schema {
+  steps = [
+    db.app_id("c639c1e592754cef"),
+    idempotency_sql.create_table,
+    // Owner 1 is the foundry, and the others are its customers.
+    db.step(
+      "create_owner",
+      """
+        create table owner (id bigserial primary key, name text not null unique);
+        insert into owner (name) values ('Foundry')
+        """,
+    ),
+  ]
+}

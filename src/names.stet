@@ -1,0 +1,10 @@
+// The text that people type into the register.
+import unicode
+
+pub type Name = Text
+  where is_tidy(it) and it.char_count() <= 200,
+    "must be 1 to 200 characters on one line, with no space at either end"
+
+fn is_tidy(text: Str) -> Bool {
+  not text.is_empty() and unicode.trim(text) == text and text.bytes.all(byte => byte >= ' ')
+}
