@@ -1,27 +1,78 @@
 // Who is calling, and which rows they may reach. A statement takes each table from one of these
 // functions, so a handler can't forget the rule.
 
+import error
+import json { Json }
 import keys
-import sql
+import sql { Row }
 import server/auth
-import server/http { Staff }
-import server/row_ids
+import server/db { Tx }
+import server/http { SignedIn, Staff }
+import server/row
+import server/row_ids { Id }
 import server/tables
+import server/verbs
 
 // ## Callers
+// A handler's first parameter is a User, which is anyone with an account, a Staff, which is a
+// storekeeper or a manager, or a Manager.
 
 // In order of rank, since the library knows a role by its number.
 pub type Role = customer | storekeeper | manager
+pub Role is Json
+pub Role is Row
 
+// An account, and the owner that it belongs to. For staff, that's the foundry.
+pub data Person is Row { id: Id<Accounts>, owner_id: Id<Owners>, role: Role }
+
+pub type Manager = verbs.HasRole<Text, 2>
+expect Int(Role.manager) == 2
+
+pub check User { pub person: Person }
+
+pub User is verbs.Caller<Text> {
+  checks = ["account"]
+  fn admit(take by: SignedIn<Text>, _given: (), edit tx: Tx) -> User {
+    id = by.id.to_int() else panic("sign_in gives an account's number")
+    User { person: row.required(tx.find<Person>(Accounts.rows(), id)) }
+  }
+}
+
+// The migrations add this owner, and this account, which is a manager.
+pub const foundry_id = Id<Owners>(1)
 const admin_id: Str = "1"
 
+// The admin's token is a setting. Every other is stored, as its hash.
 pub fn sign_in(request: http.SignInRequest, admin_token: keys.Key) -> auth.SignIn<Text> {
   proof = auth.verify_key("ADMIN_TOKEN", request.bearer(), admin_token) catch e {
     return auth.key_unavailable(e)
   }
 
-  auth.by_proof_lookup(proof, _ => :found(copy admin_id, Int(Role.manager)))
+  if proof is not none {
+    return auth.by_proof_lookup(proof, _ => :found(copy admin_id, Int(Role.manager)))
+  }
+
+  auth.by_hash(request.bearer(), hash => {
+    person = Accounts.whole().find_by_token<Person>("token_hash", hash) else return :unknown
+    :found("{person.id.value}", Int(person.role))
+  })
 }
+
+// ## Accounts
+
+pub type Accounts {}
+
+Accounts is tables.Shared {
+  name = "account"
+  fixed = ["owner_id", "role"]
+}
+
+pub Accounts is row_ids.Table {
+  Key = Int
+  fn column() -> row_ids.Column { Accounts.whole().ids_in("id") }
+}
+
+pub fn accounts_for_manager(_: Manager) -> sql.Writable<Accounts, sql.Everyone> { Accounts.rows() }
 
 // ## Owners
 
@@ -34,3 +85,14 @@ pub Owners is row_ids.Table {
 }
 
 pub fn owners_for_staff(_: Staff<Text>) -> sql.Writable<Owners, sql.Everyone> { Owners.rows() }
+
+pub fn visible_owners(user: User) -> sql.Rows<Owners> {
+  if user.person.role != :customer { return Owners.rows().read_only() }
+  Owners.rows().read_only().where("id = {user.person.owner_id}")
+}
+
+pub fn check_owner_exists(edit tx: Tx, id: Id<Owners>) {
+  if tx.one<Int>("select id from {Owners.rows()} where id = {id}") is none {
+    fail error.not_found("There's no owner {id.value}.")
+  }
+}

@@ -18,5 +18,18 @@ pub Migrations is db.Schema {
         insert into owner (name) values ('Foundry')
         """,
     ),
+    db.step(
+      "create_account",
+      """
+        create table account (
+          id bigserial primary key,
+          name text not null,
+          role text not null check (role in ('customer', 'storekeeper', 'manager')),
+          owner_id bigint not null references owner,
+          token_hash bytea unique,
+          constraint staff_belong_to_foundry check ((role = 'customer') = (owner_id <> 1)));
+        insert into account (name, role, owner_id) values ('admin', 'manager', 1)
+        """,
+    ),
   ]
 }

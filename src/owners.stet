@@ -2,16 +2,24 @@
 import error
 import json { Json }
 import sql { Row }
-import server/db { Tx }
+import server/db { Page, Tx }
 import server/http { Created, Staff }
 import server/row_ids { Id }
 import server/verbs { Verbs }
-import ./access { Owners }
-import ./names { Name }
+import ./access { Owners, User }
+import ./inputs { Name, Paging }
 
-pub fn add_routes(edit router: http.Router<Text>) { router.change("POST /owners", add_owner) }
+pub fn add_routes(edit router: http.Router<Text>) {
+  router.query("GET /owners", list_owners)
+  router.change("POST /owners", add_owner)
+}
 
 data Owner is Json, Row { id: Id<Owners>, name: Text }
+
+fn list_owners(user: User, edit tx: Tx, paging: Paging) -> Page<Owner> {
+  tx.page<Owner>(access.visible_owners(user), "id", paging.page())
+}
+
 data NewOwner is Json { name: Name }
 
 fn add_owner(staff: Staff<Text>, edit tx: Tx, new: NewOwner) -> Created<Owner> {

@@ -1,6 +1,6 @@
 import json
 import server/scenarios { anonymous }
-import ./scene { admin, with_server }
+import ./scene { add_customer, add_storekeeper, admin, with_server }
 
 with scenarios
 
@@ -18,5 +18,14 @@ test "a name is one tidy line" {
     for name in ["", " ", " Ashok", "Ashok ", "A\nB", "A\u{0}B", "x".repeat(201)] {
       expect admin().post("/owners", json.object().put("name", name).finish()).status() == 400
     }
+  })
+}
+
+test "staff see every owner, and a customer only itself" {
+  with_server(() => {
+    (ashok, _) = (add_customer("Ashok"), add_customer("Bharat"))
+    expect add_storekeeper().client.get("/owners").int_at("items.size") == 3
+    expect ashok.client.get("/owners").json_at("items") == `[{"id":2,"name":"Ashok"}]`
+    expect ashok.client.post("/owners", `{"name": "Chetan"}`).status() == 403
   })
 }

@@ -1,4 +1,5 @@
 // Helpers for tests that run the real server beside an empty database.
+import json
 import server/db { Schema }
 import server/scenarios { TestClient, as_user }
 import server/test_db
@@ -16,3 +17,20 @@ fn with_token(name: Str, token: Str) -> TestClient {
 }
 
 pub fn admin() -> TestClient { with_token("admin", admin_token) }
+
+// Someone who is signed in, and the owner that their account belongs to.
+pub data Party { client: TestClient, account_id: Int, owner_id: Int }
+
+pub fn add_account(name: Str, role: Str, owner_id: Int) -> Party {
+  body = json.object().put("name", name).put("role", role).put("owner_id", owner_id).finish()
+  account_id = admin().post("/accounts", body).int_at("id")
+  token = admin().post("/accounts/{account_id}/token", "").text_at("token")
+  Party { client: with_token(name, token), account_id, owner_id }
+}
+
+pub fn add_customer(name: Str) -> Party {
+  owner_id = admin().post("/owners", json.object().put("name", name).finish()).int_at("id")
+  add_account(name, "customer", owner_id)
+}
+
+pub fn add_storekeeper() -> Party { add_account("Suresh", "storekeeper", 1) }

@@ -1,5 +1,9 @@
-// The text that people type into the register.
+// Inputs that several routes take.
 import unicode
+import server/owned
+
+// A list's `after` and `limit`, from the query string.
+pub type Paging = owned.Wanted<100>
 
 pub type Name = Text
   where is_tidy(it) and it.char_count() <= 200,

@@ -1,0 +1,56 @@
+// A manager adds accounts, and hands out and revokes their tokens.
+import error
+import json { Json }
+import sql { Row }
+import server/auth
+import server/db { Page, Tx }
+import server/http { Created }
+import server/row
+import server/row_ids { Id }
+import server/verbs { Verbs }
+import ./access { Accounts, Manager, Owners, Role }
+import ./inputs { Name, Paging }
+
+pub fn add_routes(edit router: http.Router<Text>) {
+  router.query("GET /accounts", list_accounts)
+  router.change("POST /accounts", add_account)
+
+  // A token is never stored, so a retry can't be sent the same one. It gets a new one.
+  router.change("POST /accounts/:id/token", replace_token, key: :ignored)
+  router.change("DELETE /accounts/:id/token", revoke_token, key: :ignored)
+}
+
+data Account is Json, Row { id: Id<Accounts>, name: Text, role: Role, owner_id: Id<Owners> }
+
+fn list_accounts(manager: Manager, edit tx: Tx, paging: Paging) -> Page<Account> {
+  tx.page<Account>(access.accounts_for_manager(manager), "id", paging.page())
+}
+
+data NewAccount is Json { name: Name, role: Role, owner_id: Id<Owners> = access.foundry_id }
+
+fn add_account(manager: Manager, edit tx: Tx, new: NewAccount) -> Created<Account> {
+  error.check(
+    (new.role == :customer) == (new.owner_id != access.foundry_id),
+    "A customer's account needs that customer's owner_id, and staff belong to the foundry.",
+  )
+  access.check_owner_exists(edit tx, new.owner_id)
+  Created(row.required(tx.execute_one<Account>("""
+    insert into {access.accounts_for_manager(manager)} (name, role, owner_id)
+    values ({new.name}, {new.role}, {new.owner_id}) returning *
+    """)))
+}
+
+// The account's last token stops working.
+fn replace_token(manager: Manager, edit tx: Tx, id: Id<Accounts>) -> http.Response {
+  token = auth.new_token()
+  tx.must_change(
+    "update {access.accounts_for_manager(manager)} set token_hash = {token.hash} where id = {id}"
+  )
+  http.json_with_token(201, "token", token)
+}
+
+fn revoke_token(manager: Manager, edit tx: Tx, id: Id<Accounts>) {
+  tx.must_change(
+    "update {access.accounts_for_manager(manager)} set token_hash = null where id = {id}"
+  )
+}
