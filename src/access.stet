@@ -96,3 +96,25 @@ pub fn check_owner_exists(edit tx: Tx, id: Id<Owners>) {
     fail error.not_found("There's no owner {id.value}.")
   }
 }
+
+// ## Tools
+
+pub type Tools {}
+
+Tools is tables.Shared {
+  name = "tool"
+  fixed = ["owner_id", "kind", "positions", "is_loose"]
+}
+
+pub Tools is row_ids.Table {
+  Key = Int
+  fn column() -> row_ids.Column { Tools.whole().ids_in("id") }
+}
+
+pub fn tools_for_staff(_: Staff<Text>) -> sql.Writable<Tools, sql.Everyone> { Tools.rows() }
+
+// A tool's name can give away a product, so a customer sees only its own.
+pub fn visible_tools(user: User) -> sql.Rows<Tools> {
+  if user.person.role != :customer { return Tools.rows().read_only() }
+  Tools.rows().read_only().where("owner_id = {user.person.owner_id}")
+}

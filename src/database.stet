@@ -31,5 +31,24 @@ pub Migrations is db.Schema {
         insert into account (name, role, owner_id) values ('admin', 'manager', 1)
         """,
     ),
+    db.step(
+      "create_tool",
+      """
+        create table tool (
+          id bigserial primary key,
+          owner_id bigint not null references owner,
+          kind text not null check (kind in ('pattern', 'plate', 'core_box', 'other')),
+          tag text not null,
+          name text not null,
+          positions bigint check (positions >= 1),
+          is_loose boolean not null,
+          status text not null default 'stored'
+            check (status in ('stored', 'returned', 'transferred', 'scrapped')),
+          constraint only_plates_have_positions check ((kind = 'plate') = (positions is not null)),
+          constraint only_patterns_are_loose check (kind = 'pattern' or not is_loose));
+        create unique index tag_is_unique_in_store on tool (tag) where status = 'stored';
+        create index tool_by_owner on tool (owner_id, id)
+        """,
+    ),
   ]
 }

@@ -12,10 +12,12 @@ import ./access { Role }
 import ./accounts
 import ./database
 import ./owners
+import ./tools
 
 fn add_routes(edit router: http.Router<Text>) {
   owners.add_routes(edit router)
   accounts.add_routes(edit router)
+  tools.add_routes(edit router)
   router.health("/healthz", () => true)
 }
 

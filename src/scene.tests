@@ -34,3 +34,15 @@ pub fn add_customer(name: Str) -> Party {
 }
 
 pub fn add_storekeeper() -> Party { add_account("Suresh", "storekeeper", 1) }
+
+fn tool_body(owner: Party, kind: Str, tag: Str) -> json.Writer {
+  json.object().put("owner_id", owner.owner_id).put("kind", kind).put("tag", tag).put("name", tag)
+}
+
+pub fn Party.add_tool(self, owner: Party, kind: Str, tag: Str) -> Int {
+  @client.post("/tools", tool_body(owner, kind, tag).finish()).int_at("id")
+}
+
+pub fn Party.add_plate(self, owner: Party, tag: Str) -> Int {
+  @client.post("/tools", tool_body(owner, "plate", tag).put("positions", 4).finish()).int_at("id")
+}

@@ -1,0 +1,40 @@
+import server/scenarios
+import ./scene { add_customer, add_storekeeper, with_server }
+
+with scenarios
+
+test "a customer sees only its own tools, and staff can filter them all" {
+  with_server(() => {
+    (keeper, ashok, bharat) = (add_storekeeper(), add_customer("Ashok"), add_customer("Bharat"))
+    impeller = keeper.add_tool(ashok, "pattern", "A-1")
+    _ = keeper.add_plate(bharat, "B-1")
+
+    expect ashok.client.get("/tools/{impeller}").text_at("status") == "stored"
+    expect bharat.client.get("/tools/{impeller}").status() == 404
+    expect bharat.client.get("/tools").int_at("items.size") == 1
+    expect bharat.client.get("/tools?owner_id={ashok.owner_id}").int_at("items.size") == 0
+
+    for (query, count) in [("", 2), ("owner_id=2", 1), ("tag=B-1", 1), ("status=scrapped", 0)] {
+      expect keeper.client.get("/tools?{query}").int_at("items.size") == count
+    }
+  })
+}
+
+test "only staff register a tool, and its details have to fit its kind" {
+  with_server(() => {
+    (keeper, ashok) = (add_storekeeper(), add_customer("Ashok"))
+    for (details, status) in [
+      (`"owner_id": 2, "kind": "plate"`, 400),
+      (`"owner_id": 2, "kind": "plate", "positions": 0`, 400),
+      (`"owner_id": 2, "kind": "pattern", "positions": 2`, 400),
+      (`"owner_id": 2, "kind": "core_box", "is_loose": true`, 400),
+      (`"owner_id": 9, "kind": "other"`, 404),
+      (`"owner_id": 2, "kind": "pattern", "is_loose": true`, 201),
+      (`"owner_id": 1, "kind": "other"`, 409),  // The tag is now taken.
+    ] {
+      body = `{"tag": "T-1", "name": "A tool", ` + details + "}"
+      expect keeper.client.post("/tools", body).status() == status
+      expect ashok.client.post("/tools", body).status() == 403
+    }
+  })
+}
