@@ -118,3 +118,8 @@ pub fn visible_tools(user: User) -> sql.Rows<Tools> {
   if user.person.role != :customer { return Tools.rows().read_only() }
   Tools.rows().read_only().where("owner_id = {user.person.owner_id}")
 }
+
+pub type Mounts {}
+Mounts is tables.Shared { name = "mount" }
+
+pub fn mounts_for_staff(_: Staff<Text>) -> sql.Writable<Mounts, sql.Everyone> { Mounts.rows() }

@@ -1,5 +1,6 @@
 // The tables, and the rules that the database keeps whichever route or program writes to them.
 import server/db
+import server/db_rules
 import server/idempotency_sql
 
 pub type Migrations {}
@@ -48,6 +49,30 @@ pub Migrations is db.Schema {
           constraint only_patterns_are_loose check (kind = 'pattern' or not is_loose));
         create unique index tag_is_unique_in_store on tool (tag) where status = 'stored';
         create index tool_by_owner on tool (owner_id, id)
+        """,
+    ),
+    db.step(
+      "create_mount",
+      """
+        create table mount (
+          pattern_id bigint primary key references tool,
+          plate_id bigint not null references tool,
+          position bigint not null check (position >= 1),
+          constraint one_pattern_in_a_position unique (plate_id, position))
+        """,
+    ),
+    db_rules.always(
+      "mount_fits",
+      "mount",
+      """
+        exists (
+          select 1 from tool pattern
+          where pattern.id = mount.pattern_id and pattern.kind = 'pattern'
+            and pattern.status = 'stored')
+        and exists (
+          select 1 from tool plate
+          where plate.id = mount.plate_id and plate.positions >= mount.position
+            and plate.status = 'stored')
         """,
     ),
   ]

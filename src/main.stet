@@ -11,6 +11,7 @@ import server/http
 import ./access { Role }
 import ./accounts
 import ./database
+import ./mounts
 import ./owners
 import ./tools
 
@@ -18,6 +19,7 @@ fn add_routes(edit router: http.Router<Text>) {
   owners.add_routes(edit router)
   accounts.add_routes(edit router)
   tools.add_routes(edit router)
+  mounts.add_routes(edit router)
   router.health("/healthz", () => true)
 }
 

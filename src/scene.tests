@@ -1,7 +1,8 @@
 // Helpers for tests that run the real server beside an empty database.
 import json
+import sql
 import server/db { Schema }
-import server/scenarios { TestClient, as_user }
+import server/scenarios { Reply, TestClient, as_user }
 import server/test_db
 import ./database
 import ./main
@@ -45,4 +46,20 @@ pub fn Party.add_tool(self, owner: Party, kind: Str, tag: Str) -> Int {
 
 pub fn Party.add_plate(self, owner: Party, tag: Str) -> Int {
   @client.post("/tools", tool_body(owner, "plate", tag).put("positions", 4).finish()).int_at("id")
+}
+
+pub fn Party.mount(self, pattern: Int, plate: Int, position: Int) -> Reply {
+  body = json.object().put("plate_id", plate).put("position", position).finish()
+  @client.put("/mounts/{pattern}", body)
+}
+
+// Sends a statement straight to the database, as another program might.
+pub fn is_refused_by(rule: Str, statement: Sql) -> Bool {
+  with db.Pool = db.new_pool(), db.Db = test_db.of_scene() {
+    db.transaction(tx => tx.execute(db.unchecked(statement))) catch e {
+      return e.operator_message().contains(rule)
+    }
+  }
+
+  false
 }

@@ -76,3 +76,19 @@ fn add_tool(staff: Staff<Text>, edit tx: Tx, new: NewTool) -> Created<Tool> {
       else fail error.conflict("A tool in the store has that tag already.", code: "tag_taken")
   )
 }
+
+// Returns the tools with these ids, in that order. It fails unless each is named once, is among
+// `rows` and is still in the store.
+pub fn find_stored(edit tx: Tx, rows: sql.Rows<Tools>, ids: [Id<Tools>]) -> List<Tool> {
+  error.check(Set.of(ids).size == ids.size, "A tool is listed twice.")
+  found =
+    Map.of(tx.all<Tool>("select * from {rows} where id = any({ids})"), tool => (tool.id, tool))
+  ids.map(id => {
+    tool = found.get(id) else fail error.not_found("There's no tool {id.value}.")
+    if tool.status != :stored {
+      fail error.conflict("Tool {id.value} has been {tool.status}.", code: "tool_gone")
+    }
+
+    tool
+  })
+}
