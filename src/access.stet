@@ -123,3 +123,26 @@ pub type Mounts {}
 Mounts is tables.Shared { name = "mount" }
 
 pub fn mounts_for_staff(_: Staff<Text>) -> sql.Writable<Mounts, sql.Everyone> { Mounts.rows() }
+
+// ## Products
+
+pub type Products {}
+
+Products is tables.Shared {
+  name = "product"
+  fixed = ["customer_id"]
+}
+
+pub Products is row_ids.Table {
+  Key = Int
+  fn column() -> row_ids.Column { Products.whole().ids_in("id") }
+}
+
+pub fn products_for_staff(_: Staff<Text>) -> sql.Writable<Products, sql.Everyone> {
+  Products.rows()
+}
+
+pub fn visible_products(user: User) -> sql.Rows<Products> {
+  if user.person.role != :customer { return Products.rows().read_only() }
+  Products.rows().read_only().where("customer_id = {user.person.owner_id}")
+}

@@ -75,5 +75,16 @@ pub Migrations is db.Schema {
             and plate.status = 'stored')
         """,
     ),
+    db.step(
+      "create_product",
+      """
+        create table product (
+          id bigserial primary key,
+          customer_id bigint not null references owner,
+          name text not null,
+          unique (customer_id, name));
+        create index product_by_customer on product (customer_id, id)
+        """,
+    ),
   ]
 }

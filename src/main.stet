@@ -13,6 +13,7 @@ import ./accounts
 import ./database
 import ./mounts
 import ./owners
+import ./products
 import ./tools
 
 fn add_routes(edit router: http.Router<Text>) {
@@ -20,6 +21,7 @@ fn add_routes(edit router: http.Router<Text>) {
   accounts.add_routes(edit router)
   tools.add_routes(edit router)
   mounts.add_routes(edit router)
+  products.add_routes(edit router)
   router.health("/healthz", () => true)
 }
 

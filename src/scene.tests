@@ -53,6 +53,11 @@ pub fn Party.mount(self, pattern: Int, plate: Int, position: Int) -> Reply {
   @client.put("/mounts/{pattern}", body)
 }
 
+pub fn Party.add_product(self, customer: Party, name: Str) -> Int {
+  body = json.object().put("customer_id", customer.owner_id).put("name", name).finish()
+  @client.post("/products", body).int_at("id")
+}
+
 // Sends a statement straight to the database, as another program might.
 pub fn is_refused_by(rule: Str, statement: Sql) -> Bool {
   with db.Pool = db.new_pool(), db.Db = test_db.of_scene() {
