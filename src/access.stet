@@ -25,6 +25,13 @@ pub Role is Row
 // An account, and the owner that it belongs to. For staff, that's the foundry.
 pub data Person is Row { id: Id<Accounts>, owner_id: Id<Owners>, role: Role }
 
+// Whether they may be shown this owner's tools and products.
+pub fn Person.may_see(self, owner_id: Id<Owners>) -> Bool {
+  claim if @role == :customer { result == (owner_id == @owner_id) } else { result }
+
+  @role != :customer or owner_id == @owner_id
+}
+
 pub type Manager = verbs.HasRole<Text, 2>
 expect Int(Role.manager) == 2
 
@@ -145,4 +152,40 @@ pub fn products_for_staff(_: Staff<Text>) -> sql.Writable<Products, sql.Everyone
 pub fn visible_products(user: User) -> sql.Rows<Products> {
   if user.person.role != :customer { return Products.rows().read_only() }
   Products.rows().read_only().where("customer_id = {user.person.owner_id}")
+}
+
+pub type Sets {}
+Sets is tables.Shared { name = "tooling_set" }
+
+pub Sets is row_ids.Table {
+  Key = Int
+  fn column() -> row_ids.Column { Sets.whole().ids_in("id") }
+}
+
+pub type SetTools {}
+SetTools is tables.Shared { name = "set_tool" }
+
+pub fn sets_for_staff(_: Staff<Text>) -> sql.Writable<Sets, sql.Everyone> { Sets.rows() }
+
+pub fn set_tools_for_staff(_: Staff<Text>) -> sql.Writable<SetTools, sql.Everyone> {
+  SetTools.rows()
+}
+
+// ## Across owners
+
+pub data Register {
+  tools: sql.Rows<Tools>,
+  mounts: sql.Rows<Mounts>,
+  sets: sql.Rows<Sets>,
+  set_tools: sql.Rows<SetTools>,
+}
+
+// Everyone's rows, with no caller. package.stet lets only survey.stet call this.
+pub fn whole_register() -> Register {
+  Register {
+    tools: Tools.rows().read_only(),
+    mounts: Mounts.rows().read_only(),
+    sets: Sets.rows().read_only(),
+    set_tools: SetTools.rows().read_only(),
+  }
 }

@@ -86,5 +86,25 @@ pub Migrations is db.Schema {
         create index product_by_customer on product (customer_id, id)
         """,
     ),
+    db.step(
+      "create_tooling_set",
+      """
+        create table tooling_set (
+          id bigserial primary key,
+          product_id bigint not null references product);
+        create index set_by_product on tooling_set (product_id);
+        create table set_tool (
+          set_id bigint not null references tooling_set on delete cascade,
+          tool_id bigint not null references tool,
+          primary key (set_id, tool_id));
+        create index set_by_tool on set_tool (tool_id)
+        """,
+    ),
+    // An empty set would count as complete.
+    db_rules.always(
+      "set_has_tools",
+      "tooling_set",
+      "exists (select 1 from set_tool where set_tool.set_id = tooling_set.id)",
+    ),
   ]
 }

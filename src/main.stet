@@ -14,6 +14,7 @@ import ./database
 import ./mounts
 import ./owners
 import ./products
+import ./sets
 import ./tools
 
 fn add_routes(edit router: http.Router<Text>) {
@@ -22,6 +23,7 @@ fn add_routes(edit router: http.Router<Text>) {
   tools.add_routes(edit router)
   mounts.add_routes(edit router)
   products.add_routes(edit router)
+  sets.add_routes(edit router)
   router.health("/healthz", () => true)
 }
 

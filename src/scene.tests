@@ -58,6 +58,15 @@ pub fn Party.add_product(self, customer: Party, name: Str) -> Int {
   @client.post("/products", body).int_at("id")
 }
 
+pub fn Party.add_set(self, product: Int, tools: [Int]) -> Int {
+  @client.post("/products/{product}/sets", json.object().put("tool_ids", tools).finish())
+    .int_at("id")
+}
+
+pub fn Party.can_make(self, product: Int) -> Bool {
+  @client.get("/products/{product}/sets").json_at("can_be_made") == "true"
+}
+
 // Sends a statement straight to the database, as another program might.
 pub fn is_refused_by(rule: Str, statement: Sql) -> Bool {
   with db.Pool = db.new_pool(), db.Db = test_db.of_scene() {

@@ -1,0 +1,80 @@
+// A product's sets of tooling. Any one of them that's complete is enough to make it.
+import error
+import json { Json }
+import sql { Row }
+import server/db { Tx }
+import server/http { Created, Staff }
+import server/row
+import server/row_ids { Id }
+import server/verbs { Verbs }
+import ./access { Person, Products, Sets, Tools, User }
+import ./products { Product }
+import ./survey
+import ./tooling { ToolingSet }
+import ./tools
+
+pub fn add_routes(edit router: http.Router<Text>) {
+  router.query("GET /products/:id/sets", list_sets)
+  router.change("POST /products/:id/sets", add_set)
+  router.change("DELETE /sets/:id", remove_set)
+}
+
+data Tooling is Json { can_be_made: Bool, sets: List<SetView> }
+
+// A customer is only told how many of the set's tools are someone else's.
+data SetView is Json {
+  id: Id<Sets>,
+  is_complete: Bool,
+  tool_ids: List<Id<Tools>>,
+  other_tools: Int,
+}
+
+fn view_set(set: ToolingSet, viewer: Person) -> SetView {
+  claim every id in result.tool_ids {
+    any member in set.members { member.tool_id == id and viewer.may_see(member.owner_id) }
+  }
+
+  visible = set.members.filter(member => viewer.may_see(member.owner_id))
+  SetView {
+    id: set.id,
+    is_complete: set.is_complete_without(Set()),
+    tool_ids: visible.map(member => member.tool_id),
+    other_tools: set.members.size - visible.size,
+  }
+}
+
+fn list_sets(user: User, edit tx: Tx, id: Id<Products>) -> Tooling {
+  product = error.found(tx.find<Product>(access.visible_products(user), id))
+  by_product = survey.sets_of(edit tx, [product.id])
+  sets = (by_product.get(product.id) else []).map(set => view_set(set, user.person))
+  Tooling { can_be_made: sets.any(set => set.is_complete), sets }
+}
+
+const max_sets = 50
+
+type SetTools = List<Id<Tools>> where 1 <= it.size <= 100
+data NewSet is Json { tool_ids: SetTools }
+data Added is Json, Row { id: Id<Sets> }
+data SetTool is Row { set_id: Id<Sets>, tool_id: Id<Tools> }
+
+fn add_set(staff: Staff<Text>, edit tx: Tx, id: Id<Products>, new: NewSet) -> Created<Added> {
+  _ = error.found(tx.find<Product>(access.products_for_staff(staff), id))
+  members = tools.find_stored(edit tx, access.tools_for_staff(staff).read_only(), new.tool_ids)
+  sets = access.sets_for_staff(staff)
+  if row.required(tx.one<Int>("select count(*) from {sets} where product_id = {id}")) >= max_sets {
+    fail error.conflict("A product has at most {max_sets} sets.", code: "too_many_sets")
+  }
+
+  added = row.required(
+    tx.execute_one<Added>("insert into {sets} (product_id) values ({id}) returning id")
+  )
+  _ = tx.insert_all(
+    access.set_tools_for_staff(staff),
+    members.map(tool => SetTool { set_id: added.id, tool_id: tool.id }),
+  )
+  Created(added)
+}
+
+fn remove_set(staff: Staff<Text>, edit tx: Tx, id: Id<Sets>) {
+  tx.must_change("delete from {access.sets_for_staff(staff)} where id = {id}")
+}

@@ -1,0 +1,58 @@
+import server/scenarios
+import ./scene { add_customer, add_storekeeper, with_server }
+
+with scenarios
+
+test "a product can be made once a set's patterns are mounted, or if they're loose" {
+  with_server(() => {
+    (keeper, ashok) = (add_storekeeper(), add_customer("Ashok"))
+    product = keeper.add_product(ashok, "Impeller")
+    expect not ashok.can_make(product)
+
+    pattern = keeper.add_tool(ashok, "pattern", "A-1")
+    set = keeper.add_set(product, [pattern, keeper.add_tool(keeper, "core_box", "F-1")])
+    expect not ashok.can_make(product)
+    _ = keeper.mount(pattern, keeper.add_plate(keeper, "F-2"), 1)
+    expect ashok.can_make(product)
+    expect ashok.client.delete("/sets/{set}").status() == 403
+    expect keeper.client.delete("/sets/{set}").status() == 204
+    expect not ashok.can_make(product)
+
+    loose = `{"owner_id": 2, "kind": "pattern", "tag": "A-2", "name": "Wood", "is_loose": true}`
+    _ = keeper.add_set(product, [keeper.client.post("/tools", loose).int_at("id")])
+    expect ashok.can_make(product)
+  })
+}
+
+test "a customer is only told how many of a set's tools are someone else's" {
+  with_server(() => {
+    (keeper, ashok, bharat) = (add_storekeeper(), add_customer("Ashok"), add_customer("Bharat"))
+    product = keeper.add_product(ashok, "Impeller")
+    _ = keeper.add_set(product, [
+      keeper.add_tool(ashok, "other", "A-1"),
+      keeper.add_tool(bharat, "core_box", "B-1"),
+    ])
+
+    path = "/products/{product}/sets"
+    expect ashok.client.get(path).json_at("sets")
+      == `[{"id":1,"is_complete":true,"tool_ids":[1],"other_tools":1}]`
+    expect keeper.client.get(path).json_at("sets.0.tool_ids") == "[1,2]"
+    expect bharat.client.get(path).status() == 404
+  })
+}
+
+test "a set lists tools that exist, each once, and a product has at most 50" {
+  with_server(() => {
+    (keeper, ashok) = (add_storekeeper(), add_customer("Ashok"))
+    (product, box) = (keeper.add_product(ashok, "Hub"), keeper.add_tool(ashok, "core_box", "A-1"))
+    path = "/products/{product}/sets"
+    expect ashok.client.post(path, `{"tool_ids": [1]}`).status() == 403
+    expect keeper.client.post(path, `{"tool_ids": []}`).status() == 400
+    expect keeper.client.post(path, `{"tool_ids": [1, 1]}`).status() == 400
+    expect keeper.client.post(path, `{"tool_ids": [1, 2]}`).status() == 404
+    expect keeper.client.post("/products/9/sets", `{"tool_ids": [1]}`).status() == 404
+
+    for _ in 0..50 { _ = keeper.add_set(product, [box]) }
+    expect keeper.client.post(path, `{"tool_ids": [1]}`).text_at("code") == "too_many_sets"
+  })
+}
