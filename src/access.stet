@@ -171,6 +171,26 @@ pub fn set_tools_for_staff(_: Staff<Text>) -> sql.Writable<SetTools, sql.Everyon
   SetTools.rows()
 }
 
+// ## Orders
+
+pub type Orders {}
+
+Orders is tables.Shared {
+  name = "casting_order"
+  fixed = ["product_id"]
+}
+
+pub Orders is row_ids.Table {
+  Key = Int
+  fn column() -> row_ids.Column { Orders.whole().ids_in("id") }
+}
+
+pub fn orders_for_staff(_: Staff<Text>) -> sql.Writable<Orders, sql.Everyone> { Orders.rows() }
+
+pub fn visible_orders(user: User) -> sql.Rows<Orders> {
+  Orders.rows().read_only().where("product_id in (select product.id from {visible_products(user)})")
+}
+
 // ## Across owners
 
 pub data Register {

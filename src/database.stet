@@ -106,5 +106,35 @@ pub Migrations is db.Schema {
       "tooling_set",
       "exists (select 1 from set_tool where set_tool.set_id = tooling_set.id)",
     ),
+    db.step(
+      "create_casting_order",
+      """
+        create table casting_order (
+          id bigserial primary key,
+          product_id bigint not null references product,
+          reference text not null,
+          status text not null default 'open' check (status in ('open', 'closed')));
+        create index order_by_product on casting_order (product_id, status)
+        """,
+    ),
+    // This says what `tooling.stays_complete` does, and covers every write, not only a release.
+    db_rules.always(
+      "open_order_has_tooling",
+      "product",
+      """
+        not exists (
+          select 1 from casting_order
+          where casting_order.product_id = product.id and casting_order.status = 'open')
+        or exists (
+          select 1 from tooling_set
+          where tooling_set.product_id = product.id and not exists (
+            select 1 from set_tool join tool on tool.id = set_tool.tool_id
+            where set_tool.set_id = tooling_set.id and (
+              tool.status <> 'stored'
+              or tool.kind = 'pattern' and not tool.is_loose
+                and not exists (select 1 from mount where mount.pattern_id = tool.id))))
+        """,
+      message: "That would leave an open order without a complete set of tooling.",
+    ),
   ]
 }

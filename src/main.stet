@@ -12,6 +12,7 @@ import ./access { Role }
 import ./accounts
 import ./database
 import ./mounts
+import ./orders
 import ./owners
 import ./products
 import ./sets
@@ -24,6 +25,7 @@ fn add_routes(edit router: http.Router<Text>) {
   mounts.add_routes(edit router)
   products.add_routes(edit router)
   sets.add_routes(edit router)
+  orders.add_routes(edit router)
   router.health("/healthz", () => true)
 }
 

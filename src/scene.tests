@@ -67,6 +67,15 @@ pub fn Party.can_make(self, product: Int) -> Bool {
   @client.get("/products/{product}/sets").json_at("can_be_made") == "true"
 }
 
+pub fn Party.order(self, product: Int) -> Reply {
+  @client.post(
+    "/orders",
+    json.object().put("product_id", product).put("reference", "PO-1").finish(),
+  )
+}
+
+pub fn Party.close(self, order: Int) -> Reply { @client.post("/orders/{order}/close", "") }
+
 // Sends a statement straight to the database, as another program might.
 pub fn is_refused_by(rule: Str, statement: Sql) -> Bool {
   with db.Pool = db.new_pool(), db.Db = test_db.of_scene() {
