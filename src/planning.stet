@@ -1,0 +1,106 @@
+// Works out what would follow if some tools left the store.
+import server/row_ids { Id }
+import ./access { Owners, Tools }
+import ./products { Product }
+import ./tooling { ToolingSet, stays_complete }
+
+pub data Label { id: Id<Tools>, owner_id: Id<Owners>, tag: Text }
+pub data Mount { pattern: Label, plate: Label, position: Int }
+
+// A product that uses one of the tools, or a pattern that's mounted on one.
+pub data Dependent { product: Product, sets: List<ToolingSet>, has_open_order: Bool }
+
+// The part of the register that the tools touch, whoever owns it.
+pub data Survey { mounts: List<Mount>, dependents: List<Dependent> }
+
+pub spec fn keeps_a_set(dependent: Dependent, leaving: Set<Id<Tools>>) -> Bool {
+  any set in dependent.sets { stays_complete(set, leaving) }
+}
+
+pub spec fn keeps_orders_supplied(dependents: [Dependent], leaving: Set<Id<Tools>>) -> Bool {
+  every dependent in dependents {
+    if dependent.has_open_order { keeps_a_set(dependent, leaving) }
+  }
+}
+
+// Whether each set that some open order would have left uses the tool, or a pattern that's on it.
+spec fn is_needed(tool: Id<Tools>, dependents: [Dependent], leaving: Set<Id<Tools>>) -> Bool {
+  any dependent in dependents {
+    dependent.has_open_order and every set in dependent.sets {
+      not stays_complete(set, leaving) or any member in set.members {
+        member.tool_id == tool or (member.needs_plate and member.plate_id == some(tool))
+      }
+    }
+  }
+}
+
+fn Dependent.can_be_made_without(self, leaving: Set<Id<Tools>>) -> Bool {
+  claim result == keeps_a_set(self, leaving)
+
+  @sets.any(set => set.is_complete_without(leaving))
+}
+
+// A pattern comes off its plate if one of the two leaves and the other stays.
+pub fn Survey.to_unmount(self, leaving: Set<Id<Tools>>) -> List<Mount> {
+  // Nothing that stays is left fixed to something that leaves.
+  claim every mount in @mounts {
+    if not result.has(mount) { leaving.has(mount.pattern.id) == leaving.has(mount.plate.id) }
+  }
+
+  // Nothing is unmounted needlessly.
+  claim every mount in result {
+    @mounts.has(mount) and leaving.has(mount.pattern.id) != leaving.has(mount.plate.id)
+  }
+
+  @mounts.filter(mount => leaving.has(mount.pattern.id) != leaving.has(mount.plate.id))
+}
+
+// The products that can be made now, and couldn't be afterward.
+pub fn Survey.lost(self, leaving: Set<Id<Tools>>) -> List<Dependent> {
+  claim every dependent in @dependents {
+    result.has(dependent) == (keeps_a_set(dependent, Set()) and not keeps_a_set(dependent, leaving))
+  }
+
+  claim every dependent in result { @dependents.has(dependent) }
+
+  @dependents.filter(dependent => {
+    dependent.can_be_made_without(Set()) and not dependent.can_be_made_without(leaving)
+  })
+}
+
+// The products whose open orders would be left without a complete set.
+pub fn Survey.stranded(self, leaving: Set<Id<Tools>>) -> List<Dependent> {
+  claim result.is_empty() == keeps_orders_supplied(@dependents, leaving)
+  claim every dependent in @dependents {
+    result.has(dependent) == (dependent.has_open_order and not keeps_a_set(dependent, leaving))
+  }
+
+  claim every dependent in result { @dependents.has(dependent) }
+
+  @dependents.filter(dependent => {
+    dependent.has_open_order and not dependent.can_be_made_without(leaving)
+  })
+}
+
+// Returns as many of the tools as can leave together now. Where either of two would do for an open
+// order, the one that's listed first is the one that can leave.
+pub fn Survey.free_tools(self, tools: [Id<Tools>]) -> Set<Id<Tools>> {
+  claim every tool in result { tools.has(tool) }
+  claim result.is_empty() or keeps_orders_supplied(@dependents, result)
+
+  // No tool is held back unless an open order needs it.
+  claim every tool in tools { result.has(tool) or is_needed(tool, @dependents, result) }
+
+  // An order that can spare all of the tools can spare any of them.
+  at_risk = @stranded(Set.of(tools))
+  var free = Set<Id<Tools>>()
+  for at, tool in tools {
+    invariant every done in tools[..at] { free.has(done) or is_needed(done, @dependents, free) }
+
+    var with_tool = copy free
+    with_tool.add(tool)
+    if at_risk.all(dependent => dependent.can_be_made_without(with_tool)) { free = with_tool }
+  }
+
+  free
+}
