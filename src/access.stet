@@ -198,6 +198,8 @@ pub data Register {
   mounts: sql.Rows<Mounts>,
   sets: sql.Rows<Sets>,
   set_tools: sql.Rows<SetTools>,
+  products: sql.Rows<Products>,
+  orders: sql.Rows<Orders>,
 }
 
 // Everyone's rows, with no caller. package.stet lets only survey.stet call this.
@@ -207,5 +209,7 @@ pub fn whole_register() -> Register {
     mounts: Mounts.rows().read_only(),
     sets: Sets.rows().read_only(),
     set_tools: SetTools.rows().read_only(),
+    products: Products.rows().read_only(),
+    orders: Orders.rows().read_only(),
   }
 }

@@ -14,6 +14,7 @@ import ./database
 import ./mounts
 import ./orders
 import ./owners
+import ./plans
 import ./products
 import ./sets
 import ./tools
@@ -26,6 +27,7 @@ fn add_routes(edit router: http.Router<Text>) {
   products.add_routes(edit router)
   sets.add_routes(edit router)
   orders.add_routes(edit router)
+  plans.add_routes(edit router)
   router.health("/healthz", () => true)
 }
 

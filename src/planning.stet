@@ -1,10 +1,11 @@
 // Works out what would follow if some tools left the store.
+import json { Json }
 import server/row_ids { Id }
 import ./access { Owners, Tools }
 import ./products { Product }
 import ./tooling { ToolingSet, stays_complete }
 
-pub data Label { id: Id<Tools>, owner_id: Id<Owners>, tag: Text }
+pub data Label is Json { id: Id<Tools>, owner_id: Id<Owners>, tag: Text }
 pub data Mount { pattern: Label, plate: Label, position: Int }
 
 // A product that uses one of the tools, or a pattern that's mounted on one.
@@ -103,4 +104,25 @@ pub fn Survey.free_tools(self, tools: [Id<Tools>]) -> Set<Id<Tools>> {
   }
 
   free
+}
+
+// `blocking` are the products whose open orders stop the tools from all leaving now, and `held` are
+// the tools that would have to stay for them.
+pub data Plan {
+  unmount: List<Mount>,
+  lost: List<Product>,
+  blocking: List<Product>,
+  free: List<Id<Tools>>,
+  held: List<Id<Tools>>,
+}
+
+pub fn Survey.plan(self, tools: [Id<Tools>]) -> Plan {
+  (leaving, free) = (Set.of(tools), @free_tools(tools))
+  Plan {
+    unmount: @to_unmount(leaving),
+    lost: @lost(leaving).map(dependent => dependent.product),
+    blocking: @stranded(leaving).map(dependent => dependent.product),
+    free: tools.filter(tool => free.has(tool)),
+    held: tools.filter(tool => not free.has(tool)),
+  }
 }

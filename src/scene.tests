@@ -76,6 +76,45 @@ pub fn Party.order(self, product: Int) -> Reply {
 
 pub fn Party.close(self, order: Int) -> Reply { @client.post("/orders/{order}/close", "") }
 
+pub fn Party.preview(self, tools: [Int]) -> Reply {
+  @client.get("/plan?{tools.map(id => "tool_id={id}").join("&")}")
+}
+
+pub data Shop {
+  keeper: Party,
+  ashok: Party,
+  bharat: Party,
+  plate: Int,
+  impeller_pattern: Int,
+  drum_pattern: Int,
+  core_box: Int,
+  impeller: Int,
+  drum: Int,
+}
+
+// Ashok's plate carries the patterns for his impeller and for Bharat's brake drum, and both
+// products use Ashok's core box.
+pub fn shared_plate() -> Shop {
+  (keeper, ashok, bharat) = (add_storekeeper(), add_customer("Ashok"), add_customer("Bharat"))
+  shop = Shop {
+    keeper,
+    ashok,
+    bharat,
+    plate: keeper.add_plate(ashok, "A-plate"),
+    impeller_pattern: keeper.add_tool(ashok, "pattern", "A-impeller"),
+    drum_pattern: keeper.add_tool(bharat, "pattern", "B-drum"),
+    core_box: keeper.add_tool(ashok, "core_box", "A-box"),
+    impeller: keeper.add_product(ashok, "Impeller"),
+    drum: keeper.add_product(bharat, "Brake drum"),
+  }
+
+  expect keeper.mount(shop.impeller_pattern, shop.plate, 1).status() == 200
+  expect keeper.mount(shop.drum_pattern, shop.plate, 2).status() == 200
+  _ = keeper.add_set(shop.impeller, [shop.impeller_pattern, shop.core_box])
+  _ = keeper.add_set(shop.drum, [shop.drum_pattern, shop.core_box])
+  shop
+}
+
 // Sends a statement straight to the database, as another program might.
 pub fn is_refused_by(rule: Str, statement: Sql) -> Bool {
   with db.Pool = db.new_pool(), db.Db = test_db.of_scene() {

@@ -2,8 +2,70 @@
 import sql { Row }
 import server/db { Tx }
 import server/row_ids { Id }
-import ./access { Products, Sets }
+import ./access { Owners, Products, Sets, Tools }
+import ./planning { Dependent, Label, Mount, Survey }
+import ./products { Product }
 import ./tooling { Member, ToolingSet }
+
+// Returns all that could be affected if these tools left.
+pub fn around(edit tx: Tx, tools: [Id<Tools>]) -> Survey {
+  mounts = mounts_of(edit tx, tools)
+  touched = Set.of(tools + mounts.map(mount => mount.pattern.id))
+  Survey { mounts, dependents: dependents_of(edit tx, touched.keys()) }
+}
+
+data MountRow is Row {
+  pattern_id: Id<Tools>,
+  pattern_owner: Id<Owners>,
+  pattern_tag: Text,
+  plate_id: Id<Tools>,
+  plate_owner: Id<Owners>,
+  plate_tag: Text,
+  position: Int,
+}
+
+fn mounts_of(edit tx: Tx, tools: [Id<Tools>]) -> List<Mount> {
+  all = access.whole_register()
+  rows = tx.all<MountRow>("""
+    select mount.*, pattern.owner_id as pattern_owner, pattern.tag as pattern_tag,
+      plate.owner_id as plate_owner, plate.tag as plate_tag
+    from {all.mounts}
+    join {all.tools} pattern on pattern.id = mount.pattern_id
+    join {all.tools} plate on plate.id = mount.plate_id
+    where mount.pattern_id = any({tools}) or mount.plate_id = any({tools})
+    order by mount.plate_id, mount.position
+    """)
+  rows.map(row => Mount {
+    pattern: Label { id: row.pattern_id, owner_id: row.pattern_owner, tag: row.pattern_tag },
+    plate: Label { id: row.plate_id, owner_id: row.plate_owner, tag: row.plate_tag },
+    position: row.position,
+  })
+}
+
+data DependentRow is Row { product: Product, has_open_order: Bool }
+
+fn dependents_of(edit tx: Tx, tools: [Id<Tools>]) -> List<Dependent> {
+  all = access.whole_register()
+  rows = tx.all<DependentRow>("""
+    select product.*, exists (
+        select 1 from {all.orders}
+        where casting_order.product_id = product.id and casting_order.status = 'open'
+      ) as has_open_order
+    from {all.products}
+    where product.id in (
+      select tooling_set.product_id
+      from {all.sets} join {all.set_tools} on set_tool.set_id = tooling_set.id
+      where set_tool.tool_id = any({tools}))
+    order by product.id
+    """)
+
+  var sets = sets_of(edit tx, rows.map(row => row.product.id))
+  rows.map(row => Dependent {
+    product: row.product,
+    sets: sets.swap_remove(row.product.id) else panic("the product was found by one of its sets"),
+    has_open_order: row.has_open_order,
+  })
+}
 
 data MemberRow is Row { product_id: Id<Products>, set_id: Id<Sets>, member: Member }
 

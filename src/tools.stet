@@ -77,6 +77,9 @@ fn add_tool(staff: Staff<Text>, edit tx: Tx, new: NewTool) -> Created<Tool> {
   )
 }
 
+// The tools of one release.
+pub type ToolIds = List<Id<Tools>> where 1 <= it.size <= 500
+
 // Returns the tools with these ids, in that order. It fails unless each is named once, is among
 // `rows` and is still in the store.
 pub fn find_stored(edit tx: Tx, rows: sql.Rows<Tools>, ids: [Id<Tools>]) -> List<Tool> {

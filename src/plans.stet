@@ -1,0 +1,77 @@
+// Shows a plan to someone, without what they may not see.
+import json { Json }
+import server/db { Tx }
+import server/http
+import server/row_ids { Id }
+import server/verbs { Verbs }
+import ./access { Person, Tools, User }
+import ./planning { Label, Mount, Plan }
+import ./products { Product }
+import ./survey
+import ./tools { ToolIds }
+
+// One release can touch thousands of products.
+pub const large_plan = http.Options { cpu: 5s }
+
+pub fn add_routes(edit router: http.Router<Text>) {
+  router.with(large_plan, group => group.query("GET /plan", preview))
+}
+
+data Wanted is http.Query { tool_id: ToolIds }
+
+// What would follow if these tools were released now.
+fn preview(user: User, edit tx: Tx, wanted: Wanted) -> PlanView {
+  _ = tools.find_stored(edit tx, access.visible_tools(user), wanted.tool_id)
+  view(survey.around(edit tx, wanted.tool_id).plan(wanted.tool_id), user.person)
+}
+
+// A pattern or a plate is null if it's someone else's.
+pub data MountView { pattern: Label?, plate: Label?, position: Int }
+pub MountView is Json { writes_null = true }
+
+pub data PlanView is Json {
+  unmount: List<MountView>,
+  lost_products: List<Product>,
+  blocking_products: List<Product>,
+  free_tool_ids: List<Id<Tools>>,
+  held_tool_ids: List<Id<Tools>>,
+}
+
+pub fn view(plan: Plan, viewer: Person) -> PlanView {
+  // A customer is shown no other customer's product or tool.
+  claim if viewer.role == :customer {
+    every product in result.lost_products + result.blocking_products {
+      product.customer_id == viewer.owner_id
+    }
+  }
+
+  claim if viewer.role == :customer {
+    every mount in result.unmount {
+      (if mount.pattern is some(pattern) { pattern.owner_id == viewer.owner_id })
+        and (if mount.plate is some(plate) { plate.owner_id == viewer.owner_id })
+    }
+  }
+
+  // None of their own products is left out, and staff are shown all.
+  claim every product in plan.lost {
+    if viewer.may_see(product.customer_id) { result.lost_products.has(product) }
+  }
+
+  claim result.unmount.size == plan.unmount.size
+
+  PlanView {
+    unmount: plan.unmount.map(mount => view_mount(mount, viewer)),
+    lost_products: plan.lost.filter(product => viewer.may_see(product.customer_id)),
+    blocking_products: plan.blocking.filter(product => viewer.may_see(product.customer_id)),
+    free_tool_ids: plan.free,
+    held_tool_ids: plan.held,
+  }
+}
+
+fn view_mount(mount: Mount, viewer: Person) -> MountView {
+  MountView {
+    pattern: if viewer.may_see(mount.pattern.owner_id) { mount.pattern } else { none },
+    plate: if viewer.may_see(mount.plate.owner_id) { mount.plate } else { none },
+    position: mount.position,
+  }
+}
