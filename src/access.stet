@@ -32,6 +32,13 @@ pub fn Person.may_see(self, owner_id: Id<Owners>) -> Bool {
   @role != :customer or owner_id == @owner_id
 }
 
+// Whether their approval is this owner's. A storekeeper's never is, since they do the releasing.
+pub fn Person.speaks_for(self, owner_id: Id<Owners>) -> Bool {
+  claim result == (@owner_id == owner_id and @role is :customer | :manager)
+
+  @owner_id == owner_id and @role != :storekeeper
+}
+
 pub type Manager = verbs.HasRole<Text, 2>
 expect Int(Role.manager) == 2
 
@@ -189,6 +196,34 @@ pub fn orders_for_staff(_: Staff<Text>) -> sql.Writable<Orders, sql.Everyone> { 
 
 pub fn visible_orders(user: User) -> sql.Rows<Orders> {
   Orders.rows().read_only().where("product_id in (select product.id from {visible_products(user)})")
+}
+
+// ## Releases
+// A customer reaches its own, and staff reach everyone's.
+
+pub type Releases {}
+
+Releases is tables.Shared {
+  name = "release"
+  fixed = ["owner_id", "action", "recipient"]
+}
+
+pub Releases is row_ids.Table {
+  Key = Int
+  fn column() -> row_ids.Column { Releases.whole().ids_in("id") }
+}
+
+pub type ReleaseTools {}
+ReleaseTools is tables.Shared { name = "release_tool" }
+
+pub fn own_releases(user: User) -> sql.Writable<Releases, sql.Everyone> {
+  if user.person.role != :customer { return Releases.rows() }
+  Releases.rows().restrict_to("owner_id = {user.person.owner_id}")
+}
+
+pub fn own_release_tools(user: User) -> sql.Writable<ReleaseTools, sql.Everyone> {
+  if user.person.role != :customer { return ReleaseTools.rows() }
+  ReleaseTools.rows().restrict_to("owner_id = {user.person.owner_id}")
 }
 
 // ## Across owners

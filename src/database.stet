@@ -136,5 +136,63 @@ pub Migrations is db.Schema {
         """,
       message: "That would leave an open order without a complete set of tooling.",
     ),
+    db.step(
+      "create_release",
+      """
+        create table release (
+          id bigserial primary key,
+          owner_id bigint not null references owner,
+          action text not null check (action in ('return', 'transfer', 'scrap')),
+          recipient text,
+          status text not null default 'requested'
+            check (status in ('requested', 'approved', 'completed', 'canceled')),
+          requested_by bigint not null references account,
+          requested_at timestamptz not null default now(),
+          approved_by bigint references account,
+          approved_at timestamptz,
+          closed_by bigint references account,
+          closed_at timestamptz,
+          unique (owner_id, id));
+        create index release_by_requester on release (requested_by, requested_at);
+
+        alter table tool add unique (owner_id, id);
+        drop index tool_by_owner;
+        create table release_tool (
+          release_id bigint not null,
+          tool_id bigint not null,
+          owner_id bigint not null,
+          primary key (release_id, tool_id),
+          constraint owns_the_release foreign key (owner_id, release_id)
+            references release (owner_id, id),
+          constraint owns_the_tool foreign key (owner_id, tool_id) references tool (owner_id, id));
+        create index release_by_tool on release_tool (tool_id)
+        """,
+    ),
+    db_rules.always(
+      "approved_by_owner",
+      "release",
+      """
+        status in ('requested', 'canceled') or exists (
+          select 1 from account
+          where account.id = release.approved_by and account.owner_id = release.owner_id
+            and account.role <> 'storekeeper')
+        """,
+    ),
+    db_rules.on_update(
+      "release_moves_forward",
+      "release",
+      """
+        (old.status, new.status) in (
+          ('requested', 'approved'), ('approved', 'completed'),
+          ('requested', 'canceled'), ('approved', 'canceled'))
+        and new.action = old.action and new.recipient is not distinct from old.recipient
+        """,
+    ),
+    db_rules.on_insert(
+      "tools_come_before_approval",
+      "release_tool",
+      "exists (select 1 from release where release.id = new.release_id and status = 'requested')",
+    ),
+    db_rules.on_update("listed_tools_are_fixed", "release_tool", "false"),
   ]
 }

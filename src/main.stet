@@ -16,6 +16,7 @@ import ./orders
 import ./owners
 import ./plans
 import ./products
+import ./releases
 import ./sets
 import ./tools
 
@@ -28,6 +29,7 @@ fn add_routes(edit router: http.Router<Text>) {
   sets.add_routes(edit router)
   orders.add_routes(edit router)
   plans.add_routes(edit router)
+  releases.add_routes(edit router)
   router.health("/healthz", () => true)
 }
 

@@ -80,6 +80,16 @@ pub fn Party.preview(self, tools: [Int]) -> Reply {
   @client.get("/plan?{tools.map(id => "tool_id={id}").join("&")}")
 }
 
+pub fn Party.request(self, tools: [Int], action: Str = "return") -> Reply {
+  @client.post("/releases", json.object().put("action", action).put("tool_ids", tools).finish())
+}
+
+pub fn Party.approve(self, release: Int) -> Reply {
+  @client.post("/releases/{release}/approve", "")
+}
+
+pub fn Party.cancel(self, release: Int) -> Reply { @client.post("/releases/{release}/cancel", "") }
+
 pub data Shop {
   keeper: Party,
   ashok: Party,

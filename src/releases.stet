@@ -1,0 +1,164 @@
+// A release is a fixed list of one owner's tools, and where they're to go. It's requested, then
+// approved by that owner, and then completed by a storekeeper. Until then it can be canceled.
+import error
+import json { Json }
+import sql { Row }
+import server/db { Page, Tx }
+import server/http { Created }
+import server/row
+import server/row_ids { Id }
+import server/verbs { Verbs }
+import ./access { Accounts, Owners, Releases, Tools, User }
+import ./inputs { Name, Paging }
+import ./tools { ToolIds }
+
+pub fn add_routes(edit router: http.Router<Text>) {
+  router.query("GET /releases", list_releases)
+  router.query("GET /releases/:id", show_release)
+  router.change("POST /releases", request_release)
+  router.change("POST /releases/:id/approve", approve)
+  router.change("POST /releases/:id/cancel", cancel)
+}
+
+pub type Action = give_back | transfer | scrap
+pub Action is Json { give_back as "return" }
+pub Action is Row { give_back as "return" }
+
+pub type Status = requested | approved | completed | canceled
+pub Status is Json
+pub Status is Row
+
+pub data Release is Json, Row {
+  id: Id<Releases>,
+  owner_id: Id<Owners>,
+  action: Action,
+  recipient: Text?,
+  tool_ids: List<Id<Tools>>,
+  status: Status,
+  requested_by: Id<Accounts>,
+  requested_at: Moment,
+  approved_by: Id<Accounts>?,
+  approved_at: Moment?,
+  closed_by: Id<Accounts>?,  // who completed or canceled it
+  closed_at: Moment?,
+}
+
+fn visible(user: User) -> sql.Rows<Release> {
+  """
+    select release.*, array(
+        select release_tool.tool_id from {access.own_release_tools(user)}
+        where release_tool.release_id = release.id order by release_tool.tool_id
+      ) as tool_ids
+    from {access.own_releases(user)}
+    """
+}
+
+pub fn find(edit tx: Tx, user: User, id: Id<Releases>) -> Release {
+  error.found(tx.find<Release>(visible(user), id))
+}
+
+fn show_release(user: User, edit tx: Tx, id: Id<Releases>) -> Release { find(edit tx, user, id) }
+
+data Filter is http.Query { owner_id: Id<Owners>?, status: Status? }
+
+fn list_releases(user: User, edit tx: Tx, filter: Filter, paging: Paging) -> Page<Release> {
+  var rows = visible(user)
+  if filter.owner_id is some(id) { rows = rows.where("owner_id = {id}") }
+  if filter.status is some(status) { rows = rows.where("status = {status}") }
+  tx.page<Release>(rows, "id", paging.page())
+}
+
+data NewRelease is Json { action: Action, tool_ids: ToolIds, recipient: Name? }
+data ReleaseTool is Row { release_id: Id<Releases>, tool_id: Id<Tools>, owner_id: Id<Owners> }
+
+// It's accepted even if an open order holds the tools, and can be completed once that has closed.
+fn request_release(user: User, edit tx: Tx, new: NewRelease) -> Created<Release> {
+  error.check(
+    (new.action == :transfer) == (new.recipient is not none),
+    "A transfer needs a recipient, and no other release has one.",
+  )
+
+  listed = tools.find_stored(edit tx, access.visible_tools(user), new.tool_ids)
+  owner_id = listed[0].owner_id
+  if listed.any(tool => tool.owner_id != owner_id) {
+    fail error.conflict("A release has only one owner's tools.", code: "several_owners")
+  }
+
+  check_not_pending(edit tx, user, new.tool_ids)
+  check_quota(edit tx, user)
+  id = row.required(tx.execute_one<Id<Releases>>("""
+    insert into {access.own_releases(user)} (owner_id, action, recipient, requested_by)
+    values ({owner_id}, {new.action}, {new.recipient}, {user.person.id}) returning id
+    """))
+  _ = tx.insert_all(
+    access.own_release_tools(user),
+    listed.map(tool => ReleaseTool { release_id: id, tool_id: tool.id, owner_id }),
+  )
+  Created(find(edit tx, user, id))
+}
+
+fn check_not_pending(edit tx: Tx, user: User, tool_ids: [Id<Tools>]) {
+  taken = tx.one<ReleaseTool>("""
+    select release_tool.* from {access.own_release_tools(user)}
+    join {access.own_releases(user)} on release.id = release_tool.release_id
+    where release_tool.tool_id = any({tool_ids}) and release.status in ('requested', 'approved')
+    order by release_tool.tool_id limit 1
+    """)
+    else return
+  fail error.conflict(
+    "Tool {taken.tool_id.value} is in release {taken.release_id.value} already.",
+    code: "already_requested",
+  )
+}
+
+const max_requests_a_day = 200
+
+// Releases are the only rows that a customer can add, and canceled ones are kept.
+fn check_quota(edit tx: Tx, user: User) {
+  if user.person.role != :customer { return }
+  made = row.required(tx.one<Int>("""
+    select count(*) from {access.own_releases(user)}
+    where requested_by = {user.person.id} and requested_at > now() - {24h}
+    """))
+  if made >= max_requests_a_day {
+    fail error.new(
+      429,
+      "An account can request {max_requests_a_day} releases a day.",
+      code: "quota",
+    )
+  }
+}
+
+fn approve(user: User, edit tx: Tx, id: Id<Releases>) -> Release {
+  release = find(edit tx, user, id)
+  if not user.person.speaks_for(release.owner_id) {
+    fail error.forbidden("Only the tools' owner approves a release.", code: "not_owner")
+  }
+
+  if release.status != :requested { fail wrong_status(release.status) }
+  tx.must_change("""
+    update {access.own_releases(user)}
+    set status = 'approved', approved_by = {user.person.id}, approved_at = now() where id = {id}
+    """)
+  find(edit tx, user, id)
+}
+
+// This is also how an owner declines a release, or withdraws an approval.
+fn cancel(user: User, edit tx: Tx, id: Id<Releases>) -> Release {
+  release = find(edit tx, user, id)
+  if release.status is :completed | :canceled { fail wrong_status(release.status) }
+  tx.must_change("""
+    update {access.own_releases(user)}
+    set status = 'canceled', closed_by = {user.person.id}, closed_at = now() where id = {id}
+    """)
+  find(edit tx, user, id)
+}
+
+pub fn wrong_status(status: Status) -> error.Error {
+  match status {
+    :requested => error.conflict("Its owner hasn't approved it.", code: "not_approved")
+    :approved => error.conflict("It has been approved already.", code: "already_approved")
+    :completed => error.conflict("It has been completed.", code: "already_completed")
+    :canceled => error.conflict("It has been canceled.", code: "canceled")
+  }
+}

@@ -1,0 +1,96 @@
+import tasks
+import server/scenarios { move_clock }
+import ./scene { admin, is_refused_by, shared_plate, with_server }
+
+with scenarios
+
+test "a release has only one owner's tools, even if they share a plate" {
+  with_server(() => {
+    shop = shared_plate()
+    expect shop.ashok.request([shop.plate, shop.drum_pattern]).status() == 404
+    expect shop.keeper.request([shop.plate, shop.drum_pattern]).text_at("code") == "several_owners"
+
+    release = shop.keeper.request([shop.impeller_pattern, shop.plate])
+    expect release.int_at("owner_id") == shop.ashok.owner_id
+    expect release.json_at("tool_ids") == "[1,2]" and release.text_at("action") == "return"
+    expect is_refused_by("owns_the_tool", "insert into release_tool values (1, 3, 2)")
+    expect is_refused_by("owns_the_release", "insert into release_tool values (1, 3, 3)")
+  })
+}
+
+test "a customer can't see or touch another's release" {
+  with_server(() => {
+    shop = shared_plate()
+    id = shop.ashok.request([shop.plate]).int_at("id")
+    expect shop.ashok.client.get("/releases?status=requested").int_at("items.0.id") == id
+    expect shop.bharat.client.get("/releases?owner_id=2").int_at("items.size") == 0
+    expect shop.bharat.client.get("/releases/{id}").status() == 404
+    expect shop.bharat.approve(id).status() == 404 and shop.bharat.cancel(id).status() == 404
+  })
+}
+
+test "only the owner approves, and a manager does for the foundry" {
+  with_server(() => {
+    shop = shared_plate()
+    id = shop.keeper.request([shop.plate]).int_at("id")
+    expect shop.keeper.approve(id).status() == 403
+    expect admin().post("/releases/{id}/approve", "").status() == 403
+    expect is_refused_by(
+      "approved_by_owner",
+      "update release set status = 'approved', approved_by = 1, approved_at = now()",
+    )
+
+    expect shop.ashok.approve(id).int_at("approved_by") == shop.ashok.account_id
+    expect shop.ashok.approve(id).text_at("code") == "already_approved"
+
+    // What was approved can't be changed.
+    expect is_refused_by("tools_come_before_approval", "insert into release_tool values (1, 4, 2)")
+    expect is_refused_by("release_moves_forward", "update release set action = 'scrap'")
+
+    own = shop.keeper.request([shop.keeper.add_plate(shop.keeper, "F-1")], "scrap").int_at("id")
+    expect shop.keeper.approve(own).status() == 403
+    expect admin().post("/releases/{own}/approve", "").text_at("status") == "approved"
+  })
+}
+
+test "a tool is in one pending release at a time" {
+  with_server(() => {
+    shop = shared_plate()
+    replies = tasks.map_index(2, i => [shop.ashok, shop.keeper][i].request([shop.plate]))
+    expect replies.map(reply => reply.status()).sorted() == [201, 409]
+    id = shop.ashok.client.get("/releases").int_at("items.0.id")
+    _ = shop.ashok.approve(id)
+    expect shop.ashok.request([shop.core_box, shop.plate]).text_at("code") == "already_requested"
+
+    expect shop.ashok.cancel(id).text_at("status") == "canceled"
+    expect shop.ashok.cancel(id).status() == 409 and shop.ashok.approve(id).status() == 409
+    expect shop.ashok.request([shop.core_box, shop.plate]).status() == 201
+  })
+}
+
+test "a transfer, and nothing else, says who gets the tools" {
+  with_server(() => {
+    shop = shared_plate()
+    for (body, status) in [
+      (`{"action": "transfer", "tool_ids": [1]}`, 400),
+      (`{"action": "scrap", "tool_ids": [1], "recipient": "Chetan Castings"}`, 400),
+      (`{"action": "transfer", "tool_ids": [1], "recipient": "Chetan Castings"}`, 201),
+    ] {
+      expect shop.ashok.client.post("/releases", body).status() == status
+    }
+  })
+}
+
+test "a customer's account requests at most 200 releases a day" {
+  set_time_limit(120s)
+  with_server(() => {
+    shop = shared_plate()
+    for _ in 0..200 {
+      _ = shop.ashok.cancel(shop.ashok.request([shop.plate]).int_at("id"))
+    }
+
+    expect shop.ashok.request([shop.plate]).status() == 429
+    move_clock(25h)
+    expect shop.ashok.request([shop.plate]).status() == 201
+  })
+}
