@@ -15,7 +15,7 @@ import server/verbs
 
 // ## Callers
 // A handler's first parameter is a User, which is anyone with an account, a Staff, which is a
-// storekeeper or a manager, or a Manager.
+// storekeeper or a manager, a Storekeeper or a Manager.
 
 // In order of rank, since the library knows a role by its number.
 pub type Role = customer | storekeeper | manager
@@ -46,10 +46,24 @@ pub check User { pub person: Person }
 
 pub User is verbs.Caller<Text> {
   checks = ["account"]
-  fn admit(take by: SignedIn<Text>, _given: (), edit tx: Tx) -> User {
-    id = by.id.to_int() else panic("sign_in gives an account's number")
-    User { person: row.required(tx.find<Person>(Accounts.rows(), id)) }
+  fn admit(take by: SignedIn<Text>, _given: (), edit tx: Tx) -> User { find_user(edit tx, by.id) }
+}
+
+// A manager isn't one, so no account can both approve a release and complete it.
+pub check Storekeeper { pub user: User, pub staff: Staff<Text> }
+
+pub Storekeeper is verbs.Caller<Text> {
+  checks = ["storekeeper"]
+  fn admit(take by: Staff<Text>, _given: (), edit tx: Tx) -> Storekeeper {
+    user = find_user(edit tx, by.id)
+    if user.person.role != :storekeeper { fail error.forbidden("Only a storekeeper does that.") }
+    Storekeeper { user, staff: by }
   }
+}
+
+fn find_user(edit tx: Tx, account_id: Str) -> User {
+  id = account_id.to_int() else panic("sign_in gives an account's number")
+  User { person: row.required(tx.find<Person>(Accounts.rows(), id)) }
 }
 
 // The migrations add this owner, and this account, which is a manager.

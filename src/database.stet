@@ -194,5 +194,26 @@ pub Migrations is db.Schema {
       "exists (select 1 from release where release.id = new.release_id and status = 'requested')",
     ),
     db_rules.on_update("listed_tools_are_fixed", "release_tool", "false"),
+    db.step(
+      "complete_releases",
+      """
+        alter table release add plan jsonb,
+          add constraint completed_has_plan check ((status = 'completed') = (plan is not null));
+        alter table tool add release_id bigint,
+          add constraint listed_in_release foreign key (release_id, id) references release_tool;
+        create index tool_by_release on tool (release_id)
+        """,
+    ),
+    db_rules.always(
+      "left_by_release",
+      "tool",
+      """
+        status = 'stored' and release_id is null or status <> 'stored' and exists (
+          select 1 from release join account on account.id = release.closed_by
+          where release.id = tool.release_id and release.status = 'completed'
+            and account.role = 'storekeeper')
+        """,
+    ),
+    db_rules.on_update("stays_gone", "tool", "old.status = 'stored'"),
   ]
 }

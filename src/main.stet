@@ -11,6 +11,7 @@ import server/http
 import ./access { Role }
 import ./accounts
 import ./database
+import ./dispatch
 import ./mounts
 import ./orders
 import ./owners
@@ -30,6 +31,7 @@ fn add_routes(edit router: http.Router<Text>) {
   orders.add_routes(edit router)
   plans.add_routes(edit router)
   releases.add_routes(edit router)
+  dispatch.add_routes(edit router)
   router.health("/healthz", () => true)
 }
 

@@ -116,6 +116,8 @@ pub data Plan {
   held: List<Id<Tools>>,
 }
 
+pub Plan is Json { is_saved = true }  // A completed release keeps its plan.
+
 pub fn Survey.plan(self, tools: [Id<Tools>]) -> Plan {
   (leaving, free) = (Set.of(tools), @free_tools(tools))
   Plan {

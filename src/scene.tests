@@ -90,6 +90,17 @@ pub fn Party.approve(self, release: Int) -> Reply {
 
 pub fn Party.cancel(self, release: Int) -> Reply { @client.post("/releases/{release}/cancel", "") }
 
+pub fn Party.approved_release(self, tools: [Int]) -> Int {
+  @approve(@request(tools).int_at("id")).int_at("id")
+}
+
+pub fn Party.complete(self, release: Int, unmounted: [Int] = []) -> Reply {
+  body = json.object().put("unmounted_pattern_ids", unmounted).finish()
+  @client.post("/releases/{release}/complete", body)
+}
+
+pub fn Party.status_of(self, tool: Int) -> Text { @client.get("/tools/{tool}").text_at("status") }
+
 pub data Shop {
   keeper: Party,
   ashok: Party,

@@ -6,7 +6,7 @@ import server/db { Page, Tx }
 import server/http { Created, Staff }
 import server/row_ids { Id }
 import server/verbs { Verbs }
-import ./access { Owners, Tools, User }
+import ./access { Owners, Releases, Tools, User }
 import ./inputs { Name, Paging }
 
 pub fn add_routes(edit router: http.Router<Text>) {
@@ -33,6 +33,7 @@ pub data Tool is Json, Row {
   positions: Int?,  // Only a plate has these.
   is_loose: Bool,   // Whether it's a pattern that can be molded without a plate.
   status: Status,
+  release_id: Id<Releases>?,  // the release that it left by
 }
 
 data Filter is http.Query { owner_id: Id<Owners>?, status: Status?, tag: Name? }

@@ -1,0 +1,86 @@
+// Decides whether a release may be completed. Tools only leave the store with a Clearance, and only
+// this module can make one.
+import server/row_ids { Id }
+import ./access { Person, Tools }
+import ./planning { Survey, keeps_orders_supplied }
+import ./releases { Release }
+import ./tools { Tool }
+
+pub type Clearance {
+  pub readonly release: Release,
+  pub readonly keeper: Person,
+  pub readonly tools: List<Tool>,
+  pub readonly leaving: Set<Id<Tools>>,
+  pub readonly survey: Survey,
+  unmounted: Set<Id<Tools>>,  // the patterns that the storekeeper has taken off their plates
+}
+  claim @release.status == :approved and @keeper.role == :storekeeper
+  // What leaves was approved, is the approving owner's, and hasn't left before.
+  claim every id in @leaving {
+    @release.tool_ids.has(id) and any tool in @tools {
+      tool.id == id and tool.owner_id == @release.owner_id and tool.status == :stored
+    }
+  }
+  claim keeps_orders_supplied(@survey.dependents, @leaving)
+  // Nothing else goes out of the gate by being fixed to something that does.
+  claim every mount in @survey.mounts {
+    @unmounted.has(mount.pattern.id)
+      or @leaving.has(mount.pattern.id) == @leaving.has(mount.plate.id)
+  }
+
+pub type Refusal = not_storekeeper | not_approved | wrong_tools | held_by_order | unmounting_differs
+
+spec fn is_unmounted_as_planned(
+  survey: Survey,
+  leaving: Set<Id<Tools>>,
+  unmounted: Set<Id<Tools>>,
+) -> Bool {
+  (every mount in survey.mounts {
+    if leaving.has(mount.pattern.id) != leaving.has(mount.plate.id) {
+      unmounted.has(mount.pattern.id)
+    }
+  })
+    and every id in unmounted {
+      any mount in survey.mounts {
+        mount.pattern.id == id and leaving.has(id) != leaving.has(mount.plate.id)
+      }
+    }
+}
+
+// `tools` are the release's, and `survey` is of what they touch, both as they are now.
+pub fn clear(
+  release: Release,
+  keeper: Person,
+  tools: [Tool],
+  survey: Survey,
+  unmounted: Set<Id<Tools>>,
+) -> Clearance {
+  // A release that keeps the rules is never refused, and all of its tools leave.
+  claim if keeper.role == :storekeeper
+      and release.status == :approved
+      and tools.map(tool => tool.id) == release.tool_ids
+      and tools.all(tool => tool.owner_id == release.owner_id and tool.status == :stored)
+      and keeps_orders_supplied(survey.dependents, Set.of(release.tool_ids))
+      and is_unmounted_as_planned(survey, Set.of(release.tool_ids), unmounted) {
+    succeeds
+  }
+
+  claim if succeeds { result.leaving == Set.of(release.tool_ids) }
+  claim if succeeds { result.release == release and result.survey == survey }
+
+  if keeper.role != :storekeeper { fail Refusal.not_storekeeper }
+  if release.status != :approved { fail Refusal.not_approved }
+  if tools.map(tool => tool.id) != release.tool_ids
+      or tools.any(tool => tool.owner_id != release.owner_id or tool.status != :stored) {
+    fail Refusal.wrong_tools
+  }
+
+  leaving = Set.of(release.tool_ids)
+  if not survey.stranded(leaving).is_empty() { fail Refusal.held_by_order }
+
+  // A pattern may have been mounted or moved since the storekeeper read the plan.
+  planned = Set.of(survey.to_unmount(leaving).map(mount => mount.pattern.id))
+  if unmounted != planned { fail Refusal.unmounting_differs }
+
+  Clearance { release, keeper, tools, leaving, survey, unmounted }
+}

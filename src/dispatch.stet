@@ -1,0 +1,96 @@
+// A release's plan, and the storekeeper's completion of it.
+import error
+import json { Json }
+import server/db { Tx }
+import server/http { Staff }
+import server/row
+import server/row_ids { Id }
+import server/verbs { Verbs }
+import ./access { Releases, Storekeeper, Tools, User }
+import ./clearance { Clearance, Refusal }
+import ./planning { Plan }
+import ./plans { PlanView }
+import ./releases { Action, Release }
+import ./survey
+import ./tools
+
+pub fn add_routes(edit router: http.Router<Text>) {
+  router.with(plans.large_plan, group => {
+    group.query("GET /releases/:id/plan", show_plan)
+    group.change("POST /releases/:id/complete", complete)
+  })
+}
+
+// A pending release is planned afresh. A completed one shows the plan that was carried out.
+fn show_plan(user: User, edit tx: Tx, id: Id<Releases>) -> PlanView {
+  release = releases.find(edit tx, user, id)
+  plan = match release.status {
+    :requested | :approved => survey.around(edit tx, release.tool_ids).plan(release.tool_ids)
+    :completed => row.required(
+      tx.one<json.AsText<Plan>>(
+        "select plan from {access.own_releases(user)} where id = {id} and plan is not null"
+      )
+    ).value
+    :canceled => fail releases.wrong_status(release.status)
+  }
+
+  plans.view(plan, user.person)
+}
+
+data Completion is Json { unmounted_pattern_ids: List<Id<Tools>> = [] }
+
+fn complete(keeper: Storekeeper, edit tx: Tx, id: Id<Releases>, done: Completion) -> Release {
+  release = releases.find(edit tx, keeper.user, id)
+  if release.status != :approved { fail releases.wrong_status(release.status) }
+
+  listed = tools.find_stored(edit tx, access.visible_tools(keeper.user), release.tool_ids)
+  around = survey.around(edit tx, release.tool_ids)
+  unmounted = Set.of(done.unmounted_pattern_ids)
+  cleared = clearance.clear(release, keeper.user.person, listed, around, unmounted) catch refusal {
+    fail explain(refusal)
+  }
+
+  carry_out(edit tx, keeper, cleared)
+  releases.find(edit tx, keeper.user, id)
+}
+
+fn explain(refusal: Refusal) -> error.Error {
+  match refusal {
+    :held_by_order => error.conflict(
+      "An open order needs some of these tools, and has no complete alternative set.",
+      code: "held_by_order",
+    )
+    :unmounting_differs => error.conflict(
+      "The unmounted patterns aren't those that the release's plan now lists.",
+      code: "unmounting_differs",
+    )
+    :not_storekeeper | :not_approved | :wrong_tools => panic("`complete` has ruled this out")
+  }
+}
+
+table status_after(action: Action) -> tools.Status {
+  :give_back => :returned
+  :transfer  => :transferred
+  :scrap     => :scrapped
+}
+
+fn carry_out(edit tx: Tx, keeper: Storekeeper, cleared: Clearance) {
+  (release, leaving) = (cleared.release, cleared.leaving.keys())
+
+  // A pattern that leaves on its plate drops out of the register too.
+  tx.execute("""
+    delete from {access.mounts_for_staff(keeper.staff)}
+    where pattern_id = any({leaving}) or plate_id = any({leaving})
+    """)
+  tx.execute("""
+    update {access.tools_for_staff(keeper.staff)}
+    set status = {status_after(release.action)}, release_id = {release.id} where id = any({leaving})
+    """)
+
+  plan = json.AsText(cleared.survey.plan(release.tool_ids))
+  tx.must_change("""
+    update {access.own_releases(keeper.user)}
+    set status = 'completed', closed_by = {cleared.keeper.id}, closed_at = now(), plan = {plan}
+    where id = {release.id}
+    """)
+}

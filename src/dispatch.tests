@@ -1,0 +1,97 @@
+import server/scenarios
+import ./scene { admin, is_refused_by, shared_plate, with_server }
+
+with scenarios
+
+test "a recalled plate leaves with its owner's pattern, and the other owner's stays" {
+  with_server(() => {
+    shop = shared_plate()
+    id = shop.ashok.approved_release([shop.plate, shop.impeller_pattern])
+    planned = shop.keeper.client.get("/releases/{id}/plan").body
+    expect shop.keeper.complete(id, [shop.drum_pattern]).text_at("status") == "completed"
+
+    expect shop.ashok.status_of(shop.plate) == "returned"
+    expect shop.ashok.status_of(shop.impeller_pattern) == "returned"
+    expect shop.ashok.status_of(shop.core_box) == "stored"
+    expect shop.bharat.status_of(shop.drum_pattern) == "stored"
+    expect shop.keeper.client.get("/mounts").int_at("items.size") == 0
+    expect not shop.ashok.can_make(shop.impeller) and not shop.bharat.can_make(shop.drum)
+
+    // The drum only needs another plate, and the plan that was carried out is kept.
+    _ = shop.keeper.mount(shop.drum_pattern, shop.keeper.add_plate(shop.keeper, "F-1"), 1)
+    expect shop.bharat.can_make(shop.drum)
+    expect shop.keeper.client.get("/releases/{id}/plan").body == planned
+    expect not shop.ashok.client.get("/releases/{id}/plan").contains("drum")
+    expect shop.bharat.client.get("/releases/{id}/plan").status() == 404
+  })
+}
+
+test "only a storekeeper completes a release, only once it's approved, and only once" {
+  with_server(() => {
+    shop = shared_plate()
+    id = shop.ashok.request([shop.core_box], "scrap").int_at("id")
+    expect shop.keeper.complete(id).text_at("code") == "not_approved"
+    _ = shop.ashok.approve(id)
+    expect shop.ashok.complete(id).status() == 403
+    expect admin().post("/releases/{id}/complete", `{}`).status() == 403
+    expect is_refused_by("left_by_release", "update tool set status = 'scrapped' where id = 4")
+    expect is_refused_by(
+      "left_by_release",
+      "update tool set status = 'scrapped', release_id = 1 where id = 4",
+    )
+
+    expect shop.keeper.complete(id).int_at("closed_by") == shop.keeper.account_id
+    expect shop.ashok.status_of(shop.core_box) == "scrapped"
+    expect shop.keeper.complete(id).text_at("code") == "already_completed"
+    expect shop.ashok.cancel(id).text_at("code") == "already_completed"
+    expect shop.ashok.request([shop.core_box]).text_at("code") == "tool_gone"
+    expect is_refused_by(
+      "stays_gone",
+      "update tool set status = 'stored', release_id = null where id = 4",
+    )
+  })
+}
+
+test "a withdrawn approval stops the release" {
+  with_server(() => {
+    shop = shared_plate()
+    id = shop.ashok.approved_release([shop.core_box])
+    _ = shop.ashok.cancel(id)
+    expect shop.keeper.complete(id).text_at("code") == "canceled"
+    expect shop.ashok.status_of(shop.core_box) == "stored"
+  })
+}
+
+test "an order holds tooling until it closes or has a complete alternative" {
+  with_server(() => {
+    shop = shared_plate()
+    id = shop.ashok.approved_release([shop.core_box])
+    order = shop.keeper.order(shop.impeller).int_at("id")
+    _ = shop.keeper.order(shop.drum)
+
+    spare_box = shop.keeper.add_tool(shop.bharat, "core_box", "B-box")
+    spare_pattern = shop.keeper.add_tool(shop.bharat, "pattern", "B-spare")
+    _ = shop.keeper.add_set(shop.drum, [spare_pattern, spare_box])
+    expect shop.keeper.complete(id).text_at("code") == "held_by_order"
+    _ = shop.keeper.close(order)
+    expect shop.keeper.complete(id).text_at("code") == "held_by_order"
+    _ = shop.keeper.mount(spare_pattern, shop.plate, 3)
+    expect shop.keeper.complete(id).status() == 200
+    expect shop.bharat.can_make(shop.drum) and shop.keeper.order(shop.impeller).status() == 409
+  })
+}
+
+test "a pattern that's mounted after the plan was read doesn't leave on the plate" {
+  with_server(() => {
+    shop = shared_plate()
+    id = shop.ashok.approved_release([shop.plate, shop.impeller_pattern])
+    late = shop.keeper.add_tool(shop.bharat, "pattern", "B-late")
+    _ = shop.keeper.mount(late, shop.plate, 3)
+
+    expect shop.keeper.complete(id, [shop.drum_pattern]).text_at("code") == "unmounting_differs"
+    expect shop.keeper.complete(id, [shop.drum_pattern, late, shop.impeller_pattern]).status()
+      == 409
+    expect shop.keeper.complete(id, [late, shop.drum_pattern]).status() == 200
+    expect shop.keeper.mount(late, shop.plate, 3).text_at("code") == "tool_gone"
+  })
+}
