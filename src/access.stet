@@ -219,7 +219,7 @@ pub type Releases {}
 
 Releases is tables.Shared {
   name = "release"
-  fixed = ["owner_id", "action", "recipient"]
+  fixed = ["owner_id", "action", "recipient", "buyer_id"]
 }
 
 pub Releases is row_ids.Table {

@@ -215,5 +215,18 @@ pub Migrations is db.Schema {
         """,
     ),
     db_rules.on_update("stays_gone", "tool", "old.status = 'stored'"),
+    db.step(
+      "add_buyer",
+      """
+        alter table release add buyer_id bigint references owner check (buyer_id <> owner_id),
+          add constraint transfer_has_destination
+            check (num_nonnulls(recipient, buyer_id) = (action = 'transfer')::int)
+        """,
+    ),
+    db_rules.on_update(
+      "buyer_is_fixed",
+      "release",
+      "new.buyer_id is not distinct from old.buyer_id",
+    ),
   ]
 }

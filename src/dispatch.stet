@@ -11,6 +11,7 @@ import ./clearance { Clearance, Refusal }
 import ./planning { Plan }
 import ./plans { PlanView }
 import ./releases { Action, Release }
+import ./sales
 import ./survey
 import ./tools
 
@@ -86,6 +87,9 @@ fn carry_out(edit tx: Tx, keeper: Storekeeper, cleared: Clearance) {
     update {access.tools_for_staff(keeper.staff)}
     set status = {status_after(release.action)}, release_id = {release.id} where id = any({leaving})
     """)
+  if release.buyer_id is some(buyer_id) {
+    sales.hand_to_buyer(edit tx, keeper.staff, cleared, buyer_id)
+  }
 
   plan = json.AsText(cleared.survey.plan(release.tool_ids))
   tx.must_change("""

@@ -17,7 +17,7 @@ pub fn add_routes(edit router: http.Router<Text>) {
   router.change("DELETE /mounts/:pattern_id", unmount)
 }
 
-data Mount is Json, Row { pattern_id: Id<Tools>, plate_id: Id<Tools>, position: Int }
+pub data Mount is Json, Row { pattern_id: Id<Tools>, plate_id: Id<Tools>, position: Int }
 data Filter is http.Query { pattern_id: Id<Tools>?, plate_id: Id<Tools>? }
 
 fn list_mounts(staff: Staff<Text>, edit tx: Tx, filter: Filter, paging: Paging) -> Page<Mount> {

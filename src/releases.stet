@@ -32,7 +32,8 @@ pub data Release is Json, Row {
   id: Id<Releases>,
   owner_id: Id<Owners>,
   action: Action,
-  recipient: Text?,
+  recipient: Text?,       // A transfer goes to this outsider,
+  buyer_id: Id<Owners>?,  // or else to this owner, and stays in the store.
   tool_ids: List<Id<Tools>>,
   status: Status,
   requested_by: Id<Accounts>,
@@ -68,14 +69,21 @@ fn list_releases(user: User, edit tx: Tx, filter: Filter, paging: Paging) -> Pag
   tx.page<Release>(rows, "id", paging.page())
 }
 
-data NewRelease is Json { action: Action, tool_ids: ToolIds, recipient: Name? }
+data NewRelease is Json {
+  action: Action,
+  tool_ids: ToolIds,
+  recipient: Name?,
+  buyer_id: Id<Owners>?,
+}
+
 data ReleaseTool is Row { release_id: Id<Releases>, tool_id: Id<Tools>, owner_id: Id<Owners> }
 
 // It's accepted even if an open order holds the tools, and can be completed once that has closed.
 fn request_release(user: User, edit tx: Tx, new: NewRelease) -> Created<Release> {
+  destinations = [new.recipient is not none, new.buyer_id is not none].count(is_given => is_given)
   error.check(
-    (new.action == :transfer) == (new.recipient is not none),
-    "A transfer needs a recipient, and no other release has one.",
+    destinations == if new.action == :transfer { 1 } else { 0 },
+    "A transfer needs either a recipient or a buyer_id, and no other release has one.",
   )
 
   listed = tools.find_stored(edit tx, access.visible_tools(user), new.tool_ids)
@@ -84,11 +92,17 @@ fn request_release(user: User, edit tx: Tx, new: NewRelease) -> Created<Release>
     fail error.conflict("A release has only one owner's tools.", code: "several_owners")
   }
 
+  if new.buyer_id is some(buyer_id) {
+    error.check(buyer_id != owner_id, "The buyer owns these tools already.")
+    access.check_owner_exists(edit tx, buyer_id)
+  }
+
   check_not_pending(edit tx, user, new.tool_ids)
   check_quota(edit tx, user)
   id = row.required(tx.execute_one<Id<Releases>>("""
-    insert into {access.own_releases(user)} (owner_id, action, recipient, requested_by)
-    values ({owner_id}, {new.action}, {new.recipient}, {user.person.id}) returning id
+    insert into {access.own_releases(user)} (owner_id, action, recipient, buyer_id, requested_by)
+    values ({owner_id}, {new.action}, {new.recipient}, {new.buyer_id}, {user.person.id})
+    returning id
     """))
   _ = tx.insert_all(
     access.own_release_tools(user),

@@ -84,6 +84,11 @@ pub fn Party.request(self, tools: [Int], action: Str = "return") -> Reply {
   @client.post("/releases", json.object().put("action", action).put("tool_ids", tools).finish())
 }
 
+pub fn Party.sell(self, tools: [Int], buyer_id: Int) -> Reply {
+  body = json.object().put("action", "transfer").put("tool_ids", tools).put("buyer_id", buyer_id)
+  @client.post("/releases", body.finish())
+}
+
 pub fn Party.approve(self, release: Int) -> Reply {
   @client.post("/releases/{release}/approve", "")
 }
