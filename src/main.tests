@@ -1,0 +1,160 @@
+// Tests of the whole server: callers who act at once, faults, and what one customer can learn of
+// another.
+import json
+import tasks
+import server/access_test { Customer }
+import server/request_search
+import server/scenarios { kill, start }
+import server/two_worlds
+import ./scene {
+  Party, add_account, add_customer, add_storekeeper, admin, shared_plate, with_server,
+}
+
+with scenarios
+
+test "of an order and a release that come at once, one is refused" {
+  set_time_limit(120s)
+  with_server(() => {
+    shop = shared_plate()
+    id = shop.ashok.approved_release([shop.core_box])
+    (completed, ordered) = simulate(only: [], () => {
+      tasks.all(
+        () => shop.keeper.complete(id).status(),
+        () => shop.keeper.order(shop.drum).status(),
+      )
+    })
+
+    expect (completed, ordered) == (200, 409) or (completed, ordered) == (409, 201)
+    expect shop.bharat.can_make(shop.drum) == (ordered == 201)
+  })
+}
+
+test "two releases can't each count on the other's tools as the alternative" {
+  set_time_limit(120s)
+  with_server(() => {
+    shop = shared_plate()
+    spare = shop.keeper.add_tool(shop.bharat, "core_box", "B-box")
+    _ = shop.keeper.add_set(shop.drum, [shop.drum_pattern, spare])
+    _ = shop.keeper.order(shop.drum)
+    ids = [shop.ashok.approved_release([shop.core_box]), shop.bharat.approved_release([spare])]
+
+    statuses = simulate(only: [], () => {
+      tasks.map_index(2, i => shop.keeper.complete(ids[i]).status())
+    })
+
+    expect statuses.sorted() == [200, 409] and shop.bharat.can_make(shop.drum)
+  })
+}
+
+test "a release that's canceled as it's completed ends just one way" {
+  set_time_limit(120s)
+  with_server(() => {
+    shop = shared_plate()
+    id = shop.ashok.approved_release([shop.core_box])
+    (completed, canceled) = simulate(only: [], () => {
+      tasks.all(() => shop.keeper.complete(id).status(), () => shop.ashok.cancel(id).status())
+    })
+
+    expect [completed, canceled].sorted() == [200, 409]
+    expect shop.ashok.status_of(shop.core_box)
+      == if canceled == 200 { "stored" } else { "returned" }
+  })
+}
+
+test "a sale that's retried after a fault is made whole, and once" {
+  set_time_limit(5m)
+  with_server(() => {
+    shop = shared_plate()
+    id = shop.ashok.sell([shop.plate, shop.impeller_pattern], shop.bharat.owner_id).int_at("id")
+    _ = shop.ashok.approve(id)
+    keeper = Party { ..shop.keeper, client: shop.keeper.client.with_header("idempotency-key", "k") }
+
+    _ = simulate(() => keeper.complete(id, [shop.drum_pattern]))
+    kill()
+    start([])
+    expect keeper.complete(id, [shop.drum_pattern]).status() == 200
+    expect shop.bharat.client.get("/tools").int_at("items.size") == 3
+    expect shop.keeper.client.get("/mounts").int_at("items.size") == 1
+  })
+}
+
+test "Ashok can't tell which products Bharat makes with his plate and core box" {
+  set_time_limit(5m)
+  two_worlds.run(with_server, worlds => {
+    shop = shared_plate()
+    _ = shop.ashok.approved_release([shop.plate, shop.core_box])
+    _ = worlds.secretly(owner: shop.bharat.client, outsiders: [shop.ashok.client], () => {
+      flywheel = shop.keeper.add_product(shop.bharat, "Flywheel")
+      shop.keeper.client.post("/products/{flywheel}/sets", `{"tool_ids": [3, 4]}`)
+    })
+
+    worlds.also_get(["/plan?tool_id={shop.plate}&tool_id={shop.core_box}"])
+  })
+}
+
+fn use_each_route(customer: Party, keeper: Party, name: Str) {
+  plate = keeper.add_plate(customer, "{name} plate")
+  pattern = keeper.add_tool(customer, "pattern", "{name} pattern")
+  boxes = [1, 2, 3, 4].map(n => keeper.add_tool(customer, "core_box", "{name} box {n}"))
+  product = keeper.add_product(customer, "{name} hub")
+  _ = keeper.mount(pattern, plate, 2)
+  _ = keeper.client.delete("/mounts/{pattern}")
+  _ = keeper.mount(pattern, plate, 1)
+  _ = keeper.add_set(product, [pattern, boxes[0]])
+  _ = keeper.add_set(product, [pattern, boxes[1]])
+  _ = keeper.close(keeper.order(product).int_at("id"))
+  _ = keeper.order(product)
+  _ = customer.preview([plate])
+  _ = keeper.complete(customer.approved_release([boxes[0]]))
+  _ = customer.request([plate])
+  _ = customer.cancel(customer.request([boxes[2]]).int_at("id"))
+  _ = customer.approved_release([boxes[3]])
+}
+
+// The access test only tries the fields and cases that it has seen.
+fn send_other_fields(customer: Party, keeper: Party, name: Str) {
+  _ = add_account("Manager", "manager", 1)
+  loose = json.object()
+    .put("owner_id", customer.owner_id)
+    .put("kind", "pattern")
+    .put("tag", "{name} loose")
+    .put("name", "{name} loose")
+    .put("is_loose", true)
+  patterns = [
+    keeper.client.post("/tools", loose.finish()).int_at("id"),
+    keeper.add_tool(customer, "pattern", "{name} spare"),
+  ]
+
+  plate = keeper.add_plate(customer, "{name} old plate")
+  _ = keeper.mount(patterns[0], plate, 1)
+  _ = keeper.mount(patterns[1], plate, 2)
+  _ = keeper.complete(customer.approved_release([plate]), patterns)
+  _ = customer.sell([keeper.add_tool(customer, "other", "{name} gauge")], 1)
+  to_outsider = json.object().put("action", "transfer").put("tool_ids", patterns)
+  _ = customer.client.post("/releases", to_outsider.put("recipient", "{name} Exports").finish())
+}
+
+fn set_up_customer(name: Str, sends_all_fields: Bool) -> Customer {
+  (customer, keeper) = (add_customer(name), add_storekeeper())
+  use_each_route(customer, keeper, name)
+  if sends_all_fields { send_other_fields(customer, keeper, name) }
+  Customer {
+    people: [customer.client],
+    staff: [admin(), keeper.client],
+    staff_only: [
+      "/accounts/*", "/mounts/*", "/sets/*", "POST /owners", "POST /tools", "POST /products/*",
+      "POST /orders/*", "/releases/:id/complete",
+    ],
+  }
+}
+
+// This finds each route by itself, including any that are added later.
+test "each route keeps customers apart" {
+  set_time_limit(10m)
+  access_test.run(with_server, x => set_up_customer(x, true))
+}
+
+test "no run of requests breaks a rule of the database or gets a 500" (seed: request_search.Seed) {
+  set_time_limit(10m)
+  request_search.run(with_server, seed, x => set_up_customer(x, false), requests: 250)
+}
