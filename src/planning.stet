@@ -119,6 +119,14 @@ pub data Plan {
 pub Plan is Json { is_saved = true }  // A completed release keeps its plan.
 
 pub fn Survey.plan(self, tools: [Id<Tools>]) -> Plan {
+  claim result.unmount == @to_unmount(Set.of(tools))
+  claim result.lost == @lost(Set.of(tools)).map(dependent => dependent.product)
+  claim result.blocking.is_empty() == keeps_orders_supplied(@dependents, Set.of(tools))
+  claim every tool in tools {
+    result.free.has(tool) == @free_tools(tools).has(tool)
+      and result.held.has(tool) != result.free.has(tool)
+  }
+
   (leaving, free) = (Set.of(tools), @free_tools(tools))
   Plan {
     unmount: @to_unmount(leaving),
