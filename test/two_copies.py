@@ -1,0 +1,54 @@
+#!/usr/bin/env python3
+"""Races requests through two copies of the server that share one database."""
+from concurrent.futures import ThreadPoolExecutor
+
+from served import PORT, add_account, admin, server
+
+ROUNDS = 25
+
+
+def race(keeper, first, second):
+    """Sends one request to each copy at once, and returns their statuses."""
+    with ThreadPoolExecutor(2) as pool:
+        sent = [pool.submit(keeper.at(PORT + i).send, *request) for i, request in enumerate([first, second])]
+        return [reply.result()[0] for reply in sent]
+
+
+with server(PORT), server(PORT + 1):
+    owner_id = admin.add("/owners", name="Ashok")
+    ashok, keeper = add_account("customer", owner_id), add_account("storekeeper")
+
+    def add_tool(kind, tag, **more):
+        return keeper.add("/tools", owner_id=owner_id, kind=kind, tag=tag, name=tag, **more)
+
+    def add_product(name, boxes):
+        product = keeper.add("/products", customer_id=owner_id, name=name)
+        for box in boxes:
+            keeper.add(f"/products/{product}/sets", tool_ids=[box])
+        return product
+
+    def completion(tool):
+        release = ashok.add("/releases", action="return", tool_ids=[tool])
+        ashok.post(f"/releases/{release}/approve")
+        return "POST", f"/releases/{release}/complete", {}
+
+    for n in range(ROUNDS):
+        # Two patterns want one position.
+        place = {"plate_id": add_tool("plate", f"plate {n}", positions=1), "position": 1}
+        mounts = [("PUT", f"/mounts/{add_tool('pattern', f'{side} {n}')}", place) for side in "ab"]
+        statuses = race(keeper, *mounts)
+        assert sorted(statuses) == [200, 409], statuses
+
+        # An order comes as its only core box leaves.
+        box = add_tool("core_box", f"only {n}")
+        order = {"product_id": add_product(f"Hub {n}", [box]), "reference": "PO-1"}
+        statuses = race(keeper, completion(box), ("POST", "/orders", order))
+        assert statuses in ([200, 409], [409, 201]), statuses
+
+        # Two releases each count on the other's core box to stay.
+        boxes = [add_tool("core_box", f"{side} box {n}") for side in "ab"]
+        product = add_product(f"Drum {n}", boxes)
+        keeper.add("/orders", product_id=product, reference="PO-2")
+        statuses = race(keeper, *map(completion, boxes))
+        assert sorted(statuses) == [200, 409], statuses
+        assert ashok.get(f"/products/{product}/sets")["can_be_made"]
