@@ -15,11 +15,12 @@ import ./sales
 import ./survey
 import ./tools
 
+// A completion can list a pattern for each position of 500 plates.
+const large_completion = http.Options { ..plans.large_plan, max_body: 2_000_000 }
+
 pub fn add_routes(edit router: http.Router<Text>) {
-  router.with(plans.large_plan, group => {
-    group.query("GET /releases/:id/plan", show_plan)
-    group.change("POST /releases/:id/complete", complete)
-  })
+  router.with(plans.large_plan, group => group.query("GET /releases/:id/plan", show_plan))
+  router.with(large_completion, group => group.change("POST /releases/:id/complete", complete))
 }
 
 // A pending release is planned afresh. A completed one shows the plan that was carried out.

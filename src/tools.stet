@@ -7,7 +7,7 @@ import server/http { Created, Staff }
 import server/row_ids { Id }
 import server/verbs { Verbs }
 import ./access { Owners, Releases, Tools, User }
-import ./inputs { Name, Paging }
+import ./inputs { Name, Paging, Tag }
 
 pub fn add_routes(edit router: http.Router<Text>) {
   router.query("GET /tools", list_tools)
@@ -36,7 +36,7 @@ pub data Tool is Json, Row {
   release_id: Id<Releases>?,  // the release that it left by
 }
 
-data Filter is http.Query { owner_id: Id<Owners>?, status: Status?, tag: Name? }
+data Filter is http.Query { owner_id: Id<Owners>?, status: Status?, tag: Tag? }
 
 fn list_tools(user: User, edit tx: Tx, filter: Filter, paging: Paging) -> Page<Tool> {
   var rows = access.visible_tools(user)
@@ -55,7 +55,7 @@ pub type Position = Int where 1 <= it <= 100
 data NewTool is Json {
   owner_id: Id<Owners>,
   kind: Kind,
-  tag: Name,
+  tag: Tag,
   name: Name,
   positions: Position?,
   is_loose: Bool = false,

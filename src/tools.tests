@@ -38,3 +38,13 @@ test "only staff register a tool, and its details have to fit its kind" {
     }
   })
 }
+
+test "a tag has at most 50 characters" {
+  with_server(() => {
+    keeper = add_storekeeper()
+    for (size, status) in [(50, 201), (51, 400)] {
+      body = `{"owner_id": 1, "kind": "other", "name": "Gauge", "tag": "` + "प".repeat(size) + `"}`
+      expect keeper.client.post("/tools", body).status() == status
+    }
+  })
+}

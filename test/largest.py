@@ -1,0 +1,94 @@
+#!/usr/bin/env python3
+"""Sends the largest inputs that the limits allow, to a register that's as tangled as it can be."""
+import contextlib
+import os
+import subprocess
+import time
+
+from served import add_account, admin, server
+
+PLATES, POSITIONS, PRODUCTS, SETS, SET_SIZE = 500, 100, 5000, 50, 100
+PATTERNS = PLATES * POSITIONS
+TAG_SIZE = 50  # in Brahmi letters, which take four bytes each
+
+
+@contextlib.contextmanager
+def timed(what):
+    began = time.monotonic()
+    yield
+    print(f"{time.monotonic() - began:5.1f} s  {what}", flush=True)
+
+
+def fill(ashok_id, bharat_id):
+    """Fills Ashok's plates with Bharat's patterns. Over HTTP, that would take minutes."""
+    statements = f"""
+        insert into tool (owner_id, kind, tag, name, positions, is_loose)
+          select {ashok_id}, 'plate', lpad(n::text, {TAG_SIZE}, '𑀧'), 'Plate', {POSITIONS}, false
+          from generate_series(1, {PLATES}) n;
+        insert into tool (owner_id, kind, tag, name, is_loose)
+          select {bharat_id}, 'pattern', lpad(n::text, {TAG_SIZE}, '𑀲'), 'Pattern', false
+          from generate_series(1, {PATTERNS}) n;
+        insert into mount
+          select {PLATES} + 1 + n, 1 + n / {POSITIONS}, 1 + n % {POSITIONS}
+          from generate_series(0, {PATTERNS - 1}) n;
+        insert into product (customer_id, name)
+          select {bharat_id}, lpad(n::text, 200, 'ढ') from generate_series(1, {PRODUCTS}) n;
+        insert into tooling_set (product_id) select id from product order by id;
+        insert into set_tool select id, {PLATES} + id * {PATTERNS // PRODUCTS} from tooling_set;
+        insert into casting_order (product_id, reference) select id, 'PO' from product;
+        analyze tool, mount, product, tooling_set, set_tool, casting_order"""
+    psql(statements)
+
+
+def psql(statements):
+    subprocess.run(["psql", "-q", "-v", "ON_ERROR_STOP=1", "-c", statements, os.environ["DATABASE_URL"]], check=True)
+
+
+with server():
+    ashok_id, bharat_id = admin.add("/owners", name="अ" * 200), admin.add("/owners", name="Bharat")
+    ashok, bharat = add_account("customer", ashok_id), add_account("customer", bharat_id)
+    keeper = add_account("storekeeper")
+    with timed("fill the register"):
+        fill(ashok_id, bharat_id)
+    plates = list(range(1, PLATES + 1))
+    patterns = list(range(PLATES + 1, PLATES + PATTERNS + 1))
+
+    with timed("give a product all the sets that it can have"):
+        product = keeper.add("/products", customer_id=bharat_id, name="ड" * 200)
+        for n in range(SETS):
+            keeper.add(f"/products/{product}/sets", tool_ids=patterns[n::PLATES][:SET_SIZE])
+        assert keeper.send("POST", f"/products/{product}/sets", {"tool_ids": [1]})[0] == 409
+        assert len(bharat.get(f"/products/{product}/sets")["sets"]) == SETS
+
+    with timed("preview a release that open orders hold"):
+        plan = ashok.get("/plan?" + "&".join(f"tool_id={id}" for id in plates))
+        assert len(plan["unmount"]) == PATTERNS and plan["held_tool_ids"] == plates
+        assert plan["lost_products"] == []
+
+    release = ashok.add("/releases", action="return", tool_ids=plates)
+    ashok.post(f"/releases/{release}/approve")
+    completion = ("POST", f"/releases/{release}/complete", {"unmounted_pattern_ids": patterns})
+    with timed("refuse to complete it"):
+        status, reply = keeper.send(*completion)
+        assert status == 409 and "held_by_order" in str(reply), (status, reply)
+
+    psql("update casting_order set status = 'closed'")
+    with timed("complete it once the orders have closed"):
+        assert keeper.succeed(*completion)["status"] == "completed"
+
+    with timed("read the plan that was carried out"):
+        plan = keeper.get(f"/releases/{release}/plan")
+        assert [mount["pattern"]["id"] for mount in plan["unmount"]] == patterns
+        assert len(plan["lost_products"]) == PRODUCTS + 1
+
+    with timed("sell as many tools as a release holds"):
+        sold = patterns[:PLATES]
+        sale = bharat.add("/releases", action="transfer", tool_ids=sold, buyer_id=ashok_id)
+        bharat.post(f"/releases/{sale}/approve")
+        keeper.succeed("POST", f"/releases/{sale}/complete", {})
+
+    with timed("read a full page of each list"):
+        for path in ["/tools", "/products", "/orders"]:
+            assert len(bharat.get(path + "?limit=100")["items"]) == 100
+        assert keeper.get("/mounts")["items"] == []
+        assert len(keeper.get("/releases")["items"]) == 2
