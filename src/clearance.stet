@@ -66,7 +66,11 @@ pub fn clear(
   }
 
   claim if succeeds { result.leaving == Set.of(release.tool_ids) }
+
+  // So what a Clearance guarantees is true of what was passed in.
   claim if succeeds { result.release == release and result.survey == survey }
+  claim if succeeds { result.keeper == keeper and result.tools == tools }
+  claim if succeeds { is_unmounted_as_planned(survey, result.leaving, unmounted) }
 
   if keeper.role != :storekeeper { fail Refusal.not_storekeeper }
   if release.status != :approved { fail Refusal.not_approved }
