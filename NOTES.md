@@ -21,3 +21,40 @@ Each has the answer that the program gives today.
 4. A plate position holds at most one pattern, and a pattern is in at most one position.
 5. Customers never see each other's products.
 6. A plan lists exactly what must be unmounted, and which products can no longer be made.
+
+## Other rules
+**Tools and sets**
+- A tag is unique among the tools in the store. A tool that comes back is registered afresh.
+- A pattern is only usable while it's mounted, unless it was registered with `is_loose`.
+- A set doesn't name its patterns' plates. It needs whichever plates they're on now.
+- Unmounting a pattern or removing a set is refused if an open order would have no complete set.
+  Moving a pattern to a free position is always allowed.
+
+**Releases**
+- A tool is in at most one release that's requested or approved.
+- Staff can request or cancel a release for any owner.
+- A release that an order holds can still be requested and approved. It's completed whole or not at
+  all, so to take just the free tools, cancel it and request those.
+- If either of two tools could leave, but not both, the plan frees the one that's listed first. In
+  a release, that's the one with the lower id.
+- A pattern that leaves with its plate isn't unmounted.
+- A product that couldn't be made beforehand isn't listed as lost.
+- A completion is refused unless it lists exactly the patterns that the plan now says to unmount.
+- A completed release keeps the plan that was carried out. A canceled one has none.
+- Tools that are sold to a `buyer_id` get new ids and keep their tags. They're in no set, and a
+  pattern that's sold with its plate keeps its position. The buyer isn't asked, and sees the tools
+  but not the release.
+
+**Who sees what**
+- In a customer's plan, someone else's pattern or plate is `null`, and in its sets their tools are
+  only counted. Asking for someone else's tool, product, or release gets 404.
+- A customer can tell that its tool is held by an order, and which of its plate's positions are
+  taken, but not for whom or for what. Ids are given out in order, so gaps show how busy the
+  foundry is.
+- A manager issues every token, and so is trusted not to use a customer's.
+- An account has one token at a time. Revoking it doesn't undo what the account has approved.
+
+**Sizes**
+- A tag has up to 50 characters, and a name, a recipient or a reference up to 200.
+- A plate has up to 100 positions, a set 100 tools, a product 50 sets, and a release 500 tools.
+- A customer's account can request 200 releases in 24 hours.
