@@ -91,12 +91,18 @@ pub fn Survey.free_tools(self, tools: [Id<Tools>]) -> Set<Id<Tools>> {
 
   // No tool is held back unless an open order needs it.
   claim every tool in tools { result.has(tool) or is_needed(tool, @dependents, result) }
+  claim if not tools.is_empty() {
+    tools.all(tool => result.has(tool)) == keeps_orders_supplied(@dependents, Set.of(tools))
+  }
 
   // An order that can spare all of the tools can spare any of them.
   at_risk = @stranded(Set.of(tools))
   var free = Set<Id<Tools>>()
   for at, tool in tools {
     invariant every done in tools[..at] { free.has(done) or is_needed(done, @dependents, free) }
+    invariant if at_risk.is_empty() {
+      every done in tools[..at] { free.has(done) }
+    }
 
     var with_tool = copy free
     with_tool.add(tool)
@@ -121,11 +127,20 @@ pub Plan is Json { is_saved = true }  // A completed release keeps its plan.
 pub fn Survey.plan(self, tools: [Id<Tools>]) -> Plan {
   claim result.unmount == @to_unmount(Set.of(tools))
   claim result.lost == @lost(Set.of(tools)).map(dependent => dependent.product)
+  claim result.blocking == @stranded(Set.of(tools)).map(dependent => dependent.product)
   claim result.blocking.is_empty() == keeps_orders_supplied(@dependents, Set.of(tools))
+
+  // Each tool that was asked about is either free or held, and no other is listed.
   claim every tool in tools {
     result.free.has(tool) == @free_tools(tools).has(tool)
       and result.held.has(tool) != result.free.has(tool)
   }
+
+  claim every tool in result.free + result.held { tools.has(tool) }
+  claim result.free.size + result.held.size == tools.size
+
+  // An owner is told that a tool is held just when the release would be refused.
+  claim if not tools.is_empty() { result.held.is_empty() == result.blocking.is_empty() }
 
   (leaving, free) = (Set.of(tools), @free_tools(tools))
   Plan {

@@ -4,7 +4,7 @@ import server/db { Tx }
 import server/http
 import server/row_ids { Id }
 import server/verbs { Verbs }
-import ./access { Person, Tools, User }
+import ./access { Owners, Person, Tools, User }
 import ./planning { Label, Mount, Plan }
 import ./products { Product }
 import ./survey
@@ -37,6 +37,19 @@ pub data PlanView is Json {
   held_tool_ids: List<Id<Tools>>,
 }
 
+// Staff are shown everything, and a customer what it owns.
+spec fn is_entitled(viewer: Person, owner_id: Id<Owners>) -> Bool {
+  viewer.role is :storekeeper | :manager or viewer.owner_id == owner_id
+}
+
+spec fn shows_label(shown: Label?, label: Label, viewer: Person) -> Bool {
+  if is_entitled(viewer, label.owner_id) { shown == some(label) } else { shown is none }
+}
+
+spec fn products_for(viewer: Person, products: [Product]) -> [Product] {
+  products.filter(product => is_entitled(viewer, product.customer_id))
+}
+
 pub fn view(plan: Plan, viewer: Person) -> PlanView {
   // A customer is shown no other customer's product or tool.
   claim if viewer.role == :customer {
@@ -57,7 +70,16 @@ pub fn view(plan: Plan, viewer: Person) -> PlanView {
     if viewer.may_see(product.customer_id) { result.lost_products.has(product) }
   }
 
+  // Apart from what's hidden, the view is the plan, with nothing added, dropped or moved.
+  claim result.lost_products == products_for(viewer, plan.lost)
+  claim result.blocking_products == products_for(viewer, plan.blocking)
+  claim result.free_tool_ids == plan.free and result.held_tool_ids == plan.held
   claim result.unmount.size == plan.unmount.size
+  claim every at, shown in result.unmount {
+    shows_label(shown.pattern, plan.unmount[at].pattern, viewer)
+      and shows_label(shown.plate, plan.unmount[at].plate, viewer)
+      and shown.position == plan.unmount[at].position
+  }
 
   PlanView {
     unmount: plan.unmount.map(mount => view_mount(mount, viewer)),
@@ -74,4 +96,18 @@ fn view_mount(mount: Mount, viewer: Person) -> MountView {
     plate: if viewer.may_see(mount.plate.owner_id) { mount.plate } else { none },
     position: mount.position,
   }
+}
+
+// Other customers' products make no difference to the view of a plan, beyond the tools that their
+// orders hold. This also covers a field that's added later, such as a count.
+pub proof fn other_products_are_hidden(
+  plan: Plan,
+  lost: List<Product>,
+  blocking: List<Product>,
+  viewer: Person,
+) {
+  require products_for(viewer, lost) == products_for(viewer, plan.lost)
+  require products_for(viewer, blocking) == products_for(viewer, plan.blocking)
+
+  claim view(Plan { ..plan, lost, blocking }, viewer) == view(plan, viewer)
 }

@@ -10,7 +10,7 @@ import server/verbs { Verbs }
 import ./access { Person, Products, Sets, Tools, User }
 import ./products { Product }
 import ./survey
-import ./tooling { ToolingSet }
+import ./tooling { ToolingSet, stays_complete }
 import ./tools
 
 pub fn add_routes(edit router: http.Router<Text>) {
@@ -33,6 +33,14 @@ fn view_set(set: ToolingSet, viewer: Person) -> SetView {
   claim every id in result.tool_ids {
     any member in set.members { member.tool_id == id and viewer.may_see(member.owner_id) }
   }
+
+  // None of their own tools is left out, and the rest are counted.
+  claim every member in set.members {
+    if viewer.may_see(member.owner_id) { result.tool_ids.has(member.tool_id) }
+  }
+
+  claim result.other_tools == set.members.count(member => not viewer.may_see(member.owner_id))
+  claim result.id == set.id and result.is_complete == stays_complete(set, Set())
 
   visible = set.members.filter(member => viewer.may_see(member.owner_id))
   SetView {
