@@ -9,3 +9,6 @@ limits src/main.stet
   only src/access may use server/tables
   only src/survey may use src/access.whole_register
   nobody may use db.unchecked
+
+  // A survey has every customer's products. These modules' claims say what a caller is shown of it.
+  only src/dispatch, src/plans, src/sets may use src/survey.stet

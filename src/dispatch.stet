@@ -25,6 +25,22 @@ pub fn add_routes(edit router: http.Router<Text>) {
 
 // A pending release is planned afresh. A completed one shows the plan that was carried out.
 fn show_plan(user: User, edit tx: Tx, id: Id<Releases>) -> PlanView {
+  // Whatever the release's status, the reply is a plan as the caller may see it.
+  claim if succeeds {
+    any plans.view(_, viewer) returned shown { viewer == user.person and result == shown }
+  }
+
+  claim before plans.view(plan, _) {
+    any releases.find(_, _, asked) returned release {
+      asked == id
+        and if release.status != :completed {
+          any survey.around(_, surveyed) returned found {
+            surveyed == release.tool_ids and plan == found.plan(release.tool_ids)
+          }
+        }
+    }
+  }
+
   release = releases.find(edit tx, user, id)
   plan = match release.status {
     :requested | :approved => survey.around(edit tx, release.tool_ids).plan(release.tool_ids)
@@ -42,6 +58,17 @@ fn show_plan(user: User, edit tx: Tx, id: Id<Releases>) -> PlanView {
 data Completion is Json { unmounted_pattern_ids: List<Id<Tools>> = [] }
 
 fn complete(keeper: Storekeeper, edit tx: Tx, id: Id<Releases>, done: Completion) -> Release {
+  // The decision is made on the caller's own report, and on a survey of all of this release's
+  // tools.
+  claim before clearance.clear(release, person, _, around, unmounted) {
+    person == keeper.user.person
+      and unmounted == Set.of(done.unmounted_pattern_ids)
+      and (any releases.find(_, _, asked) returned found { asked == id and found == release })
+      and any survey.around(_, surveyed) returned found {
+        surveyed == release.tool_ids and found == around
+      }
+  }
+
   release = releases.find(edit tx, keeper.user, id)
   if release.status != :approved { fail releases.wrong_status(release.status) }
 

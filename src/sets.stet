@@ -52,6 +52,8 @@ fn view_set(set: ToolingSet, viewer: Person) -> SetView {
 }
 
 fn list_sets(user: User, edit tx: Tx, id: Id<Products>) -> Tooling {
+  claim before view_set(_, viewer) { viewer == user.person }
+
   product = error.found(tx.find<Product>(access.visible_products(user), id))
   by_product = survey.sets_of(edit tx, [product.id])
   sets = (by_product.get(product.id) else []).map(set => view_set(set, user.person))
