@@ -228,5 +228,20 @@ pub Migrations is db.Schema {
       "release",
       "new.buyer_id is not distinct from old.buyer_id",
     ),
+    db_rules.on_delete("listed_tools_stay_listed", "release_tool", "false"),
+    // With `left_by_release`, this makes a release happen whole or not at all.
+    db_rules.always(
+      "completed_tools_have_left",
+      "release_tool",
+      """
+        not exists (
+          select 1 from release, tool
+          where release.id = release_tool.release_id and tool.id = release_tool.tool_id
+            and release.status = 'completed' and (
+              tool.release_id is distinct from release.id
+              or (release.action, tool.status) not in (
+                ('return', 'returned'), ('transfer', 'transferred'), ('scrap', 'scrapped'))))
+        """,
+    ),
   ]
 }

@@ -46,6 +46,8 @@ test "only the owner approves, and a manager does for the foundry" {
     // What was approved can't be changed.
     expect is_refused_by("tools_come_before_approval", "insert into release_tool values (1, 4, 2)")
     expect is_refused_by("release_moves_forward", "update release set action = 'scrap'")
+    expect is_refused_by("listed_tools_are_fixed", "update release_tool set tool_id = 4")
+    expect is_refused_by("listed_tools_stay_listed", "delete from release_tool")
 
     own = shop.keeper.request([shop.keeper.add_plate(shop.keeper, "F-1")], "scrap").int_at("id")
     expect shop.keeper.approve(own).status() == 403

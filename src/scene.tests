@@ -141,13 +141,22 @@ pub fn shared_plate() -> Shop {
   shop
 }
 
-// Sends a statement straight to the database, as another program might.
-pub fn is_refused_by(rule: Str, statement: Sql) -> Bool {
+// Sends one or two statements straight to the database in a transaction, as another program might.
+fn refusal_of(statement: Sql, then: Sql?) -> Text? {
   with db.Pool = db.new_pool(), db.Db = test_db.of_scene() {
-    db.transaction(tx => tx.execute(db.unchecked(statement))) catch e {
-      return e.operator_message().contains(rule)
+    db.transaction(tx => {
+      tx.execute(db.unchecked(statement))
+      if then is some(next) { tx.execute(db.unchecked(next)) }
+    }) catch e {
+      return "{e.operator_message()}"
     }
   }
 
-  false
+  none
 }
+
+pub fn is_refused_by(rule: Str, statement: Sql, then: Sql? = none) -> Bool {
+  refusal_of(statement, then) is some(reason) and reason.contains(rule)
+}
+
+pub fn is_saved(statement: Sql, then: Sql? = none) -> Bool { refusal_of(statement, then) is none }

@@ -1,0 +1,74 @@
+// Writes that no route makes, sent straight to the database as another program might.
+import sql
+import server/scenarios
+import ./scene { add_customer, is_refused_by, is_saved, shared_plate, with_server }
+
+with scenarios
+
+// Account 2 is the storekeeper, and tools 4 and 5 are core boxes.
+const complete_first: Sql =
+  "update release set status = 'completed', closed_by = 2, plan = 'null' where id = 1"
+
+test "a completed release's tools have all left, in the way that their owner approved" {
+  with_server(() => {
+    shop = shared_plate()
+    _ = shop.ashok.approved_release([
+      shop.core_box,
+      shop.keeper.add_tool(shop.ashok, "core_box", "A-spare"),
+    ])
+
+    rule = "completed_tools_have_left"
+    expect is_refused_by(rule, complete_first)
+    expect is_refused_by(
+      rule,
+      complete_first,
+      then: "update tool set status = 'returned', release_id = 1 where id = 4",
+    )
+    expect is_refused_by(
+      rule,
+      complete_first,
+      then: "update tool set status = 'scrapped', release_id = 1 where id in (4, 5)",
+    )
+    expect is_saved(
+      complete_first,
+      then: "update tool set status = 'returned', release_id = 1 where id in (4, 5)",
+    )
+  })
+}
+
+test "a tool that has left can't leave by a second release" {
+  with_server(() => {
+    shop = shared_plate()
+    _ = shop.keeper.complete(shop.ashok.approved_release([shop.core_box]))
+    expect is_saved(
+      "insert into release (owner_id, action, requested_by) values (2, 'return', 2)",
+      then: "insert into release_tool values (2, 4, 2)",
+    )
+
+    expect shop.ashok.approve(2).status() == 200
+    expect is_refused_by(
+      "completed_tools_have_left",
+      "update release set status = 'completed', closed_by = 2, plan = 'null' where id = 2",
+    )
+  })
+}
+
+test "a release can't be completed by a manager, or for a destination that wasn't approved" {
+  with_server(() => {
+    (shop, chetan) = (shared_plate(), add_customer("Chetan"))
+    _ = shop.ashok.approve(shop.ashok.sell([shop.core_box], chetan.owner_id).int_at("id"))
+
+    transfer: Sql = "update tool set status = 'transferred', release_id = 1 where id = 4"
+    expect is_refused_by(
+      "left_by_release",
+      transfer,
+      then: "update release set status = 'completed', closed_by = 1, plan = 'null'",
+    )
+    expect is_refused_by(
+      "buyer_is_fixed",
+      transfer,
+      then: "update release set status = 'completed', closed_by = 2, plan = 'null', buyer_id = 3",
+    )
+    expect is_saved(transfer, then: complete_first)
+  })
+}
