@@ -243,5 +243,14 @@ pub Migrations is db.Schema {
                 ('return', 'returned'), ('transfer', 'transferred'), ('scrap', 'scrapped'))))
         """,
     ),
+    db_rules.always(
+      "one_pending_release",
+      "tool",
+      """
+        1 >= (
+          select count(*) from release_tool join release on release.id = release_tool.release_id
+          where release_tool.tool_id = tool.id and release.status in ('requested', 'approved'))
+        """,
+    ),
   ]
 }

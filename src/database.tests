@@ -72,3 +72,18 @@ test "a release can't be completed by a manager, or for a destination that wasn'
     expect is_saved(transfer, then: complete_first)
   })
 }
+
+test "a tool can't be added to a second release until the first is canceled" {
+  with_server(() => {
+    shop = shared_plate()
+    first = shop.ashok.request([shop.core_box]).int_at("id")
+    _ = shop.ashok.request([shop.plate])
+
+    list_again: Sql = "insert into release_tool values (2, 4, 2)"
+    expect is_refused_by("one_pending_release", list_again)
+    _ = shop.ashok.approve(first)
+    expect is_refused_by("one_pending_release", list_again)
+    _ = shop.ashok.cancel(first)
+    expect is_saved(list_again)
+  })
+}

@@ -61,6 +61,28 @@ test "a release that's canceled as it's completed ends just one way" {
   })
 }
 
+test "of two requests for a tool that come at once, one is refused" {
+  set_time_limit(120s)
+  with_server(() => {
+    shop = shared_plate()
+    (returned, scrapped) = simulate(only: [], () => {
+      tasks.all(
+        () => shop.ashok.request([shop.plate, shop.core_box]),
+        () => shop.keeper.request([shop.core_box], "scrap"),
+      )
+    })
+
+    (made, refused) = if returned.status() == 201 {
+      (returned, scrapped)
+    } else {
+      (scrapped, returned)
+    }
+
+    expect made.status() == 201 and refused.text_at("code") == "already_requested"
+    expect shop.ashok.client.get("/releases").json_at("items") == "[{made.body}]"
+  })
+}
+
 test "a sale that's retried after a fault is made whole, and once" {
   set_time_limit(5m)
   with_server(() => {

@@ -52,3 +52,9 @@ with server(PORT), server(PORT + 1):
         statuses = race(keeper, *map(completion, boxes))
         assert sorted(statuses) == [200, 409], statuses
         assert ashok.get(f"/products/{product}/sets")["can_be_made"]
+
+        # Two releases want one core box.
+        wanted = [add_tool("core_box", f"wanted {n}")]
+        requests = [("POST", "/releases", {"action": action, "tool_ids": wanted}) for action in ["return", "scrap"]]
+        statuses = race(keeper, *requests)
+        assert sorted(statuses) == [201, 409], statuses
