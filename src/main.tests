@@ -83,6 +83,40 @@ test "of two requests for a tool that come at once, one is refused" {
   })
 }
 
+test "another owner's pattern that's mounted as the plate leaves doesn't go with it" {
+  set_time_limit(5m)
+  with_server(() => {
+    (keeper, ashok) = (add_storekeeper(), add_customer("Ashok"))
+    (plate, pattern) = (keeper.add_plate(ashok, "A-1"), keeper.add_tool(keeper, "pattern", "F-1"))
+    id = ashok.approved_release([plate])
+    (completed, mounted) = simulate(only: [], () => {
+      tasks.all(() => keeper.complete(id), () => keeper.mount(pattern, plate, 1))
+    })
+
+    mounts = keeper.client.get("/mounts").json_at("items")
+    if completed.status() == 200 {
+      expect mounted.text_at("code") == "tool_gone"
+      expect ashok.status_of(plate) == "returned" and mounts == "[]"
+    } else {
+      expect completed.text_at("code") == "unmounting_differs"
+      expect ashok.status_of(plate) == "stored" and mounts == "[{mounted.body}]"
+    }
+  })
+}
+
+test "a sale that two storekeepers complete at once is made once" {
+  set_time_limit(120s)
+  with_server(() => {
+    (keepers, ashok) = ([add_storekeeper(), add_storekeeper()], add_customer("Ashok"))
+    id = ashok.sell([keepers[0].add_plate(ashok, "A-1")], keepers[0].owner_id).int_at("id")
+    _ = ashok.approve(id)
+    statuses = simulate(only: [], () => tasks.map_index(2, i => keepers[i].complete(id).status()))
+
+    expect statuses.sorted() == [200, 409]
+    expect keepers[0].client.get("/tools").int_at("items.size") == 2
+  })
+}
+
 test "a sale that's retried after a fault is made whole, and once" {
   set_time_limit(5m)
   with_server(() => {

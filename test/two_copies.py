@@ -58,3 +58,12 @@ with server(PORT), server(PORT + 1):
         requests = [("POST", "/releases", {"action": action, "tool_ids": wanted}) for action in ["return", "scrap"]]
         statuses = race(keeper, *requests)
         assert sorted(statuses) == [201, 409], statuses
+
+        # The foundry's pattern is mounted on Ashok's plate as that leaves.
+        plate = add_tool("plate", f"leaving {n}", positions=1)
+        pattern = keeper.add("/tools", owner_id=1, kind="pattern", tag=f"late {n}", name="Late")
+        place = {"plate_id": plate, "position": 1}
+        statuses = race(keeper, completion(plate), ("PUT", f"/mounts/{pattern}", place))
+        mounted = keeper.get(f"/mounts?pattern_id={pattern}")["items"]
+        outcome = statuses, ashok.get(f"/tools/{plate}")["status"], len(mounted)
+        assert outcome in (([200, 409], "returned", 0), ([409, 200], "stored", 1)), outcome
