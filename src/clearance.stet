@@ -28,6 +28,22 @@ pub type Clearance {
       or @leaving.has(mount.pattern.id) == @leaving.has(mount.plate.id)
   }
 
+// The patterns that are no longer on a plate in the store, including those that leave on theirs.
+pub fn Clearance.displaced_patterns(self) -> List<Id<Tools>> {
+  claim every mount in @survey.mounts {
+    if @leaving.has(mount.pattern.id) or @leaving.has(mount.plate.id) {
+      result.has(mount.pattern.id)
+    }
+  }
+
+  // A pattern that stays only loses its place if the storekeeper has taken it off.
+  claim every id in result { @leaving.has(id) or @unmounted.has(id) }
+
+  @survey.mounts
+    .filter(mount => @leaving.has(mount.pattern.id) or @leaving.has(mount.plate.id))
+    .map(mount => mount.pattern.id)
+}
+
 pub type Refusal = not_storekeeper | not_approved | wrong_tools | held_by_order | unmounting_differs
 
 spec fn is_unmounted_as_planned(

@@ -106,10 +106,10 @@ table status_after(action: Action) -> tools.Status {
 fn carry_out(edit tx: Tx, keeper: Storekeeper, cleared: Clearance) {
   (release, leaving) = (cleared.release, cleared.leaving.keys())
 
-  // A pattern that leaves on its plate drops out of the register too.
+  // Only the mounts that were cleared. If the survey missed one, `mount_fits` refuses the commit.
   tx.execute("""
     delete from {access.mounts_for_staff(keeper.staff)}
-    where pattern_id = any({leaving}) or plate_id = any({leaving})
+    where pattern_id = any({cleared.displaced_patterns()})
     """)
   tx.execute("""
     update {access.tools_for_staff(keeper.staff)}
