@@ -1,87 +1,43 @@
-// Runs generated actions on the server and on a plain store room, and compares them after each.
-// The room finds what a release would do by doing it to a copy. It calls none of the server's code.
+// Runs actions on the server and on the plain store room of room.tests, and compares the two after
+// each.
+import json
 import server/scenarios
-import ./scene { Party, add_customer, add_storekeeper, with_server }
+import ./room { Item, Mount, Owner, Product, Release, Room, ToolSet }
+import ./scene { Party, add_account, add_customer, add_storekeeper, with_server }
 
-type Customer = ashok | bharat
+with scenarios
 
-table Item      | owner: Customer | kind: Str {
-  ashok_plate   | :ashok          | "plate"
-  bharat_plate  | :bharat         | "plate"
-  ashok_pattern | :ashok          | "pattern"
-  drum_pattern  | :bharat         | "pattern"
-  spare_pattern | :bharat         | "pattern"
-  ashok_box     | :ashok          | "core_box"
-  bharat_box    | :bharat         | "core_box"
-}
+const plates: [Item] = [:ashok_plate, :bharat_plate, :foundry_plate]
+const patterns: [Item] = [:ashok_pattern, :loose_pattern, :drum_pattern, :spare_pattern]
 
-const plates: [Item] = [:ashok_plate, :bharat_plate]
-const patterns: [Item] = [:ashok_pattern, :drum_pattern, :spare_pattern]
-
-// Each customer has one product.
-data ToolSet { id: Int, product: Customer, items: List<Item> }
-data Place { plate: Item, position: Int }
-
-data Room {
-  gone: Set<Item> = Set(),
-  mounts: Map<Item, Place> = Map(),
-  sets: List<ToolSet> = [],
-  orders: List<(Int, Customer)> = [],
-}
-
-fn Room.lacks_any(self, items: [Item]) -> Bool { items.any(item => @gone.has(item)) }
-
-fn Room.can_make(self, product: Customer) -> Bool {
-  @sets.any(
-    set => set.product == product and set.items.all(item => {
-      not @gone.has(item) and (item.kind != "pattern" or @mounts.has(item))
-    })
-  )
-}
-
-fn Room.can_fill_orders(self) -> Bool { @orders.all(((_, product)) => @can_make(product)) }
-
-fn Room.without(self, items: [Item]) -> Room {
-  var after = copy self
-  after.gone.extend(items)
-  after.mounts.retain((pattern, place) => not items.has(pattern) and not items.has(place.plate))
-  after
-}
-
-// A pattern has to come off its plate if the two would end up in different places.
-fn Room.to_unmount(self, items: [Item]) -> List<Item> {
-  patterns.filter(pattern => {
-    @mounts.get(pattern) is some(place)
-      and items.count(it => it == pattern or it == place.plate) == 1
-  })
-}
-
-type Items = List<Item> where 1 <= it.size <= 3
-type Pick = Int where 0 <= it <= 5
+type Items = List<Item> where 1 <= it.size <= 5
+type Pick = Int where 0 <= it <= 11
 
 type Action =
   | mount(pattern: Pick, plate: Pick, position: Pick)
   | unmount(pattern: Pick)
-  | add_set(Customer, Items)
+  | add_set(Product, Items)
   | remove_set(Pick)
-  | order(Customer)
+  | order(Product)
   | close(Pick)
   | approve(Items)
   | cancel(Pick)
   | complete(Pick)
 
-type Actions = List<Action> where it.size <= 10
+type Actions = List<Action> where it.size <= 12
 
 data Trial {
   keeper: Party,
-  customers: List<Party>,
-  tool_ids: List<Int>,
-  product_ids: List<Int>,
+  parties: List<Party>,  // who speaks for each Owner
   room: Room = Room {},
-  approved: List<(Int, List<Item>)> = [],
+  approved: List<Release> = [],
 }
 
-fn Trial.ids(self, items: [Item]) -> List<Int> { items.map(item => @tool_ids[Int(item)]) }
+fn Trial.party(self, owner: Owner) -> Party { @parties[Int(owner)] }
+fn Trial.id(self, item: Item) -> Int { @room.latest(item).id }
+
+// In the order that they're given, without repeats.
+fn Trial.ids(self, items: [Item]) -> List<Int> { Set.of(items.map(item => @id(item))).keys() }
 
 // The server has to accept a change exactly when it's possible and leaves the orders supplied.
 fn Trial.settle(edit self, status: Int, is_possible: Bool, take after: Room) {
@@ -93,29 +49,50 @@ fn Trial.settle(edit self, status: Int, is_possible: Bool, take after: Room) {
   }
 }
 
-fn Trial.mount(edit self, pattern: Item, place: Place) {
-  reply = @keeper.mount(@ids([pattern])[0], @ids([place.plate])[0], place.position)
-  is_taken = @room.mounts.any((other, at) => other != pattern and at == place)
+fn Trial.register(edit self, item: Item) {
+  body = json.object()
+    .put("owner_id", item.first_owner.id)
+    .put("kind", item.kind)
+    .put("tag", item.name)
+    .put("name", item.title())
+    .put("positions", item.positions())
+    .put("is_loose", item.is_loose)
+  reply = @keeper.client.post("/tools", body.finish())
+  id = @room.register(item, item.first_owner)
+  expect reply.int_at("id") == id
+}
+
+fn Trial.mount(edit self, pattern: Item, plate: Item, position: Int) {
+  (pattern_id, plate_id) = (@id(pattern), @id(plate))
   var after = copy @room
-  after.mounts[pattern] = place
-  @settle(reply.status(), not is_taken and not @room.lacks_any([pattern, place.plate]), after)
+  after.mounts.retain(mount => mount.pattern_id != pattern_id)
+  is_taken = after.mounts.any(mount => mount.plate_id == plate_id and mount.position == position)
+  after.mounts.push(Mount { pattern_id, plate_id, position })
+
+  is_possible = not is_taken and @room.is_stored(pattern_id) and @room.is_stored(plate_id)
+  @settle(@keeper.mount(pattern_id, plate_id, position).status(), is_possible, after)
 }
 
 fn Trial.unmount(edit self, pattern: Item) {
-  status = @keeper.client.delete("/mounts/{@ids([pattern])[0]}").status()
-  var after = copy @room
-  if after.mounts.swap_remove(pattern) is none {
-    expect status == 404
-  } else {
+  id = @id(pattern)
+  status = @keeper.client.delete("/mounts/{id}").status()
+  if @room.is_mounted(id) {
+    var after = copy @room
+    after.mounts.retain(mount => mount.pattern_id != id)
     @settle(status, true, after)
+  } else {
+    expect status == 404
   }
 }
 
-fn Trial.add_set(edit self, product: Customer, wanted: [Item]) {
-  items = Item.all.filter(item => wanted.has(item) and not @room.gone.has(item))
-  if items.is_empty() { return }
-  id = @keeper.add_set(@product_ids[Int(product)], @ids(items))
-  @room.sets.push(ToolSet { id, product, items })
+fn Trial.add_set(edit self, product: Product, items: [Item]) {
+  ids = @ids(items).filter(id => @room.is_stored(id))
+  if ids.is_empty() { return }
+  @room.sets.push(ToolSet {
+    id: @keeper.add_set(product.id(), ids),
+    product,
+    tool_ids: ids.sorted(),
+  })
 }
 
 fn Trial.remove_set(edit self, pick: Pick) {
@@ -125,8 +102,8 @@ fn Trial.remove_set(edit self, pick: Pick) {
   @settle(@keeper.client.delete("/sets/{set.id}").status(), true, after)
 }
 
-fn Trial.order(edit self, product: Customer) {
-  reply = @keeper.order(@product_ids[Int(product)])
+fn Trial.order(edit self, product: Product) {
+  reply = @keeper.order(product.id())
   expect reply.status() == if @room.can_make(product) { 201 } else { 409 }
   if reply.status() == 201 { @room.orders.push((reply.int_at("id"), product)) }
 }
@@ -139,38 +116,42 @@ fn Trial.close(edit self, pick: Pick) {
 
 // The first item's owner asks for all of them, and then for just those that are its own.
 fn Trial.approve(edit self, wanted: Items) {
-  owner = @customers[Int(wanted[0].owner)]
-  all = Item.all.filter(item => wanted.has(item))
-  items = all.filter(item => item.owner == wanted[0].owner)
-  if items != all and not @room.lacks_any(items) { expect owner.request(@ids(all)).status() == 404 }
+  owner = @room.latest(wanted[0]).owner
+  (party, all) = (@party(owner), @ids(wanted))
+  ids = all.filter(id => @room.tool(id).owner == owner)
+  are_stored = ids.all(id => @room.is_stored(id))
+  if ids != all and are_stored {
+    expect party.request(all).status() == if owner == :foundry { 409 } else { 404 }
+  }
 
-  is_pending = @approved.any(((_, listed)) => listed.any(item => items.has(item)))
-  if is_pending or @room.lacks_any(items) {
-    expect owner.request(@ids(items)).status() == 409
+  is_pending = @approved.any(release => release.tool_ids.any(id => ids.has(id)))
+  if is_pending or not are_stored {
+    expect party.request(ids).status() == 409
   } else {
-    @approved.push((owner.approved_release(@ids(items)), items))
+    @approved.push(Release { id: party.approved_release(ids), owner, tool_ids: ids.sorted() })
   }
 }
 
 fn Trial.cancel(edit self, pick: Pick) {
   if @approved.is_empty() { return }
-  (id, items) = @approved.remove(pick % @approved.size)
-  expect @customers[Int(items[0].owner)].cancel(id).status() == 200
+  release = @approved.remove(pick % @approved.size)
+  expect @party(release.owner).cancel(release.id).status() == 200
 }
 
 fn Trial.complete(edit self, pick: Pick) {
   if @approved.is_empty() { return }
-  (id, items) = copy @approved[pick % @approved.size]
-  status = @keeper.complete(id, @ids(@room.to_unmount(items))).status()
-  @settle(status, true, @room.without(items))
-  if status == 200 { @approved.retain(((other, _)) => other != id) }
+  release = copy @approved[pick % @approved.size]
+  unmounted = @room.to_unmount(release.tool_ids).map(mount => mount.pattern_id)
+  status = @keeper.complete(release.id, unmounted).status()
+  @settle(status, true, @room.after(release))
+  if status == 200 { @approved.retain(other => other != release) }
 }
 
 fn Trial.apply(edit self, action: Action) {
   match action {
     :mount(pattern, plate, position) =>
-      @mount(patterns[pattern % 3], Place { plate: plates[plate % 2], position: position % 3 + 1 })
-    :unmount(pattern) => @unmount(patterns[pattern % 3])
+      @mount(patterns[pattern % 4], plates[plate % 3], position % 3 + 1)
+    :unmount(pattern) => @unmount(patterns[pattern % 4])
     :add_set(product, items) => @add_set(product, items)
     :remove_set(pick) => @remove_set(pick)
     :order(product) => @order(product)
@@ -181,78 +162,64 @@ fn Trial.apply(edit self, action: Action) {
   }
 }
 
-// The numbers at `field` in each item of a reply's list.
-fn numbers(reply: scenarios.Reply, list: Str, field: Str = "") -> List<Int> {
-  List.filled_by(reply.int_at("{list}.size"), i => reply.int_at("{list}.{i}{field}"))
-}
-
-fn Trial.compare_plan(self, release: Int, items: [Item]) {
-  after = @room.without(items)
-  lost = Customer.all.filter(product => @room.can_make(product) and not after.can_make(product))
-  blocking = lost.filter(product => @room.orders.any(((_, ordered)) => ordered == product))
-
-  plan = @keeper.client.get("/releases/{release}/plan")
-  expect numbers(plan, "unmount", ".pattern.id").sorted() == @ids(@room.to_unmount(items))
-  expect numbers(plan, "lost_products", ".id") == lost.map(it => @product_ids[Int(it)])
-  expect numbers(plan, "blocking_products", ".id") == blocking.map(it => @product_ids[Int(it)])
-
-  // The free tools can all leave, and no held one can leave with them.
-  free = items.filter(item => numbers(plan, "free_tool_ids").has(@ids([item])[0]))
-  held = items.filter(item => not free.has(item))
-  expect numbers(plan, "held_tool_ids") == @ids(held) and @room.without(free).can_fill_orders()
-  expect held.all(item => not @room.without(free + [item]).can_fill_orders())
-
-  owner = items[0].owner
-  shown = @customers[Int(owner)].client.get("/releases/{release}/plan")
-  expect numbers(shown, "lost_products", ".id")
-    == lost.filter(it => it == owner).map(it => @product_ids[Int(it)])
-}
-
-fn Trial.compare(self) {
-  stored = numbers(@keeper.client.get("/tools?status=stored"), "items", ".id")
-  expect stored == @ids(Item.all.filter(item => not @room.gone.has(item)))
-  mounted = numbers(@keeper.client.get("/mounts"), "items", ".pattern_id")
-  expect mounted.sorted() == @ids(patterns.filter(pattern => @room.mounts.has(pattern)))
-  for product in Customer.all {
-    expect @keeper.can_make(@product_ids[Int(product)]) == @room.can_make(product)
+fn Trial.compare_as(self, viewer: Owner) {
+  party = @party(viewer)
+  expect party.client.get("/tools?limit=100").json_at("items") == @room.tools_json(viewer)
+  for product in Product.all.filter(it => viewer.sees(it.customer)) {
+    expect party.client.get("/products/{product.id()}/sets").body
+      == @room.sets_json(product, viewer)
   }
 
-  for (release, items) in @approved { @compare_plan(release, items) }
+  for release in @approved.filter(it => viewer.sees(it.owner)) {
+    expect party.client.get("/releases/{release.id}/plan").body
+      == @room.plan_json(release.tool_ids, viewer)
+  }
+
+  // A release lists its oldest tool first, so this lists the newest first.
+  stored = @room.tools.filter(tool => viewer.sees(tool.owner) and tool.status == "stored")
+  ids = stored.map(tool => tool.id).reversed()
+  if not ids.is_empty() {
+    expect party.preview(ids).body == @room.plan_json(ids, viewer)
+  }
 }
 
-// Bharat's product can be made in two ways, one of which leans on Ashok's plate and core box.
-fn start_trial() -> Trial {
-  (keeper, customers) = (add_storekeeper(), Customer.all.map(it => add_customer(it.name)))
-  tool_ids = Item.all.map(item => {
-    owner = customers[Int(item.owner)]
-    if item.kind == "plate" {
-      keeper.add_plate(owner, item.name)
-    } else {
-      keeper.add_tool(owner, item.kind, item.name)
-    }
-  })
+fn Trial.run(edit self, actions: [Action]) {
+  for action in actions {
+    @apply(action)
+    expect @keeper.client.get("/mounts").json_at("items") == @room.mounts_json()
+    for viewer in Owner.all { @compare_as(viewer) }
+  }
+}
 
-  product_ids = customers.map(customer => keeper.add_product(customer, "Casting"))
-  var trial = Trial { keeper, customers, tool_ids, product_ids }
-  trial.mount(:ashok_pattern, Place { plate: :ashok_plate, position: 1 })
-  trial.mount(:drum_pattern, Place { plate: :ashok_plate, position: 2 })
-  trial.mount(:spare_pattern, Place { plate: :bharat_plate, position: 1 })
-  trial.add_set(:ashok, [:ashok_pattern, :bharat_box])
-  trial.add_set(:bharat, [:drum_pattern, :ashok_box])
-  trial.add_set(:bharat, [:spare_pattern, :bharat_box])
-  trial.order(:bharat)
+// Bharat's drum is on order and can be made in two ways, one of which leans on Ashok's plate and
+// core box. The casing's pattern is loose, so it doesn't need the foundry's plate that it's on.
+fn start_trial() -> Trial {
+  parties = [add_account("Meera", "manager", 1), add_customer("Ashok"), add_customer("Bharat")]
+  var trial = Trial { keeper: add_storekeeper(), parties }
+  for item in Item.all { trial.register(item) }
+  for product in Product.all {
+    expect trial.keeper.add_product(trial.party(product.customer), product.name) == product.id()
+  }
+
+  trial.mount(:ashok_pattern, :ashok_plate, 3)
+  trial.mount(:drum_pattern, :ashok_plate, 2)
+  trial.mount(:spare_pattern, :bharat_plate, 1)
+  trial.mount(:loose_pattern, :foundry_plate, 2)
+  trial.add_set(:impeller, [:ashok_pattern, :bharat_box])
+  trial.add_set(:drum, [:drum_pattern, :ashok_box])
+  trial.add_set(:casing, [:loose_pattern, :ashok_box])
+  trial.add_set(:drum, [:spare_pattern, :bharat_box])
+  trial.add_set(:hub, [:drum_pattern, :foundry_gauge])
+  trial.order(:drum)
   trial
 }
 
-test "the server agrees with a plain store room" (actions: Actions, last: Items) with scenarios {
+test "the server agrees with a plain store room" (actions: Actions, last: Items) {
   set_time_limit(10m)
   with_server(() => {
     var trial = start_trial()
 
     // Each run ends by trying a release or two, whatever came before.
-    for action in actions + [:approve(last), :complete(0), :complete(1)] {
-      trial.apply(action)
-      trial.compare()
-    }
+    trial.run(actions + [:approve(last), :complete(0), :complete(1)])
   })
 }

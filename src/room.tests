@@ -1,0 +1,212 @@
+// A plain store room, which model.tests compares with the server. It finds what a release would do
+// by doing it to a copy, and calls none of the server's code.
+import json { Json }
+
+pub table Owner | id: Int {
+  foundry       | 1
+  ashok         | 2
+  bharat        | 3
+}
+
+// The foundry's staff see everything.
+pub fn Owner.sees(self, other: Owner) -> Bool { self == :foundry or self == other }
+
+pub table Item  | first_owner: Owner | kind: Str  | is_loose: Bool {
+  ashok_plate   | :ashok             | "plate"    | false
+  bharat_plate  | :bharat            | "plate"    | false
+  foundry_plate | :foundry           | "plate"    | false
+  ashok_pattern | :ashok             | "pattern"  | false
+  loose_pattern | :ashok             | "pattern"  | true
+  drum_pattern  | :bharat            | "pattern"  | false
+  spare_pattern | :bharat            | "pattern"  | false
+  ashok_box     | :ashok             | "core_box" | false
+  bharat_box    | :bharat            | "core_box" | false
+  foundry_gauge | :foundry           | "other"    | false
+}
+
+pub table Product | customer: Owner {
+  impeller        | :ashok
+  drum            | :bharat
+  casing          | :ashok
+  hub             | :bharat
+}
+
+pub fn Product.id(self) -> Int { Int(self) + 1 }
+
+// One stay of an item with one owner.
+pub data Tool {
+  id: Int,
+  item: Item,
+  owner: Owner,
+  status: Text = "stored",
+  release_id: Int? = none,
+}
+
+pub data ToolSet { id: Int, product: Product, tool_ids: List<Int> }
+pub data Mount is Json { pattern_id: Int, plate_id: Int, position: Int }
+pub data Release { id: Int, owner: Owner, tool_ids: List<Int> }
+
+pub data Room {
+  tools: List<Tool> = [],
+  mounts: List<Mount> = [],
+  sets: List<ToolSet> = [],
+  orders: List<(Int, Product)> = [],
+}
+
+pub fn Room.register(edit self, item: Item, owner: Owner) -> Int {
+  @tools.push(Tool { id: @tools.size + 1, item, owner })
+  @tools.size
+}
+
+pub fn Room.tool(self, id: Int) -> Tool { @tools[id - 1] }
+
+pub fn Room.latest(self, item: Item) -> Tool {
+  @tools.last_where(tool => tool.item == item) else panic("every item is registered")
+}
+
+pub fn Room.is_stored(self, id: Int) -> Bool { @tool(id).status == "stored" }
+pub fn Room.is_mounted(self, id: Int) -> Bool { @mounts.any(mount => mount.pattern_id == id) }
+
+fn Room.is_complete(self, set: ToolSet) -> Bool {
+  set.tool_ids.all(id => {
+    item = @tool(id).item
+    @is_stored(id) and (item.kind != "pattern" or item.is_loose or @is_mounted(id))
+  })
+}
+
+pub fn Room.can_make(self, product: Product) -> Bool {
+  @sets.any(set => set.product == product and @is_complete(set))
+}
+
+pub fn Room.can_fill_orders(self) -> Bool { @orders.all(((_, product)) => @can_make(product)) }
+
+fn Room.without(self, ids: [Int]) -> Room {
+  var after = copy self
+  for id in ids { after.tools[id - 1].status = "gone" }
+  after.mounts.retain(mount => not ids.has(mount.pattern_id) and not ids.has(mount.plate_id))
+  after
+}
+
+pub fn Room.after(self, release: Release) -> Room {
+  var after = @without(release.tool_ids)
+  for id in release.tool_ids {
+    after.tools[id - 1] = Tool { ..@tool(id), status: "returned", release_id: release.id }
+  }
+
+  after
+}
+
+fn Room.mounts_in_order(self) -> List<Mount> {
+  @mounts.sorted_by(mount => (mount.plate_id, mount.position))
+}
+
+// A pattern has to come off its plate if the two would end up in different places.
+pub fn Room.to_unmount(self, ids: [Int]) -> List<Mount> {
+  @mounts_in_order()
+    .filter(mount => ids.count(id => id == mount.pattern_id or id == mount.plate_id) == 1)
+}
+
+// Takes the tools out one by one, and puts back any that an order then lacks.
+fn Room.free_tools(self, ids: [Int]) -> List<Int> {
+  var taken = List<Int>()
+  for id in ids {
+    if @without(taken + [id]).can_fill_orders() { taken.push(id) }
+  }
+
+  taken
+}
+
+// ## The JSON that the server should send
+
+data ShownTool is Json {
+  id: Int,
+  owner_id: Int,
+  kind: Text,
+  tag: Text,
+  name: Text,
+  positions: Int?,
+  is_loose: Bool,
+  status: Text,
+  release_id: Int?,
+}
+
+pub fn Item.title(self) -> Text { "The {@name}" }
+
+pub fn Item.positions(self) -> Int? {
+  if @kind == "plate" { 3 + Int(self) } else { none }
+}
+
+pub fn Room.tools_json(self, viewer: Owner) -> Text {
+  shown = @tools.filter(tool => viewer.sees(tool.owner)).map(tool => ShownTool {
+    id: tool.id,
+    owner_id: tool.owner.id,
+    kind: tool.item.kind,
+    tag: tool.item.name,
+    name: tool.item.title(),
+    positions: tool.item.positions(),
+    is_loose: tool.item.is_loose,
+    status: tool.status,
+    release_id: tool.release_id,
+  })
+
+  json.encode(shown)
+}
+
+pub fn Room.mounts_json(self) -> Text { json.encode(@mounts_in_order()) }
+
+data ShownSet { id: Int, is_complete: Bool, tool_ids: List<Int>, other_tools: Int }
+data ShownSets is Json { can_be_made: Bool, sets: List<ShownSet> }
+
+pub fn Room.sets_json(self, product: Product, viewer: Owner) -> Text {
+  sets = @sets.filter(set => set.product == product).map(set => ShownSet {
+    id: set.id,
+    is_complete: @is_complete(set),
+    tool_ids: set.tool_ids.filter(id => viewer.sees(@tool(id).owner)),
+    other_tools: set.tool_ids.count(id => not viewer.sees(@tool(id).owner)),
+  })
+
+  json.encode(ShownSets { can_be_made: @can_make(product), sets })
+}
+
+data Label { id: Int, owner_id: Int, tag: Text }
+data ShownMount { pattern: Label?, plate: Label?, position: Int }
+ShownMount is Json { writes_null = true }
+data ShownProduct { id: Int, customer_id: Int, name: Text }
+
+data ShownPlan is Json {
+  unmount: List<ShownMount>,
+  lost_products: List<ShownProduct>,
+  blocking_products: List<ShownProduct>,
+  free_tool_ids: List<Int>,
+  held_tool_ids: List<Int>,
+}
+
+fn Tool.label(self, viewer: Owner) -> Label? {
+  if viewer.sees(@owner) { Label { id: @id, owner_id: @owner.id, tag: @item.name } } else { none }
+}
+
+fn Product.shown(self) -> ShownProduct {
+  ShownProduct { id: @id(), customer_id: @customer.id, name: @name }
+}
+
+pub fn Room.plan_json(self, ids: [Int], viewer: Owner) -> Text {
+  (after, free) = (@without(ids), @free_tools(ids))
+  lost = Product.all.filter(product => {
+    viewer.sees(product.customer) and @can_make(product) and not after.can_make(product)
+  })
+
+  blocking = lost.filter(product => @orders.any(((_, ordered)) => ordered == product))
+  plan = ShownPlan {
+    unmount: @to_unmount(ids).map(mount => ShownMount {
+      pattern: @tool(mount.pattern_id).label(viewer),
+      plate: @tool(mount.plate_id).label(viewer),
+      position: mount.position,
+    }),
+    lost_products: lost.map(product => product.shown()),
+    blocking_products: blocking.map(product => product.shown()),
+    free_tool_ids: free,
+    held_tool_ids: ids.filter(id => not free.has(id)),
+  }
+
+  json.encode(plan)
+}
