@@ -1,8 +1,8 @@
 // Runs actions on the server and on the plain store room of room.tests, and compares the two after
 // each.
 import json
-import server/scenarios
-import ./room { Item, Mount, Owner, Product, Release, Room, ToolSet }
+import server/scenarios { Reply }
+import ./room { Fate, Item, Mount, Owner, Product, Release, Room, ToolSet }
 import ./scene { Party, add_account, add_customer, add_storekeeper, with_server }
 
 with scenarios
@@ -20,9 +20,11 @@ type Action =
   | remove_set(Pick)
   | order(Product)
   | close(Pick)
-  | approve(Items)
+  | approve(Items, Fate)
   | cancel(Pick)
   | complete(Pick)
+  | release(Items, Fate)  // to approve and complete at once
+  | register(Item)
 
 type Actions = List<Action> where it.size <= 12
 
@@ -31,6 +33,7 @@ data Trial {
   parties: List<Party>,  // who speaks for each Owner
   room: Room = Room {},
   approved: List<Release> = [],
+  completed: List<(Release, Room)> = [],  // each with the room as it was just before
 }
 
 fn Trial.party(self, owner: Owner) -> Party { @parties[Int(owner)] }
@@ -58,8 +61,13 @@ fn Trial.register(edit self, item: Item) {
     .put("positions", item.positions())
     .put("is_loose", item.is_loose)
   reply = @keeper.client.post("/tools", body.finish())
-  id = @room.register(item, item.first_owner)
-  expect reply.int_at("id") == id
+  if @room.tools.any(tool => tool.item == item and tool.status == "stored") {
+    expect reply.text_at("code") == "tag_taken"
+    @room.last_tool_id += 1  // A refused insert uses up an id.
+  } else {
+    id = @room.register(item, item.first_owner)
+    expect reply.int_at("id") == id
+  }
 }
 
 fn Trial.mount(edit self, pattern: Item, plate: Item, position: Int) {
@@ -114,22 +122,43 @@ fn Trial.close(edit self, pick: Pick) {
   expect @keeper.close(id).status() == 200
 }
 
+fn request(party: Party, ids: [Int], fate: Fate) -> Reply {
+  match fate {
+    :returned => party.request(ids)
+    :scrapped => party.request(ids, "scrap")
+    :sent_away => {
+      body = json.object().put("action", "transfer").put("tool_ids", ids).put("recipient", "Dev")
+      party.client.post("/releases", body.finish())
+    }
+    :sold(buyer) => party.sell(ids, buyer.id)
+  }
+}
+
 // The first item's owner asks for all of them, and then for just those that are its own.
-fn Trial.approve(edit self, wanted: Items) {
+fn Trial.approve(edit self, wanted: Items, fate: Fate) -> Release? {
   owner = @room.latest(wanted[0]).owner
   (party, all) = (@party(owner), @ids(wanted))
   ids = all.filter(id => @room.tool(id).owner == owner)
   are_stored = ids.all(id => @room.is_stored(id))
   if ids != all and are_stored {
-    expect party.request(all).status() == if owner == :foundry { 409 } else { 404 }
+    expect request(party, all, fate).status() == if owner == :foundry { 409 } else { 404 }
   }
 
-  is_pending = @approved.any(release => release.tool_ids.any(id => ids.has(id)))
-  if is_pending or not are_stored {
-    expect party.request(ids).status() == 409
+  reply = request(party, ids, fate)
+  if not are_stored {
+    expect reply.status() == 409 and reply.text_at("code") == "tool_gone"
+  } else if fate == :sold(owner) {
+    expect reply.status() == 400
+  } else if @approved.any(release => release.tool_ids.any(id => ids.has(id))) {
+    expect reply.status() == 409 and reply.text_at("code") == "already_requested"
   } else {
-    @approved.push(Release { id: party.approved_release(ids), owner, tool_ids: ids.sorted() })
+    id = party.approve(reply.int_at("id")).int_at("id")
+    release = Release { id, owner, tool_ids: ids.sorted(), fate }
+    @approved.push(release)
+    return release
   }
+
+  none
 }
 
 fn Trial.cancel(edit self, pick: Pick) {
@@ -138,13 +167,19 @@ fn Trial.cancel(edit self, pick: Pick) {
   expect @party(release.owner).cancel(release.id).status() == 200
 }
 
-fn Trial.complete(edit self, pick: Pick) {
-  if @approved.is_empty() { return }
-  release = copy @approved[pick % @approved.size]
+fn Trial.complete(edit self, release: Release) {
   unmounted = @room.to_unmount(release.tool_ids).map(mount => mount.pattern_id)
+  if not unmounted.is_empty() {
+    expect @keeper.complete(release.id, unmounted[1..]).status() == 409
+  }
+
   status = @keeper.complete(release.id, unmounted).status()
+  if status == 200 {
+    @approved.retain(other => other != release)
+    @completed.push((release, @room))
+  }
+
   @settle(status, true, @room.after(release))
-  if status == 200 { @approved.retain(other => other != release) }
 }
 
 fn Trial.apply(edit self, action: Action) {
@@ -156,9 +191,11 @@ fn Trial.apply(edit self, action: Action) {
     :remove_set(pick) => @remove_set(pick)
     :order(product) => @order(product)
     :close(pick) => @close(pick)
-    :approve(items) => @approve(items)
+    :approve(items, fate) => _ = @approve(items, fate)
     :cancel(pick) => @cancel(pick)
-    :complete(pick) => @complete(pick)
+    :complete(pick) => if not @approved.is_empty() { @complete(@approved[pick % @approved.size]) }
+    :release(items, fate) => if @approve(items, fate) is some(release) { @complete(release) }
+    :register(item) => @register(item)
   }
 }
 
@@ -170,9 +207,13 @@ fn Trial.compare_as(self, viewer: Owner) {
       == @room.sets_json(product, viewer)
   }
 
-  for release in @approved.filter(it => viewer.sees(it.owner)) {
-    expect party.client.get("/releases/{release.id}/plan").body
-      == @room.plan_json(release.tool_ids, viewer)
+  for (release, planned_in) in @completed + @approved.map(it => (it, @room)) {
+    plan = party.client.get("/releases/{release.id}/plan")
+    if viewer.sees(release.owner) {
+      expect plan.body == planned_in.plan_json(release.tool_ids, viewer)
+    } else {
+      expect plan.status() == 404
+    }
   }
 
   // A release lists its oldest tool first, so this lists the newest first.
@@ -214,12 +255,47 @@ fn start_trial() -> Trial {
   trial
 }
 
-test "the server agrees with a plain store room" (actions: Actions, last: Items) {
+test "the server agrees with a plain store room" (actions: Actions, last: Items, fate: Fate) {
   set_time_limit(10m)
   with_server(() => {
     var trial = start_trial()
 
     // Each run ends by trying a release or two, whatever came before.
-    trial.run(actions + [:approve(last), :complete(0), :complete(1)])
+    trial.run(actions + [:approve(last, fate), :complete(0), :complete(1)])
+  })
+}
+
+// Generated runs seldom release a plate along with its patterns.
+test "a plate with three owners' patterns is released in each way, and then again" {
+  set_time_limit(5m)
+  fate: Fate = each(:returned, :scrapped, :sent_away, :sold(:bharat), :sold(:foundry))
+  with_server(() => {
+    var trial = start_trial()
+    trial.run([:release([:spare_pattern], :sold(:foundry))])
+    trial.mount(:spare_pattern, :ashok_plate, 1)
+    trial.mount(:loose_pattern, :ashok_plate, 4)
+
+    items: Items = [:loose_pattern, :ashok_plate, :ashok_pattern]
+    trial.run([:release(items, fate), :close(0), :complete(0)])
+    trial.run(items.map(item => Action.register(item)))
+    trial.run([:add_set(:hub, items), :release([:ashok_plate, :loose_pattern], :scrapped)])
+    expect trial.completed.size == 3
+  })
+}
+
+test "an order for a loose pattern's product doesn't hold its plate, unless a set names that" {
+  set_time_limit(120s)
+  with_server(() => {
+    var trial = start_trial()
+    trial.run([:order(:casing), :release([:foundry_plate], :scrapped)])
+    expect trial.completed.size == 1
+
+    trial.run([
+      :register(:foundry_plate),
+      :add_set(:casing, [:loose_pattern, :foundry_plate]),
+      :release([:ashok_box], :returned),
+      :release([:foundry_plate], :scrapped),
+    ])
+    expect trial.completed.size == 2 and trial.room.latest(:foundry_plate).status == "stored"
   })
 }

@@ -44,21 +44,26 @@ pub data Tool {
 
 pub data ToolSet { id: Int, product: Product, tool_ids: List<Int> }
 pub data Mount is Json { pattern_id: Int, plate_id: Int, position: Int }
-pub data Release { id: Int, owner: Owner, tool_ids: List<Int> }
+pub type Fate = returned | scrapped | sent_away | sold(Owner)
+pub data Release { id: Int, owner: Owner, tool_ids: List<Int>, fate: Fate }
 
 pub data Room {
   tools: List<Tool> = [],
+  last_tool_id: Int = 0,
   mounts: List<Mount> = [],
   sets: List<ToolSet> = [],
   orders: List<(Int, Product)> = [],
 }
 
 pub fn Room.register(edit self, item: Item, owner: Owner) -> Int {
-  @tools.push(Tool { id: @tools.size + 1, item, owner })
-  @tools.size
+  @last_tool_id += 1
+  @tools.push(Tool { id: @last_tool_id, item, owner })
+  @last_tool_id
 }
 
-pub fn Room.tool(self, id: Int) -> Tool { @tools[id - 1] }
+pub fn Room.tool(self, id: Int) -> Tool {
+  @tools.first_where(tool => tool.id == id) else panic("an id comes from the room")
+}
 
 pub fn Room.latest(self, item: Item) -> Tool {
   @tools.last_where(tool => tool.item == item) else panic("every item is registered")
@@ -80,17 +85,32 @@ pub fn Room.can_make(self, product: Product) -> Bool {
 
 pub fn Room.can_fill_orders(self) -> Bool { @orders.all(((_, product)) => @can_make(product)) }
 
-fn Room.without(self, ids: [Int]) -> Room {
+fn Room.without(self, ids: [Int], status: Str = "gone", release_id: Int? = none) -> Room {
   var after = copy self
-  for id in ids { after.tools[id - 1].status = "gone" }
+  for edit tool in after.tools {
+    if ids.has(tool.id) { tool = Tool { ..tool, status, release_id } }
+  }
+
   after.mounts.retain(mount => not ids.has(mount.pattern_id) and not ids.has(mount.plate_id))
   after
 }
 
 pub fn Room.after(self, release: Release) -> Room {
-  var after = @without(release.tool_ids)
-  for id in release.tool_ids {
-    after.tools[id - 1] = Tool { ..@tool(id), status: "returned", release_id: release.id }
+  ids = release.tool_ids
+  status: Text = match release.fate {
+    :returned => "returned"
+    :scrapped => "scrapped"
+    :sent_away | :sold(_) => "transferred"
+  }
+
+  var after = @without(ids, status, release.id)
+  if release.fate is :sold(buyer) {
+    for id in ids { _ = after.register(@tool(id).item, buyer) }
+    for mount in @mounts.filter(it => ids.has(it.pattern_id) and ids.has(it.plate_id)) {
+      pattern = after.latest(@tool(mount.pattern_id).item)
+      plate = after.latest(@tool(mount.plate_id).item)
+      after.mounts.push(Mount { ..mount, pattern_id: pattern.id, plate_id: plate.id })
+    }
   }
 
   after
@@ -133,7 +153,7 @@ data ShownTool is Json {
 pub fn Item.title(self) -> Text { "The {@name}" }
 
 pub fn Item.positions(self) -> Int? {
-  if @kind == "plate" { 3 + Int(self) } else { none }
+  if @kind == "plate" { 4 + Int(self) } else { none }
 }
 
 pub fn Room.tools_json(self, viewer: Owner) -> Text {
