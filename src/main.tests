@@ -1,11 +1,9 @@
-// Tests of the whole server: callers who act at once, faults, and what one customer can learn of
-// another.
+// Tests of the whole server: callers who act at once, faults, and who can reach each route.
 import json
 import tasks
 import server/access_test { Customer }
 import server/request_search
 import server/scenarios { kill, start }
-import server/two_worlds
 import ./scene {
   Party, add_account, add_customer, add_storekeeper, admin, shared_plate, with_server,
 }
@@ -131,20 +129,6 @@ test "a sale that's retried after a fault is made whole, and once" {
     expect keeper.complete(id, [shop.drum_pattern]).status() == 200
     expect shop.bharat.client.get("/tools").int_at("items.size") == 3
     expect shop.keeper.client.get("/mounts").int_at("items.size") == 1
-  })
-}
-
-test "Ashok can't tell which products Bharat makes with his plate and core box" {
-  set_time_limit(5m)
-  two_worlds.run(with_server, worlds => {
-    shop = shared_plate()
-    _ = shop.ashok.approved_release([shop.plate, shop.core_box])
-    _ = worlds.secretly(owner: shop.bharat.client, outsiders: [shop.ashok.client], () => {
-      flywheel = shop.keeper.add_product(shop.bharat, "Flywheel")
-      shop.keeper.client.post("/products/{flywheel}/sets", `{"tool_ids": [3, 4]}`)
-    })
-
-    worlds.also_get(["/plan?tool_id={shop.plate}&tool_id={shop.core_box}"])
   })
 }
 

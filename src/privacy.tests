@@ -1,0 +1,133 @@
+// Each scene is played in two worlds that differ in a secret, and a customer who isn't in on it has
+// to get the same replies from every route.
+import server/scenarios { Reply }
+import server/two_worlds
+import ./scene { Party, Shop, add_customer, shared_plate, with_server }
+
+with scenarios
+
+fn order_new_product(keeper: Party, customer: Party, name: Str, sets: [List<Int>]) -> Reply {
+  product = keeper.add_product(customer, name)
+  for set in sets { _ = keeper.add_set(product, set) }
+  order = keeper.order(product)
+  expect order.status() == 201
+  order
+}
+
+test "Ashok can't tell which products Bharat makes with his plate and core box" {
+  set_time_limit(5m)
+  two_worlds.run(with_server, worlds => {
+    shop = shared_plate()
+    _ = shop.ashok.approved_release([shop.plate, shop.core_box])
+    _ = worlds.secretly(owner: shop.bharat.client, outsiders: [shop.ashok.client], () => {
+      flywheel = shop.keeper.add_product(shop.bharat, "Flywheel")
+      shop.keeper.client.post("/products/{flywheel}/sets", `{"tool_ids": [3, 4]}`)
+    })
+
+    worlds.also_get(["/plan?tool_id={shop.plate}&tool_id={shop.core_box}"])
+  })
+}
+
+test "Ashok can't tell of Bharat's orders that are closed, or that can do without his tools" {
+  set_time_limit(5m)
+  two_worlds.run(with_server, worlds => {
+    shop = shared_plate()
+    spare = shop.keeper.add_tool(shop.bharat, "core_box", "B-box")
+    _ = shop.ashok.approved_release([shop.plate, shop.core_box])
+    _ = worlds.secretly(owner: shop.bharat.client, outsiders: [shop.ashok.client], () => {
+      _ = shop.keeper.close(shop.keeper.order(shop.drum).int_at("id"))
+      order_new_product(shop.keeper, shop.bharat, "Flywheel", [[shop.core_box], [spare]])
+    })
+
+    worlds.also_get(["/plan?tool_id={shop.plate}&tool_id={shop.core_box}"])
+  })
+}
+
+// He may know which of his tools are held, so it's the plate and the core box in both worlds.
+test "Ashok can't tell whose orders hold his tools, for what, or how many" {
+  set_time_limit(5m)
+  two_worlds.run(with_server, worlds => {
+    (shop, chetan) = (shared_plate(), add_customer("Chetan"))
+    _ = worlds.secretly_either(
+      owner: shop.bharat.client,
+      outsiders: [shop.ashok.client],
+      () => shop.keeper.order(shop.drum),
+      () => {
+        _ = order_new_product(shop.keeper, chetan, "Flywheel", [[shop.core_box]])
+        order_new_product(shop.keeper, chetan, "Pulley", [[shop.plate]])
+      },
+    )
+
+    id = shop.ashok.approved_release([shop.core_box])
+    expect shop.keeper.complete(id).text_at("code") == "held_by_order"
+    worlds.also_get(["/plan?tool_id={shop.plate}&tool_id={shop.core_box}"])
+  })
+}
+
+test "the plan that's kept with Ashok's completed release tells him nothing that Bharat lost" {
+  set_time_limit(5m)
+  two_worlds.run(with_server, worlds => {
+    shop = shared_plate()
+    id = shop.ashok.approved_release([shop.plate, shop.impeller_pattern])
+    mounted = worlds.secretly_either(
+      owner: shop.bharat.client,
+      outsiders: [shop.ashok.client],
+      () => mount_for_bharat(shop, ["Flywheel"]),
+      () => mount_for_bharat(shop, ["Pulley", "Idler"]),
+    )
+
+    expect shop.keeper.complete(id, [shop.drum_pattern, mounted.int_at("pattern_id")]).status()
+      == 200
+    expect shop.ashok.client.get("/releases/{id}/plan").int_at("unmount.size") == 2
+  })
+}
+
+// Puts one more pattern on Ashok's plate, which is named after the products that it makes.
+fn mount_for_bharat(shop: Shop, products: [Text]) -> Reply {
+  pattern = shop.keeper.add_tool(shop.bharat, "pattern", products.join(" and "))
+  for name in products {
+    _ = shop.keeper.add_set(shop.keeper.add_product(shop.bharat, name), [pattern])
+  }
+
+  shop.keeper.mount(pattern, shop.plate, 3)
+}
+
+fn sell_all_to(buyer: Party, shop: Shop) {
+  id = shop.ashok.sell([shop.plate, shop.impeller_pattern, shop.core_box], buyer.owner_id)
+    .int_at("id")
+  _ = shop.ashok.approve(id)
+  expect shop.keeper.complete(id, [shop.drum_pattern]).status() == 200
+}
+
+test "a buyer can't tell what the seller or anyone else made with the tools" {
+  set_time_limit(5m)
+  two_worlds.run(with_server, worlds => {
+    (shop, chetan) = (shared_plate(), add_customer("Chetan"))
+    _ = worlds.secretly(owner: shop.ashok.client, outsiders: [chetan.client], () => {
+      casing = order_new_product(shop.keeper, shop.ashok, "Casing", [[shop.impeller_pattern]])
+      flywheel = order_new_product(shop.keeper, shop.bharat, "Flywheel", [[shop.core_box]])
+      _ = shop.keeper.close(casing.int_at("id"))
+      shop.keeper.close(flywheel.int_at("id"))
+    })
+
+    sell_all_to(chetan, shop)
+
+    // These give him plans to read for what he has bought.
+    expect chetan.request([5, 7]).status() == 201
+    expect chetan.request([6]).status() == 201
+  })
+}
+
+test "a seller can't tell what the buyer goes on to make with the tools" {
+  set_time_limit(5m)
+  two_worlds.run(with_server, worlds => {
+    (shop, chetan) = (shared_plate(), add_customer("Chetan"))
+    sell_all_to(chetan, shop)
+    _ = worlds.secretly(owner: chetan.client, outsiders: [shop.ashok.client], () => {
+      order_new_product(shop.keeper, chetan, "Rotor", [[6, 7]])
+    })
+
+    expect shop.ashok.request([6, 7]).status() == 404
+    expect shop.ashok.request([shop.keeper.add_plate(shop.ashok, "A-new")]).status() == 201
+  })
+}
