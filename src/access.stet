@@ -68,7 +68,7 @@ fn find_user(edit tx: Tx, account_id: Str) -> User {
 
 // The migrations add this owner, and this account, which is a manager.
 pub const foundry_id = Id<Owners>(1)
-const admin_id: Str = "1"
+pub const admin_id = Id<Accounts>(1)
 
 // The admin's token is a setting. Every other is stored, as its hash.
 pub fn sign_in(request: http.SignInRequest, admin_token: keys.Key) -> auth.SignIn<Text> {
@@ -77,7 +77,7 @@ pub fn sign_in(request: http.SignInRequest, admin_token: keys.Key) -> auth.SignI
   }
 
   if proof is not none {
-    return auth.by_proof_lookup(proof, _ => :found(copy admin_id, Int(Role.manager)))
+    return auth.by_proof_lookup(proof, _ => :found("{admin_id.value}", Int(Role.manager)))
   }
 
   auth.by_hash(request.bearer(), hash => {

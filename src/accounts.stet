@@ -40,8 +40,19 @@ fn add_account(manager: Manager, edit tx: Tx, new: NewAccount) -> Created<Accoun
     """)))
 }
 
+// No route can end ADMIN_TOKEN, so a manager who fears that it has leaked has to be told that.
+fn check_token_is_stored(id: Id<Accounts>) {
+  if id == access.admin_id {
+    fail error.conflict(
+      "To change this account's token, restart the server with another ADMIN_TOKEN.",
+      code: "token_is_a_setting",
+    )
+  }
+}
+
 // The account's last token stops working.
 fn replace_token(manager: Manager, edit tx: Tx, id: Id<Accounts>) -> http.Response {
+  check_token_is_stored(id)
   token = auth.new_token()
   tx.must_change(
     "update {access.accounts_for_manager(manager)} set token_hash = {token.hash} where id = {id}"
@@ -50,6 +61,7 @@ fn replace_token(manager: Manager, edit tx: Tx, id: Id<Accounts>) -> http.Respon
 }
 
 fn revoke_token(manager: Manager, edit tx: Tx, id: Id<Accounts>) {
+  check_token_is_stored(id)
   tx.must_change(
     "update {access.accounts_for_manager(manager)} set token_hash = null where id = {id}"
   )

@@ -28,6 +28,14 @@ test "a token ends when it's replaced or revoked" {
   })
 }
 
+test "the first manager's only token is ADMIN_TOKEN, which no route pretends to end" {
+  with_server(() => {
+    expect admin().post("/accounts/1/token", "").text_at("code") == "token_is_a_setting"
+    expect admin().delete("/accounts/1/token").text_at("code") == "token_is_a_setting"
+    expect admin().get("/accounts").status() == 200
+  })
+}
+
 test "a customer's account never speaks for the foundry, nor staff for a customer" {
   with_server(() => {
     _ = add_customer("Ashok")

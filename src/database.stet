@@ -252,5 +252,14 @@ pub Migrations is db.Schema {
           where release_tool.tool_id = tool.id and release.status in ('requested', 'approved'))
         """,
     ),
+    // Account 1's token is the setting ADMIN_TOKEN.
+    db.step(
+      "admin_has_one_token",
+      """
+        alter table account add constraint admin_has_one_token
+          check (id <> 1 or token_hash is null) not valid;
+        update account set token_hash = null where id = 1
+        """,
+    ),
   ]
 }

@@ -1,7 +1,10 @@
 // Writes that no route makes, sent straight to the database as another program might.
 import sql
 import server/scenarios
-import ./scene { add_customer, is_refused_by, is_saved, shared_plate, with_server }
+import server/test_db
+import ./scene {
+  add_customer, admin, is_refused_by, is_saved, shared_plate, with_server, with_upgraded_server,
+}
 
 with scenarios
 
@@ -85,5 +88,28 @@ test "a tool can't be added to a second release until the first is canceled" {
     expect is_refused_by("one_pending_release", list_again)
     _ = shop.ashok.cancel(first)
     expect is_saved(list_again)
+  })
+}
+
+const steps_of_first_build = 22
+
+test "the first build's rows pass the later rules, and its admin's second token is revoked" {
+  rows: Sql = """
+    update account set token_hash = 'second' where id = 1;
+    insert into account (name, role, owner_id, token_hash) values ('Suresh', 'storekeeper', 1, 'his');
+    insert into tool (owner_id, kind, tag, name, is_loose) values (1, 'other', 'F-1', 'Gauge', false);
+    insert into release (owner_id, action, requested_by) values (1, 'return', 1), (1, 'scrap', 1);
+    insert into release_tool values (1, 1, 1), (2, 1, 1)
+    """
+  history: Sql = """
+    update release set status = 'canceled' where id = 1;
+    update release set status = 'approved', approved_by = 1 where id = 2;
+    update release set status = 'completed', closed_by = 2, plan = 'null' where id = 2;
+    update tool set status = 'scrapped', release_id = 2
+    """
+  with_upgraded_server(steps_of_first_build, [rows, history], () => {
+    expect admin().get("/tools/1").text_at("status") == "scrapped"
+    expect test_db.rows("select name from account where token_hash is not null") == [["Suresh"]]
+    expect is_refused_by("admin_has_one_token", "update account set token_hash = 'x' where id = 1")
   })
 }
