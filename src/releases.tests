@@ -1,6 +1,6 @@
 import tasks
 import server/scenarios { move_clock }
-import ./scene { admin, is_refused_by, shared_plate, with_server }
+import ./scene { add_account, admin, is_refused_by, shared_plate, with_server }
 
 with scenarios
 
@@ -70,6 +70,25 @@ test "a tool is in one pending release at a time" {
   })
 }
 
+test "staff cancel any owner's release, and it then has no plan" {
+  with_server(() => {
+    shop = shared_plate()
+    id = shop.ashok.approved_release([shop.plate])
+    expect shop.keeper.cancel(id).int_at("closed_by") == shop.keeper.account_id
+    expect shop.ashok.client.get("/releases/{id}/plan").text_at("code") == "canceled"
+    expect is_refused_by("release_moves_forward", "update release set status = 'approved'")
+  })
+}
+
+test "an approval stands after its account's token is revoked" {
+  with_server(() => {
+    shop = shared_plate()
+    id = shop.ashok.approved_release([shop.core_box])
+    expect admin().delete("/accounts/{shop.ashok.account_id}/token").status() == 204
+    expect shop.keeper.complete(id).int_at("approved_by") == shop.ashok.account_id
+  })
+}
+
 test "a transfer, and nothing else, says who gets the tools" {
   with_server(() => {
     shop = shared_plate()
@@ -92,7 +111,12 @@ test "a customer's account requests at most 200 releases a day" {
     }
 
     expect shop.ashok.request([shop.plate]).status() == 429
-    move_clock(25h)
+    colleague = add_account("Asha", "customer", shop.ashok.owner_id)
+    expect colleague.request([shop.core_box]).status() == 201
+
+    move_clock(23h)
+    expect shop.ashok.request([shop.plate]).status() == 429
+    move_clock(2h)
     expect shop.ashok.request([shop.plate]).status() == 201
   })
 }

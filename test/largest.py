@@ -60,6 +60,15 @@ with server():
         assert keeper.send("POST", f"/products/{product}/sets", {"tool_ids": [1]})[0] == 409
         assert len(bharat.get(f"/products/{product}/sets")["sets"]) == SETS
 
+    with timed("refuse one more than each limit"):
+        spare = keeper.add("/products", customer_id=bharat_id, name="Spare")
+        for path, body in [
+            ("/tools", dict(owner_id=ashok_id, kind="plate", tag="A", name="A", positions=POSITIONS + 1)),
+            (f"/products/{spare}/sets", dict(tool_ids=patterns[: SET_SIZE + 1])),
+            ("/releases", dict(action="return", tool_ids=patterns[: PLATES + 1])),
+        ]:
+            assert keeper.send("POST", path, body)[0] == 400, path
+
     with timed("preview a release that open orders hold"):
         plan = ashok.get("/plan?" + "&".join(f"tool_id={id}" for id in plates))
         assert len(plan["unmount"]) == PATTERNS and plan["held_tool_ids"] == plates
