@@ -12,6 +12,8 @@ Each has the answer that the program gives today.
 - **Does an approval lapse if the plan changes?** No. The owner approves a fixed list of tools and
   where they go, and can cancel until the release is completed.
 - **Who approves for the foundry's own tooling?** A manager.
+- **May a buyer see a sold tool's name and tag?** Yes, as they were. If staff named it after a
+  product, even a third customer's, the buyer reads that.
 
 ## Rules that must always hold
 1. Tooling that an open order needs stays, unless a complete alternative set stays.
@@ -41,7 +43,7 @@ Each has the answer that the program gives today.
 - A product that couldn't be made beforehand isn't listed as lost.
 - A completion is refused unless it lists exactly the patterns that the plan now says to unmount.
 - A completed release keeps the plan that was carried out. A canceled one has none.
-- Tools that are sold to a `buyer_id` get new ids and keep their tags. They're in no set, and a
+- Tools that are sold to a `buyer_id` get new ids and keep their details. They're in no set, and a
   pattern that's sold with its plate keeps its position. The buyer isn't asked, and sees the tools
   but not the release.
 
@@ -53,6 +55,7 @@ Each has the answer that the program gives today.
   foundry is.
 - A manager issues every token, and so is trusted not to use a customer's.
 - An account has one token at a time. Revoking it doesn't undo what the account has approved.
+  The first manager's is `ADMIN_TOKEN`, so a request to replace or revoke it gets 409.
 
 **Sizes**
 - A tag has up to 50 characters, and a name, a recipient or a reference up to 200.

@@ -139,7 +139,7 @@ pub fn Survey.plan(self, tools: [Id<Tools>]) -> Plan {
   claim every tool in result.free + result.held { tools.has(tool) }
   claim result.free.size + result.held.size == tools.size
 
-  // An owner is told that a tool is held just when the release would be refused.
+  // A tool is held just when an open order would stop the release.
   claim if not tools.is_empty() { result.held.is_empty() == result.blocking.is_empty() }
 
   (leaving, free) = (Set.of(tools), @free_tools(tools))
