@@ -77,8 +77,8 @@ a token always makes a new one.
 ## What's proved, and what's only tested
 The proofs start from the rows that were read for a plan or a release. They end at the plan that's
 returned to the caller, before it's written as JSON, or at the decision to complete the release.
-They cover the handlers too, which are proved to ask about the right tools and to pass on the real
-caller.
+The handlers that show a plan or complete a release are proved to ask about the right tools, and to
+pass on the real caller.
 
 Finding those rows and saving the outcome are SQL, which is only tested. The chief test compares the
 tools, mounts, sets and plans that staff and each customer are sent with those of a plain model of
