@@ -1,4 +1,5 @@
-import server/scenarios
+import tasks
+import server/scenarios { wait }
 import ./scene { add_customer, add_storekeeper, admin, with_server }
 
 with scenarios
@@ -25,6 +26,22 @@ test "a token ends when it's replaced or revoked" {
     expect bharat.client.get("/owners").status() == 200
     expect admin().delete("/accounts/{bharat.account_id}/token").status() == 204
     expect bharat.client.get("/owners").status() == 401
+  })
+}
+
+test "a manager whose token is revoked can't get another by a request that was on its way" {
+  with_server(() => {
+    meera = scene.add_account("Meera", "manager", 1)
+    path = "/accounts/{meera.account_id}/token"
+    (renewed, revoked) = tasks.all(
+      () => meera.client.with_slow_body(2s).post(path, `{    }`),
+      () => {
+        wait(1s)
+        admin().delete(path)
+      },
+    )
+
+    expect (revoked.status(), renewed.status()) == (204, 401)
   })
 }
 
