@@ -10,5 +10,8 @@ limits src/main.stet
   only src/survey may use src/access.whole_register
   nobody may use db.unchecked
 
+  // The library's callers aren't checked in the request's transaction, so a route can't take one.
+  nobody may use http.SignedIn.admit, http.Staff.admit, http.MaybeStaff.admit, verbs.HasRole.admit
+
   // A survey has every customer's products. These modules' claims say what a caller is shown of it.
   only src/dispatch, src/plans, src/sets may use src/survey.stet

@@ -1,6 +1,6 @@
 import tasks
 import server/scenarios { wait }
-import ./scene { add_customer, add_storekeeper, admin, with_server }
+import ./scene { add_customer, add_storekeeper, admin, shared_plate, with_server }
 
 with scenarios
 
@@ -42,6 +42,47 @@ test "a manager whose token is revoked can't get another by a request that was o
     )
 
     expect (revoked.status(), renewed.status()) == (204, 401)
+  })
+}
+
+test "no write is saved with a token that ended while it was on its way" {
+  set_time_limit(120s)
+  ending = each("DELETE", "POST")
+  with_server(() => {
+    shop = shared_plate()
+    (customer, keeper) = (shop.ashok, shop.keeper)
+    manager = scene.add_account("Meera", "manager", 1)
+    for (party, method, path, body) in [
+      (manager, "POST", "/accounts", `{"name": "Mole", "role": "manager"}`),
+      (manager, "POST", "/accounts/6/token", `{    }`),
+      (manager, "DELETE", "/accounts/6/token", `{    }`),
+      (keeper, "POST", "/owners", `{"name": "Chetan"}`),
+      (keeper, "POST", "/tools", `{"owner_id": 2, "kind": "other", "tag": "A-2", "name": "Gauge"}`),
+      (keeper, "PUT", "/mounts/2", `{"plate_id": 1, "position": 3}`),
+      (keeper, "DELETE", "/mounts/2", `{    }`),
+      (keeper, "POST", "/products", `{"customer_id": 2, "name": "Hub"}`),
+      (keeper, "POST", "/products/3/sets", `{"tool_ids": [4]}`),
+      (keeper, "POST", "/orders", `{"product_id": 3, "reference": "PO-1"}`),
+      (keeper, "POST", "/orders/1/close", `{    }`),
+      (keeper, "DELETE", "/sets/3", `{    }`),
+      (customer, "POST", "/releases", `{"action": "scrap", "tool_ids": [4]}`),
+      (customer, "POST", "/releases/1/approve", `{    }`),
+      (keeper, "POST", "/releases/1/complete", `{    }`),
+      (keeper, "POST", "/releases", `{"action": "scrap", "tool_ids": [5]}`),
+      (customer, "POST", "/releases/2/cancel", `{    }`),
+    ] {
+      slow = party.with_new_token().client.with_slow_body(2s)
+      (late, _) = tasks.all(
+        () => slow.call(method, path, body),
+        () => {
+          wait(1s)
+          admin().call(ending, "/accounts/{party.account_id}/token", "")
+        },
+      )
+
+      expect late.status() == 401
+      expect 200 <= party.with_new_token().client.call(method, path, body).status() <= 204
+    }
   })
 }
 

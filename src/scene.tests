@@ -37,8 +37,12 @@ pub data Party { client: TestClient, account_id: Int, owner_id: Int }
 pub fn add_account(name: Str, role: Str, owner_id: Int) -> Party {
   body = json.object().put("name", name).put("role", role).put("owner_id", owner_id).finish()
   account_id = admin().post("/accounts", body).int_at("id")
-  token = admin().post("/accounts/{account_id}/token", "").text_at("token")
-  Party { client: with_token(name, token), account_id, owner_id }
+  Party { client: as_user(name), account_id, owner_id }.with_new_token()
+}
+
+pub fn Party.with_new_token(self) -> Party {
+  token = admin().post("/accounts/{@account_id}/token", "").text_at("token")
+  Party { ..self, client: with_token(@client.name, token) }
 }
 
 pub fn add_customer(name: Str) -> Party {
