@@ -56,6 +56,8 @@ Each has the answer that the program gives today.
 - A manager issues every token, and so is trusted not to use a customer's.
 - An account has one token at a time. Revoking it doesn't undo what the account has approved.
   The first manager's is `ADMIN_TOKEN`, so a request to replace or revoke it gets 409.
+- A request whose token ends while it's on its way gets 401. One whose transaction had begun may
+  still finish, and counts as having come first, so it can't undo the revocation.
 
 **Sizes**
 - A tag has up to 50 characters, and a name, a recipient or a reference up to 200.

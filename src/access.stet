@@ -7,8 +7,7 @@ import keys
 import sql { Row }
 import server/auth
 import server/db { Tx }
-import server/http { SignedIn, Staff }
-import server/row
+import server/http { SignedIn }
 import server/row_ids { Id }
 import server/tables
 import server/verbs
@@ -39,31 +38,55 @@ pub fn Person.speaks_for(self, owner_id: Id<Owners>) -> Bool {
   @owner_id == owner_id and @role != :storekeeper
 }
 
-pub type Manager = verbs.HasRole<Text, 2>
-expect Int(Role.manager) == 2
+// What a request signed in with. The admin's token is a setting, so it has no hash.
+pub type Credential { account_id: Id<Accounts>, token_hash: [u8; 32]? }
 
 pub check User { pub person: Person }
 
-pub User is verbs.Caller<Text> {
+pub User is verbs.Caller<Credential> {
   checks = ["account"]
-  fn admit(take by: SignedIn<Text>, _given: (), edit tx: Tx) -> User { find_user(edit tx, by.id) }
-}
-
-// A manager isn't one, so no account can both approve a release and complete it.
-pub check Storekeeper { pub user: User, pub staff: Staff<Text> }
-
-pub Storekeeper is verbs.Caller<Text> {
-  checks = ["storekeeper"]
-  fn admit(take by: Staff<Text>, _given: (), edit tx: Tx) -> Storekeeper {
-    user = find_user(edit tx, by.id)
-    if user.person.role != :storekeeper { fail error.forbidden("Only a storekeeper does that.") }
-    Storekeeper { user, staff: by }
+  fn admit(take by: SignedIn<Credential>, _given: (), edit tx: Tx) -> User {
+    find_user(edit tx, by.id)
   }
 }
 
-fn find_user(edit tx: Tx, account_id: Str) -> User {
-  id = account_id.to_int() else panic("sign_in gives an account's number")
-  User { person: row.required(tx.find<Person>(Accounts.rows(), id)) }
+pub check Staff { pub user: User }
+
+pub Staff is verbs.Caller<Credential> {
+  checks = ["staff"]
+  fn admit(take by: http.Staff<Credential>, _given: (), edit tx: Tx) -> Staff {
+    Staff { user: find_user(edit tx, by.id) }
+  }
+}
+
+// A manager isn't one, so no account can both approve a release and complete it.
+pub check Storekeeper { pub user: User, pub staff: Staff }
+
+pub Storekeeper is verbs.Caller<Credential> {
+  checks = ["storekeeper"]
+  fn admit(take by: http.Staff<Credential>, _given: (), edit tx: Tx) -> Storekeeper {
+    user = find_user(edit tx, by.id)
+    if user.person.role != :storekeeper { fail error.forbidden("Only a storekeeper does that.") }
+    Storekeeper { user, staff: Staff { user } }
+  }
+}
+
+pub check Manager { pub user: User }
+
+pub Manager is verbs.Caller<Credential> {
+  checks = ["manager"]
+  role = Int(Role.manager)
+  fn admit(take by: SignedIn<Credential>, _given: (), edit tx: Tx) -> Manager {
+    Manager { user: find_user(edit tx, by.id) }
+  }
+}
+
+// The token may have ended since the request signed in, so it's read again in the transaction.
+fn find_user(edit tx: Tx, credential: Credential) -> User {
+  holders = Accounts.rows().where("token_hash is not distinct from {credential.token_hash}")
+  person = tx.find<Person>(holders, credential.account_id)
+    else fail error.new(401, "That token has been revoked or replaced.")
+  User { person }
 }
 
 // The migrations add this owner, and this account, which is a manager.
@@ -71,20 +94,26 @@ pub const foundry_id = Id<Owners>(1)
 pub const admin_id = Id<Accounts>(1)
 
 // The admin's token is a setting. Every other is stored, as its hash.
-pub fn sign_in(request: http.SignInRequest, admin_token: keys.Key) -> auth.SignIn<Text> {
+pub fn sign_in(request: http.SignInRequest, admin_token: keys.Key) -> auth.SignIn<Credential> {
   proof = auth.verify_key("ADMIN_TOKEN", request.bearer(), admin_token) catch e {
     return auth.key_unavailable(e)
   }
 
   if proof is not none {
-    return auth.by_proof_lookup(proof, _ => :found("{admin_id.value}", Int(Role.manager)))
+    admin = Credential { account_id: admin_id, token_hash: none }
+    return auth.by_proof_lookup_with_id(proof, _ => :found(admin, Int(Role.manager)), account_name)
   }
 
-  auth.by_hash(request.bearer(), hash => {
-    person = Accounts.whole().find_by_token<Person>("token_hash", hash) else return :unknown
-    :found("{person.id.value}", Int(person.role))
-  })
+  auth.by_hash_with_id(request.bearer(), find_credential, account_name)
 }
+
+fn find_credential(take hash: [u8; 32]) -> auth.LookupResult<Credential> {
+  person = Accounts.whole().find_by_token<Person>("token_hash", hash) else return :unknown
+  :found(Credential { account_id: person.id, token_hash: hash }, Int(person.role))
+}
+
+// The library keeps idempotency keys under this, so they outlast a token.
+fn account_name(credential: Credential) -> Text { "{credential.account_id.value}" }
 
 // ## Accounts
 
@@ -112,7 +141,7 @@ pub Owners is row_ids.Table {
   fn column() -> row_ids.Column { Owners.whole().ids_in("id") }
 }
 
-pub fn owners_for_staff(_: Staff<Text>) -> sql.Writable<Owners, sql.Everyone> { Owners.rows() }
+pub fn owners_for_staff(_: Staff) -> sql.Writable<Owners, sql.Everyone> { Owners.rows() }
 
 pub fn visible_owners(user: User) -> sql.Rows<Owners> {
   if user.person.role != :customer { return Owners.rows().read_only() }
@@ -139,7 +168,7 @@ pub Tools is row_ids.Table {
   fn column() -> row_ids.Column { Tools.whole().ids_in("id") }
 }
 
-pub fn tools_for_staff(_: Staff<Text>) -> sql.Writable<Tools, sql.Everyone> { Tools.rows() }
+pub fn tools_for_staff(_: Staff) -> sql.Writable<Tools, sql.Everyone> { Tools.rows() }
 
 // A tool's name can give away a product, so a customer sees only its own.
 pub fn visible_tools(user: User) -> sql.Rows<Tools> {
@@ -150,7 +179,7 @@ pub fn visible_tools(user: User) -> sql.Rows<Tools> {
 pub type Mounts {}
 Mounts is tables.Shared { name = "mount" }
 
-pub fn mounts_for_staff(_: Staff<Text>) -> sql.Writable<Mounts, sql.Everyone> { Mounts.rows() }
+pub fn mounts_for_staff(_: Staff) -> sql.Writable<Mounts, sql.Everyone> { Mounts.rows() }
 
 // ## Products
 
@@ -166,9 +195,7 @@ pub Products is row_ids.Table {
   fn column() -> row_ids.Column { Products.whole().ids_in("id") }
 }
 
-pub fn products_for_staff(_: Staff<Text>) -> sql.Writable<Products, sql.Everyone> {
-  Products.rows()
-}
+pub fn products_for_staff(_: Staff) -> sql.Writable<Products, sql.Everyone> { Products.rows() }
 
 pub fn visible_products(user: User) -> sql.Rows<Products> {
   if user.person.role != :customer { return Products.rows().read_only() }
@@ -186,11 +213,9 @@ pub Sets is row_ids.Table {
 pub type SetTools {}
 SetTools is tables.Shared { name = "set_tool" }
 
-pub fn sets_for_staff(_: Staff<Text>) -> sql.Writable<Sets, sql.Everyone> { Sets.rows() }
+pub fn sets_for_staff(_: Staff) -> sql.Writable<Sets, sql.Everyone> { Sets.rows() }
 
-pub fn set_tools_for_staff(_: Staff<Text>) -> sql.Writable<SetTools, sql.Everyone> {
-  SetTools.rows()
-}
+pub fn set_tools_for_staff(_: Staff) -> sql.Writable<SetTools, sql.Everyone> { SetTools.rows() }
 
 // ## Orders
 
@@ -206,7 +231,7 @@ pub Orders is row_ids.Table {
   fn column() -> row_ids.Column { Orders.whole().ids_in("id") }
 }
 
-pub fn orders_for_staff(_: Staff<Text>) -> sql.Writable<Orders, sql.Everyone> { Orders.rows() }
+pub fn orders_for_staff(_: Staff) -> sql.Writable<Orders, sql.Everyone> { Orders.rows() }
 
 pub fn visible_orders(user: User) -> sql.Rows<Orders> {
   Orders.rows().read_only().where("product_id in (select product.id from {visible_products(user)})")

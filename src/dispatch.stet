@@ -2,11 +2,11 @@
 import error
 import json { Json }
 import server/db { Tx }
-import server/http { Staff }
+import server/http
 import server/row
 import server/row_ids { Id }
 import server/verbs { Verbs }
-import ./access { Releases, Storekeeper, Tools, User }
+import ./access { Credential, Releases, Storekeeper, Tools, User }
 import ./clearance { Clearance, Refusal }
 import ./planning { Plan }
 import ./plans { PlanView }
@@ -18,7 +18,7 @@ import ./tools
 // A completion can list a pattern for each position of 500 plates.
 const large_completion = http.Options { ..plans.large_plan, max_body: 2_000_000 }
 
-pub fn add_routes(edit router: http.Router<Text>) {
+pub fn add_routes(edit router: http.Router<Credential>) {
   router.with(plans.large_plan, group => group.query("GET /releases/:id/plan", show_plan))
   router.with(large_completion, group => group.change("POST /releases/:id/complete", complete))
 }

@@ -8,7 +8,7 @@ import system
 import server/config
 import server/db { Db, Tx }
 import server/http
-import ./access { Role }
+import ./access { Credential, Role }
 import ./accounts
 import ./database
 import ./dispatch
@@ -21,7 +21,7 @@ import ./releases
 import ./sets
 import ./tools
 
-fn add_routes(edit router: http.Router<Text>) {
+fn add_routes(edit router: http.Router<Credential>) {
   owners.add_routes(edit router)
   accounts.add_routes(edit router)
   tools.add_routes(edit router)

@@ -4,14 +4,14 @@ import error
 import json { Json }
 import sql { Row }
 import server/db { Page, Tx }
-import server/http { Staff }
+import server/http
 import server/row_ids { Id }
 import server/verbs { Verbs }
-import ./access { Tools }
+import ./access { Credential, Staff, Tools }
 import ./inputs { Paging }
 import ./tools { Position }
 
-pub fn add_routes(edit router: http.Router<Text>) {
+pub fn add_routes(edit router: http.Router<Credential>) {
   router.query("GET /mounts", list_mounts)
   router.change("PUT /mounts/:pattern_id", mount)
   router.change("DELETE /mounts/:pattern_id", unmount)
@@ -20,7 +20,7 @@ pub fn add_routes(edit router: http.Router<Text>) {
 pub data Mount is Json, Row { pattern_id: Id<Tools>, plate_id: Id<Tools>, position: Int }
 data Filter is http.Query { pattern_id: Id<Tools>?, plate_id: Id<Tools>? }
 
-fn list_mounts(staff: Staff<Text>, edit tx: Tx, filter: Filter, paging: Paging) -> Page<Mount> {
+fn list_mounts(staff: Staff, edit tx: Tx, filter: Filter, paging: Paging) -> Page<Mount> {
   var rows = access.mounts_for_staff(staff).read_only()
   if filter.pattern_id is some(id) { rows = rows.where("pattern_id = {id}") }
   if filter.plate_id is some(id) { rows = rows.where("plate_id = {id}") }
@@ -30,7 +30,7 @@ fn list_mounts(staff: Staff<Text>, edit tx: Tx, filter: Filter, paging: Paging) 
 data Place is Json { plate_id: Id<Tools>, position: Position }
 
 // A pattern that's mounted elsewhere is moved in one step, so its product can be made throughout.
-fn mount(staff: Staff<Text>, edit tx: Tx, pattern_id: Id<Tools>, place: Place) -> Mount {
+fn mount(staff: Staff, edit tx: Tx, pattern_id: Id<Tools>, place: Place) -> Mount {
   Place { plate_id, position } = place
   register = access.tools_for_staff(staff).read_only()
   pattern = tools.find_stored(edit tx, register, [pattern_id])[0]
@@ -53,6 +53,6 @@ fn mount(staff: Staff<Text>, edit tx: Tx, pattern_id: Id<Tools>, place: Place) -
   moved
 }
 
-fn unmount(staff: Staff<Text>, edit tx: Tx, pattern_id: Id<Tools>) {
+fn unmount(staff: Staff, edit tx: Tx, pattern_id: Id<Tools>) {
   tx.must_change("delete from {access.mounts_for_staff(staff)} where pattern_id = {pattern_id}")
 }

@@ -4,15 +4,15 @@ import error
 import json { Json }
 import sql { Row }
 import server/db { Page, Tx }
-import server/http { Created, Staff }
+import server/http { Created }
 import server/row
 import server/row_ids { Id }
 import server/verbs { Verbs }
-import ./access { Orders, Products, User }
+import ./access { Credential, Orders, Products, Staff, User }
 import ./inputs { Name, Paging }
 import ./products { Product }
 
-pub fn add_routes(edit router: http.Router<Text>) {
+pub fn add_routes(edit router: http.Router<Credential>) {
   router.query("GET /orders", list_orders)
   router.change("POST /orders", add_order)
   router.change("POST /orders/:id/close", close_order)
@@ -40,7 +40,7 @@ fn list_orders(user: User, edit tx: Tx, filter: Filter, paging: Paging) -> Page<
 
 data NewOrder is Json { product_id: Id<Products>, reference: Name }
 
-fn add_order(staff: Staff<Text>, edit tx: Tx, new: NewOrder) -> Created<Order> {
+fn add_order(staff: Staff, edit tx: Tx, new: NewOrder) -> Created<Order> {
   product = error.found(tx.find<Product>(access.products_for_staff(staff), new.product_id))
   Created(row.required(tx.execute_one<Order>("""
     insert into {access.orders_for_staff(staff)} (product_id, reference)
@@ -49,7 +49,7 @@ fn add_order(staff: Staff<Text>, edit tx: Tx, new: NewOrder) -> Created<Order> {
 }
 
 // For an order that has been delivered or canceled.
-fn close_order(staff: Staff<Text>, edit tx: Tx, id: Id<Orders>) -> Order {
+fn close_order(staff: Staff, edit tx: Tx, id: Id<Orders>) -> Order {
   error.found(
     tx.execute_one<Order>(
       "update {access.orders_for_staff(staff)} set status = 'closed' where id = {id} returning *"

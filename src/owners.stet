@@ -3,13 +3,13 @@ import error
 import json { Json }
 import sql { Row }
 import server/db { Page, Tx }
-import server/http { Created, Staff }
+import server/http { Created }
 import server/row_ids { Id }
 import server/verbs { Verbs }
-import ./access { Owners, User }
+import ./access { Credential, Owners, Staff, User }
 import ./inputs { Name, Paging }
 
-pub fn add_routes(edit router: http.Router<Text>) {
+pub fn add_routes(edit router: http.Router<Credential>) {
   router.query("GET /owners", list_owners)
   router.change("POST /owners", add_owner)
 }
@@ -22,7 +22,7 @@ fn list_owners(user: User, edit tx: Tx, paging: Paging) -> Page<Owner> {
 
 data NewOwner is Json { name: Name }
 
-fn add_owner(staff: Staff<Text>, edit tx: Tx, new: NewOwner) -> Created<Owner> {
+fn add_owner(staff: Staff, edit tx: Tx, new: NewOwner) -> Created<Owner> {
   Created(
     tx.execute_one<Owner>("""
       insert into {access.owners_for_staff(staff)} (name) values ({new.name})

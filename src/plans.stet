@@ -4,7 +4,7 @@ import server/db { Tx }
 import server/http
 import server/row_ids { Id }
 import server/verbs { Verbs }
-import ./access { Owners, Person, Tools, User }
+import ./access { Credential, Owners, Person, Tools, User }
 import ./planning { Label, Mount, Plan }
 import ./products { Product }
 import ./survey
@@ -13,7 +13,7 @@ import ./tools { ToolIds }
 // One release can touch thousands of products.
 pub const large_plan = http.Options { cpu: 5s }
 
-pub fn add_routes(edit router: http.Router<Text>) {
+pub fn add_routes(edit router: http.Router<Credential>) {
   router.with(large_plan, group => group.query("GET /plan", preview))
 }
 

@@ -3,13 +3,13 @@ import error
 import json { Json }
 import sql { Row }
 import server/db { Page, Tx }
-import server/http { Created, Staff }
+import server/http { Created }
 import server/row_ids { Id }
 import server/verbs { Verbs }
-import ./access { Owners, Products, User }
+import ./access { Credential, Owners, Products, Staff, User }
 import ./inputs { Name, Paging }
 
-pub fn add_routes(edit router: http.Router<Text>) {
+pub fn add_routes(edit router: http.Router<Credential>) {
   router.query("GET /products", list_products)
   router.query("GET /products/:id", show_product)
   router.change("POST /products", add_product)
@@ -31,7 +31,7 @@ fn show_product(user: User, edit tx: Tx, id: Id<Products>) -> Product {
 
 data NewProduct is Json { customer_id: Id<Owners>, name: Name }
 
-fn add_product(staff: Staff<Text>, edit tx: Tx, new: NewProduct) -> Created<Product> {
+fn add_product(staff: Staff, edit tx: Tx, new: NewProduct) -> Created<Product> {
   access.check_owner_exists(edit tx, new.customer_id)
   Created(
     tx.execute_one<Product>("""

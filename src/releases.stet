@@ -8,11 +8,11 @@ import server/http { Created }
 import server/row
 import server/row_ids { Id }
 import server/verbs { Verbs }
-import ./access { Accounts, Owners, Releases, Tools, User }
+import ./access { Accounts, Credential, Owners, Releases, Tools, User }
 import ./inputs { Name, Paging }
 import ./tools { ToolIds }
 
-pub fn add_routes(edit router: http.Router<Text>) {
+pub fn add_routes(edit router: http.Router<Credential>) {
   router.query("GET /releases", list_releases)
   router.query("GET /releases/:id", show_release)
   router.change("POST /releases", request_release)

@@ -1,8 +1,7 @@
 // Tools that are sold to another of the register's owners stay in the store.
 import server/db { Tx }
-import server/http { Staff }
 import server/row_ids { Id }
-import ./access { Owners, Tools }
+import ./access { Owners, Staff, Tools }
 import ./clearance { Clearance }
 import ./mounts { Mount }
 import ./planning
@@ -11,7 +10,7 @@ import ./tools { Tool }
 // Registers the tools afresh as the buyer's, once the seller's rows have given up their tags. They
 // are in no set, so nobody goes on using them without the buyer's say. A pattern that was sold with
 // its plate keeps its position.
-pub fn hand_to_buyer(edit tx: Tx, staff: Staff<Text>, cleared: Clearance, buyer_id: Id<Owners>) {
+pub fn hand_to_buyer(edit tx: Tx, staff: Staff, cleared: Clearance, buyer_id: Id<Owners>) {
   register = access.tools_for_staff(staff)
   bought = tx.execute_all<Tool>("""
     insert into {register} (owner_id, kind, tag, name, positions, is_loose)

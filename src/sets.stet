@@ -3,17 +3,17 @@ import error
 import json { Json }
 import sql { Row }
 import server/db { Tx }
-import server/http { Created, Staff }
+import server/http { Created }
 import server/row
 import server/row_ids { Id }
 import server/verbs { Verbs }
-import ./access { Person, Products, Sets, Tools, User }
+import ./access { Credential, Person, Products, Sets, Staff, Tools, User }
 import ./products { Product }
 import ./survey
 import ./tooling { ToolingSet, stays_complete }
 import ./tools
 
-pub fn add_routes(edit router: http.Router<Text>) {
+pub fn add_routes(edit router: http.Router<Credential>) {
   router.query("GET /products/:id/sets", list_sets)
   router.change("POST /products/:id/sets", add_set)
   router.change("DELETE /sets/:id", remove_set)
@@ -67,7 +67,7 @@ data NewSet is Json { tool_ids: SetTools }
 data Added is Json, Row { id: Id<Sets> }
 data SetTool is Row { set_id: Id<Sets>, tool_id: Id<Tools> }
 
-fn add_set(staff: Staff<Text>, edit tx: Tx, id: Id<Products>, new: NewSet) -> Created<Added> {
+fn add_set(staff: Staff, edit tx: Tx, id: Id<Products>, new: NewSet) -> Created<Added> {
   _ = error.found(tx.find<Product>(access.products_for_staff(staff), id))
   members = tools.find_stored(edit tx, access.tools_for_staff(staff).read_only(), new.tool_ids)
   sets = access.sets_for_staff(staff)
@@ -85,6 +85,6 @@ fn add_set(staff: Staff<Text>, edit tx: Tx, id: Id<Products>, new: NewSet) -> Cr
   Created(added)
 }
 
-fn remove_set(staff: Staff<Text>, edit tx: Tx, id: Id<Sets>) {
+fn remove_set(staff: Staff, edit tx: Tx, id: Id<Sets>) {
   tx.must_change("delete from {access.sets_for_staff(staff)} where id = {id}")
 }

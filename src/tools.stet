@@ -3,13 +3,13 @@ import error
 import json { Json }
 import sql { Row }
 import server/db { Page, Tx }
-import server/http { Created, Staff }
+import server/http { Created }
 import server/row_ids { Id }
 import server/verbs { Verbs }
-import ./access { Owners, Releases, Tools, User }
+import ./access { Credential, Owners, Releases, Staff, Tools, User }
 import ./inputs { Name, Paging, Tag }
 
-pub fn add_routes(edit router: http.Router<Text>) {
+pub fn add_routes(edit router: http.Router<Credential>) {
   router.query("GET /tools", list_tools)
   router.query("GET /tools/:id", show_tool)
   router.change("POST /tools", add_tool)
@@ -61,7 +61,7 @@ data NewTool is Json {
   is_loose: Bool = false,
 }
 
-fn add_tool(staff: Staff<Text>, edit tx: Tx, new: NewTool) -> Created<Tool> {
+fn add_tool(staff: Staff, edit tx: Tx, new: NewTool) -> Created<Tool> {
   error.check(
     (new.kind == :plate) == (new.positions is not none),
     "A plate needs its number of positions, and no other tool has any.",
