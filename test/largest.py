@@ -1,22 +1,10 @@
 #!/usr/bin/env python3
 """Sends the largest inputs that the limits allow, to a register with a product for each pattern."""
-import contextlib
-import os
-import subprocess
-import time
-
-from served import add_account, admin, server
+from served import add_account, admin, psql, server, timed
 
 PLATES, POSITIONS, SETS, SET_SIZE = 500, 100, 50, 100
 PATTERNS = PLATES * POSITIONS
 TAG_SIZE, NAME_SIZE = 50, 200  # in Brahmi letters, which take four bytes each
-
-
-@contextlib.contextmanager
-def timed(what):
-    began = time.monotonic()
-    yield
-    print(f"{time.monotonic() - began:5.1f} s  {what}", flush=True)
 
 
 def fill(ashok_id, bharat_id):
@@ -38,10 +26,6 @@ def fill(ashok_id, bharat_id):
         insert into casting_order (product_id, reference) select id, 'PO' from product;
         analyze tool, mount, product, tooling_set, set_tool, casting_order"""
     psql(statements)
-
-
-def psql(statements):
-    subprocess.run(["psql", "-q", "-v", "ON_ERROR_STOP=1", "-c", statements, os.environ["DATABASE_URL"]], check=True)
 
 
 with server():

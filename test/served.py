@@ -69,3 +69,14 @@ def wait_until_up(process, port):
             if admin.at(port).send("GET", "/owners")[0] == 200:
                 return
         time.sleep(0.1)
+
+
+@contextlib.contextmanager
+def timed(what):
+    began = time.monotonic()
+    yield
+    print(f"{time.monotonic() - began:5.1f} s  {what}", flush=True)
+
+
+def psql(statements):
+    subprocess.run(["psql", "-q", "-v", "ON_ERROR_STOP=1", "-c", statements, os.environ["DATABASE_URL"]], check=True)
