@@ -96,5 +96,18 @@ the store room, after each step of generated runs of returns, scrapping, transfe
 The database doesn't stop another program from changing a stored tool's owner, or from deleting it,
 if it has never been in a release. No route does either.
 
-The largest release, 500 plates that carry 50,000 patterns for 5,000 products, was planned in under a
-second and completed in about three, with the server using 200 MB.
+## Large releases
+| Script | Release | Planned in | Completed in | Server's memory |
+|-|-|-|-|-|
+| test/largest.py | 500 plates that carry 50,000 patterns, each for its own product | 1 s | 5 s | 500 MB |
+| slow/shared_box.py | A core box for 400 products, each with 50 sets of 100 tools | 4 s | 4 s | 500 MB |
+
+Nothing limits how many products share a tool, so a larger release can exceed a request's 1 GiB or
+5 s of computing, and then it fails and changes nothing. A plan of 500 tools did, when open orders
+for 15,000 products held one of them and each had a set of 100.
+
+The gate doesn't run slow/. After `stet build`, run it with:
+
+```sh
+PORT=8080 PROGRAM=tmp/main PYTHONPATH=test DATA=$(mktemp -d) kit/bin/with-database slow/shared_box.py
+```

@@ -10,8 +10,8 @@ import ./products { Product }
 import ./survey
 import ./tools { ToolIds }
 
-// One release can touch thousands of products.
-pub const large_plan = http.Options { cpu: 5s }
+// One release can touch 50,000 patterns, and every set of each of their products.
+pub const large_plan = http.Options { cpu: 5s, memory: 1 << 30 }
 
 pub fn add_routes(edit router: http.Router<Credential>) {
   router.with(large_plan, group => group.query("GET /plan", preview))
