@@ -42,6 +42,7 @@ Each has the answer that the program gives today.
 - A pattern that leaves with its plate isn't unmounted.
 - A product that couldn't be made beforehand isn't listed as lost.
 - A completion is refused unless it lists exactly the patterns that the plan now says to unmount.
+- Other writes may wait up to 15 seconds for a very large completion.
 - A completed release keeps the plan that was carried out. A canceled one has none.
 - Tools that are sold to a `buyer_id` get new ids and keep their details. They're in no set, and a
   pattern that's sold with its plate keeps its position. The buyer isn't asked, and sees the tools

@@ -102,6 +102,8 @@ if it has never been in a release. No route does either.
 | test/largest.py | 500 plates that carry 50,000 patterns, each for its own product | 1 s | 5 s | 500 MB |
 | slow/shared_box.py | A core box for 400 products, each with 50 sets of 100 tools | 4 s | 4 s | 500 MB |
 
+While others are writing, a large completion takes about three times as long (test/busy_store.py).
+
 Nothing limits how many products share a tool, so a larger release can exceed a request's 1 GiB or
 5 s of computing, and then it fails and changes nothing. A plan of 500 tools did, when open orders
 for 15,000 products held one of them and each had a set of 100.

@@ -15,8 +15,9 @@ import ./sales
 import ./survey
 import ./tools
 
-// A completion can list a pattern for each position of 500 plates.
-const large_completion = http.Options { ..plans.large_plan, max_body: 2_000_000 }
+// A completion can list a pattern for each position of 500 plates. In a busy store it takes a few
+// tries, each of which can last for seconds.
+const large_completion = http.Options { ..plans.large_plan, max_body: 2_000_000, time_limit: 2m }
 
 pub fn add_routes(edit router: http.Router<Credential>) {
   router.with(plans.large_plan, group => group.query("GET /releases/:id/plan", show_plan))
