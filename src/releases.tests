@@ -1,3 +1,4 @@
+import json
 import tasks
 import server/scenarios { move_clock }
 import ./scene { add_account, admin, is_refused_by, shared_plate, with_server }
@@ -98,6 +99,24 @@ test "a transfer, and nothing else, says who gets the tools" {
       (`{"action": "transfer", "tool_ids": [1], "recipient": "Chetan Castings"}`, 201),
     ] {
       expect shop.ashok.client.post("/releases", body).status() == status
+    }
+  })
+}
+
+test "a recipient's name can't break its line or disguise itself, but can join its letters" {
+  with_server(() => {
+    shop = shared_plate()
+    for (recipient, status) in [
+      ("Dev\u{2028}Approved", 400),
+      ("Dev\u{85}Approved", 400),
+      ("Dev\u{9b}2K", 400),
+      ("Dev\u{7f}", 400),
+      ("\u{202e}kohsA", 400),
+      ("लक्\u{200d}ष्मी Castings", 201),
+    ] {
+      body = json.object().put("action", "transfer").put("tool_ids", [shop.plate])
+      expect shop.ashok.client.post("/releases", body.put("recipient", recipient).finish()).status()
+        == status
     }
   })
 }
