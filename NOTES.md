@@ -61,6 +61,7 @@ Each has the answer that the program gives today.
   still finish, and counts as having come first, so it can't undo the revocation.
 
 **Sizes**
-- A tag has up to 50 characters, and a name, a recipient or a reference up to 200.
+- A tag has up to 50 characters, and a name, a recipient or a reference up to 200. None can have a
+  line break, a control character or a mark that changes the text's direction.
 - A plate has up to 100 positions, a set 100 tools, a product 50 sets, and a release 500 tools.
 - A customer's account can request 200 releases in 24 hours.

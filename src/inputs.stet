@@ -15,5 +15,7 @@ pub type Tag = Text
     "must be 1 to 50 characters on one line, with no space at either end"
 
 fn is_tidy(text: Str) -> Bool {
-  not text.is_empty() and unicode.trim(text) == text and text.bytes.all(byte => byte >= ' ')
+  not text.is_empty()
+    and unicode.trim(text) == text
+    and not text.chars.any(char => char.is_unsafe_to_print())
 }
