@@ -7,7 +7,8 @@ SPEC.md is the brief, and NOTES.md has the rules and the open questions.
 
 ## Running it
 Build it with `stet build`, and give it an empty database, where it makes its own tables. Several
-copies can share one. It listens on `HOST` and `PORT`, by default 127.0.0.1:8080.
+copies can share one. It listens on `HOST` and `PORT`, by default 127.0.0.1:8080. If rows that were
+edited by hand break a rule that a new build adds, it won't start, and prints a query that finds them.
 
 ```sh
 export ADMIN_TOKEN=$(openssl rand -hex 16)   # the first manager's token
@@ -72,13 +73,15 @@ a token always makes a new one.
 | `POST /releases/:id/cancel` | anyone | |
 | `POST /releases/:id/complete` | storekeeper | `unmounted_pattern_ids` |
 
-"Anyone" needs a token too. Only `GET /healthz` doesn't.
+"Anyone" needs a token too. Only `GET /healthz` doesn't. It says that the server is running, even
+while the database is down.
 
 ## What's proved, and what's only tested
 The proofs start from the rows that were read for a plan or a release. They end at the plan that's
 returned to the caller, before it's written as JSON, or at the decision to complete the release.
 The handlers that show a plan or complete a release are proved to ask about the right tools, and to
-pass on the real caller.
+pass on the real caller. That they answer at all, and that a cleared release is then saved, is only
+tested.
 
 Finding those rows and saving the outcome are SQL, which is only tested. The chief test compares the
 tools, mounts, sets and plans that staff and each customer are sent with those of a plain model of
@@ -88,13 +91,14 @@ the store room, after each step of generated runs of returns, scrapping, transfe
 |-|-|-|-|
 | 1. Open orders keep their tooling | A release is cleared only if each open order that was found keeps a complete set. A plan holds a tool back only if such an order needs it, and holds at least one whenever such an order would stop the release. | No change leaves an open order without a complete set. | Requests that race, also through two copies |
 | 2. No one else's property | A cleared release has only its owner's tools. A pattern that parts from its plate has been reported as unmounted, and no other that stays is listed to lose its place. Going by their tags, a buyer's plates get just the patterns that were sold on them, in the same positions. | A release lists only its owner's tools. A plate can't leave while a pattern is recorded on it. | Registering the buyer's tools, and a mounting that races a completion |
-| 3. Approved, and once | A release is cleared only if it's approved, its tools are in the store and the caller is a storekeeper. One that keeps rules 1 to 3 and lists the planned unmounting is always cleared. | The owner's account approved, and the list of tools hasn't changed since. A storekeeper completed, and all of the tools left in the way that was approved. A tool that has left stays gone, and none is in two pending releases. | Signing in, and retries after faults |
+| 3. Approved, and once | A release is cleared only if it's approved, its tools are in the store and the caller is a storekeeper. One that keeps rules 1 to 3 and lists the planned unmounting is always cleared. | The owner's account approved, and the list of tools hasn't changed since. A storekeeper completed, and all of the tools left in the way that was approved. A tool that has left stays gone, and none is in two pending releases. | Signing in, a token that ends during a request, and retries after faults |
 | 4. One pattern in a position | | All of it | |
 | 5. Products are private | A plan that's returned to a customer, whether it's a preview, pending or completed, lists only its own products, and leaves out anyone else's pattern or plate from what's to be unmounted. Whether other customers' products are among a plan's lost or blocking ones makes no difference to that view. | | Refusals, and every other route. Scenes are played with and without a secret product or order, around pending and completed releases and sales, and a customer has to get the same replies. NOTES.md says what it can tell. |
 | 6. Plans are exact | A plan unmounts just the patterns that part from their plates. It lists as lost just the products that have a complete set before and none after, and as blocking just those with an open order and no complete set after. Each tool that was asked about is either free or held, and no other is listed. Its reader gets all of that unchanged, apart from what rule 5 hides. | | Keeping a completed release's plan, and which of two alternatives is the one that's freed |
 
 The database doesn't stop another program from changing a stored tool's owner, or from deleting it,
-if it has never been in a release. No route does either.
+if it has never been in a release. Nor does it stop one from changing a stored tool's tag, or a
+product's customer. No route does any of those.
 
 ## Large releases
 | Script | Release | Planned in | Completed in | Server's memory |

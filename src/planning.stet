@@ -83,8 +83,9 @@ pub fn Survey.stranded(self, leaving: Set<Id<Tools>>) -> List<Dependent> {
   })
 }
 
-// Returns as many of the tools as can leave together now. Where either of two would do for an open
-// order, the one that's listed first is the one that can leave.
+// Returns tools that can leave together now, and that none of the rest could join. Where either of
+// two would do for an open order, the one that's listed first can leave, even if the other would
+// let more go.
 pub fn Survey.free_tools(self, tools: [Id<Tools>]) -> Set<Id<Tools>> {
   claim every tool in result { tools.has(tool) }
   claim result.is_empty() or keeps_orders_supplied(@dependents, result)
