@@ -4,6 +4,18 @@
 Each has the answer that the program gives today.
 - **Does a sale unmount tooling that stays in the foundry?** Yes. A transfer is planned as a return
   is, even to another customer, since the buyer hasn't agreed to the seller's or anyone else's use.
+- **Should a buyer go on using tooling that it used before it bought it?** Today it doesn't. If
+  Bharat buys the core box that his drum is made with, the plan lists the drum as lost, his own open
+  order holds the sale, and staff have to record his set again. The alternative is to carry the
+  buyer's own sets and mounts over.
+- **Is a product lost if its pattern leaves from the shelf?** Not today, since it can't be made while
+  the pattern is off its plate. So scrapping a product's only pattern gives no warning if that's
+  unmounted. The alternative is to also list products that only needed a mounting.
+- **How is a tool or a product corrected if it's registered to the wrong owner?** Only by SQL, which
+  is why the database allows that, or for a tool by a transfer that the wrong owner approves. The
+  alternative is a manager's route that records the correction, and a database that refuses others.
+- **Should the tokens that a manager issued end with that manager's own?** They don't, so after
+  dismissing a manager, replace every token that they could have kept.
 - **Can an order be taken before its tooling is ready?** No. It needs a complete set.
 - **Does an order that comes after the approval hold the tooling?** Yes, until it's closed. Only
   staff record orders, so one customer can't use that to hold another's property.
@@ -53,7 +65,7 @@ Each has the answer that the program gives today.
   only counted. Asking for someone else's tool, product, or release gets 404.
 - A customer can tell that its tool is held by an order, and which of its plate's positions are
   taken, but not for whom or for what. Ids are given out in order, so gaps show how busy the
-  foundry is.
+  foundry is. Requesting a sale shows whether there's an owner with that `buyer_id`, but not its name.
 - A manager issues every token, and so is trusted not to use a customer's.
 - An account has one token at a time. Revoking it doesn't undo what the account has approved.
   The first manager's is `ADMIN_TOKEN`, so a request to replace or revoke it gets 409.
