@@ -1,5 +1,5 @@
 import server/scenarios
-import ./scene { shared_plate, with_server }
+import ./scene { add_customer, add_storekeeper, names_in, shared_plate, with_server }
 
 with scenarios
 
@@ -50,5 +50,53 @@ test "a customer can't ask about another's tool" {
     shop = shared_plate()
     expect shop.ashok.preview([shop.plate, shop.drum_pattern]).status() == 404
     expect shop.ashok.preview([]).status() == 400
+  })
+}
+
+test "a product is lost with the last of its patterns that are on the shelf" {
+  with_server(() => {
+    (keeper, ashok) = (add_storekeeper(), add_customer("Ashok"))
+    impeller = keeper.add_product(ashok, "Impeller")
+    pattern = keeper.add_tool(ashok, "pattern", "P")
+    _ = keeper.add_set(impeller, [pattern])
+    plan = ashok.preview([pattern])
+    expect names_in(plan, "lost_products") == ["Impeller"]
+    expect plan.json_at("free_tool_ids") == "[{pattern}]"
+    expect plan.json_at("unmount") == "[]" and plan.json_at("blocking_products") == "[]"
+
+    spare = keeper.add_tool(ashok, "pattern", "Q")
+    _ = keeper.add_set(impeller, [spare])
+    expect ashok.preview([pattern]).json_at("lost_products") == "[]"
+    expect names_in(ashok.preview([pattern, spare]), "lost_products") == ["Impeller"]
+  })
+}
+
+test "a release's record has the lost product, even if its pattern was unmounted first" {
+  with_server(() => {
+    (keeper, ashok) = (add_storekeeper(), add_customer("Ashok"))
+    pattern = keeper.add_tool(ashok, "pattern", "P")
+    core_box = keeper.add_tool(ashok, "core_box", "A-box")
+    _ = keeper.mount(pattern, keeper.add_plate(keeper, "F-plate"), 1)
+    _ = keeper.add_set(keeper.add_product(ashok, "Impeller"), [pattern, core_box])
+    id = ashok.approve(ashok.request([pattern], "scrap").int_at("id")).int_at("id")
+
+    expect keeper.client.delete("/mounts/{pattern}").status() == 204
+    expect keeper.complete(id).status() == 200
+    expect names_in(ashok.client.get("/releases/{id}/plan"), "lost_products") == ["Impeller"]
+    expect ashok.preview([core_box]).json_at("lost_products") == "[]"
+  })
+}
+
+test "another customer's product that's waiting to be mounted is lost, which only staff see" {
+  with_server(() => {
+    (keeper, ashok, bharat) = (add_storekeeper(), add_customer("Ashok"), add_customer("Bharat"))
+    pattern = keeper.add_tool(bharat, "pattern", "B-drum")
+    core_box = keeper.add_tool(ashok, "core_box", "A-box")
+    _ = keeper.add_set(keeper.add_product(bharat, "Drum"), [pattern, core_box])
+
+    (for_staff, for_ashok) = (keeper.preview([core_box]), ashok.preview([core_box]))
+    expect names_in(for_staff, "lost_products") == ["Drum"]
+    expect for_ashok.json_at("lost_products") == "[]"
+    for plan in [for_staff, for_ashok] { expect plan.json_at("free_tool_ids") == "[{core_box}]" }
   })
 }

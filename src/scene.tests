@@ -96,6 +96,11 @@ pub fn Party.preview(self, tools: [Int]) -> Reply {
   @client.get("/plan?{tools.map(id => "tool_id={id}").join("&")}")
 }
 
+// The names in one of a plan's lists of products.
+pub fn names_in(plan: Reply, list: Str) -> List<Text> {
+  List.filled_by(plan.int_at("{list}.size"), at => plan.text_at("{list}.{at}.name"))
+}
+
 pub fn Party.request(self, tools: [Int], action: Str = "return") -> Reply {
   @client.post("/releases", json.object().put("action", action).put("tool_ids", tools).finish())
 }
