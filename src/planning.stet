@@ -3,7 +3,7 @@ import json { Json }
 import server/row_ids { Id }
 import ./access { Owners, Tools }
 import ./products { Product }
-import ./tooling { ToolingSet, stays_complete }
+import ./tooling { ToolingSet, stays_complete, stays_in_store }
 
 pub data Label is Json { id: Id<Tools>, owner_id: Id<Owners>, tag: Text }
 pub data Mount { pattern: Label, plate: Label, position: Int }
@@ -16,6 +16,15 @@ pub data Survey { mounts: List<Mount>, dependents: List<Dependent> }
 
 pub spec fn keeps_a_set(dependent: Dependent, leaving: Set<Id<Tools>>) -> Bool {
   any set in dependent.sets { stays_complete(set, leaving) }
+}
+
+spec fn keeps_a_stored_set(dependent: Dependent, leaving: Set<Id<Tools>>) -> Bool {
+  any set in dependent.sets { stays_in_store(set, leaving) }
+}
+
+spec fn is_lost(dependent: Dependent, leaving: Set<Id<Tools>>) -> Bool {
+  (keeps_a_set(dependent, Set()) and not keeps_a_set(dependent, leaving))
+    or (keeps_a_stored_set(dependent, Set()) and not keeps_a_stored_set(dependent, leaving))
 }
 
 pub spec fn keeps_orders_supplied(dependents: [Dependent], leaving: Set<Id<Tools>>) -> Bool {
@@ -58,10 +67,7 @@ pub fn Survey.to_unmount(self, leaving: Set<Id<Tools>>) -> List<Mount> {
 
 // The products that can be made now, and couldn't be afterward.
 pub fn Survey.lost(self, leaving: Set<Id<Tools>>) -> List<Dependent> {
-  claim every dependent in @dependents {
-    result.has(dependent) == (keeps_a_set(dependent, Set()) and not keeps_a_set(dependent, leaving))
-  }
-
+  claim every dependent in @dependents { result.has(dependent) == is_lost(dependent, leaving) }
   claim every dependent in result { @dependents.has(dependent) }
 
   @dependents.filter(dependent => {

@@ -83,6 +83,10 @@ pub fn Room.can_make(self, product: Product) -> Bool {
   @sets.any(set => set.product == product and @is_complete(set))
 }
 
+fn Room.has_tools_for(self, product: Product) -> Bool {
+  @sets.any(set => set.product == product and set.tool_ids.all(id => @is_stored(id)))
+}
+
 pub fn Room.can_fill_orders(self) -> Bool { @orders.all(((_, product)) => @can_make(product)) }
 
 fn Room.without(self, ids: [Int], status: Str = "gone", release_id: Int? = none) -> Room {
@@ -211,8 +215,9 @@ fn Product.shown(self) -> ShownProduct {
 
 pub fn Room.plan_json(self, ids: [Int], viewer: Owner) -> Text {
   (after, free) = (@without(ids), @free_tools(ids))
-  lost = Product.all.filter(product => {
-    viewer.sees(product.customer) and @can_make(product) and not after.can_make(product)
+  lost = Product.all.filter(product => viewer.sees(product.customer)).filter(product => {
+    (@can_make(product) and not after.can_make(product))
+      or (@has_tools_for(product) and not after.has_tools_for(product))
   })
 
   blocking = lost.filter(product => @orders.any(((_, ordered)) => ordered == product))

@@ -27,6 +27,11 @@ pub spec fn stays_complete(set: ToolingSet, leaving: Set<Id<Tools>>) -> Bool {
   }
 }
 
+// Such a set is complete, or will be once its patterns are mounted.
+pub spec fn stays_in_store(set: ToolingSet, leaving: Set<Id<Tools>>) -> Bool {
+  every member in set.members { member.is_stored and not leaving.has(member.tool_id) }
+}
+
 pub fn ToolingSet.is_complete_without(self, leaving: Set<Id<Tools>>) -> Bool {
   claim result == stays_complete(self, leaving)
 
