@@ -8,9 +8,6 @@ Each has the answer that the program gives today.
   Bharat buys the core box that his drum is made with, the plan lists the drum as lost, his own open
   order holds the sale, and staff have to record his set again. The alternative is to carry the
   buyer's own sets and mounts over.
-- **Is a product lost if its pattern leaves from the shelf?** Not today, since it can't be made while
-  the pattern is off its plate. So scrapping a product's only pattern gives no warning if that's
-  unmounted. The alternative is to also list products that only needed a mounting.
 - **How is a tool or a product corrected if it's registered to the wrong owner?** Only by SQL, which
   is why the database allows that, or for a tool by a transfer that the wrong owner approves. The
   alternative is a manager's route that records the correction, and a database that refuses others.
@@ -34,7 +31,8 @@ Each has the answer that the program gives today.
    leaves twice.
 4. A plate position holds at most one pattern, and a pattern is in at most one position.
 5. Customers never see each other's products.
-6. A plan lists exactly what must be unmounted, and which products can no longer be made.
+6. A plan lists exactly what must be unmounted, and the products that the release leaves unmakeable,
+   including those that were only waiting to be mounted.
 
 ## Other rules
 **Tools and sets**
@@ -52,7 +50,8 @@ Each has the answer that the program gives today.
 - If either of two tools could leave, but not both, the plan frees the one that's listed first. In
   a release, that's the one with the lower id.
 - A pattern that leaves with its plate isn't unmounted.
-- A product that couldn't be made beforehand isn't listed as lost.
+- A product is lost if it has a complete set before the release and none after. It's also lost if it
+  has a set whose tools are all in the store, mounted or not, and no such set after.
 - A completion is refused unless it lists exactly the patterns that the plan now says to unmount.
 - Other writes may wait up to 15 seconds for a very large completion.
 - A completed release keeps the plan that was carried out. A canceled one has none.

@@ -94,7 +94,7 @@ the store room, after each step of generated runs of returns, scrapping, transfe
 | 3. Approved, and once | A release is cleared only if it's approved, its tools are in the store and the caller is a storekeeper. One that keeps rules 1 to 3 and lists the planned unmounting is always cleared. | The owner's account approved, and the list of tools hasn't changed since. A storekeeper completed, and all of the tools left in the way that was approved. A tool that has left stays gone, and none is in two pending releases. | Signing in, a token that ends during a request, and retries after faults |
 | 4. One pattern in a position | | All of it | |
 | 5. Products are private | A plan that's returned to a customer, whether it's a preview, pending or completed, lists only its own products, and leaves out anyone else's pattern or plate from what's to be unmounted. Whether other customers' products are among a plan's lost or blocking ones makes no difference to that view. | | Refusals, and every other route. Scenes are played with and without a secret product or order, around pending and completed releases and sales, and a customer has to get the same replies. NOTES.md says what it can tell. |
-| 6. Plans are exact | A plan unmounts just the patterns that part from their plates. It lists as lost just the products that have a complete set before and none after, and as blocking just those with an open order and no complete set after. Each tool that was asked about is either free or held, and no other is listed. Its reader gets all of that unchanged, apart from what rule 5 hides. | | Keeping a completed release's plan, and which of two alternatives is the one that's freed |
+| 6. Plans are exact | A plan unmounts just the patterns that part from their plates. It lists as lost just the products that lose their last complete set, or their last set whose tools are all in the store, mounted or not. It lists as blocking just those with an open order and no complete set after. Each tool that was asked about is either free or held, and no other is listed. Its reader gets all of that unchanged, apart from what rule 5 hides. | | Keeping a completed release's plan, and which of two alternatives is the one that's freed |
 
 The database doesn't stop another program from changing a stored tool's owner, or from deleting it,
 if it has never been in a release. Nor does it stop one from changing a stored tool's tag, or a

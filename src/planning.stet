@@ -50,6 +50,12 @@ fn Dependent.can_be_made_without(self, leaving: Set<Id<Tools>>) -> Bool {
   @sets.any(set => set.is_complete_without(leaving))
 }
 
+fn Dependent.has_tools_without(self, leaving: Set<Id<Tools>>) -> Bool {
+  claim result == keeps_a_stored_set(self, leaving)
+
+  @sets.any(set => set.is_in_store_without(leaving))
+}
+
 // A pattern comes off its plate if one of the two leaves and the other stays.
 pub fn Survey.to_unmount(self, leaving: Set<Id<Tools>>) -> List<Mount> {
   // Nothing that stays is left fixed to something that leaves.
@@ -65,13 +71,14 @@ pub fn Survey.to_unmount(self, leaving: Set<Id<Tools>>) -> List<Mount> {
   @mounts.filter(mount => leaving.has(mount.pattern.id) != leaving.has(mount.plate.id))
 }
 
-// The products that can be made now, and couldn't be afterward.
+// The products that lose their last complete set, or the last whose tools are all in the store.
 pub fn Survey.lost(self, leaving: Set<Id<Tools>>) -> List<Dependent> {
   claim every dependent in @dependents { result.has(dependent) == is_lost(dependent, leaving) }
   claim every dependent in result { @dependents.has(dependent) }
 
   @dependents.filter(dependent => {
-    dependent.can_be_made_without(Set()) and not dependent.can_be_made_without(leaving)
+    (dependent.can_be_made_without(Set()) and not dependent.can_be_made_without(leaving))
+      or (dependent.has_tools_without(Set()) and not dependent.has_tools_without(leaving))
   })
 }
 

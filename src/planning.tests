@@ -46,10 +46,18 @@ test "two sets that share a plate are lost together" {
   expect survey.lost(leaving([1])).is_empty() and survey.lost(leaving([9])).size == 1
 }
 
-test "a product that can't be made already isn't lost" {
+test "a product isn't lost if each of its sets lacks a tool already" {
   gone = Member { ..core_box(2), is_stored: false }
+  expect ordered_product([[core_box(1), gone]]).lost(leaving([1])).is_empty()
+
   survey = ordered_product([[core_box(1), gone], [core_box(1), pattern(3, none)]])
-  expect survey.lost(leaving([1])).is_empty()
+  expect survey.lost(leaving([1])).size == 1
+}
+
+test "a product is lost with its last complete set, even if another is on the shelf" {
+  survey = ordered_product([[pattern(1, 9)], [pattern(2, none)]])
+  expect survey.lost(leaving([1])).size == 1 and survey.lost(leaving([2])).is_empty()
+  expect survey.lost(leaving([1, 2])).size == 1
 }
 
 test "of two alternative sets, one is free to leave, in whatever order they're listed" {

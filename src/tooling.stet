@@ -38,8 +38,18 @@ pub fn ToolingSet.is_complete_without(self, leaving: Set<Id<Tools>>) -> Bool {
   @members.all(member => member.is_usable_without(leaving))
 }
 
+pub fn ToolingSet.is_in_store_without(self, leaving: Set<Id<Tools>>) -> Bool {
+  claim result == stays_in_store(self, leaving)
+
+  @members.all(member => member.is_in_store_without(leaving))
+}
+
+fn Member.is_in_store_without(self, leaving: Set<Id<Tools>>) -> Bool {
+  @is_stored and not leaving.has(@tool_id)
+}
+
 fn Member.is_usable_without(self, leaving: Set<Id<Tools>>) -> Bool {
-  if not @is_stored or leaving.has(@tool_id) { return false }
+  if not @is_in_store_without(leaving) { return false }
   if not @needs_plate { return true }
   plate_id = @plate_id else return false
   not leaving.has(plate_id)
