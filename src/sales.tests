@@ -1,5 +1,6 @@
-import server/scenarios
-import ./scene { add_customer, shared_plate, with_server }
+import json
+import server/scenarios { Reply }
+import ./scene { Party, add_customer, add_storekeeper, names_in, shared_plate, with_server }
 
 with scenarios
 
@@ -53,5 +54,141 @@ test "an open order holds tools that are sold, and a buyer is another owner" {
     id = shop.ashok.sell([shop.core_box], shop.bharat.owner_id).int_at("id")
     _ = shop.ashok.approve(id)
     expect shop.keeper.complete(id).text_at("code") == "held_by_order"
+  })
+}
+
+fn add_parties() -> (Party, Party, Party) {
+  (add_storekeeper(), add_customer("Ashok"), add_customer("Bharat"))
+}
+
+// A product that has one set and an open order.
+data OnOrder { product: Int, set: Int, order: Int }
+
+fn put_on_order(keeper: Party, customer: Party, name: Str, tools: [Int]) -> OnOrder {
+  product = keeper.add_product(customer, name)
+  set = keeper.add_set(product, tools)
+  OnOrder { product, set, order: keeper.order(product).int_at("id") }
+}
+
+fn expect_harmless(plan: Reply, tools: List<Int>) {
+  expect plan.json_at("free_tool_ids") == json.encode(tools)
+  for list in ["unmount", "lost_products", "blocking_products", "held_tool_ids"] {
+    expect plan.json_at(list) == "[]"
+  }
+}
+
+fn bought(buyer: Party, tag: Str) -> Int {
+  buyer.client.get("/tools?tag={tag}&status=stored").int_at("items.0.id")
+}
+
+fn expect_only_mount(keeper: Party, pattern: Int, plate: Int, position: Int) {
+  mount = json.object().put("pattern_id", pattern).put("plate_id", plate).put("position", position)
+  expect keeper.client.get("/mounts").json_at("items") == "[{mount.finish()}]"
+}
+
+test "a buyer goes on using the core box that its open order needs" {
+  with_server(() => {
+    (keeper, ashok, bharat) = add_parties()
+    pattern = keeper.add_tool(bharat, "pattern", "B-drum")
+    core_box = keeper.add_tool(ashok, "core_box", "A-box")
+    _ = keeper.mount(pattern, keeper.add_plate(keeper, "F-plate"), 1)
+    drum = put_on_order(keeper, bharat, "Drum", [pattern, core_box])
+    expect ashok.preview([core_box]).json_at("held_tool_ids") == "[{core_box}]"
+
+    id = ashok.approved_sale([core_box], bharat)
+    expect_harmless(keeper.plan(id), [core_box])
+    expect keeper.complete(id).status() == 200
+    expect bharat.client.get("/orders").text_at("items.0.status") == "open"
+
+    set = json.object()
+      .put("id", drum.set)
+      .put("is_complete", true)
+      .put("tool_ids", [pattern, bought(bharat, "A-box")])
+      .put("other_tools", 0)
+    expect bharat.client.get("/products/{drum.product}/sets").json_at("sets") == "[{set.finish()}]"
+  })
+}
+
+test "a third customer's order holds a sale, and its product is lost by it" {
+  with_server(() => {
+    (keeper, ashok, bharat) = add_parties()
+    chandra = add_customer("Chandra")
+    pattern = keeper.add_tool(bharat, "pattern", "B-drum")
+    core_box = keeper.add_tool(ashok, "core_box", "A-box")
+    _ = keeper.mount(pattern, keeper.add_plate(keeper, "F-plate"), 1)
+    drum = put_on_order(keeper, bharat, "Drum", [pattern, core_box])
+    hub = put_on_order(keeper, chandra, "Hub", [keeper.add_loose_pattern(chandra, "C-1"), core_box])
+
+    id = ashok.approved_sale([core_box], bharat)
+    (for_staff, for_ashok) = (keeper.plan(id), ashok.plan(id))
+    for list in ["lost_products", "blocking_products"] {
+      expect names_in(for_staff, list) == ["Hub"] and for_ashok.json_at(list) == "[]"
+    }
+
+    expect for_ashok.json_at("held_tool_ids") == "[{core_box}]"
+    refusal = keeper.complete(id)
+    expect refusal.status() == 409 and refusal.text_at("code") == "held_by_order"
+
+    _ = keeper.close(hub.order)
+    expect keeper.complete(id).status() == 200
+    expect bharat.can_make(drum.product) and not chandra.can_make(hub.product)
+  })
+}
+
+test "a plate that's sold alone keeps only the buyer's pattern" {
+  with_server(() => {
+    (keeper, ashok, bharat) = add_parties()
+    plate = keeper.add_plate(ashok, "A-plate")
+    patterns = [bharat, add_customer("Chandra"), ashok].map(
+      owner => keeper.add_tool(owner, "pattern", owner.client.name)
+    )
+    for at, pattern in patterns { _ = keeper.mount(pattern, plate, at + 1) }
+
+    id = ashok.approved_sale([plate], bharat)
+    plan = keeper.plan(id)
+    expect plan.int_at("unmount.size") == 2
+    expect plan.int_at("unmount.0.position") == 2 and plan.int_at("unmount.1.position") == 3
+
+    refusal = keeper.complete(id, patterns)
+    expect refusal.status() == 409 and refusal.text_at("code") == "unmounting_differs"
+    expect keeper.complete(id, patterns[1..]).status() == 200
+    expect_only_mount(keeper, patterns[0], bought(bharat, "A-plate"), 1)
+  })
+}
+
+test "a pattern that's sold stays on the foundry's plate" {
+  with_server(() => {
+    (keeper, ashok, bharat) = add_parties()
+    (pattern, plate) = (keeper.add_tool(ashok, "pattern", "A-1"), keeper.add_plate(keeper, "F-1"))
+    _ = keeper.mount(pattern, plate, 2)
+    drum = put_on_order(keeper, bharat, "Drum", [pattern])
+
+    id = ashok.approved_sale([pattern], bharat)
+    expect_harmless(keeper.plan(id), [pattern])
+    expect keeper.complete(id).status() == 200
+    expect_only_mount(keeper, bought(bharat, "A-1"), plate, 2)
+    expect bharat.can_make(drum.product)
+  })
+}
+
+test "a buyer's order holds a pattern on the seller's plate, unless the plate is sold too" {
+  with_server(() => {
+    (keeper, ashok, bharat) = add_parties()
+    (pattern, plate) = (keeper.add_tool(ashok, "pattern", "A-1"), keeper.add_plate(ashok, "A-2"))
+    _ = keeper.mount(pattern, plate, 2)
+    drum = put_on_order(keeper, bharat, "Drum", [pattern])
+
+    alone = ashok.approved_sale([pattern], bharat)
+    plan = keeper.plan(alone)
+    expect plan.int_at("unmount.size") == 1 and plan.int_at("unmount.0.pattern.id") == pattern
+    expect plan.json_at("held_tool_ids") == "[{pattern}]"
+    for list in ["lost_products", "blocking_products"] { expect names_in(plan, list) == ["Drum"] }
+    expect keeper.complete(alone, [pattern]).text_at("code") == "held_by_order"
+    expect ashok.cancel(alone).status() == 200
+
+    together = ashok.approved_sale([pattern, plate], bharat)
+    expect_harmless(keeper.plan(together), [pattern, plate])
+    expect keeper.complete(together).status() == 200
+    expect bharat.can_make(drum.product)
   })
 }

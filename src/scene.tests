@@ -64,6 +64,10 @@ pub fn Party.add_plate(self, owner: Party, tag: Str) -> Int {
   @client.post("/tools", tool_body(owner, "plate", tag).put("positions", 4).finish()).int_at("id")
 }
 
+pub fn Party.add_loose_pattern(self, owner: Party, tag: Str) -> Int {
+  @client.post("/tools", tool_body(owner, "pattern", tag).put("is_loose", true).finish()).int_at("id")
+}
+
 pub fn Party.mount(self, pattern: Int, plate: Int, position: Int) -> Reply {
   body = json.object().put("plate_id", plate).put("position", position).finish()
   @client.put("/mounts/{pattern}", body)
@@ -119,6 +123,12 @@ pub fn Party.cancel(self, release: Int) -> Reply { @client.post("/releases/{rele
 pub fn Party.approved_release(self, tools: [Int]) -> Int {
   @approve(@request(tools).int_at("id")).int_at("id")
 }
+
+pub fn Party.approved_sale(self, tools: [Int], buyer: Party) -> Int {
+  @approve(@sell(tools, buyer.owner_id).int_at("id")).int_at("id")
+}
+
+pub fn Party.plan(self, release: Int) -> Reply { @client.get("/releases/{release}/plan") }
 
 pub fn Party.complete(self, release: Int, unmounted: [Int] = []) -> Reply {
   body = json.object().put("unmounted_pattern_ids", unmounted).finish()
