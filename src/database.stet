@@ -261,5 +261,18 @@ pub Migrations is db.Schema {
         update account set token_hash = null where id = 1
         """,
     ),
+    // A set can only swap a tool that was sold for one that its product's customer owns.
+    db_rules.on_update(
+      "bought_tool_is_for_buyer",
+      "set_tool",
+      """
+        not exists (select 1 from tool where tool.id = old.tool_id and tool.status = 'transferred')
+        or exists (
+          select 1 from tooling_set
+          join product on product.id = tooling_set.product_id
+          join tool on tool.owner_id = product.customer_id
+          where tooling_set.id = new.set_id and tool.id = new.tool_id)
+        """,
+    ),
   ]
 }

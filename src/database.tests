@@ -91,6 +91,21 @@ test "a tool can't be added to a second release until the first is canceled" {
   })
 }
 
+test "a bought tool can't take the sold one's place in the seller's set or a third customer's" {
+  with_server(() => {
+    (shop, chetan) = (shared_plate(), add_customer("Chetan"))
+    expect shop.keeper.complete(shop.ashok.approved_sale([shop.core_box], chetan)).status() == 200
+
+    rule = "bought_tool_is_for_buyer"
+    expect is_refused_by(rule, "update set_tool set tool_id = 5 where tool_id = 4 and set_id = 1")
+    expect is_refused_by(rule, "update set_tool set tool_id = 5 where tool_id = 4 and set_id = 2")
+
+    // Staff can still record a new set, if the buyer lends it.
+    _ = shop.keeper.add_set(shop.drum, [shop.drum_pattern, 5])
+    expect shop.bharat.can_make(shop.drum)
+  })
+}
+
 const steps_of_first_build = 22
 
 test "the first build's rows pass the later rules, and its admin's second token is revoked" {

@@ -52,9 +52,9 @@ fn Trial.settle(edit self, status: Int, is_possible: Bool, take after: Room) {
   }
 }
 
-fn Trial.register(edit self, item: Item) {
+fn Trial.register(edit self, item: Item, owner: Owner) {
   body = json.object()
-    .put("owner_id", item.first_owner.id)
+    .put("owner_id", owner.id)
     .put("kind", item.kind)
     .put("tag", item.name)
     .put("name", item.title())
@@ -65,7 +65,7 @@ fn Trial.register(edit self, item: Item) {
     expect reply.text_at("code") == "tag_taken"
     @room.last_tool_id += 1  // A refused insert uses up an id.
   } else {
-    id = @room.register(item, item.first_owner)
+    id = @room.register(item, owner)
     expect reply.int_at("id") == id
   }
 }
@@ -168,7 +168,7 @@ fn Trial.cancel(edit self, pick: Pick) {
 }
 
 fn Trial.complete(edit self, release: Release) {
-  unmounted = @room.to_unmount(release.tool_ids).map(mount => mount.pattern_id)
+  unmounted = @room.to_unmount(release).map(mount => mount.pattern_id)
   if not unmounted.is_empty() {
     expect @keeper.complete(release.id, unmounted[1..]).status() == 409
   }
@@ -195,7 +195,7 @@ fn Trial.apply(edit self, action: Action) {
     :cancel(pick) => @cancel(pick)
     :complete(pick) => if not @approved.is_empty() { @complete(@approved[pick % @approved.size]) }
     :release(items, fate) => if @approve(items, fate) is some(release) { @complete(release) }
-    :register(item) => @register(item)
+    :register(item) => @register(item, item.first_owner)
   }
 }
 
@@ -210,7 +210,7 @@ fn Trial.compare_as(self, viewer: Owner) {
   for (release, planned_in) in @completed + @approved.map(it => (it, @room)) {
     plan = party.client.get("/releases/{release.id}/plan")
     if viewer.sees(release.owner) {
-      expect plan.body == planned_in.plan_json(release.tool_ids, viewer)
+      expect plan.body == planned_in.plan_json(release, viewer)
     } else {
       expect plan.status() == 404
     }
@@ -220,7 +220,8 @@ fn Trial.compare_as(self, viewer: Owner) {
   stored = @room.tools.filter(tool => viewer.sees(tool.owner) and tool.status == "stored")
   ids = stored.map(tool => tool.id).reversed()
   if not ids.is_empty() {
-    expect party.preview(ids).body == @room.plan_json(ids, viewer)
+    recall = Release { id: 0, owner: viewer, tool_ids: ids, fate: :returned }
+    expect party.preview(ids).body == @room.plan_json(recall, viewer)
   }
 }
 
@@ -232,16 +233,21 @@ fn Trial.run(edit self, actions: [Action]) {
   }
 }
 
-// Bharat's drum is on order and can be made in two ways, one of which leans on Ashok's plate and
-// core box. The casing's pattern is loose, so it doesn't need the foundry's plate that it's on.
-fn start_trial() -> Trial {
+fn register_all(owner_of: fn(Item) -> Owner) -> Trial {
   parties = [add_account("Meera", "manager", 1), add_customer("Ashok"), add_customer("Bharat")]
   var trial = Trial { keeper: add_storekeeper(), parties }
-  for item in Item.all { trial.register(item) }
+  for item in Item.all { trial.register(item, owner_of(item)) }
   for product in Product.all {
     expect trial.keeper.add_product(trial.party(product.customer), product.name) == product.id()
   }
 
+  trial
+}
+
+// Bharat's drum is on order and can be made in two ways, one of which leans on Ashok's plate and
+// core box. The casing's pattern is loose, so it doesn't need the foundry's plate that it's on.
+fn start_trial() -> Trial {
+  var trial = register_all(item => item.first_owner)
   trial.mount(:ashok_pattern, :ashok_plate, 3)
   trial.mount(:drum_pattern, :ashok_plate, 2)
   trial.mount(:spare_pattern, :bharat_plate, 1)
@@ -297,5 +303,37 @@ test "an order for a loose pattern's product doesn't hold its plate, unless a se
       :release([:foundry_plate], :scrapped),
     ])
     expect trial.completed.size == 2 and trial.room.latest(:foundry_plate).status == "stored"
+  })
+}
+
+// Every owner has a product on order that's made with the pattern. The sale is tried as each order
+// closes, and the buyer's closes last.
+test "a pattern, its plate or both are sold, whoever owns each and whoever buys" {
+  set_time_limit(5m)
+  (pattern, plate) = (Item.spare_pattern, Item.foundry_plate)
+  sold: Items = each([pattern], [plate], [pattern, plate])
+  (seller, buyer) = (each(Owner.all), each(Owner.foundry, Owner.bharat))
+  if seller == buyer { return }
+  other = if sold.size == 1 { each(Owner.all) } else { seller }
+  with_server(() => {
+    var trial = register_all(item => if sold.has(item) { seller } else { other })
+    trial.mount(pattern, plate, 2)
+    trial.add_set(:hub, [pattern, plate, :drum_pattern])
+    for product in [Product.impeller, :drum, :bell].sorted_by(it => it.customer == buyer) {
+      trial.add_set(product, [pattern])
+      trial.order(product)
+    }
+
+    trial.run([:release(sold, :sold(buyer))])
+    while not trial.approved.is_empty() { trial.run([:close(0), :complete(0)]) }
+  })
+}
+
+test "a buyer's sets follow its tools when it buys them, but not when it buys them back" {
+  set_time_limit(120s)
+  with_server(() => {
+    var trial = start_trial()
+    trial.run([Owner.bharat, :ashok, :bharat].map(it => Action.release([:ashok_box], :sold(it))))
+    expect trial.completed.size == 3 and not trial.room.can_make(:casing)
   })
 }

@@ -29,6 +29,7 @@ pub table Product | customer: Owner {
   drum            | :bharat
   casing          | :ashok
   hub             | :bharat
+  bell            | :foundry
 }
 
 pub fn Product.id(self) -> Int { Int(self) + 1 }
@@ -89,16 +90,6 @@ fn Room.has_tools_for(self, product: Product) -> Bool {
 
 pub fn Room.can_fill_orders(self) -> Bool { @orders.all(((_, product)) => @can_make(product)) }
 
-fn Room.without(self, ids: [Int], status: Str = "gone", release_id: Int? = none) -> Room {
-  var after = copy self
-  for edit tool in after.tools {
-    if ids.has(tool.id) { tool = Tool { ..tool, status, release_id } }
-  }
-
-  after.mounts.retain(mount => not ids.has(mount.pattern_id) and not ids.has(mount.plate_id))
-  after
-}
-
 pub fn Room.after(self, release: Release) -> Room {
   ids = release.tool_ids
   status: Text = match release.fate {
@@ -107,37 +98,56 @@ pub fn Room.after(self, release: Release) -> Room {
     :sent_away | :sold(_) => "transferred"
   }
 
-  var after = @without(ids, status, release.id)
-  if release.fate is :sold(buyer) {
-    for id in ids { _ = after.register(@tool(id).item, buyer) }
-    for mount in @mounts.filter(it => ids.has(it.pattern_id) and ids.has(it.plate_id)) {
-      pattern = after.latest(@tool(mount.pattern_id).item)
-      plate = after.latest(@tool(mount.plate_id).item)
-      after.mounts.push(Mount { ..mount, pattern_id: pattern.id, plate_id: plate.id })
-    }
+  var after = copy self
+  for edit tool in after.tools {
+    if ids.has(tool.id) { tool = Tool { ..tool, status, release_id: release.id } }
   }
 
+  if release.fate is :sold(buyer) { after.hand_over(ids, buyer) }
+  after.mounts =
+    after.mounts.filter(it => after.is_stored(it.pattern_id) and after.is_stored(it.plate_id))
   after
+}
+
+fn Room.hand_over(edit self, sold: [Int], buyer: Owner) {
+  var new_id = Map.of(@tools, tool => (tool.id, tool.id))
+  for id in sold { new_id[id] = @register(@tool(id).item, buyer) }
+  for edit set in @sets {
+    if set.product.customer == buyer { set.tool_ids = set.tool_ids.map(id => new_id[id]).sorted() }
+  }
+
+  @mounts = @mounts.map(mount => {
+    (pattern, plate) = (@tool(new_id[mount.pattern_id]), @tool(new_id[mount.plate_id]))
+    if pattern.owner != buyer or not [buyer, Owner.foundry].has(plate.owner) { return mount }
+    Mount { ..mount, pattern_id: pattern.id, plate_id: plate.id }
+  })
 }
 
 fn Room.mounts_in_order(self) -> List<Mount> {
   @mounts.sorted_by(mount => (mount.plate_id, mount.position))
 }
 
-// A pattern has to come off its plate if the two would end up in different places.
-pub fn Room.to_unmount(self, ids: [Int]) -> List<Mount> {
-  @mounts_in_order()
-    .filter(mount => ids.count(id => id == mount.pattern_id or id == mount.plate_id) == 1)
+// A pattern has to come off its plate if it ends up on none, unless the two go away together.
+pub fn Room.to_unmount(self, release: Release) -> List<Mount> {
+  (ids, after) = (release.tool_ids, @after(release))
+  @mounts_in_order().filter(mount => {
+    not after.is_mounted(after.latest(@tool(mount.pattern_id).item).id)
+      and not (ids.has(mount.pattern_id) and ids.has(mount.plate_id))
+  })
 }
 
-// Takes the tools out one by one, and puts back any that an order then lacks.
-fn Room.free_tools(self, ids: [Int]) -> List<Int> {
+// If they can't all go, this takes the tools out one by one, and puts back any that an order then
+// lacks. It does that once for each tool, in case a later one has made way for an earlier.
+fn Room.free_tools(self, release: Release) -> List<Int> {
+  ids = release.tool_ids
+  if @after(release).can_fill_orders() { return ids }
   var taken = List<Int>()
-  for id in ids {
-    if @without(taken + [id]).can_fill_orders() { taken.push(id) }
+  for id in ids.flat_map(_ => ids) {
+    if taken.has(id) { continue }
+    if @after(Release { ..release, tool_ids: taken + [id] }).can_fill_orders() { taken.push(id) }
   }
 
-  taken
+  ids.filter(id => taken.has(id))
 }
 
 // ## The JSON that the server should send
@@ -213,8 +223,8 @@ fn Product.shown(self) -> ShownProduct {
   ShownProduct { id: @id(), customer_id: @customer.id, name: @name }
 }
 
-pub fn Room.plan_json(self, ids: [Int], viewer: Owner) -> Text {
-  (after, free) = (@without(ids), @free_tools(ids))
+pub fn Room.plan_json(self, release: Release, viewer: Owner) -> Text {
+  (after, free) = (@after(release), @free_tools(release))
   lost = Product.all.filter(product => viewer.sees(product.customer)).filter(product => {
     (@can_make(product) and not after.can_make(product))
       or (@has_tools_for(product) and not after.has_tools_for(product))
@@ -222,7 +232,7 @@ pub fn Room.plan_json(self, ids: [Int], viewer: Owner) -> Text {
 
   blocking = lost.filter(product => @orders.any(((_, ordered)) => ordered == product))
   plan = ShownPlan {
-    unmount: @to_unmount(ids).map(mount => ShownMount {
+    unmount: @to_unmount(release).map(mount => ShownMount {
       pattern: @tool(mount.pattern_id).label(viewer),
       plate: @tool(mount.plate_id).label(viewer),
       position: mount.position,
@@ -230,7 +240,7 @@ pub fn Room.plan_json(self, ids: [Int], viewer: Owner) -> Text {
     lost_products: lost.map(product => product.shown()),
     blocking_products: blocking.map(product => product.shown()),
     free_tool_ids: free,
-    held_tool_ids: ids.filter(id => not free.has(id)),
+    held_tool_ids: release.tool_ids.filter(id => not free.has(id)),
   }
 
   json.encode(plan)
