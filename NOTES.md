@@ -2,12 +2,6 @@
 
 ## Open questions about the spec
 Each has the answer that the program gives today.
-- **Does a sale unmount tooling that stays in the foundry?** Yes. A transfer is planned as a return
-  is, even to another customer, since the buyer hasn't agreed to the seller's or anyone else's use.
-- **Should a buyer go on using tooling that it used before it bought it?** Today it doesn't. If
-  Bharat buys the core box that his drum is made with, the plan lists the drum as lost, his own open
-  order holds the sale, and staff have to record his set again. The alternative is to carry the
-  buyer's own sets and mounts over.
 - **How is a tool or a product corrected if it's registered to the wrong owner?** Only by SQL, which
   is why the database allows that, or for a tool by a transfer that the wrong owner approves. The
   alternative is a manager's route that records the correction, and a database that refuses others.
@@ -25,7 +19,8 @@ Each has the answer that the program gives today.
   product, even a third customer's, the buyer reads that.
 
 ## Rules that must always hold
-1. Tooling that an open order needs stays, unless a complete alternative set stays.
+1. Tooling that an open order needs stays, unless a complete alternative set stays. No sale leaves an
+   open order without a complete set, whoever's order it is.
 2. A release never includes another owner's property, even when it shares a plate.
 3. Nothing leaves until its owner has approved and a storekeeper completes the release, and nothing
    leaves twice.
@@ -33,6 +28,7 @@ Each has the answer that the program gives today.
 5. Customers never see each other's products.
 6. A plan lists exactly what must be unmounted, and the products that the release leaves unmakeable,
    including those that were only waiting to be mounted.
+7. A sale puts a bought tool in no set but those of the buyer's own products.
 
 ## Other rules
 **Tools and sets**
@@ -54,10 +50,24 @@ Each has the answer that the program gives today.
   has a set whose tools are all in the store, mounted or not, and no such set after.
 - A completion is refused unless it lists exactly the patterns that the plan now says to unmount.
 - Other writes may wait up to 15 seconds for a very large completion.
-- A completed release keeps the plan that was carried out. A canceled one has none.
-- Tools that are sold to a `buyer_id` get new ids and keep their details. They're in no set, and a
-  pattern that's sold with its plate keeps its position. The buyer isn't asked, and sees the tools
-  but not the release.
+- A completed release keeps the plan that was carried out, even if the rules have changed since. A
+  canceled one has none.
+- `GET /plan`, a return, scrapping and a transfer to a `recipient` all plan for the tools leaving the
+  foundry.
+
+**Sales to a `buyer_id`**
+- The tools get new ids and keep their details. The buyer isn't asked, and sees the tools but not the
+  release.
+- Each set of the buyer's own products keeps its id, and has each sold tool's new id in place of the
+  old. Everyone else's sets lose the use of the sold tools, and buying them back doesn't restore it.
+- A pattern that's the buyer's after the sale keeps its position if its plate is then the buyer's or
+  the foundry's. Otherwise it's unmounted if it or its plate is sold, and that can lose even the
+  buyer's product, or block the sale.
+- A buyer's pattern that keeps its position on a sold plate is still of use to another customer's
+  set, unless that set names the plate.
+- If no order blocks a sale, all of its tools are free. Otherwise at least one is held, a sale of the
+  free ones to that buyer wouldn't be blocked, and no one held tool could join them. So in a blocked
+  sale, a pattern and a plate that could only be sold together are both held.
 
 **Who sees what**
 - In a customer's plan, someone else's pattern or plate is `null`, and in its sets their tools are
@@ -65,6 +75,10 @@ Each has the answer that the program gives today.
 - A customer can tell that its tool is held by an order, and which of its plate's positions are
   taken, but not for whom or for what. Ids are given out in order, so gaps show how busy the
   foundry is. Requesting a sale shows whether there's an owner with that `buyer_id`, but not its name.
+- From a sale's plan, a seller may deduce that the buyer uses its tools, which of its plate's
+  positions have the buyer's patterns, and whether its own pattern is on a plate of the buyer's or the
+  foundry's. Requesting the sale is enough for that. The seller sees none of the buyer's products,
+  orders or tags.
 - A manager issues every token, and so is trusted not to use a customer's.
 - An account has one token at a time. Revoking it doesn't undo what the account has approved.
   The first manager's is `ADMIN_TOKEN`, so a request to replace or revoke it gets 409.

@@ -66,7 +66,7 @@ a token always makes a new one.
 | `POST /products/:id/sets`, `DELETE /sets/:id` | staff | `tool_ids`, which together are one way to make it |
 | `GET /orders` | anyone | `?product_id`, `status` |
 | `POST /orders`, `POST /orders/:id/close` | staff | `product_id`, `reference` |
-| `GET /plan` | anyone | `?tool_id=1&tool_id=2`, to see what releasing those would do |
+| `GET /plan` | anyone | `?tool_id=1&tool_id=2`, to see what would follow if those left the foundry |
 | `GET /releases`, `/releases/:id`, `/releases/:id/plan` | anyone | `?owner_id`, `status` |
 | `POST /releases` | anyone | `action` (return, transfer or scrap), `tool_ids`, and a transfer's `recipient` (an outsider's name) or `buyer_id` (an owner) |
 | `POST /releases/:id/approve` | the tools' owner | |
@@ -79,9 +79,9 @@ while the database is down.
 ## What's proved, and what's only tested
 The proofs start from the rows that were read for a plan or a release. They end at the plan that's
 returned to the caller, before it's written as JSON, or at the decision to complete the release.
-The handlers that show a plan or complete a release are proved to ask about the right tools, and to
-pass on the real caller. That they answer at all, and that a cleared release is then saved, is only
-tested.
+The handlers that show a plan or complete a release are proved to ask about the right tools and
+buyer, and to pass on the real caller. That they answer at all, and that a cleared release is then
+saved, is only tested.
 
 Finding those rows and saving the outcome are SQL, which is only tested. The chief test compares the
 tools, mounts, sets and plans that staff and each customer are sent with those of a plain model of
@@ -89,12 +89,13 @@ the store room, after each step of generated runs of returns, scrapping, transfe
 
 | Rule | Proved | Checked by the database on every write | Only tested |
 |-|-|-|-|
-| 1. Open orders keep their tooling | A release is cleared only if each open order that was found keeps a complete set. A plan holds a tool back only if such an order needs it, and holds at least one whenever such an order would stop the release. | No change leaves an open order without a complete set. | Requests that race, also through two copies |
-| 2. No one else's property | A cleared release has only its owner's tools. A pattern that parts from its plate has been reported as unmounted, and no other that stays is listed to lose its place. Going by their tags, a buyer's plates get just the patterns that were sold on them, in the same positions. | A release lists only its owner's tools. A plate can't leave while a pattern is recorded on it. | Registering the buyer's tools, and a mounting that races a completion |
+| 1. Open orders keep their tooling | A release is cleared only if each open order that was found keeps a complete set. A plan holds a tool back only if such an order would stop it from going with the free ones. It holds at least one just when such an order would stop the release, and none would stop a release of the free ones to the same buyer, if there is one. | No change leaves an open order without a complete set. | Requests that race, also through two copies |
+| 2. No one else's property | A cleared release has only its owner's tools. A pattern that has to come off its plate has been reported as unmounted, and no other that stays is listed to lose its place. The mounts that are listed for a sale to carry over are just those that NOTES.md says keep their positions. Going by tags, renumbering one keeps its pattern, plate and position. | A release lists only its owner's tools. A plate can't leave while a pattern is recorded on it. | Registering the buyer's tools and mounts, and a mounting that races a completion |
 | 3. Approved, and once | A release is cleared only if it's approved, its tools are in the store and the caller is a storekeeper. One that keeps rules 1 to 3 and lists the planned unmounting is always cleared. | The owner's account approved, and the list of tools hasn't changed since. A storekeeper completed, and all of the tools left in the way that was approved. A tool that has left stays gone, and none is in two pending releases. | Signing in, a token that ends during a request, and retries after faults |
 | 4. One pattern in a position | | All of it | |
 | 5. Products are private | A plan that's returned to a customer, whether it's a preview, pending or completed, lists only its own products, and leaves out anyone else's pattern or plate from what's to be unmounted. Whether other customers' products are among a plan's lost or blocking ones makes no difference to that view. | | Refusals, and every other route. Scenes are played with and without a secret product or order, around pending and completed releases and sales, and a customer has to get the same replies. NOTES.md says what it can tell. |
-| 6. Plans are exact | A plan unmounts just the patterns that part from their plates. It lists as lost just the products that lose their last complete set, or their last set whose tools are all in the store, mounted or not. It lists as blocking just those with an open order and no complete set after. Each tool that was asked about is either free or held, and no other is listed. Its reader gets all of that unchanged, apart from what rule 5 hides. | | Keeping a completed release's plan, and which of two alternatives is the one that's freed |
+| 6. Plans are exact | A plan unmounts a pattern just when it or its plate is released without the other, unless a sale keeps it there for the buyer. It lists as lost just the products that lose their last complete set, or their last set whose tools are all in the store, mounted or not. It lists as blocking just those with an open order and no complete set after. Each tool that was asked about is either free or held, and no other is listed. Its reader gets all of that unchanged, apart from what rule 5 hides. | | Keeping a completed release's plan, and which of two alternatives is the one that's freed |
+| 7. Bought tools are for the buyer's sets | | A set can only swap a tool that was sold for one that its product's customer owns. | That each of the buyer's sets gets the right new ids, and that a sale adds no tool to a set |
 
 The database doesn't stop another program from changing a stored tool's owner, or from deleting it,
 if it has never been in a release. Nor does it stop one from changing a stored tool's tag, or a

@@ -2,21 +2,22 @@
 // this module can make one.
 import server/row_ids { Id }
 import ./access { Person, Tools }
-import ./planning { Survey, keeps_orders_supplied }
+import ./planning { Mount, Survey, keeps_orders_supplied }
 import ./releases { Release }
+import ./tooling { Leaving }
 import ./tools { Tool }
 
 pub type Clearance {
   pub readonly release: Release,
   pub readonly keeper: Person,
   pub readonly tools: List<Tool>,
-  pub readonly leaving: Set<Id<Tools>>,
+  pub readonly leaving: Leaving,
   pub readonly survey: Survey,
   unmounted: Set<Id<Tools>>,  // the patterns that the storekeeper has taken off their plates
 }
   claim @release.status == :approved and @keeper.role == :storekeeper
   // What leaves was approved, is the approving owner's, and hasn't left before.
-  claim every id in @leaving {
+  claim every id in @leaving.tools {
     @release.tool_ids.has(id) and any tool in @tools {
       tool.id == id and tool.owner_id == @release.owner_id and tool.status == :stored
     }
@@ -24,42 +25,43 @@ pub type Clearance {
   claim keeps_orders_supplied(@survey.dependents, @leaving)
   // Nothing else goes out of the gate by being fixed to something that does.
   claim every mount in @survey.mounts {
-    @unmounted.has(mount.pattern.id)
-      or @leaving.has(mount.pattern.id) == @leaving.has(mount.plate.id)
+    @unmounted.has(mount.pattern.id) or not mount.comes_off(@leaving)
   }
 
 // The patterns that are no longer on a plate in the store, including those that leave on theirs.
 pub fn Clearance.displaced_patterns(self) -> List<Id<Tools>> {
   claim every mount in @survey.mounts {
-    if @leaving.has(mount.pattern.id) or @leaving.has(mount.plate.id) {
-      result.has(mount.pattern.id)
-    }
+    if not mount.is_kept(@leaving) { result.has(mount.pattern.id) }
   }
 
   // A pattern that stays only loses its place if the storekeeper has taken it off.
   claim every id in result { @leaving.has(id) or @unmounted.has(id) }
 
-  @survey.mounts
-    .filter(mount => @leaving.has(mount.pattern.id) or @leaving.has(mount.plate.id))
-    .map(mount => mount.pattern.id)
+  @survey.mounts.filter(mount => not mount.is_kept(@leaving)).map(mount => mount.pattern.id)
+}
+
+// The mounts that a sale carries over to the buyer's tools.
+pub fn Clearance.kept_mounts(self) -> List<Mount> {
+  claim every mount in result { @survey.mounts.has(mount) and mount.is_kept(@leaving) }
+  claim every mount in @survey.mounts {
+    if mount.is_kept(@leaving) { result.has(mount) }
+  }
+
+  @survey.mounts.filter(mount => mount.is_kept(@leaving))
 }
 
 pub type Refusal = not_storekeeper | not_approved | wrong_tools | held_by_order | unmounting_differs
 
 spec fn is_unmounted_as_planned(
   survey: Survey,
-  leaving: Set<Id<Tools>>,
+  leaving: Leaving,
   unmounted: Set<Id<Tools>>,
 ) -> Bool {
   (every mount in survey.mounts {
-    if leaving.has(mount.pattern.id) != leaving.has(mount.plate.id) {
-      unmounted.has(mount.pattern.id)
-    }
+    if mount.comes_off(leaving) { unmounted.has(mount.pattern.id) }
   })
     and every id in unmounted {
-      any mount in survey.mounts {
-        mount.pattern.id == id and leaving.has(id) != leaving.has(mount.plate.id)
-      }
+      any mount in survey.mounts { mount.pattern.id == id and mount.comes_off(leaving) }
     }
 }
 
@@ -76,12 +78,14 @@ pub fn clear(
       and release.status == :approved
       and tools.map(tool => tool.id) == release.tool_ids
       and tools.all(tool => tool.owner_id == release.owner_id and tool.status == :stored)
-      and keeps_orders_supplied(survey.dependents, Set.of(release.tool_ids))
-      and is_unmounted_as_planned(survey, Set.of(release.tool_ids), unmounted) {
+      and keeps_orders_supplied(survey.dependents, Leaving(release.tool_ids, release.buyer_id))
+      and is_unmounted_as_planned(survey, Leaving(release.tool_ids, release.buyer_id), unmounted) {
     succeeds
   }
 
-  claim if succeeds { result.leaving == Set.of(release.tool_ids) }
+  claim if succeeds {
+    result.leaving == Leaving(release.tool_ids, release.buyer_id)
+  }
 
   // So what a Clearance guarantees is true of what was passed in.
   claim if succeeds { result.release == release and result.survey == survey }
@@ -95,7 +99,7 @@ pub fn clear(
     fail Refusal.wrong_tools
   }
 
-  leaving = Set.of(release.tool_ids)
+  leaving = Leaving(release.tool_ids, release.buyer_id)
   if not survey.stranded(leaving).is_empty() { fail Refusal.held_by_order }
 
   // A pattern may have been mounted or moved since the storekeeper read the plan.

@@ -36,7 +36,7 @@ fn show_plan(user: User, edit tx: Tx, id: Id<Releases>) -> PlanView {
       asked == id
         and if release.status != :completed {
           any survey.around(_, surveyed) returned found {
-            surveyed == release.tool_ids and plan == found.plan(release.tool_ids)
+            surveyed == release.tool_ids and plan == found.plan(release.tool_ids, release.buyer_id)
           }
         }
     }
@@ -44,7 +44,8 @@ fn show_plan(user: User, edit tx: Tx, id: Id<Releases>) -> PlanView {
 
   release = releases.find(edit tx, user, id)
   plan = match release.status {
-    :requested | :approved => survey.around(edit tx, release.tool_ids).plan(release.tool_ids)
+    :requested | :approved =>
+      survey.around(edit tx, release.tool_ids).plan(release.tool_ids, release.buyer_id)
     :completed => row.required(
       tx.one<json.AsText<Plan>>(
         "select plan from {access.own_releases(user)} where id = {id} and plan is not null"
@@ -105,7 +106,7 @@ table status_after(action: Action) -> tools.Status {
 }
 
 fn carry_out(edit tx: Tx, keeper: Storekeeper, cleared: Clearance) {
-  (release, leaving) = (cleared.release, cleared.leaving.keys())
+  (release, leaving) = (cleared.release, cleared.leaving.tools.keys())
 
   // Only the mounts that were cleared. If the survey missed one, `mount_fits` refuses the commit.
   tx.execute("""
@@ -120,7 +121,7 @@ fn carry_out(edit tx: Tx, keeper: Storekeeper, cleared: Clearance) {
     sales.hand_to_buyer(edit tx, keeper.staff, cleared, buyer_id)
   }
 
-  plan = json.AsText(cleared.survey.plan(release.tool_ids))
+  plan = json.AsText(cleared.survey.plan(release.tool_ids, release.buyer_id))
   tx.must_change("""
     update {access.own_releases(keeper.user)}
     set status = 'completed', closed_by = {cleared.keeper.id}, closed_at = now(), plan = {plan}

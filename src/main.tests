@@ -119,16 +119,18 @@ test "a sale that's retried after a fault is made whole, and once" {
   set_time_limit(5m)
   with_server(() => {
     shop = shared_plate()
-    id = shop.ashok.sell([shop.plate, shop.impeller_pattern], shop.bharat.owner_id).int_at("id")
-    _ = shop.ashok.approve(id)
+    bell_pattern = shop.keeper.add_tool(shop.keeper, "pattern", "F-bell")
+    _ = shop.keeper.mount(bell_pattern, shop.plate, 3)
+    id = shop.ashok.approved_sale([shop.plate, shop.impeller_pattern, shop.core_box], shop.bharat)
     keeper = Party { ..shop.keeper, client: shop.keeper.client.with_header("idempotency-key", "k") }
 
-    _ = simulate(() => keeper.complete(id, [shop.drum_pattern]))
+    _ = simulate(() => keeper.complete(id, [bell_pattern]))
     kill()
     start([])
-    expect keeper.complete(id, [shop.drum_pattern]).status() == 200
-    expect shop.bharat.client.get("/tools").int_at("items.size") == 3
-    expect shop.keeper.client.get("/mounts").int_at("items.size") == 1
+    expect keeper.complete(id, [bell_pattern]).status() == 200
+    expect shop.bharat.client.get("/tools").int_at("items.size") == 4
+    expect shop.keeper.client.get("/mounts").int_at("items.size") == 2
+    expect shop.bharat.can_make(shop.drum) and not shop.ashok.can_make(shop.impeller)
   })
 }
 

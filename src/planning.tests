@@ -1,24 +1,37 @@
 import server/row_ids { Id }
 import ./access { Owners, Products, Sets, Tools }
 import ./products { Product }
-import ./tooling { Member, ToolingSet }
+import ./tooling { Leaving, Member, ToolingSet }
 
 const owner_id = Id<Owners>(2)
+const customer_id = Id<Owners>(3)
 
 fn ids(numbers: [Int]) -> List<Id<Tools>> { numbers.map(n => Id<Tools>(n)) }
-fn leaving(numbers: [Int]) -> Set<Id<Tools>> { Set.of(ids(numbers)) }
+fn leaving(numbers: [Int]) -> Leaving { Leaving(ids(numbers), none) }
 
 fn core_box(id: Int) -> Member {
-  Member { tool_id: Id<Tools>(id), owner_id, is_stored: true, needs_plate: false, plate_id: none }
+  Member {
+    tool_id: Id<Tools>(id),
+    owner_id,
+    is_stored: true,
+    needs_plate: false,
+    plate_id: none,
+    plate_owner_id: none,
+  }
 }
 
 fn pattern(id: Int, plate: Int?) -> Member {
-  Member { ..core_box(id), needs_plate: true, plate_id: plate.map(n => Id<Tools>(n)) }
+  Member {
+    ..core_box(id),
+    needs_plate: true,
+    plate_id: plate.map(n => Id<Tools>(n)),
+    plate_owner_id: plate.map(_ => owner_id),
+  }
 }
 
 fn ordered_product(sets: [List<Member>]) -> Survey {
   dependent = Dependent {
-    product: Product { id: Id<Products>(1), customer_id: owner_id, name: "Hub" },
+    product: Product { id: Id<Products>(1), customer_id, name: "Hub" },
     sets: sets.map(members => ToolingSet { id: Id<Sets>(1), members }),
     has_open_order: true,
   }
@@ -62,6 +75,26 @@ test "a product is lost with its last complete set, even if another is on the sh
 
 test "of two alternative sets, one is free to leave, in whatever order they're listed" {
   survey = ordered_product([[pattern(1, 8), core_box(2)], [pattern(3, 9), core_box(4)]])
-  expect survey.free_tools(ids([1, 3, 4, 2, 5])) == leaving([1, 2, 5])
-  expect survey.free_tools(ids([9, 1, 2, 3, 8])) == leaving([9, 3])
+  expect survey.free_tools(ids([1, 3, 4, 2, 5]), none) == leaving([1, 2, 5])
+  expect survey.free_tools(ids([9, 1, 2, 3, 8]), none) == leaving([9, 3])
+}
+
+fn free_in_sale(survey: Survey, numbers: [Int]) -> List<Int> {
+  survey.plan(ids(numbers), customer_id).free.map(id => id.value)
+}
+
+test "a pattern isn't free for its buyer while the plate that it needs is held" {
+  var survey = ordered_product([[pattern(1, 9), core_box(2)]])
+  var for_seller = ordered_product([[pattern(3, 9)]]).dependents[0]
+  for_seller.product.customer_id = owner_id
+  expect free_in_sale(survey, [1, 2, 9]) == [1, 2, 9]
+
+  survey.dependents.push(for_seller)
+  expect free_in_sale(survey, [1, 2, 9]) == [2]
+}
+
+test "a tool is free if the sale of a later one leaves the buyer an alternative" {
+  var survey = ordered_product([[pattern(1, 8)], [pattern(2, 9)]])
+  survey.dependents += ordered_product([[pattern(3, 9)]]).dependents
+  expect free_in_sale(survey, [1, 2, 3, 8]) == [1, 2, 8]
 }

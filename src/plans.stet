@@ -19,17 +19,17 @@ pub fn add_routes(edit router: http.Router<Credential>) {
 
 data Wanted is http.Query { tool_id: ToolIds }
 
-// What would follow if these tools were released now.
+// What would follow if these tools left the store now.
 fn preview(user: User, edit tx: Tx, wanted: Wanted) -> PlanView {
   // The reply is the plan for just those tools, as the caller may see it.
   claim if succeeds {
     any survey.around(_, surveyed) returned found {
-      surveyed == wanted.tool_id and result == view(found.plan(wanted.tool_id), user.person)
+      surveyed == wanted.tool_id and result == view(found.plan(wanted.tool_id, none), user.person)
     }
   }
 
   _ = tools.find_stored(edit tx, access.visible_tools(user), wanted.tool_id)
-  view(survey.around(edit tx, wanted.tool_id).plan(wanted.tool_id), user.person)
+  view(survey.around(edit tx, wanted.tool_id).plan(wanted.tool_id, none), user.person)
 }
 
 // A pattern or a plate is null if it's someone else's.

@@ -4,12 +4,11 @@ import server/row_ids { Id }
 import ./access { Owners, Staff, Tools }
 import ./clearance { Clearance }
 import ./mounts { Mount }
-import ./planning
+import ./planning { Label }
 import ./tools { Tool }
 
-// Registers the tools afresh as the buyer's, once the seller's rows have given up their tags. They
-// are in no set, so nobody goes on using them without the buyer's say. A pattern that was sold with
-// its plate keeps its position.
+// Registers the tools afresh as the buyer's, once the seller's rows have given up their tags. Only
+// one tool in the store has each tag, so that says which tool a bought one was.
 pub fn hand_to_buyer(edit tx: Tx, staff: Staff, cleared: Clearance, buyer_id: Id<Owners>) {
   register = access.tools_for_staff(staff)
   bought = tx.execute_all<Tool>("""
@@ -19,37 +18,46 @@ pub fn hand_to_buyer(edit tx: Tx, staff: Staff, cleared: Clearance, buyer_id: Id
     returning *
     """)
 
-  _ = tx.insert_all(access.mounts_for_staff(staff), kept_mounts(cleared.survey.mounts, bought))
+  // Other customers' sets keep the old ids, so nobody goes on using a tool without the buyer's say.
+  tx.execute("""
+    update {access.set_tools_for_staff(staff)} set tool_id = (
+      select bought.id from {register} sold
+      join {register} bought on bought.tag = sold.tag and bought.status = 'stored'
+      where sold.id = set_tool.tool_id)
+    where tool_id = any({cleared.release.tool_ids}) and set_id in (
+      select tooling_set.id from {access.sets_for_staff(staff)}
+      join {access.products_for_staff(staff)} on product.id = tooling_set.product_id
+      where product.customer_id = {buyer_id})
+    """)
+
+  mounts = access.mounts_for_staff(staff)
+  kept = cleared.kept_mounts()
+  tx.execute("delete from {mounts} where pattern_id = any({kept.map(mount => mount.pattern.id)})")
+  _ = tx.insert_all(mounts, renumbered(kept, bought))
 }
 
-// Whether `new` is `before` with the ids that its pattern and plate have as the buyer's.
-spec fn is_carried_over(new: Mount, before: planning.Mount, bought: [Tool]) -> Bool {
-  new.position == before.position
-    and (any tool in bought { tool.id == new.pattern_id and tool.tag == before.pattern.tag })
-    and any tool in bought { tool.id == new.plate_id and tool.tag == before.plate.tag }
-}
-
-// Only one tool in the store has each tag, so that says which tool a bought one was.
-fn kept_mounts(mounts: [planning.Mount], bought: [Tool]) -> List<Mount> {
-  // The buyer's plates carry only what it bought, and each where it was.
-  claim every new in result {
-    any before in mounts { is_carried_over(new, before, bought) }
+// Whether `id` is the one that the tool has after the sale.
+spec fn is_id_of(id: Id<Tools>, before: Label, bought: [Tool]) -> Bool {
+  if bought.any(tool => tool.tag == before.tag) {
+    any tool in bought { tool.id == id and tool.tag == before.tag }
+  } else {
+    id == before.id
   }
+}
 
-  // No pattern that was sold with its plate comes off it.
-  claim every before in mounts {
-    if bought.any(tool => tool.tag == before.pattern.tag)
-        and bought.any(tool => tool.tag == before.plate.tag) {
-      any new in result { is_carried_over(new, before, bought) }
-    }
+fn renumbered(mounts: [planning.Mount], bought: [Tool]) -> List<Mount> {
+  // Each pattern is on the same plate as it was, in the same position, and no other is mounted.
+  claim result.size == mounts.size
+  claim every at, new in result {
+    is_id_of(new.pattern_id, mounts[at].pattern, bought)
+      and is_id_of(new.plate_id, mounts[at].plate, bought)
+      and new.position == mounts[at].position
   }
 
   id_by_tag = Map.of(bought, tool => (tool.tag, tool.id))
-  mounts.filter_map(mount => {
-    Mount {
-      pattern_id: try id_by_tag.get(mount.pattern.tag),
-      plate_id: try id_by_tag.get(mount.plate.tag),
-      position: mount.position,
-    }
+  mounts.map(mount => Mount {
+    pattern_id: id_by_tag.get(mount.pattern.tag) else mount.pattern.id,
+    plate_id: id_by_tag.get(mount.plate.tag) else mount.plate.id,
+    position: mount.position,
   })
 }

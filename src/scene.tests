@@ -65,7 +65,8 @@ pub fn Party.add_plate(self, owner: Party, tag: Str) -> Int {
 }
 
 pub fn Party.add_loose_pattern(self, owner: Party, tag: Str) -> Int {
-  @client.post("/tools", tool_body(owner, "pattern", tag).put("is_loose", true).finish()).int_at("id")
+  @client.post("/tools", tool_body(owner, "pattern", tag).put("is_loose", true).finish())
+    .int_at("id")
 }
 
 pub fn Party.mount(self, pattern: Int, plate: Int, position: Int) -> Reply {

@@ -10,7 +10,7 @@ import server/verbs { Verbs }
 import ./access { Credential, Person, Products, Sets, Staff, Tools, User }
 import ./products { Product }
 import ./survey
-import ./tooling { ToolingSet, stays_complete }
+import ./tooling { Leaving, ToolingSet, stays_complete }
 import ./tools
 
 pub fn add_routes(edit router: http.Router<Credential>) {
@@ -29,7 +29,7 @@ data SetView is Json {
   other_tools: Int,
 }
 
-fn view_set(set: ToolingSet, viewer: Person) -> SetView {
+fn view_set(set: ToolingSet, product: Product, viewer: Person) -> SetView {
   claim every id in result.tool_ids {
     any member in set.members { member.tool_id == id and viewer.may_see(member.owner_id) }
   }
@@ -40,23 +40,24 @@ fn view_set(set: ToolingSet, viewer: Person) -> SetView {
   }
 
   claim result.other_tools == set.members.count(member => not viewer.may_see(member.owner_id))
-  claim result.id == set.id and result.is_complete == stays_complete(set, Set())
+  claim result.id == set.id
+    and result.is_complete == stays_complete(set, product.customer_id, Leaving {})
 
   visible = set.members.filter(member => viewer.may_see(member.owner_id))
   SetView {
     id: set.id,
-    is_complete: set.is_complete_without(Set()),
+    is_complete: set.is_complete_after(product.customer_id, Leaving {}),
     tool_ids: visible.map(member => member.tool_id),
     other_tools: set.members.size - visible.size,
   }
 }
 
 fn list_sets(user: User, edit tx: Tx, id: Id<Products>) -> Tooling {
-  claim before view_set(_, viewer) { viewer == user.person }
+  claim before view_set(_, _, viewer) { viewer == user.person }
 
   product = error.found(tx.find<Product>(access.visible_products(user), id))
   by_product = survey.sets_of(edit tx, [product.id])
-  sets = (by_product.get(product.id) else []).map(set => view_set(set, user.person))
+  sets = (by_product.get(product.id) else []).map(set => view_set(set, product, user.person))
   Tooling { can_be_made: sets.any(set => set.is_complete), sets }
 }
 

@@ -74,11 +74,13 @@ pub fn sets_of(edit tx: Tx, products: [Id<Products>]) -> Map<Id<Products>, List<
   all = access.whole_register()
   rows = tx.all<MemberRow>("""
     select tooling_set.product_id, set_tool.set_id, set_tool.tool_id, tool.owner_id, mount.plate_id,
+      plate.owner_id as plate_owner_id,
       tool.status = 'stored' as is_stored, tool.kind = 'pattern' and not tool.is_loose as needs_plate
     from {all.sets}
     join {all.set_tools} on set_tool.set_id = tooling_set.id
     join {all.tools} on tool.id = set_tool.tool_id
     left join {all.mounts} on mount.pattern_id = tool.id
+    left join {all.tools} plate on plate.id = mount.plate_id
     where tooling_set.product_id = any({products})
     order by set_tool.set_id, set_tool.tool_id
     """)
