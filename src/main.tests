@@ -115,6 +115,50 @@ test "a sale that two storekeepers complete at once is made once" {
   })
 }
 
+test "an order that comes during a sale stands beside it only if it's the buyer's" {
+  set_time_limit(5m)
+  is_buyers = each(true, false)
+  with_server(() => {
+    shop = shared_plate()
+    id = shop.ashok.approved_sale([shop.plate, shop.core_box], shop.bharat)
+    product = if is_buyers { shop.drum } else { shop.impeller }
+    statuses = simulate(only: [], () => {
+      tasks.all(
+        () => shop.keeper.complete(id, [shop.impeller_pattern]).status(),
+        () => shop.keeper.order(product).status(),
+      )
+    })
+
+    expect if is_buyers {
+      statuses == (200, 201)
+    } else {
+      statuses == (200, 409) or statuses == (409, 201)
+    }
+
+    expect shop.keeper.can_make(product) == (statuses.1 == 201)
+  })
+}
+
+test "a buyer's set that's recorded during the sale is carried over or refused" {
+  set_time_limit(5m)
+  with_server(() => {
+    (keeper, ashok, bharat) = (add_storekeeper(), add_customer("Ashok"), add_customer("Bharat"))
+    (core_box, hub) = (keeper.add_tool(ashok, "core_box", "A-1"), keeper.add_product(bharat, "Hub"))
+    id = ashok.approved_sale([core_box], bharat)
+    set = json.object().put("tool_ids", [core_box]).finish()
+    (completed, added) = simulate(only: [], () => {
+      tasks.all(() => keeper.complete(id), () => keeper.client.post("/products/{hub}/sets", set))
+    })
+
+    expect completed.status() == 200
+    expect if added.status() == 201 {
+      bharat.can_make(hub)
+    } else {
+      added.text_at("code") == "tool_gone"
+    }
+  })
+}
+
 test "a sale that's retried after a fault is made whole, and once" {
   set_time_limit(5m)
   with_server(() => {

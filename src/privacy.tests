@@ -131,3 +131,25 @@ test "a seller can't tell what the buyer goes on to make with the tools" {
     expect shop.ashok.request([shop.keeper.add_plate(shop.ashok, "A-new")]).status() == 201
   })
 }
+
+// He may deduce that Bharat uses the plate and the core box for an order, so that's in both worlds.
+test "a seller can't tell which of the buyer's products, orders and patterns a sale carries over" {
+  set_time_limit(5m)
+  two_worlds.run(with_server, worlds => {
+    shop = shared_plate()
+    _ = shop.keeper.order(shop.drum)
+    _ = worlds.secretly_either(
+      owner: shop.bharat.client,
+      outsiders: [shop.ashok.client],
+      () => mount_for_bharat(shop, ["Flywheel"]),
+      () => {
+        _ = order_new_product(shop.keeper, shop.bharat, "Rotor", [[shop.plate, shop.core_box]])
+        mount_for_bharat(shop, ["Pulley", "Idler"])
+      },
+    )
+
+    id = shop.ashok.approved_sale([shop.plate, shop.impeller_pattern], shop.bharat)
+    expect shop.keeper.complete(id).status() == 200
+    _ = shop.ashok.approved_sale([shop.core_box], shop.bharat)
+  })
+}
