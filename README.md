@@ -106,6 +106,7 @@ product's customer. No route does any of those.
 |-|-|-|-|-|
 | test/largest.py | 500 plates that carry 50,000 patterns, each for its own product | 1 s | 5 s | 500 MB |
 | slow/shared_box.py | A core box for 400 products, each with 50 sets of 100 tools | 4 s | 4 s | 500 MB |
+| slow/large_sale.py | 500 plates, sold to the owner of their 50,000 patterns, whose sets name the plates | 1 s | 10 s | 200 MB |
 
 While others are writing, a large completion takes about three times as long (test/busy_store.py).
 
@@ -113,7 +114,11 @@ Nothing limits how many products share a tool, so a larger release can exceed a 
 5 s of computing, and then it fails and changes nothing. A plan of 500 tools did, when open orders
 for 15,000 products held one of them and each had a set of 100.
 
-The gate doesn't run slow/. After `stet build`, run it with:
+A sale also takes about a second for each 12,000 times that the buyer's sets name a sold tool. A
+completion has two minutes, and other writes only wait 15 s for it, so complete a sale that's
+larger than slow/large_sale.py's while nobody else is writing.
+
+The gate doesn't run slow/. After `stet build`, run each of its scripts like this:
 
 ```sh
 PORT=8080 PROGRAM=tmp/main PYTHONPATH=test DATA=$(mktemp -d) kit/bin/with-database slow/shared_box.py
