@@ -1,22 +1,7 @@
 # Notes
 
 ## Open questions about the spec
-Each has the answer that the program gives today.
-- **How is a tool or a product corrected if it's registered to the wrong owner?** Only by SQL, which
-  is why the database allows that, or for a tool by a transfer that the wrong owner approves. The
-  alternative is a manager's route that records the correction, and a database that refuses others.
-- **Should the tokens that a manager issued end with that manager's own?** They don't, so after
-  dismissing a manager, replace every token that they could have kept.
-- **Can an order be taken before its tooling is ready?** No. It needs a complete set.
-- **Does an order that comes after the approval hold the tooling?** Yes, until it's closed. Only
-  staff record orders, so one customer can't use that to hold another's property.
-- **May one customer's product use another's tooling?** Yes, if staff record such a set. The
-  register doesn't ask for the tooling's owner's consent.
-- **Does an approval lapse if the plan changes?** No. The owner approves a fixed list of tools and
-  where they go, and can cancel until the release is completed.
-- **Who approves for the foundry's own tooling?** A manager.
-- **May a buyer see a sold tool's name and tag?** Yes, as they were. If staff named it after a
-  product, even a third customer's, the buyer reads that.
+None.
 
 ## Rules that must always hold
 1. Tooling that an open order needs stays, unless a complete alternative set stays. No sale leaves an
@@ -33,12 +18,22 @@ Each has the answer that the program gives today.
 ## Other rules
 **Tools and sets**
 - A tag is unique among the tools in the store. A tool that comes back is registered afresh.
+- Tags are compared exactly, so "A-1" and "a-1" are different tools.
 - A pattern is only usable while it's mounted, unless it was registered with `is_loose`.
 - A set doesn't name its patterns' plates. It needs whichever plates they're on now.
 - Unmounting a pattern or removing a set is refused if an open order would have no complete set.
   Moving a pattern to a free position is always allowed.
+- An order is only taken for a product that has a complete set.
+- One customer's product may use another's tooling, if staff record such a set. The register doesn't
+  ask for the consent of the tooling's owner.
+- No route corrects a tool or a product that's registered to the wrong owner. That takes SQL, which
+  the database allows, or for a tool, a transfer that the wrong owner approves.
 
 **Releases**
+- A manager approves for the foundry's own tooling.
+- An approval doesn't lapse if the plan changes. The owner approves a fixed list of tools and where
+  they go, and can cancel until the release is completed.
+- An order holds tooling until it's closed, even if it came after the approval.
 - A tool is in at most one release that's requested or approved.
 - Staff can request or cancel a release for any owner.
 - A release that an order holds can still be requested and approved. It's completed whole or not at
@@ -57,7 +52,7 @@ Each has the answer that the program gives today.
 
 **Sales to a `buyer_id`**
 - The tools get new ids and keep their details. The buyer isn't asked, and sees the tools but not the
-  release.
+  release. It reads their names and tags as they were, even if those mention someone else's product.
 - Each set of the buyer's own products keeps its id, and has each sold tool's new id in place of the
   old. Everyone else's sets lose the use of the sold tools, and buying them back doesn't restore it.
 - A pattern that's the buyer's after the sale keeps its position if its plate is then the buyer's or
@@ -79,7 +74,8 @@ Each has the answer that the program gives today.
   positions have the buyer's patterns, and whether its own pattern is on a plate of the buyer's or the
   foundry's. Requesting the sale is enough for that. The seller sees none of the buyer's products,
   orders or tags.
-- A manager issues every token, and so is trusted not to use a customer's.
+- A manager issues every token, and so is trusted not to use a customer's. Those tokens don't end
+  with the manager's own, so after dismissing a manager, replace each that they could have kept.
 - An account has one token at a time. Revoking it doesn't undo what the account has approved.
   The first manager's is `ADMIN_TOKEN`, so a request to replace or revoke it gets 409.
 - A request whose token ends while it's on its way gets 401. One whose transaction had begun may

@@ -48,3 +48,14 @@ test "a tag has at most 50 characters" {
     }
   })
 }
+
+test "tags that differ only in case are different tools" {
+  with_server(() => {
+    keeper = add_storekeeper()
+    for tag in ["A-1", "a-1"] {
+      id = keeper.add_tool(keeper, "other", tag)
+      found = keeper.client.get("/tools?tag={tag}")
+      expect found.int_at("items.size") == 1 and found.int_at("items.0.id") == id
+    }
+  })
+}
