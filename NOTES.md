@@ -56,8 +56,8 @@ None.
 - Each set of the buyer's own products keeps its id, and has each sold tool's new id in place of the
   old. Everyone else's sets lose the use of the sold tools, and buying them back doesn't restore it.
 - A pattern that's the buyer's after the sale keeps its position if its plate is then the buyer's or
-  the foundry's. Otherwise it's unmounted if it or its plate is sold, and that can lose even the
-  buyer's product, or block the sale.
+  the foundry's. Any other pattern is unmounted if it or its plate is sold, and that can lose even
+  the buyer's product, or block the sale.
 - A buyer's pattern that keeps its position on a sold plate is still of use to another customer's
   set, unless that set names the plate.
 - If no order blocks a sale, all of its tools are free. Otherwise at least one is held, a sale of the
@@ -70,7 +70,7 @@ None.
 - A customer can tell that its tool is held by an order, and which of its plate's positions are
   taken, but not for whom or for what. Ids are given out in order, so gaps show how busy the
   foundry is. Requesting a sale shows whether there's an owner with that `buyer_id`, but not its name.
-- From a sale's plan, a seller may deduce that the buyer uses its tools, which of its plate's
+- But from a sale's plan, a seller may deduce that the buyer uses its tools, which of its plate's
   positions have the buyer's patterns, and whether its own pattern is on a plate of the buyer's or the
   foundry's. Requesting the sale is enough for that. The seller sees none of the buyer's products,
   orders or tags.

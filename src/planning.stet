@@ -1,7 +1,7 @@
 // Works out what would follow if some tools left the store, or were sold within it.
 import json { Json }
 import server/row_ids { Id }
-import ./access { Owners, Tools }
+import ./access { Owners, Tools, foundry_id }
 import ./products { Product }
 import ./tooling { Leaving, ToolingSet, is_broken_by, stays_complete, stays_in_store }
 
@@ -68,6 +68,18 @@ fn Dependent.has_tools_after(self, leaving: Leaving) -> Bool {
 }
 
 pub fn Mount.is_kept(self, leaving: Leaving) -> Bool {
+  // A sold plate carries nobody's pattern but its buyer's.
+  claim if result and leaving.has(@plate.id) {
+    leaving.has(@pattern.id) or leaving.buyer_id == some(@pattern.owner_id)
+  }
+
+  // A sold pattern isn't left on another customer's plate.
+  claim if result and leaving.has(@pattern.id) {
+    leaving.has(@plate.id)
+      or leaving.buyer_id == some(@plate.owner_id)
+      or @plate.owner_id == foundry_id
+  }
+
   leaving.keeps_position(@pattern.id, @pattern.owner_id, @plate.id, @plate.owner_id)
 }
 
