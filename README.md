@@ -106,7 +106,7 @@ product's customer. No route does any of those.
 |-|-|-|-|-|
 | test/largest.py | 500 plates that carry 50,000 patterns, each for its own product | 1 s | 5 s | 500 MB |
 | slow/shared_box.py | A core box for 400 products, each with 50 sets of 100 tools | 4 s | 4 s | 500 MB |
-| slow/large_sale.py | 500 plates, sold to the owner of their 50,000 patterns, whose sets name the plates | 1 s | 10 s | 200 MB |
+| slow/large_sale.py | 500 plates, sold to the owner of their 50,000 patterns, whose sets name the plates | 1 s | 10 to 15 s | 200 MB |
 
 While others are writing, a large completion takes about three times as long (test/busy_store.py).
 
@@ -116,7 +116,7 @@ for 15,000 products held one of them and each had a set of 100.
 
 A sale also takes about a second for each 12,000 times that the buyer's sets name a sold tool. A
 completion has two minutes, and other writes only wait 15 s for it, so complete a sale that's
-larger than slow/large_sale.py's while nobody else is writing.
+as large as slow/large_sale.py's while nobody else is writing.
 
 The gate doesn't run slow/. After `stet build`, run each of its scripts like this:
 
