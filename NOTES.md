@@ -4,16 +4,19 @@
 None.
 
 ## Rules that must always hold
-1. Tooling that an open order needs stays, unless a complete alternative set stays. No sale leaves an
-   open order without a complete set, whoever's order it is.
+1. Tooling that an open order needs stays, unless a complete alternative set stays. No lot leaves an
+   open order without a complete set, even in a sale, and whoever's order it is.
 2. A release never includes another owner's property, even when it shares a plate.
-3. Nothing leaves until its owner has approved and a storekeeper completes the release, and nothing
-   leaves twice.
+3. Nothing leaves until its owner has approved its release and a storekeeper sends it in a lot, and
+   nothing leaves twice.
 4. A plate position holds at most one pattern, and a pattern is in at most one position.
 5. Customers never see each other's products.
 6. A plan lists exactly what must be unmounted, and the products that the release leaves unmakeable,
    including those that were only waiting to be mounted.
 7. A sale puts a bought tool in no set but those of the buyer's own products.
+8. Each tool of a release leaves in at most one lot, and the release is completed just when all of
+   them have left.
+9. No order is taken unless its product has a complete set that no approved release would break.
 
 ## Other rules
 **Tools and sets**
@@ -23,32 +26,53 @@ None.
 - A set doesn't name its patterns' plates. It needs whichever plates they're on now.
 - Unmounting a pattern or removing a set is refused if an open order would have no complete set.
   Moving a pattern to a free position is always allowed.
-- An order is only taken for a product that has a complete set.
 - One customer's product may use another's tooling, if staff record such a set. The register doesn't
   ask for the consent of the tooling's owner.
 - No route corrects a tool or a product that's registered to the wrong owner. That takes SQL, which
   the database allows, or for a tool, a transfer that the wrong owner approves.
 
+**Orders**
+- A release breaks a set if completing just that release now would leave the set incomplete, whether
+  or not an order holds the release. So a sale needn't break its buyer's sets.
+- If an approved release breaks each of a product's complete sets, an order gets 409
+  `tooling_recalled`, with the lowest id of a release that breaks one of those sets. A product with no
+  complete set is refused for that instead.
+- An order holds tooling until it's closed, even if it came after the approval.
+- A recall doesn't stop staff from mounting its tools or changing sets, even if an open order then
+  comes to hold it.
+
 **Releases**
 - A manager approves for the foundry's own tooling.
 - An approval doesn't lapse if the plan changes. The owner approves a fixed list of tools and where
   they go, and can cancel until the release is completed.
-- An order holds tooling until it's closed, even if it came after the approval.
+- Canceling withdraws only the remaining tools, which can then go in another release. The lots stay
+  sent and listed.
 - A tool is in at most one release that's requested or approved.
 - Staff can request or cancel a release for any owner.
-- A release that an order holds can still be requested and approved. It's completed whole or not at
-  all, so to take just the free tools, cancel it and request those.
+- A release that an order holds can still be requested and approved.
 - If either of two tools could leave, but not both, the plan frees the one that's listed first. In
-  a release, that's the one with the lower id.
+  a release or a lot, that's the one with the lower id.
 - A pattern that leaves with its plate isn't unmounted.
 - A product is lost if it has a complete set before the release and none after. It's also lost if it
   has a set whose tools are all in the store, mounted or not, and no such set after.
-- A completion is refused unless it lists exactly the patterns that the plan now says to unmount.
-- Other writes may wait up to 15 seconds for a very large completion.
-- A completed release keeps the plan that was carried out, even if the rules have changed since. A
-  canceled one has none.
+- A pending release's plan is for its remaining tools, and a canceled one has none. A completed one's
+  joins its lots' plans: the unmountings lot by lot, each lost product once by id, and all tools free.
 - `GET /plan`, a return, scrapping and a transfer to a `recipient` all plan for the tools leaving the
   foundry.
+
+**Lots**
+- A lot is any of an approved release's remaining tools, whether or not its plan calls them free. It's
+  planned, refused and carried out as a release of only those tools would be. So a pattern and its
+  plate that go in different lots are parted, even in a sale.
+- An empty list or a repeated id gets 400. After the caller and the release's status are checked, an
+  id that isn't remaining gets 409 `not_remaining`, whoever's tool it is and even if there's none.
+- A lot is refused unless it lists exactly the patterns that its plan now says to unmount.
+- Completing a release sends all that remains as one lot. Whoever sends the last lot closes the release.
+- A lot can be planned before the release is approved. Once that's completed, asking for a lot's plan
+  gets 409 `already_completed`, as sending one does.
+- A lot keeps the plan that was carried out, even if the rules have changed since.
+- A release that was completed before there were lots has one, made from its own record.
+- Other writes may wait up to 15 seconds for a very large lot.
 
 **Sales to a `buyer_id`**
 - The tools get new ids and keep their details. The buyer isn't asked, and sees the tools but not the
@@ -74,6 +98,8 @@ None.
   positions have the buyer's patterns, and whether its own pattern is on a plate of the buyer's or the
   foundry's. Requesting the sale is enough for that. The seller sees none of the buyer's products,
   orders or tags.
+- From `can_be_ordered`, a customer can tell that someone else's tooling which it relies on is due to
+  go, but not whose it is or why.
 - A manager issues every token, and so is trusted not to use a customer's. Those tokens don't end
   with the manager's own, so after dismissing a manager, replace each that they could have kept.
 - An account has one token at a time. Revoking it doesn't undo what the account has approved.
