@@ -265,6 +265,31 @@ pub fn own_release_tools(user: User) -> sql.Writable<ReleaseTools, sql.Everyone>
   ReleaseTools.rows().restrict_to("owner_id = {user.person.owner_id}")
 }
 
+// ## Lots
+// They're seen with their release.
+
+pub type Lots {}
+Lots is tables.Shared { name = "lot" }
+
+pub type LotTools {}
+LotTools is tables.Shared { name = "lot_tool" }
+
+pub fn lots_for_keeper(_: Storekeeper) -> sql.Writable<Lots, sql.Everyone> { Lots.rows() }
+
+pub fn lot_tools_for_keeper(_: Storekeeper) -> sql.Writable<LotTools, sql.Everyone> {
+  LotTools.rows()
+}
+
+pub fn visible_lots(user: User) -> sql.Rows<Lots> {
+  if user.person.role != :customer { return Lots.rows().read_only() }
+  Lots.rows().read_only().where("release_id in (select release.id from {own_releases(user)})")
+}
+
+pub fn visible_lot_tools(user: User) -> sql.Rows<LotTools> {
+  if user.person.role != :customer { return LotTools.rows().read_only() }
+  LotTools.rows().read_only().where("release_id in (select release.id from {own_releases(user)})")
+}
+
 // ## Across owners
 
 pub data Register {

@@ -229,7 +229,6 @@ pub Migrations is db.Schema {
       "new.buyer_id is not distinct from old.buyer_id",
     ),
     db_rules.on_delete("listed_tools_stay_listed", "release_tool", "false"),
-    // With `left_by_release`, this makes a release happen whole or not at all.
     db_rules.always(
       "completed_tools_have_left",
       "release_tool",
@@ -274,5 +273,87 @@ pub Migrations is db.Schema {
           where tooling_set.id = new.set_id and tool.id = new.tool_id)
         """,
     ),
+    // A plan is now kept with its lot, and release.plan is no longer read. `plan_is_in_lots` stops
+    // an older build that's still serving from completing a release without one.
+    db.step(
+      "create_lot",
+      """
+        alter table release drop constraint completed_has_plan,
+          add constraint plan_is_in_lots check (plan is null) not valid;
+        create table lot (
+          release_id bigint not null references release,
+          number bigint not null check (number >= 1),
+          reference text,
+          sent_by bigint not null references account,
+          sent_at timestamptz default now(),
+          plan jsonb not null,
+          primary key (release_id, number));
+        create table lot_tool (
+          tool_id bigint constraint leaves_in_one_lot primary key,
+          release_id bigint not null,
+          number bigint not null,
+          foreign key (release_id, number) references lot,
+          constraint lot_is_from_release foreign key (release_id, tool_id) references release_tool);
+        create index tool_by_lot on lot_tool (release_id, number);
+
+        insert into lot (release_id, number, sent_by, sent_at, plan)
+          select id, 1, closed_by, closed_at, plan from release where status = 'completed';
+        insert into lot_tool (tool_id, release_id, number)
+          select id, release_id, 1 from tool where release_id is not null
+        """,
+    ).block_rollback(),
+    // A tool has left just if it's in a lot, and then in the way that was approved.
+    db_rules.always(
+      "left_in_lot",
+      "tool",
+      """
+        status = 'stored' and release_id is null
+          and not exists (select 1 from lot_tool where lot_tool.tool_id = tool.id)
+        or exists (
+          select 1 from lot_tool join release on release.id = lot_tool.release_id
+          where lot_tool.tool_id = tool.id and lot_tool.release_id = tool.release_id
+            and (release.action, tool.status) in (
+              ('return', 'returned'), ('transfer', 'transferred'), ('scrap', 'scrapped')))
+        """,
+    ),
+    // The last lot completes its release in the same transaction.
+    db_rules.on_insert(
+      "sent_while_approved",
+      "lot_tool",
+      """
+        exists (
+          select 1 from release
+          where release.id = new.release_id and release.status in ('approved', 'completed'))
+        """,
+    ),
+    db_rules.always(
+      "sent_by_storekeeper",
+      "lot",
+      "exists (select 1 from account where account.id = lot.sent_by and role = 'storekeeper')",
+    ),
+    db_rules.always(
+      "completed_by_storekeeper",
+      "release",
+      """
+        status <> 'completed' or exists (
+          select 1 from account where account.id = release.closed_by and role = 'storekeeper')
+        """,
+    ),
+    db_rules.always(
+      "completed_when_all_have_left",
+      "release",
+      """
+        (status <> 'completed') = exists (
+          select 1 from release_tool
+          where release_tool.release_id = release.id and not exists (
+            select 1 from lot_tool
+            where lot_tool.release_id = release.id and lot_tool.tool_id = release_tool.tool_id))
+        """,
+    ),
+    db_rules.on_update("lot_is_fixed", "lot", "false"),
+    db_rules.on_update("sent_tools_are_fixed", "lot_tool", "false"),
+    db_rules.on_delete("sent_tools_stay_sent", "lot_tool", "false"),
+    // This only let a tool leave by a completed release. The rules above say the rest of it.
+    db_rules.drop("left_by_release"),
   ]
 }

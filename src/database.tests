@@ -3,38 +3,69 @@ import sql
 import server/scenarios
 import server/test_db
 import ./scene {
-  add_customer, admin, is_refused_by, is_saved, shared_plate, with_server, with_upgraded_server,
+  Shop, add_customer, admin, is_refused_by, is_saved, shared_plate, with_server,
+  with_upgraded_server,
 }
 
 with scenarios
 
 // Account 2 is the storekeeper, and tools 4 and 5 are core boxes.
-const complete_first: Sql =
-  "update release set status = 'completed', closed_by = 2, plan = 'null' where id = 1"
+const complete_first: Sql = "update release set status = 'completed', closed_by = 2 where id = 1"
+const return_one: Sql = "update tool set status = 'returned', release_id = 1 where id = 4"
+const return_both: Sql = "update tool set status = 'returned', release_id = 1 where id in (4, 5)"
+const add_lot: Sql = "insert into lot (release_id, number, sent_by, plan) values (1, 1, 2, 'null')"
+const fill_lot: Sql = "insert into lot_tool select id, 1, 1 from tool where release_id = 1"
 
-test "a completed release's tools have all left, in the way that their owner approved" {
+fn request_two_boxes() -> Shop {
+  shop = shared_plate()
+  _ = shop.ashok.request([shop.core_box, shop.keeper.add_tool(shop.ashok, "core_box", "A-spare")])
+  shop
+}
+
+test "a release is completed just when its tools have all left, in the way that was approved" {
   with_server(() => {
-    shop = shared_plate()
-    _ = shop.ashok.approved_release([
-      shop.core_box,
-      shop.keeper.add_tool(shop.ashok, "core_box", "A-spare"),
-    ])
+    _ = request_two_boxes().ashok.approve(1)
 
     rule = "completed_tools_have_left"
+    scrap_both: Sql = "update tool set status = 'scrapped', release_id = 1 where id in (4, 5)"
     expect is_refused_by(rule, complete_first)
+    expect is_refused_by(rule, complete_first, then: [return_one, add_lot, fill_lot])
+    expect is_refused_by(rule, complete_first, then: [scrap_both, add_lot, fill_lot])
+    expect is_refused_by("completed_when_all_have_left", return_both, then: [add_lot, fill_lot])
+    expect is_saved(complete_first, then: [return_both, add_lot, fill_lot])
+  })
+}
+
+test "a lot takes only what's approved, while it's approved" {
+  with_server(() => {
+    shop = request_two_boxes()
+    expect is_refused_by("sent_while_approved", return_one, then: [add_lot, fill_lot])
+
+    _ = shop.ashok.approve(1)
+    scrap_one: Sql = "update tool set status = 'scrapped', release_id = 1 where id = 4"
+    expect is_refused_by("left_in_lot", scrap_one, then: [add_lot, fill_lot])
+    expect is_refused_by("left_in_lot", add_lot, then: ["insert into lot_tool values (4, 1, 1)"])
+    expect is_refused_by("lot_is_from_release", add_lot, then: [
+      "insert into lot_tool values (1, 1, 1)",
+    ])
+
+    _ = shop.ashok.cancel(1)
+    expect is_refused_by("sent_while_approved", return_one, then: [add_lot, fill_lot])
+  })
+}
+
+test "a lot stays as it was sent, and its tools join no other" {
+  with_server(() => {
+    _ = request_two_boxes().ashok.approve(1)
+    expect is_saved(return_one, then: [add_lot, fill_lot])
+
+    expect is_refused_by("lot_is_fixed", "update lot set reference = 'DC-1'")
+    expect is_refused_by("sent_tools_are_fixed", "update lot_tool set number = 1")
+    expect is_refused_by("sent_tools_stay_sent", "delete from lot_tool", then: [fill_lot])
     expect is_refused_by(
-      rule,
-      complete_first,
-      then: "update tool set status = 'returned', release_id = 1 where id = 4",
-    )
-    expect is_refused_by(
-      rule,
-      complete_first,
-      then: "update tool set status = 'scrapped', release_id = 1 where id in (4, 5)",
-    )
-    expect is_saved(
-      complete_first,
-      then: "update tool set status = 'returned', release_id = 1 where id in (4, 5)",
+      "leaves_in_one_lot",
+      "insert into lot (release_id, number, sent_by, plan) values (1, 2, 2, 'null')",
+      then: ["insert into lot_tool values (4, 1, 2)"],
     )
   })
 }
@@ -45,13 +76,13 @@ test "a tool that has left can't leave by a second release" {
     _ = shop.keeper.complete(shop.ashok.approved_release([shop.core_box]))
     expect is_saved(
       "insert into release (owner_id, action, requested_by) values (2, 'return', 2)",
-      then: "insert into release_tool values (2, 4, 2)",
+      then: ["insert into release_tool values (2, 4, 2)"],
     )
 
     expect shop.ashok.approve(2).status() == 200
     expect is_refused_by(
       "completed_tools_have_left",
-      "update release set status = 'completed', closed_by = 2, plan = 'null' where id = 2",
+      "update release set status = 'completed', closed_by = 2 where id = 2",
     )
   })
 }
@@ -63,16 +94,21 @@ test "a release can't be completed by a manager, or for a destination that wasn'
 
     transfer: Sql = "update tool set status = 'transferred', release_id = 1 where id = 4"
     expect is_refused_by(
-      "left_by_release",
-      transfer,
-      then: "update release set status = 'completed', closed_by = 1, plan = 'null'",
+      "completed_by_storekeeper",
+      "update release set status = 'completed', closed_by = 1",
+      then: [transfer, add_lot, fill_lot],
+    )
+    expect is_refused_by(
+      "sent_by_storekeeper",
+      "insert into lot (release_id, number, sent_by, plan) values (1, 1, 1, 'null')",
+      then: [transfer, fill_lot, complete_first],
     )
     expect is_refused_by(
       "buyer_is_fixed",
-      transfer,
-      then: "update release set status = 'completed', closed_by = 2, plan = 'null', buyer_id = 3",
+      "update release set status = 'completed', closed_by = 2, buyer_id = 3",
+      then: [transfer, add_lot, fill_lot],
     )
-    expect is_saved(transfer, then: complete_first)
+    expect is_saved(complete_first, then: [transfer, add_lot, fill_lot])
   })
 }
 

@@ -8,6 +8,8 @@ import server/row_ids { Id }
 import server/verbs { Verbs }
 import ./access { Credential, Releases, Storekeeper, Tools, User }
 import ./clearance { Clearance, Refusal }
+import ./inputs { Name }
+import ./lots
 import ./planning { Plan }
 import ./plans { PlanView }
 import ./releases { Action, Release }
@@ -48,7 +50,7 @@ fn show_plan(user: User, edit tx: Tx, id: Id<Releases>) -> PlanView {
       survey.around(edit tx, release.tool_ids).plan(release.tool_ids, release.buyer_id)
     :completed => row.required(
       tx.one<json.AsText<Plan>>(
-        "select plan from {access.own_releases(user)} where id = {id} and plan is not null"
+        "select plan from {access.visible_lots(user)} where release_id = {id}"
       )
     ).value
     :canceled => fail releases.wrong_status(release.status)
@@ -57,7 +59,7 @@ fn show_plan(user: User, edit tx: Tx, id: Id<Releases>) -> PlanView {
   plans.view(plan, user.person)
 }
 
-data Completion is Json { unmounted_pattern_ids: List<Id<Tools>> = [] }
+data Completion is Json { unmounted_pattern_ids: List<Id<Tools>> = [], reference: Name? }
 
 fn complete(keeper: Storekeeper, edit tx: Tx, id: Id<Releases>, done: Completion) -> Release {
   // The decision is made on the caller's own report, and on a survey of all of this release's
@@ -82,6 +84,7 @@ fn complete(keeper: Storekeeper, edit tx: Tx, id: Id<Releases>, done: Completion
   }
 
   carry_out(edit tx, keeper, cleared)
+  _ = lots.record(edit tx, keeper, cleared, done.reference)
   releases.find(edit tx, keeper.user, id)
 }
 
@@ -121,10 +124,9 @@ fn carry_out(edit tx: Tx, keeper: Storekeeper, cleared: Clearance) {
     sales.hand_to_buyer(edit tx, keeper.staff, cleared, buyer_id)
   }
 
-  plan = json.AsText(cleared.survey.plan(release.tool_ids, release.buyer_id))
   tx.must_change("""
     update {access.own_releases(keeper.user)}
-    set status = 'completed', closed_by = {cleared.keeper.id}, closed_at = now(), plan = {plan}
+    set status = 'completed', closed_by = {cleared.keeper.id}, closed_at = now()
     where id = {release.id}
     """)
 }

@@ -34,9 +34,9 @@ test "only a storekeeper completes a release, only once it's approved, and only 
     _ = shop.ashok.approve(id)
     expect shop.ashok.complete(id).status() == 403
     expect admin().post("/releases/{id}/complete", `{}`).status() == 403
-    expect is_refused_by("left_by_release", "update tool set status = 'scrapped' where id = 4")
+    expect is_refused_by("left_in_lot", "update tool set status = 'scrapped' where id = 4")
     expect is_refused_by(
-      "left_by_release",
+      "left_in_lot",
       "update tool set status = 'scrapped', release_id = 1 where id = 4",
     )
 

@@ -12,6 +12,7 @@ import ./access { Credential, Role }
 import ./accounts
 import ./database
 import ./dispatch
+import ./lots
 import ./mounts
 import ./orders
 import ./owners
@@ -32,6 +33,7 @@ fn add_routes(edit router: http.Router<Credential>) {
   plans.add_routes(edit router)
   releases.add_routes(edit router)
   dispatch.add_routes(edit router)
+  lots.add_routes(edit router)
   router.health("/healthz", () => true)
 }
 

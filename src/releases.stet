@@ -35,6 +35,7 @@ pub data Release is Json, Row {
   recipient: Text?,       // A transfer goes to this outsider,
   buyer_id: Id<Owners>?,  // or else to this owner, and stays in the store.
   tool_ids: List<Id<Tools>>,
+  remaining_tool_ids: List<Id<Tools>>,  // those that are in none of its lots
   status: Status,
   requested_by: Id<Accounts>,
   requested_at: Moment,
@@ -49,7 +50,13 @@ fn visible(user: User) -> sql.Rows<Release> {
     select release.*, array(
         select release_tool.tool_id from {access.own_release_tools(user)}
         where release_tool.release_id = release.id order by release_tool.tool_id
-      ) as tool_ids
+      ) as tool_ids, array(
+        select release_tool.tool_id from {access.own_release_tools(user)}
+        where release_tool.release_id = release.id
+        except select lot_tool.tool_id from {access.visible_lot_tools(user)}
+        where lot_tool.release_id = release.id
+        order by tool_id
+      ) as remaining_tool_ids
     from {access.own_releases(user)}
     """
 }

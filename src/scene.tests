@@ -136,6 +136,12 @@ pub fn Party.complete(self, release: Int, unmounted: [Int] = []) -> Reply {
   @client.post("/releases/{release}/complete", body)
 }
 
+pub fn Party.lots(self, release: Int) -> Reply { @client.get("/releases/{release}/lots") }
+
+pub fn Party.remaining(self, release: Int) -> List<Int> {
+  json.decode<List<Int>>(@client.get("/releases/{release}").json_at("remaining_tool_ids"))
+}
+
 pub fn Party.status_of(self, tool: Int) -> Text { @client.get("/tools/{tool}").text_at("status") }
 
 pub data Shop {
@@ -173,12 +179,12 @@ pub fn shared_plate() -> Shop {
   shop
 }
 
-// Sends one or two statements straight to the database in a transaction, as another program might.
-fn refusal_of(statement: Sql, then: Sql?) -> Text? {
+// Sends statements straight to the database in one transaction, as another program might.
+fn refusal_of(statement: Sql, then: [Sql]) -> Text? {
   with db.Pool = db.new_pool(), db.Db = test_db.of_scene() {
     db.transaction(tx => {
       tx.execute(db.unchecked(statement))
-      if then is some(next) { tx.execute(db.unchecked(next)) }
+      for next in then { tx.execute(db.unchecked(next)) }
     }) catch e {
       return "{e.operator_message()}"
     }
@@ -187,8 +193,8 @@ fn refusal_of(statement: Sql, then: Sql?) -> Text? {
   none
 }
 
-pub fn is_refused_by(rule: Str, statement: Sql, then: Sql? = none) -> Bool {
+pub fn is_refused_by(rule: Str, statement: Sql, then: [Sql] = []) -> Bool {
   refusal_of(statement, then) is some(reason) and reason.contains(rule)
 }
 
-pub fn is_saved(statement: Sql, then: Sql? = none) -> Bool { refusal_of(statement, then) is none }
+pub fn is_saved(statement: Sql, then: [Sql] = []) -> Bool { refusal_of(statement, then) is none }
