@@ -1,5 +1,5 @@
-// Decides whether a release may be completed. Tools only leave the store with a Clearance, and only
-// this module can make one.
+// Decides whether a lot may be sent. Tools only leave the store with a Clearance, and only this
+// module can make one.
 import server/row_ids { Id }
 import ./access { Person, Tools }
 import ./planning { Mount, Survey, keeps_orders_supplied }
@@ -10,15 +10,17 @@ import ./tools { Tool }
 pub type Clearance {
   pub readonly release: Release,
   pub readonly keeper: Person,
+  pub readonly tool_ids: List<Id<Tools>>,
   pub readonly tools: List<Tool>,
   pub readonly leaving: Leaving,
   pub readonly survey: Survey,
   unmounted: Set<Id<Tools>>,  // the patterns that the storekeeper has taken off their plates
 }
   claim @release.status == :approved and @keeper.role == :storekeeper
+  claim @leaving == Leaving(@tool_ids, @release.buyer_id)
   // What leaves was approved, is the approving owner's, and hasn't left before.
   claim every id in @leaving.tools {
-    @release.tool_ids.has(id) and any tool in @tools {
+    is_due(@release, id) and any tool in @tools {
       tool.id == id and tool.owner_id == @release.owner_id and tool.status == :stored
     }
   }
@@ -27,6 +29,16 @@ pub type Clearance {
   claim every mount in @survey.mounts {
     @unmounted.has(mount.pattern.id) or not mount.comes_off(@leaving)
   }
+
+spec fn is_due(release: Release, tool: Id<Tools>) -> Bool {
+  release.tool_ids.has(tool) and release.remaining_tool_ids.has(tool)
+}
+
+pub fn Clearance.is_last_lot(self) -> Bool {
+  claim result == every id in @release.remaining_tool_ids { @tool_ids.has(id) }
+
+  @release.remaining_tool_ids.all(id => @leaving.has(id))
+}
 
 // The patterns that are no longer on a plate in the store, including those that leave on theirs.
 pub fn Clearance.displaced_patterns(self) -> List<Id<Tools>> {
@@ -65,26 +77,28 @@ spec fn is_unmounted_as_planned(
     }
 }
 
-// `tools` are the release's, and `survey` is of what they touch, both as they are now.
+// `tools` are the lot's, and `survey` is of what they touch, both as they are now.
 pub fn clear(
   release: Release,
   keeper: Person,
+  tool_ids: [Id<Tools>],
   tools: [Tool],
   survey: Survey,
   unmounted: Set<Id<Tools>>,
 ) -> Clearance {
-  // A release that keeps the rules is never refused, and all of its tools leave.
+  // A lot that keeps the rules is never refused, and all of its tools leave.
   claim if keeper.role == :storekeeper
       and release.status == :approved
-      and tools.map(tool => tool.id) == release.tool_ids
+      and (every id in tool_ids { is_due(release, id) })
+      and tools.map(tool => tool.id) == tool_ids
       and tools.all(tool => tool.owner_id == release.owner_id and tool.status == :stored)
-      and keeps_orders_supplied(survey.dependents, Leaving(release.tool_ids, release.buyer_id))
-      and is_unmounted_as_planned(survey, Leaving(release.tool_ids, release.buyer_id), unmounted) {
+      and keeps_orders_supplied(survey.dependents, Leaving(tool_ids, release.buyer_id))
+      and is_unmounted_as_planned(survey, Leaving(tool_ids, release.buyer_id), unmounted) {
     succeeds
   }
 
   claim if succeeds {
-    result.leaving == Leaving(release.tool_ids, release.buyer_id)
+    result.tool_ids == tool_ids and result.leaving == Leaving(tool_ids, release.buyer_id)
   }
 
   // So what a Clearance guarantees is true of what was passed in.
@@ -94,17 +108,18 @@ pub fn clear(
 
   if keeper.role != :storekeeper { fail Refusal.not_storekeeper }
   if release.status != :approved { fail Refusal.not_approved }
-  if tools.map(tool => tool.id) != release.tool_ids
+  if tools.map(tool => tool.id) != tool_ids
+      or not tool_ids.all(id => release.tool_ids.has(id) and release.remaining_tool_ids.has(id))
       or tools.any(tool => tool.owner_id != release.owner_id or tool.status != :stored) {
     fail Refusal.wrong_tools
   }
 
-  leaving = Leaving(release.tool_ids, release.buyer_id)
+  leaving = Leaving(tool_ids, release.buyer_id)
   if not survey.stranded(leaving).is_empty() { fail Refusal.held_by_order }
 
   // A pattern may have been mounted or moved since the storekeeper read the plan.
   planned = Set.of(survey.to_unmount(leaving).map(mount => mount.pattern.id))
   if unmounted != planned { fail Refusal.unmounting_differs }
 
-  Clearance { release, keeper, tools, leaving, survey, unmounted }
+  Clearance { release, keeper, tool_ids, tools, leaving, survey, unmounted }
 }

@@ -1,29 +1,30 @@
-// A release's plan, and the storekeeper's completion of it.
+// A release's plan, and the storekeeper's sending of its tools.
 import error
 import json { Json }
 import server/db { Tx }
-import server/http
-import server/row
+import server/http { Created }
 import server/row_ids { Id }
 import server/verbs { Verbs }
 import ./access { Credential, Releases, Storekeeper, Tools, User }
 import ./clearance { Clearance, Refusal }
 import ./inputs { Name }
-import ./lots
-import ./planning { Plan }
+import ./lots { Lot, LotView }
 import ./plans { PlanView }
-import ./releases { Action, Release }
+import ./releases { Action, Picked, Release }
 import ./sales
 import ./survey
 import ./tools
 
-// A completion can list a pattern for each position of 500 plates. In a busy store it takes a few
+// A lot can list a pattern for each position of 500 plates. In a busy store it takes a few
 // tries, each of which can last for seconds.
-const large_completion = http.Options { ..plans.large_plan, max_body: 2_000_000, time_limit: 2m }
+const large_lot = http.Options { ..plans.large_plan, max_body: 2_000_000, time_limit: 2m }
 
 pub fn add_routes(edit router: http.Router<Credential>) {
   router.with(plans.large_plan, group => group.query("GET /releases/:id/plan", show_plan))
-  router.with(large_completion, group => group.change("POST /releases/:id/complete", complete))
+  router.with(large_lot, group => {
+    group.change("POST /releases/:id/lots", send_lot)
+    group.change("POST /releases/:id/complete", complete)
+  })
 }
 
 // A pending release is planned afresh. A completed one shows the plan that was carried out.
@@ -38,7 +39,8 @@ fn show_plan(user: User, edit tx: Tx, id: Id<Releases>) -> PlanView {
       asked == id
         and if release.status != :completed {
           any survey.around(_, surveyed) returned found {
-            surveyed == release.tool_ids and plan == found.plan(release.tool_ids, release.buyer_id)
+            surveyed == release.remaining_tool_ids
+              and plan == found.plan(surveyed, release.buyer_id)
           }
         }
     }
@@ -46,46 +48,95 @@ fn show_plan(user: User, edit tx: Tx, id: Id<Releases>) -> PlanView {
 
   release = releases.find(edit tx, user, id)
   plan = match release.status {
-    :requested | :approved =>
-      survey.around(edit tx, release.tool_ids).plan(release.tool_ids, release.buyer_id)
-    :completed => row.required(
-      tx.one<json.AsText<Plan>>(
-        "select plan from {access.visible_lots(user)} where release_id = {id}"
-      )
-    ).value
+    :requested | :approved => {
+      tool_ids = release.remaining_tool_ids
+      survey.around(edit tx, tool_ids).plan(tool_ids, release.buyer_id)
+    }
+    :completed => lots.completed_plan(edit tx, user, release)
     :canceled => fail releases.wrong_status(release.status)
   }
 
   plans.view(plan, user.person)
 }
 
+type LotToolIds = Picked where not it.is_empty(), "must list a tool"
+
+data NewLot is Json {
+  tool_ids: LotToolIds,
+  unmounted_pattern_ids: List<Id<Tools>> = [],
+  reference: Name?,
+}
+
+fn send_lot(keeper: Storekeeper, edit tx: Tx, id: Id<Releases>, new: NewLot) -> Created<LotView> {
+  // Just the tools that the caller named are sent, from this release and on their own report.
+  claim before send(_, sender, release, tool_ids, unmounted, _) {
+    sender.user.person == keeper.user.person
+      and is_permutation(tool_ids, new.tool_ids)
+      and unmounted == new.unmounted_pattern_ids
+      and any releases.find(_, _, asked) returned found { asked == id and found == release }
+  }
+
+  release = find_approved(edit tx, keeper, id)
+  tool_ids = release.lot_of(new.tool_ids)
+  lot = send(edit tx, keeper, release, tool_ids, new.unmounted_pattern_ids, new.reference)
+  Created(lots.view(lot, keeper.user.person))
+}
+
 data Completion is Json { unmounted_pattern_ids: List<Id<Tools>> = [], reference: Name? }
 
 fn complete(keeper: Storekeeper, edit tx: Tx, id: Id<Releases>, done: Completion) -> Release {
-  // The decision is made on the caller's own report, and on a survey of all of this release's
-  // tools.
-  claim before clearance.clear(release, person, _, around, unmounted) {
-    person == keeper.user.person
-      and unmounted == Set.of(done.unmounted_pattern_ids)
-      and (any releases.find(_, _, asked) returned found { asked == id and found == release })
-      and any survey.around(_, surveyed) returned found {
-        surveyed == release.tool_ids and found == around
-      }
+  // All that remains of this release is sent, on the caller's own report.
+  claim before send(_, sender, release, tool_ids, unmounted, _) {
+    sender.user.person == keeper.user.person
+      and tool_ids == release.remaining_tool_ids
+      and unmounted == done.unmounted_pattern_ids
+      and any releases.find(_, _, asked) returned found { asked == id and found == release }
   }
 
+  release = find_approved(edit tx, keeper, id)
+  tool_ids = release.remaining_tool_ids
+  _ = send(edit tx, keeper, release, tool_ids, done.unmounted_pattern_ids, done.reference)
+  releases.find(edit tx, keeper.user, id)
+}
+
+fn find_approved(edit tx: Tx, keeper: Storekeeper, id: Id<Releases>) -> Release {
   release = releases.find(edit tx, keeper.user, id)
   if release.status != :approved { fail releases.wrong_status(release.status) }
+  release
+}
 
-  listed = tools.find_stored(edit tx, access.visible_tools(keeper.user), release.tool_ids)
-  around = survey.around(edit tx, release.tool_ids)
-  unmounted = Set.of(done.unmounted_pattern_ids)
-  cleared = clearance.clear(release, keeper.user.person, listed, around, unmounted) catch refusal {
-    fail explain(refusal)
+fn send(
+  edit tx: Tx,
+  keeper: Storekeeper,
+  release: Release,
+  tool_ids: [Id<Tools>],
+  unmounted: [Id<Tools>],
+  reference: Name?,
+) -> Lot {
+  // The decision is made on what was passed in, and on a survey of all of the lot's tools.
+  claim before clearance.clear(of, person, asked, _, around, reported) {
+    of == release
+      and person == keeper.user.person
+      and asked == tool_ids
+      and reported == Set.of(unmounted)
+      and any survey.around(_, surveyed) returned found { surveyed == tool_ids and found == around }
+  }
+
+  listed = tools.find_stored(edit tx, access.visible_tools(keeper.user), tool_ids)
+  (person, around) = (keeper.user.person, survey.around(edit tx, tool_ids))
+  cleared = clearance.clear(
+    release,
+    person,
+    tool_ids,
+    listed,
+    around,
+    Set.of(unmounted),
+  ) catch why {
+    fail explain(why)
   }
 
   carry_out(edit tx, keeper, cleared)
-  _ = lots.record(edit tx, keeper, cleared, done.reference)
-  releases.find(edit tx, keeper.user, id)
+  lots.record(edit tx, keeper, cleared, reference)
 }
 
 fn explain(refusal: Refusal) -> error.Error {
@@ -98,7 +149,7 @@ fn explain(refusal: Refusal) -> error.Error {
       "The unmounted patterns aren't those that the release's plan now lists.",
       code: "unmounting_differs",
     )
-    :not_storekeeper | :not_approved | :wrong_tools => panic("`complete` has ruled this out")
+    :not_storekeeper | :not_approved | :wrong_tools => panic("the handlers have ruled this out")
   }
 }
 
@@ -109,7 +160,7 @@ table status_after(action: Action) -> tools.Status {
 }
 
 fn carry_out(edit tx: Tx, keeper: Storekeeper, cleared: Clearance) {
-  (release, leaving) = (cleared.release, cleared.leaving.tools.keys())
+  (release, leaving) = (cleared.release, cleared.tool_ids)
 
   // Only the mounts that were cleared. If the survey missed one, `mount_fits` refuses the commit.
   tx.execute("""
@@ -124,6 +175,7 @@ fn carry_out(edit tx: Tx, keeper: Storekeeper, cleared: Clearance) {
     sales.hand_to_buyer(edit tx, keeper.staff, cleared, buyer_id)
   }
 
+  if not cleared.is_last_lot() { return }
   tx.must_change("""
     update {access.own_releases(keeper.user)}
     set status = 'completed', closed_by = {cleared.keeper.id}, closed_at = now()

@@ -11,7 +11,7 @@ import ./clearance { Clearance }
 import ./inputs { Name, Paging }
 import ./planning { Plan }
 import ./plans { PlanView }
-import ./releases
+import ./releases { Release }
 
 pub fn add_routes(edit router: http.Router<Credential>) {
   router.with(plans.large_plan, group => group.query("GET /releases/:id/lots", list_lots))
@@ -26,7 +26,7 @@ pub data Lot is Row {
   plan: json.AsText<Plan>,
 }
 
-data LotView is Json {
+pub data LotView is Json {
   number: Int,
   tool_ids: List<Id<Tools>>,
   reference: Text?,
@@ -35,7 +35,9 @@ data LotView is Json {
   plan: PlanView,
 }
 
-fn view(lot: Lot, viewer: Person) -> LotView {
+pub LotView is row_ids.Searchable { skip reference }  // A lot is never deleted.
+
+pub fn view(lot: Lot, viewer: Person) -> LotView {
   claim result.plan == plans.view(lot.plan.value, viewer)
 
   LotView {
@@ -67,8 +69,7 @@ data LotTool is Row { tool_id: Id<Tools>, release_id: Id<Releases>, number: Int 
 
 // Saves what was cleared as its release's next lot.
 pub fn record(edit tx: Tx, keeper: Storekeeper, cleared: Clearance, reference: Name?) -> Lot {
-  (release_id, tool_ids, sent_by) =
-    (cleared.release.id, cleared.release.tool_ids, cleared.keeper.id)
+  (release_id, tool_ids, sent_by) = (cleared.release.id, cleared.tool_ids, cleared.keeper.id)
   plan = json.AsText(cleared.survey.plan(tool_ids, cleared.release.buyer_id))
   lots = access.lots_for_keeper(keeper)
   Stamp { number, sent_at } = row.required(tx.execute_one<Stamp>("""
@@ -83,4 +84,13 @@ pub fn record(edit tx: Tx, keeper: Storekeeper, cleared: Clearance, reference: N
     tool_ids.map(tool_id => LotTool { tool_id, release_id, number }),
   )
   Lot { number, tool_ids, reference, sent_by, sent_at, plan }
+}
+
+pub fn completed_plan(edit tx: Tx, user: User, release: Release) -> Plan {
+  kept = tx.all<json.AsText<Plan>>(
+    "select plan from {access.visible_lots(user)} where release_id = {release.id} order by number"
+  )
+  var carried_out = List<Plan>()
+  for plan in take kept { carried_out.push(plan.value) }
+  planning.joined(carried_out, release.tool_ids)
 }

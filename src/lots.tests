@@ -1,5 +1,8 @@
 import server/scenarios
-import ./scene { add_storekeeper, admin, names_in, shared_plate, with_server, with_upgraded_server }
+import ./scene {
+  Boxes, Party, add_customer, add_storekeeper, admin, is_conflict, names_in, shared_plate,
+  three_boxes, with_server, with_upgraded_server,
+}
 
 with scenarios
 
@@ -27,6 +30,112 @@ test "completing a release sends a lot, which only those who may see the release
     expect lots.text_at("items.0.sent_at") == release.text_at("closed_at")
     expect shop.keeper.lots(id).contains("drum") and not lots.contains("drum")
     expect shop.bharat.lots(id).status() == 404
+  })
+}
+
+fn status_of(release: Int) -> Text { admin().get("/releases/{release}").text_at("status") }
+
+test "the tools that no order holds go first, and the rest once it has closed" {
+  with_server(() => {
+    Boxes { keeper, ashok, x, y, z } = three_boxes()
+    products = [x, y, z].map(tool => keeper.add_product_with(ashok, "Hub {tool}", [[tool]]))
+    order = keeper.order(products[0]).int_at("id")
+    id = ashok.approved_release([x, y, z])
+    expect is_conflict(keeper.send(id, [x, y]), "held_by_order")
+    expect [x, y].all(tool => ashok.status_of(tool) == "stored")
+
+    lot = keeper.client.post("/releases/{id}/lots", `{"tool_ids": [3, 2], "reference": "DC-41"}`)
+    expect lot.status() == 201 and lot.int_at("number") == 1 and lot.text_at("reference") == "DC-41"
+    expect lot.json_at("tool_ids") == "[{y},{z}]"
+    expect names_in(lot, "plan.lost_products") == ["Hub {y}", "Hub {z}"]
+    expect [y, z].all(tool => ashok.status_of(tool) == "returned")
+    expect status_of(id) == "approved" and ashok.remaining(id) == [x]
+    pending = ashok.plan(id)
+    expect pending.json_at("held_tool_ids") == "[{x}]" and pending.json_at("free_tool_ids") == "[]"
+    expect is_conflict(keeper.send(id, [y]), "not_remaining")
+
+    _ = keeper.close(order)
+    expect keeper.complete(id).text_at("status") == "completed"
+    (lots, plan) = (ashok.lots(id), ashok.plan(id))
+    expect lots.int_at("items.size") == 2 and lots.json_at("items.0") == lot.body
+    expect names_in(plan, "lost_products") == ["Hub {x}", "Hub {y}", "Hub {z}"]
+    expect plan.json_at("free_tool_ids") == "[{x},{y},{z}]"
+  })
+}
+
+test "a lot needn't be the free tools, and stays sent when the rest are canceled" {
+  with_server(() => {
+    Boxes { keeper, ashok, x, y, .. } = three_boxes()
+    order = keeper.order(keeper.add_product_with(ashok, "Impeller", [[x], [y]])).int_at("id")
+    id = ashok.approve(ashok.request([x, y], "scrap").int_at("id")).int_at("id")
+    plan = keeper.plan(id)
+    expect plan.json_at("free_tool_ids") == "[{x}]" and plan.json_at("held_tool_ids") == "[{y}]"
+    lot = keeper.send(id, [y])
+    expect lot.status() == 201 and is_conflict(keeper.send(id, [x]), "held_by_order")
+
+    expect ashok.cancel(id).json_at("remaining_tool_ids") == "[{x}]"
+    expect ashok.status_of(y) == "scrapped" and ashok.lots(id).json_at("items") == "[{lot.body}]"
+    expect is_conflict(keeper.send(id, [x]), "canceled")
+    expect is_conflict(ashok.request([y]), "tool_gone")
+
+    // X is still in none of the first release's lots, once it has left by another.
+    _ = keeper.close(order)
+    expect keeper.send(ashok.approved_release([x]), [x]).int_at("number") == 1
+    expect ashok.remaining(id) == [x] and status_of(id) == "canceled"
+  })
+}
+
+test "a sale in lots hands over each tool once, and the buyer's set stays complete" {
+  with_server(() => {
+    Boxes { keeper, ashok, x, y, .. } = three_boxes()
+    bharat = add_customer("Bharat")
+    drum = keeper.add_product_with(bharat, "Drum", [[x, y]])
+    id = ashok.approved_sale([x, y], bharat)
+    expect keeper.order(drum).status() == 201
+
+    expect keeper.send(id, [x]).status() == 201
+    expect bharat.client.get("/tools?tag=X").int_at("items.0.id") == 4
+    expect bharat.client.get("/products/{drum}/sets").json_at("sets")
+      == `[{"id":1,"is_complete":true,"tool_ids":[4],"other_tools":1}]`
+
+    expect keeper.send(id, [y]).status() == 201 and status_of(id) == "completed"
+    expect bharat.client.get("/products/{drum}/sets").json_at("sets")
+      == `[{"id":1,"is_complete":true,"tool_ids":[4,5],"other_tools":0}]`
+    expect bharat.client.get("/tools").int_at("items.size") == 2
+  })
+}
+
+test "a lot's list is checked before its release's status, and its tools after" {
+  with_server(() => {
+    Boxes { keeper, ashok, x, y, z } = three_boxes()
+    id = ashok.request([x, y]).int_at("id")
+    expect ashok.send(id, [z]).status() == 403 and keeper.send(9, [z]).status() == 404
+    expect keeper.send(id, []).status() == 400 and keeper.send(id, [z, z]).status() == 400
+    expect is_conflict(keeper.send(id, [z]), "not_approved")
+
+    _ = ashok.approve(id)
+    blank = `{"tool_ids": [1], "reference": ""}`
+    expect keeper.client.post("/releases/{id}/lots", blank).status() == 400
+    for other in [z, keeper.add_tool(keeper, "other", "F-1"), 99, 0] {
+      expect is_conflict(keeper.send(id, [x, other]), "not_remaining")
+    }
+
+    expect is_conflict(keeper.send(id, List.filled_by(501, at => at + 1)), "not_remaining")
+    expect ashok.remaining(id) == [x, y] and keeper.send(id, [x, y]).int_at("number") == 1
+    expect is_conflict(keeper.send(id, [z]), "already_completed")
+  })
+}
+
+test "lots are listed by number, a page at a time" {
+  with_server(() => {
+    Boxes { keeper, ashok, x, y, z } = three_boxes()
+    id = ashok.approved_release([x, y, z])
+    sent = [z, x, y].map(tool => keeper.send(id, [tool]).body)
+
+    first = ashok.client.get("/releases/{id}/lots?limit=2")
+    expect first.json_at("items") == "[{sent[0]},{sent[1]}]"
+    expect ashok.client.get("/releases/{id}/lots?limit=2&after={first.text_at("next")}").body
+      == "\{\"items\":[{sent[2]}]}"
   })
 }
 

@@ -181,7 +181,7 @@ test "a sale that's retried after a fault is made whole, and once" {
 fn use_each_route(customer: Party, keeper: Party, name: Str) {
   plate = keeper.add_plate(customer, "{name} plate")
   pattern = keeper.add_tool(customer, "pattern", "{name} pattern")
-  boxes = [1, 2, 3, 4].map(n => keeper.add_tool(customer, "core_box", "{name} box {n}"))
+  boxes = [1, 2, 3, 4, 5].map(n => keeper.add_tool(customer, "core_box", "{name} box {n}"))
   product = keeper.add_product(customer, "{name} hub")
   _ = keeper.mount(pattern, plate, 2)
   _ = keeper.client.delete("/mounts/{pattern}")
@@ -194,7 +194,7 @@ fn use_each_route(customer: Party, keeper: Party, name: Str) {
   _ = keeper.complete(customer.approved_release([boxes[0]]))
   _ = customer.request([plate])
   _ = customer.cancel(customer.request([boxes[2]]).int_at("id"))
-  _ = customer.approved_release([boxes[3]])
+  _ = keeper.send(customer.approved_release(boxes[3..]), [boxes[4]])
 }
 
 // The access test only tries the fields and cases that it has seen.
@@ -214,7 +214,13 @@ fn send_other_fields(customer: Party, keeper: Party, name: Str) {
   plate = keeper.add_plate(customer, "{name} old plate")
   _ = keeper.mount(patterns[0], plate, 1)
   _ = keeper.mount(patterns[1], plate, 2)
-  _ = keeper.complete(customer.approved_release([plate]), patterns)
+  worn = keeper.add_tool(customer, "pattern", "{name} worn")
+  _ = keeper.mount(worn, plate, 3)
+  id = customer.approved_release([plate, worn])
+  lot = json.object().put("tool_ids", [worn]).put("unmounted_pattern_ids", [worn])
+  _ = keeper.client.post("/releases/{id}/lots", lot.put("reference", "{name} DC-1").finish())
+  rest = json.object().put("unmounted_pattern_ids", patterns).put("reference", "{name} DC-2")
+  _ = keeper.client.post("/releases/{id}/complete", rest.finish())
   _ = customer.sell([keeper.add_tool(customer, "other", "{name} gauge")], 1)
   to_outsider = json.object().put("action", "transfer").put("tool_ids", patterns)
   _ = customer.client.post("/releases", to_outsider.put("recipient", "{name} Exports").finish())
@@ -228,8 +234,15 @@ fn set_up_customer(name: Str, sends_all_fields: Bool) -> Customer {
     people: [customer.client],
     staff: [admin(), keeper.client],
     staff_only: [
-      "/accounts/*", "/mounts/*", "/sets/*", "POST /owners", "POST /tools", "POST /products/*",
-      "POST /orders/*", "/releases/:id/complete",
+      "/accounts/*",
+      "/mounts/*",
+      "/sets/*",
+      "POST /owners",
+      "POST /tools",
+      "POST /products/*",
+      "POST /orders/*",
+      "/releases/:id/complete",
+      "POST /releases/:id/lots",
     ],
   }
 }

@@ -208,7 +208,7 @@ pub data Plan {
   held: List<Id<Tools>>,
 }
 
-pub Plan is Json { is_saved = true }  // A completed release keeps its plan.
+pub Plan is Json { is_saved = true }  // A lot keeps its plan.
 
 pub fn Survey.plan(self, tools: [Id<Tools>], buyer_id: Id<Owners>?) -> Plan {
   claim result.unmount == @to_unmount(Leaving(tools, buyer_id))
@@ -236,4 +236,13 @@ pub fn Survey.plan(self, tools: [Id<Tools>], buyer_id: Id<Owners>?) -> Plan {
     free: tools.filter(tool => free.has(tool)),
     held: tools.filter(tool => not free.has(tool)),
   }
+}
+
+// The plan of a release whose `tools` have all left, in lots that had these plans.
+pub fn joined(plans: [Plan], tools: [Id<Tools>]) -> Plan {
+  // A product can be lost twice, as when its pattern is unmounted and later leaves.
+  var lost = plans.flat_map(plan => plan.lost)
+  lost.sort_by(product => product.id)
+  lost.dedup_by(product => product.id)
+  Plan { unmount: plans.flat_map(plan => plan.unmount), lost, blocking: [], free: tools, held: [] }
 }

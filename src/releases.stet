@@ -1,5 +1,6 @@
 // A release is a fixed list of one owner's tools, and where they're to go. It's requested, then
-// approved by that owner, and then completed by a storekeeper. Until then it can be canceled.
+// approved by that owner, and then sent by a storekeeper in one or more lots. The last completes
+// it, and until then it can be canceled.
 import error
 import json { Json }
 import sql { Row }
@@ -43,6 +44,24 @@ pub data Release is Json, Row {
   approved_at: Moment?,
   closed_by: Id<Accounts>?,  // who completed or canceled it
   closed_at: Moment?,
+}
+
+// The tools that a request names for a lot.
+pub type Picked = List<Id<Tools>> where Set.of(it).size == it.size, "must not list a tool twice"
+
+// Returns them in a release's order. It fails unless all of them remain.
+pub fn Release.lot_of(self, picked: Picked) -> List<Id<Tools>> {
+  claim succeeds == picked.all(id => @remaining_tool_ids.has(id))
+  claim if succeeds { is_permutation(result, picked) }
+
+  if picked.first_where(id => not @remaining_tool_ids.has(id)) is some(other) {
+    fail error.conflict(
+      "Tool {other.value} isn't one of the release's remaining tools.",
+      code: "not_remaining",
+    )
+  }
+
+  picked.sorted()
 }
 
 fn visible(user: User) -> sql.Rows<Release> {

@@ -10,11 +10,11 @@ import ./tools { Tool }
 // Registers the tools afresh as the buyer's, once the seller's rows have given up their tags. Only
 // one tool in the store has each tag, so that says which tool a bought one was.
 pub fn hand_to_buyer(edit tx: Tx, staff: Staff, cleared: Clearance, buyer_id: Id<Owners>) {
-  register = access.tools_for_staff(staff)
+  (register, sold_ids) = (access.tools_for_staff(staff), cleared.tool_ids)
   bought = tx.execute_all<Tool>("""
     insert into {register} (owner_id, kind, tag, name, positions, is_loose)
     select {buyer_id}, sold.kind, sold.tag, sold.name, sold.positions, sold.is_loose
-    from {register} sold where sold.release_id = {cleared.release.id} order by sold.id
+    from {register} sold where sold.id = any({sold_ids}) order by sold.id
     returning *
     """)
 
@@ -24,7 +24,7 @@ pub fn hand_to_buyer(edit tx: Tx, staff: Staff, cleared: Clearance, buyer_id: Id
       select bought.id from {register} sold
       join {register} bought on bought.tag = sold.tag and bought.status = 'stored'
       where sold.id = set_tool.tool_id)
-    where tool_id = any({cleared.release.tool_ids}) and set_id in (
+    where tool_id = any({sold_ids}) and set_id in (
       select tooling_set.id from {access.sets_for_staff(staff)}
       join {access.products_for_staff(staff)} on product.id = tooling_set.product_id
       where product.customer_id = {buyer_id})

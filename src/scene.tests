@@ -84,6 +84,12 @@ pub fn Party.add_set(self, product: Int, tools: [Int]) -> Int {
     .int_at("id")
 }
 
+pub fn Party.add_product_with(self, customer: Party, name: Str, sets: [List<Int>]) -> Int {
+  product = @add_product(customer, name)
+  for set in sets { _ = @add_set(product, set) }
+  product
+}
+
 pub fn Party.can_make(self, product: Int) -> Bool {
   @client.get("/products/{product}/sets").json_at("can_be_made") == "true"
 }
@@ -136,6 +142,11 @@ pub fn Party.complete(self, release: Int, unmounted: [Int] = []) -> Reply {
   @client.post("/releases/{release}/complete", body)
 }
 
+pub fn Party.send(self, release: Int, tools: [Int], unmounted: [Int] = []) -> Reply {
+  body = json.object().put("tool_ids", tools).put("unmounted_pattern_ids", unmounted).finish()
+  @client.post("/releases/{release}/lots", body)
+}
+
 pub fn Party.lots(self, release: Int) -> Reply { @client.get("/releases/{release}/lots") }
 
 pub fn Party.remaining(self, release: Int) -> List<Int> {
@@ -143,6 +154,19 @@ pub fn Party.remaining(self, release: Int) -> List<Int> {
 }
 
 pub fn Party.status_of(self, tool: Int) -> Text { @client.get("/tools/{tool}").text_at("status") }
+
+pub fn is_conflict(reply: Reply, code: Str) -> Bool {
+  reply.status() == 409 and reply.text_at("code") == code
+}
+
+pub data Boxes { keeper: Party, ashok: Party, x: Int, y: Int, z: Int }
+
+// Ashok has three core boxes, and there are no products yet.
+pub fn three_boxes() -> Boxes {
+  (keeper, ashok) = (add_storekeeper(), add_customer("Ashok"))
+  ids = ["X", "Y", "Z"].map(tag => keeper.add_tool(ashok, "core_box", tag))
+  Boxes { keeper, ashok, x: ids[0], y: ids[1], z: ids[2] }
+}
 
 pub data Shop {
   keeper: Party,
