@@ -27,8 +27,11 @@ pub fn add_routes(edit router: http.Router<Credential>) {
   })
 }
 
-// A pending release is planned afresh. A completed one shows the plan that was carried out.
-fn show_plan(user: User, edit tx: Tx, id: Id<Releases>) -> PlanView {
+data Wanted is http.Query { tool_id: Picked = [] }
+
+// A pending release is planned afresh, for a lot of the wanted tools or else of all that remain. A
+// completed one shows what was carried out.
+fn show_plan(user: User, edit tx: Tx, id: Id<Releases>, wanted: Wanted) -> PlanView {
   // Whatever the release's status, the reply is a plan as the caller may see it.
   claim if succeeds {
     any plans.view(_, viewer) returned shown { viewer == user.person and result == shown }
@@ -39,21 +42,25 @@ fn show_plan(user: User, edit tx: Tx, id: Id<Releases>) -> PlanView {
       asked == id
         and if release.status != :completed {
           any survey.around(_, surveyed) returned found {
-            surveyed == release.remaining_tool_ids
-              and plan == found.plan(surveyed, release.buyer_id)
+            plan == found.plan(surveyed, release.buyer_id)
+              and if wanted.tool_id.is_empty() {
+                surveyed == release.remaining_tool_ids
+              } else {
+                is_permutation(surveyed, wanted.tool_id)
+              }
           }
         }
     }
   }
 
-  release = releases.find(edit tx, user, id)
+  (release, is_whole) = (releases.find(edit tx, user, id), wanted.tool_id.is_empty())
   plan = match release.status {
     :requested | :approved => {
-      tool_ids = release.remaining_tool_ids
+      tool_ids = if is_whole { release.remaining_tool_ids } else { release.lot_of(wanted.tool_id) }
       survey.around(edit tx, tool_ids).plan(tool_ids, release.buyer_id)
     }
-    :completed => lots.completed_plan(edit tx, user, release)
-    :canceled => fail releases.wrong_status(release.status)
+    :completed if is_whole => lots.completed_plan(edit tx, user, release)
+    :completed | :canceled => fail releases.wrong_status(release.status)
   }
 
   plans.view(plan, user.person)

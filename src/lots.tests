@@ -63,6 +63,34 @@ test "the tools that no order holds go first, and the rest once it has closed" {
   })
 }
 
+test "a pattern comes off a plate that leaves in a later lot" {
+  with_server(() => {
+    (keeper, ashok, bharat) = (add_storekeeper(), add_customer("Ashok"), add_customer("Bharat"))
+    plate = keeper.add_plate(ashok, "A-plate")
+    (p, q) = (keeper.add_tool(ashok, "pattern", "P"), keeper.add_tool(bharat, "pattern", "Q"))
+    for at, pattern in [p, q] { _ = keeper.mount(pattern, plate, at + 1) }
+    _ = keeper.add_product_with(bharat, "Drum", [[q]])
+    id = ashok.approved_release([plate, p])
+    for (plan, pattern) in [(keeper.plan(id), q), (keeper.plan_lot(id, [p]), p)] {
+      expect plan.int_at("unmount.size") == 1 and plan.int_at("unmount.0.pattern.id") == pattern
+    }
+
+    expect is_conflict(keeper.send(id, [p]), "unmounting_differs")
+    expect keeper.send(id, [p], [p]).status() == 201
+    expect keeper.send(id, [plate], [q]).status() == 201 and status_of(id) == "completed"
+    joined = keeper.plan(id)
+    expect joined.int_at("unmount.size") == 2
+    expect joined.int_at("unmount.0.position") == 1 and joined.int_at("unmount.1.position") == 2
+
+    (for_staff, for_ashok) = (keeper.lots(id), ashok.lots(id))
+    expect for_staff.int_at("items.1.plan.unmount.0.pattern.id") == q
+    expect names_in(for_staff, "items.1.plan.lost_products") == ["Drum"]
+    expect for_ashok.json_at("items.1.plan.unmount.0.pattern") == "null"
+    expect for_ashok.json_at("items.1.plan.lost_products") == "[]"
+    expect bharat.lots(id).status() == 404
+  })
+}
+
 test "a lot needn't be the free tools, and stays sent when the rest are canceled" {
   with_server(() => {
     Boxes { keeper, ashok, x, y, .. } = three_boxes()
@@ -123,6 +151,31 @@ test "a lot's list is checked before its release's status, and its tools after" 
     expect is_conflict(keeper.send(id, List.filled_by(501, at => at + 1)), "not_remaining")
     expect ashok.remaining(id) == [x, y] and keeper.send(id, [x, y]).int_at("number") == 1
     expect is_conflict(keeper.send(id, [z]), "already_completed")
+  })
+}
+
+test "the ids for a lot's plan are checked as a lot's are, and the lower is freed" {
+  with_server(() => {
+    Boxes { keeper, ashok, x, y, z } = three_boxes()
+    order = keeper.order(keeper.add_product_with(ashok, "Impeller", [[x], [y]])).int_at("id")
+    id = ashok.request([x, y]).int_at("id")
+    expect ashok.plan_lot(id, [y, x]).json_at("free_tool_ids") == "[{x}]"
+    expect ashok.plan_lot(id, [y]).json_at("free_tool_ids") == "[{y}]"
+    expect ashok.plan_lot(id, [y, y]).status() == 400
+    expect ashok.client.get("/releases/{id}/plan?tool_id=").status() == 400
+    expect add_customer("Bharat").plan_lot(id, [z]).status() == 404
+
+    _ = ashok.approve(id)
+    _ = keeper.send(id, [y])
+    for other in [y, z, keeper.add_tool(keeper, "other", "F-1"), 99] {
+      expect is_conflict(ashok.plan_lot(id, [x, other]), "not_remaining")
+    }
+
+    _ = keeper.close(order)
+    _ = keeper.complete(id)
+    expect is_conflict(ashok.plan_lot(id, [x]), "already_completed")
+    canceled = ashok.cancel(ashok.request([z]).int_at("id")).int_at("id")
+    expect is_conflict(ashok.plan_lot(canceled, [x]), "canceled")
   })
 }
 

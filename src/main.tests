@@ -181,7 +181,7 @@ test "a sale that's retried after a fault is made whole, and once" {
 fn use_each_route(customer: Party, keeper: Party, name: Str) {
   plate = keeper.add_plate(customer, "{name} plate")
   pattern = keeper.add_tool(customer, "pattern", "{name} pattern")
-  boxes = [1, 2, 3, 4, 5].map(n => keeper.add_tool(customer, "core_box", "{name} box {n}"))
+  boxes = [1, 2, 3, 4, 5, 6].map(n => keeper.add_tool(customer, "core_box", "{name} box {n}"))
   product = keeper.add_product(customer, "{name} hub")
   _ = keeper.mount(pattern, plate, 2)
   _ = keeper.client.delete("/mounts/{pattern}")
@@ -192,9 +192,10 @@ fn use_each_route(customer: Party, keeper: Party, name: Str) {
   _ = keeper.order(product)
   _ = customer.preview([plate])
   _ = keeper.complete(customer.approved_release([boxes[0]]))
-  _ = customer.request([plate])
+  _ = customer.plan_lot(customer.request([plate, boxes[1]]).int_at("id"), [plate, boxes[1]])
   _ = customer.cancel(customer.request([boxes[2]]).int_at("id"))
-  _ = keeper.send(customer.approved_release(boxes[3..]), [boxes[4]])
+  _ = keeper.send(customer.approved_release(boxes[4..]), [boxes[4]])
+  _ = customer.approved_release([boxes[3]])
 }
 
 // The access test only tries the fields and cases that it has seen.

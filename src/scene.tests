@@ -103,9 +103,9 @@ pub fn Party.order(self, product: Int) -> Reply {
 
 pub fn Party.close(self, order: Int) -> Reply { @client.post("/orders/{order}/close", "") }
 
-pub fn Party.preview(self, tools: [Int]) -> Reply {
-  @client.get("/plan?{tools.map(id => "tool_id={id}").join("&")}")
-}
+fn query_for(tools: [Int]) -> Text { tools.map(id => "tool_id={id}").join("&") }
+
+pub fn Party.preview(self, tools: [Int]) -> Reply { @client.get("/plan?{query_for(tools)}") }
 
 // The names in one of a plan's lists of products.
 pub fn names_in(plan: Reply, list: Str) -> List<Text> {
@@ -136,6 +136,10 @@ pub fn Party.approved_sale(self, tools: [Int], buyer: Party) -> Int {
 }
 
 pub fn Party.plan(self, release: Int) -> Reply { @client.get("/releases/{release}/plan") }
+
+pub fn Party.plan_lot(self, release: Int, tools: [Int]) -> Reply {
+  @client.get("/releases/{release}/plan?{query_for(tools)}")
+}
 
 pub fn Party.complete(self, release: Int, unmounted: [Int] = []) -> Reply {
   body = json.object().put("unmounted_pattern_ids", unmounted).finish()
