@@ -3,9 +3,10 @@ import json
 import tasks
 import server/access_test { Customer }
 import server/request_search
-import server/scenarios { kill, start }
+import server/scenarios { Reply, kill, start }
 import ./scene {
-  Party, add_account, add_customer, add_storekeeper, admin, shared_plate, with_server,
+  Boxes, Party, add_account, add_customer, add_storekeeper, admin, is_conflict, shared_plate,
+  three_boxes, with_server,
 }
 
 with scenarios
@@ -175,6 +176,85 @@ test "a sale that's retried after a fault is made whole, and once" {
     expect shop.bharat.client.get("/tools").int_at("items.size") == 4
     expect shop.keeper.client.get("/mounts").int_at("items.size") == 2
     expect shop.bharat.can_make(shop.drum) and not shop.ashok.can_make(shop.impeller)
+  })
+}
+
+// Returns the replies to two lots that are sent at once, with any that succeeded first.
+fn race_lots(keeper: Party, release: Int, lots: [List<Int>]) -> List<Reply> {
+  replies = simulate(only: [], () => tasks.map_index(2, i => keeper.send(release, lots[i])))
+  replies.sorted_by(reply => reply.status())
+}
+
+test "a tool that's in two lots at once is sold in just one" {
+  set_time_limit(120s)
+  with_server(() => {
+    Boxes { keeper, ashok, x, y, z } = three_boxes()
+    id = ashok.approved_sale([x, y, z], keeper)
+    replies = race_lots(keeper, id, [[x, y], [y, z]])
+
+    expect replies[0].status() == 201 and is_conflict(replies[1], "not_remaining")
+    expect keeper.lots(id).json_at("items") == "[{replies[0].body}]"
+    expect keeper.client.get("/tools?owner_id=1").int_at("items.size") == 2
+  })
+}
+
+test "the last two lots complete their release, even if they come at once" {
+  set_time_limit(120s)
+  with_server(() => {
+    Boxes { keeper, ashok, x, y, .. } = three_boxes()
+    id = ashok.approved_release([x, y])
+    replies = race_lots(keeper, id, [[x], [y]])
+
+    expect replies.map(reply => reply.int_at("number")).sorted() == [1, 2]
+    expect ashok.client.get("/releases/{id}").text_at("status") == "completed"
+  })
+}
+
+test "two lots can't each count on the other's tools as the alternative" {
+  set_time_limit(120s)
+  with_server(() => {
+    Boxes { keeper, ashok, x, y, z } = three_boxes()
+    impeller = keeper.add_product_with(ashok, "Impeller", [[x], [y]])
+    expect keeper.order(impeller).status() == 201
+    replies = race_lots(keeper, ashok.approved_release([x, y, z]), [[x], [y]])
+
+    expect replies[0].status() == 201 and is_conflict(replies[1], "held_by_order")
+    expect ashok.can_make(impeller)
+  })
+}
+
+test "a lot that comes as its release is canceled is sent before that or not at all" {
+  set_time_limit(120s)
+  with_server(() => {
+    Boxes { keeper, ashok, x, y, .. } = three_boxes()
+    id = ashok.approved_release([x, y])
+    (lot, canceled) = simulate(only: [], () => {
+      tasks.all(() => keeper.send(id, [x]), () => ashok.cancel(id))
+    })
+
+    withdrawn = canceled.json_at("remaining_tool_ids")
+    if lot.status() == 201 {
+      expect withdrawn == "[{y}]" and ashok.status_of(x) == "returned"
+    } else {
+      expect is_conflict(lot, "canceled")
+      expect withdrawn == "[{x},{y}]" and ashok.status_of(x) == "stored"
+    }
+  })
+}
+
+test "a lot that's retried after a fault is sent once" {
+  set_time_limit(5m)
+  with_server(() => {
+    Boxes { keeper, ashok, x, y, .. } = three_boxes()
+    id = ashok.approved_sale([x, y], keeper)
+    retrier = Party { ..keeper, client: keeper.client.with_header("idempotency-key", "k") }
+
+    _ = simulate(() => retrier.send(id, [x]))
+    kill()
+    start([])
+    lot = retrier.send(id, [x])
+    expect lot.status() == 201 and keeper.lots(id).json_at("items") == "[{lot.body}]"
+    expect keeper.client.get("/tools?owner_id=1").int_at("items.size") == 1
   })
 }
 

@@ -2,8 +2,8 @@
 // each.
 import json
 import server/scenarios { Reply }
-import ./room { Fate, Item, Mount, Owner, Product, Release, Room, ToolSet }
-import ./scene { Party, add_account, add_customer, add_storekeeper, with_server }
+import ./room { Fate, Item, Lot, Mount, Owner, Product, Release, Room, ToolSet }
+import ./scene { Party, add_account, add_customer, add_storekeeper, is_conflict, with_server }
 
 with scenarios
 
@@ -12,6 +12,7 @@ const patterns: [Item] = [:ashok_pattern, :loose_pattern, :drum_pattern, :spare_
 
 type Items = List<Item> where 1 <= it.size <= 5
 type Pick = Int where 0 <= it <= 11
+type Picks = List<Pick> where 1 <= it.size <= 3
 
 type Action =
   | mount(pattern: Pick, plate: Pick, position: Pick)
@@ -22,6 +23,7 @@ type Action =
   | close(Pick)
   | approve(Items, Fate)
   | cancel(Pick)
+  | send(release: Pick, tools: Picks)
   | complete(Pick)
   | release(Items, Fate)  // to approve and complete at once
   | register(Item)
@@ -32,8 +34,9 @@ data Trial {
   keeper: Party,
   parties: List<Party>,  // who speaks for each Owner
   room: Room = Room {},
-  approved: List<Release> = [],
-  completed: List<(Release, Room)> = [],  // each with the room as it was just before
+  approved: List<Release> = [],  // each with just its remaining tools
+  completed: List<Release> = [],
+  lots: List<Lot> = [],
 }
 
 fn Trial.party(self, owner: Owner) -> Party { @parties[Int(owner)] }
@@ -174,12 +177,33 @@ fn Trial.complete(edit self, release: Release) {
   }
 
   status = @keeper.complete(release.id, unmounted).status()
-  if status == 200 {
-    @approved.retain(other => other != release)
-    @completed.push((release, @room))
+  if status == 200 { @record(release) }
+  @settle(status, true, @room.after(release))
+}
+
+fn Trial.send(edit self, release: Release, picks: [Pick]) {
+  ids = Set.of(picks.map(pick => release.tool_ids[pick % release.tool_ids.size])).keys()
+  part = Release { ..release, tool_ids: ids.sorted() }
+  for viewer in [release.owner, :foundry] {
+    expect @party(viewer).plan_lot(release.id, ids).body == @room.plan_json(part, viewer)
   }
 
-  @settle(status, true, @room.after(release))
+  reply = @keeper.send(release.id, ids, @room.to_unmount(part).map(mount => mount.pattern_id))
+  if reply.status() == 201 {
+    expect reply.json_at("plan") == @room.plan_json(part, :foundry)
+    @record(part)
+  } else {
+    expect is_conflict(reply, "held_by_order")
+  }
+
+  @settle(reply.status(), true, @room.after(part))
+}
+
+fn Trial.record(edit self, part: Release) {
+  @lots.push(Lot { part, sent_from: @room })
+  for edit release in @approved { release.tool_ids.retain(id => not part.tool_ids.has(id)) }
+  @completed += @approved.filter(release => release.tool_ids.is_empty())
+  @approved.retain(release => not release.tool_ids.is_empty())
 }
 
 fn Trial.apply(edit self, action: Action) {
@@ -193,9 +217,38 @@ fn Trial.apply(edit self, action: Action) {
     :close(pick) => @close(pick)
     :approve(items, fate) => _ = @approve(items, fate)
     :cancel(pick) => @cancel(pick)
+    :send(pick, tools) => if not @approved.is_empty() {
+      @send(@approved[pick % @approved.size], tools)
+    }
     :complete(pick) => if not @approved.is_empty() { @complete(@approved[pick % @approved.size]) }
     :release(items, fate) => if @approve(items, fate) is some(release) { @complete(release) }
     :register(item) => @register(item, item.first_owner)
+  }
+}
+
+fn Trial.compare_release(self, release: Release, viewer: Owner) {
+  party = @party(viewer)
+  (plan, listed) = (party.plan(release.id), party.lots(release.id))
+  if not viewer.sees(release.owner) {
+    expect plan.status() == 404 and listed.status() == 404
+    return
+  }
+
+  lots = @lots.filter(lot => lot.part.id == release.id)
+  expect listed.int_at("items.size") == lots.size
+  for at, lot in lots {
+    expect listed.int_at("items.{at}.number") == at + 1
+    expect listed.json_at("items.{at}.tool_ids") == json.encode(lot.part.tool_ids)
+    expect listed.json_at("items.{at}.plan") == lot.sent_from.plan_json(lot.part, viewer)
+  }
+
+  shown = party.client.get("/releases/{release.id}")
+  expect shown.json_at("remaining_tool_ids") == json.encode(release.tool_ids)
+  if release.tool_ids.is_empty() {
+    expect shown.text_at("status") == "completed"
+      and plan.body == room.joined_plan_json(lots, viewer)
+  } else {
+    expect shown.text_at("status") == "approved" and plan.body == @room.plan_json(release, viewer)
   }
 }
 
@@ -207,14 +260,7 @@ fn Trial.compare_as(self, viewer: Owner) {
       == @room.sets_json(product, viewer)
   }
 
-  for (release, planned_in) in @completed + @approved.map(it => (it, @room)) {
-    plan = party.client.get("/releases/{release.id}/plan")
-    if viewer.sees(release.owner) {
-      expect plan.body == planned_in.plan_json(release, viewer)
-    } else {
-      expect plan.status() == 404
-    }
-  }
+  for release in @completed + @approved { @compare_release(release, viewer) }
 
   // A release lists its oldest tool first, so this lists the newest first.
   stored = @room.tools.filter(tool => viewer.sees(tool.owner) and tool.status == "stored")
@@ -261,13 +307,20 @@ fn start_trial() -> Trial {
   trial
 }
 
-test "the server agrees with a plain store room" (actions: Actions, last: Items, fate: Fate) {
+test "the server agrees with a plain store room" (
+  actions: Actions,
+  last: Items,
+  fate: Fate,
+  lot: Picks?,
+) {
   set_time_limit(10m)
   with_server(() => {
     var trial = start_trial()
 
     // Each run ends by trying a release or two, whatever came before.
-    trial.run(actions + [:approve(last, fate), :complete(0), :complete(1)])
+    trial.run(actions + [:approve(last, fate)])
+    if lot is some(tools) { trial.run([:send(release: 0, tools: tools)]) }
+    trial.run([:complete(0), :complete(1)])
   })
 }
 
@@ -286,6 +339,24 @@ test "a plate with three owners' patterns is released in each way, and then agai
     trial.run(items.map(item => Action.register(item)))
     trial.run([:add_set(:hub, items), :release([:ashok_plate, :loose_pattern], :scrapped)])
     expect trial.completed.size == 3
+  })
+}
+
+// The impeller is lost twice if the plate goes first, and before or after the casing.
+test "a plate and its patterns go in lots, in each way and whichever is first" {
+  set_time_limit(5m)
+  fate: Fate = each(:returned, :scrapped, :sent_away, :sold(:bharat), :sold(:foundry))
+  first: Pick = each(0, 1, 2)
+  with_server(() => {
+    var trial = start_trial()
+    trial.mount(:loose_pattern, :ashok_plate, 4)
+    trial.run([
+      :approve([:ashok_plate, :ashok_pattern, :loose_pattern], fate),
+      :send(release: 0, tools: [first]),
+      :send(release: 0, tools: [0]),
+      :complete(0),
+    ])
+    expect trial.lots.size == 3 and trial.completed.size == 1
   })
 }
 

@@ -82,6 +82,24 @@ test "the plan that's kept with Ashok's completed release tells him nothing that
   })
 }
 
+test "Ashok's lots, and the plan that joins them, tell him nothing that Bharat lost" {
+  set_time_limit(5m)
+  two_worlds.run(with_server, worlds => {
+    shop = shared_plate()
+    id = shop.ashok.approved_release([shop.plate, shop.core_box])
+    mounted = worlds.secretly_either(
+      owner: shop.bharat.client,
+      outsiders: [shop.ashok.client],
+      () => mount_for_bharat(shop, ["Flywheel"]),
+      () => mount_for_bharat(shop, ["Pulley", "Idler"]),
+    )
+
+    patterns = [shop.impeller_pattern, shop.drum_pattern, mounted.int_at("pattern_id")]
+    expect shop.keeper.send(id, [shop.plate], patterns).status() == 201
+    expect shop.keeper.send(id, [shop.core_box]).status() == 201
+  })
+}
+
 // Puts one more pattern on Ashok's plate, which is named after the products that it makes.
 fn mount_for_bharat(shop: Shop, products: [Text]) -> Reply {
   pattern = shop.keeper.add_tool(shop.bharat, "pattern", products.join(" and "))

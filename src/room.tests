@@ -224,6 +224,10 @@ fn Product.shown(self) -> ShownProduct {
 }
 
 pub fn Room.plan_json(self, release: Release, viewer: Owner) -> Text {
+  json.encode(@plan(release, viewer))
+}
+
+fn Room.plan(self, release: Release, viewer: Owner) -> ShownPlan {
   (after, free) = (@after(release), @free_tools(release))
   lost = Product.all.filter(product => viewer.sees(product.customer)).filter(product => {
     (@can_make(product) and not after.can_make(product))
@@ -231,7 +235,7 @@ pub fn Room.plan_json(self, release: Release, viewer: Owner) -> Text {
   })
 
   blocking = lost.filter(product => @orders.any(((_, ordered)) => ordered == product))
-  plan = ShownPlan {
+  ShownPlan {
     unmount: @to_unmount(release).map(mount => ShownMount {
       pattern: @tool(mount.pattern_id).label(viewer),
       plate: @tool(mount.plate_id).label(viewer),
@@ -242,6 +246,21 @@ pub fn Room.plan_json(self, release: Release, viewer: Owner) -> Text {
     free_tool_ids: free,
     held_tool_ids: release.tool_ids.filter(id => not free.has(id)),
   }
+}
 
-  json.encode(plan)
+// A release of just the lot's tools, and the room as it was just before.
+pub data Lot { part: Release, sent_from: Room }
+
+pub fn joined_plan_json(lots: [Lot], viewer: Owner) -> Text {
+  plans = lots.map(lot => lot.sent_from.plan(lot.part, viewer))
+  products = Product.all.map(product => product.shown())
+  joined = ShownPlan {
+    unmount: plans.flat_map(plan => plan.unmount),
+    lost_products: products.filter(product => plans.any(plan => plan.lost_products.has(product))),
+    blocking_products: [],
+    free_tool_ids: lots.flat_map(lot => lot.part.tool_ids).sorted(),
+    held_tool_ids: [],
+  }
+
+  json.encode(joined)
 }
