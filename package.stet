@@ -14,4 +14,4 @@ limits src/main.stet
   nobody may use http.SignedIn.admit, http.Staff.admit, http.MaybeStaff.admit, verbs.HasRole.admit
 
   // A survey has every customer's products. These modules' claims say what a caller is shown of it.
-  only src/dispatch, src/plans, src/sets may use src/survey.stet
+  only src/dispatch, src/orders, src/plans, src/sets may use src/survey.stet

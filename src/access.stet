@@ -299,6 +299,8 @@ pub data Register {
   set_tools: sql.Rows<SetTools>,
   products: sql.Rows<Products>,
   orders: sql.Rows<Orders>,
+  releases: sql.Rows<Releases>,
+  release_tools: sql.Rows<ReleaseTools>,
 }
 
 // Everyone's rows, with no caller. package.stet lets only survey.stet call this.
@@ -310,5 +312,7 @@ pub fn whole_register() -> Register {
     set_tools: SetTools.rows().read_only(),
     products: Products.rows().read_only(),
     orders: Orders.rows().read_only(),
+    releases: Releases.rows().read_only(),
+    release_tools: ReleaseTools.rows().read_only(),
   }
 }

@@ -65,9 +65,9 @@ test "a withdrawn approval stops the release" {
 test "an order holds tooling until it closes or has a complete alternative" {
   with_server(() => {
     shop = shared_plate()
-    id = shop.ashok.approved_release([shop.core_box])
     order = shop.keeper.order(shop.impeller).int_at("id")
     _ = shop.keeper.order(shop.drum)
+    id = shop.ashok.approved_release([shop.core_box])
 
     spare_box = shop.keeper.add_tool(shop.bharat, "core_box", "B-box")
     spare_pattern = shop.keeper.add_tool(shop.bharat, "pattern", "B-spare")

@@ -5,25 +5,41 @@ import server/access_test { Customer }
 import server/request_search
 import server/scenarios { Reply, kill, start }
 import ./scene {
-  Boxes, Party, add_account, add_customer, add_storekeeper, admin, is_conflict, shared_plate,
+  Boxes, Party, Shop, add_account, add_customer, add_storekeeper, admin, is_conflict, shared_plate,
   three_boxes, with_server,
 }
 
 with scenarios
 
+// An approval can stop an order by itself, so this leaves it until the race if it's `is_late`.
+fn race_with_order(
+  shop: Shop,
+  release: Int,
+  unmounted: [Int],
+  product: Int,
+  is_late: Bool,
+) -> (Int, Int) {
+  if not is_late { _ = shop.ashok.approve(release) }
+  simulate(only: [], () => {
+    tasks.all(
+      () => {
+        if is_late { _ = shop.ashok.approve(release) }
+        shop.keeper.complete(release, unmounted).status()
+      },
+      () => shop.keeper.order(product).status(),
+    )
+  })
+}
+
 test "of an order and a release that come at once, one is refused" {
-  set_time_limit(120s)
+  set_time_limit(5m)
+  is_late = each(false, true)
   with_server(() => {
     shop = shared_plate()
-    id = shop.ashok.approved_release([shop.core_box])
-    (completed, ordered) = simulate(only: [], () => {
-      tasks.all(
-        () => shop.keeper.complete(id).status(),
-        () => shop.keeper.order(shop.drum).status(),
-      )
-    })
+    id = shop.ashok.request([shop.core_box]).int_at("id")
+    (completed, ordered) = race_with_order(shop, id, [], shop.drum, is_late)
 
-    expect (completed, ordered) == (200, 409) or (completed, ordered) == (409, 201)
+    expect (completed, ordered) == (200, 409) or (is_late and (completed, ordered) == (409, 201))
     expect shop.bharat.can_make(shop.drum) == (ordered == 201)
   })
 }
@@ -118,22 +134,17 @@ test "a sale that two storekeepers complete at once is made once" {
 
 test "an order that comes during a sale stands beside it only if it's the buyer's" {
   set_time_limit(5m)
-  is_buyers = each(true, false)
+  (is_buyers, is_late) = (each(true, false), each(false, true))
   with_server(() => {
     shop = shared_plate()
-    id = shop.ashok.approved_sale([shop.plate, shop.core_box], shop.bharat)
+    id = shop.ashok.sell([shop.plate, shop.core_box], shop.bharat.owner_id).int_at("id")
     product = if is_buyers { shop.drum } else { shop.impeller }
-    statuses = simulate(only: [], () => {
-      tasks.all(
-        () => shop.keeper.complete(id, [shop.impeller_pattern]).status(),
-        () => shop.keeper.order(product).status(),
-      )
-    })
+    statuses = race_with_order(shop, id, [shop.impeller_pattern], product, is_late)
 
     expect if is_buyers {
       statuses == (200, 201)
     } else {
-      statuses == (200, 409) or statuses == (409, 201)
+      statuses == (200, 409) or (is_late and statuses == (409, 201))
     }
 
     expect shop.keeper.can_make(product) == (statuses.1 == 201)
@@ -220,6 +231,24 @@ test "two lots can't each count on the other's tools as the alternative" {
 
     expect replies[0].status() == 201 and is_conflict(replies[1], "held_by_order")
     expect ashok.can_make(impeller)
+  })
+}
+
+// The whole sale wouldn't break the buyer's set, so only the lot can stop the order.
+test "of a buyer's order and a lot that unmounts its pattern, one is refused" {
+  set_time_limit(120s)
+  with_server(() => {
+    (keeper, ashok) = (add_storekeeper(), add_customer("Ashok"))
+    (plate, pattern) = (keeper.add_plate(ashok, "A-1"), keeper.add_tool(ashok, "pattern", "A-2"))
+    _ = keeper.mount(pattern, plate, 1)
+    bell = keeper.add_product_with(keeper, "Bell", [[pattern]])
+    id = ashok.approved_sale([plate, pattern], keeper)
+    (sent, ordered) = simulate(only: [], () => {
+      tasks.all(() => keeper.send(id, [plate], [pattern]), () => keeper.order(bell))
+    })
+
+    expect [sent.status(), ordered.status()].sorted() == [201, 409]
+    expect keeper.can_make(bell) == (ordered.status() == 201)
   })
 }
 

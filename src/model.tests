@@ -115,8 +115,16 @@ fn Trial.remove_set(edit self, pick: Pick) {
 
 fn Trial.order(edit self, product: Product) {
   reply = @keeper.order(product.id())
-  expect reply.status() == if @room.can_make(product) { 201 } else { 409 }
-  if reply.status() == 201 { @room.orders.push((reply.int_at("id"), product)) }
+  sets = @room.sets.filter(set => set.product == product)
+  breakers = @approved.filter(release => sets.any(set => @room.breaks(release, set)))
+  if @room.can_order(product, @approved) {
+    expect reply.status() == 201
+    @room.orders.push((reply.int_at("id"), product))
+  } else if breakers.map(release => release.id).min() is some(id) {
+    expect is_conflict(reply, "tooling_recalled") and reply.contains("release {id}.")
+  } else {
+    expect reply.status() == 409 and reply.contains("without a complete set")
+  }
 }
 
 fn Trial.close(edit self, pick: Pick) {
@@ -257,7 +265,7 @@ fn Trial.compare_as(self, viewer: Owner) {
   expect party.client.get("/tools?limit=100").json_at("items") == @room.tools_json(viewer)
   for product in Product.all.filter(it => viewer.sees(it.customer)) {
     expect party.client.get("/products/{product.id()}/sets").body
-      == @room.sets_json(product, viewer)
+      == @room.sets_json(product, @approved, viewer)
   }
 
   for release in @completed + @approved { @compare_release(release, viewer) }

@@ -11,6 +11,8 @@ import server/verbs { Verbs }
 import ./access { Credential, Orders, Products, Staff, User }
 import ./inputs { Name, Paging }
 import ./products { Product }
+import ./recalls
+import ./survey
 
 pub fn add_routes(edit router: http.Router<Credential>) {
   router.query("GET /orders", list_orders)
@@ -41,7 +43,23 @@ fn list_orders(user: User, edit tx: Tx, filter: Filter, paging: Paging) -> Page<
 data NewOrder is Json { product_id: Id<Products>, reference: Name }
 
 fn add_order(staff: Staff, edit tx: Tx, new: NewOrder) -> Created<Order> {
+  claim if succeeds {
+    any survey.supply_of(_, _) returned found {
+      any recalls.outlook(sets, _, approved) returned outlook {
+        sets == found.sets and approved == found.recalls and outlook is not :recalled(_)
+      }
+    }
+  }
+
   product = error.found(tx.find<Product>(access.products_for_staff(staff), new.product_id))
+  supply = survey.supply_of(edit tx, product.id)
+  if recalls.outlook(supply.sets, product.customer_id, supply.recalls) is :recalled(id) {
+    fail error.conflict(
+      "An approved release would break each of its complete sets. The first is release {id.value}.",
+      code: "tooling_recalled",
+    )
+  }
+
   Created(row.required(tx.execute_one<Order>("""
     insert into {access.orders_for_staff(staff)} (product_id, reference)
     values ({product.id}, {new.reference}) returning *

@@ -33,12 +33,12 @@ test "Ashok can't tell of Bharat's orders that are closed, or that can do withou
   two_worlds.run(with_server, worlds => {
     shop = shared_plate()
     spare = shop.keeper.add_tool(shop.bharat, "core_box", "B-box")
-    _ = shop.ashok.approved_release([shop.plate, shop.core_box])
     _ = worlds.secretly(owner: shop.bharat.client, outsiders: [shop.ashok.client], () => {
       _ = shop.keeper.close(shop.keeper.order(shop.drum).int_at("id"))
       order_new_product(shop.keeper, shop.bharat, "Flywheel", [[shop.core_box], [spare]])
     })
 
+    _ = shop.ashok.approved_release([shop.plate, shop.core_box])
     worlds.also_get(["/plan?tool_id={shop.plate}&tool_id={shop.core_box}"])
   })
 }

@@ -84,6 +84,17 @@ pub fn Room.can_make(self, product: Product) -> Bool {
   @sets.any(set => set.product == product and @is_complete(set))
 }
 
+pub fn Room.breaks(self, release: Release, set: ToolSet) -> Bool {
+  after = @after(release)
+  @is_complete(set) and after.sets.any(same => same.id == set.id and not after.is_complete(same))
+}
+
+pub fn Room.can_order(self, product: Product, approved: [Release]) -> Bool {
+  @sets.any(set => {
+    set.product == product and @is_complete(set) and not approved.any(it => @breaks(it, set))
+  })
+}
+
 fn Room.has_tools_for(self, product: Product) -> Bool {
   @sets.any(set => set.product == product and set.tool_ids.all(id => @is_stored(id)))
 }
@@ -189,9 +200,9 @@ pub fn Room.tools_json(self, viewer: Owner) -> Text {
 pub fn Room.mounts_json(self) -> Text { json.encode(@mounts_in_order()) }
 
 data ShownSet { id: Int, is_complete: Bool, tool_ids: List<Int>, other_tools: Int }
-data ShownSets is Json { can_be_made: Bool, sets: List<ShownSet> }
+data ShownSets is Json { can_be_made: Bool, can_be_ordered: Bool, sets: List<ShownSet> }
 
-pub fn Room.sets_json(self, product: Product, viewer: Owner) -> Text {
+pub fn Room.sets_json(self, product: Product, approved: [Release], viewer: Owner) -> Text {
   sets = @sets.filter(set => set.product == product).map(set => ShownSet {
     id: set.id,
     is_complete: @is_complete(set),
@@ -199,7 +210,8 @@ pub fn Room.sets_json(self, product: Product, viewer: Owner) -> Text {
     other_tools: set.tool_ids.count(id => not viewer.sees(@tool(id).owner)),
   })
 
-  json.encode(ShownSets { can_be_made: @can_make(product), sets })
+  can_be_ordered = @can_order(product, approved)
+  json.encode(ShownSets { can_be_made: @can_make(product), can_be_ordered, sets })
 }
 
 data Label { id: Int, owner_id: Int, tag: Text }

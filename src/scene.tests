@@ -94,6 +94,10 @@ pub fn Party.can_make(self, product: Int) -> Bool {
   @client.get("/products/{product}/sets").json_at("can_be_made") == "true"
 }
 
+pub fn Party.can_order(self, product: Int) -> Bool {
+  @client.get("/products/{product}/sets").json_at("can_be_ordered") == "true"
+}
+
 pub fn Party.order(self, product: Int) -> Reply {
   @client.post(
     "/orders",

@@ -9,6 +9,7 @@ import server/row_ids { Id }
 import server/verbs { Verbs }
 import ./access { Credential, Person, Products, Sets, Staff, Tools, User }
 import ./products { Product }
+import ./recalls
 import ./survey
 import ./tooling { Leaving, ToolingSet, stays_complete }
 import ./tools
@@ -19,7 +20,7 @@ pub fn add_routes(edit router: http.Router<Credential>) {
   router.change("DELETE /sets/:id", remove_set)
 }
 
-data Tooling is Json { can_be_made: Bool, sets: List<SetView> }
+data Tooling is Json { can_be_made: Bool, can_be_ordered: Bool, sets: List<SetView> }
 
 // A customer is only told how many of the set's tools are someone else's.
 data SetView is Json {
@@ -54,11 +55,21 @@ fn view_set(set: ToolingSet, product: Product, viewer: Person) -> SetView {
 
 fn list_sets(user: User, edit tx: Tx, id: Id<Products>) -> Tooling {
   claim before view_set(_, _, viewer) { viewer == user.person }
+  claim if succeeds {
+    any recalls.outlook(_, _, _) returned found {
+      result.can_be_ordered == (found == :can_be_ordered)
+    }
+  }
 
   product = error.found(tx.find<Product>(access.visible_products(user), id))
-  by_product = survey.sets_of(edit tx, [product.id])
-  sets = (by_product.get(product.id) else []).map(set => view_set(set, product, user.person))
-  Tooling { can_be_made: sets.any(set => set.is_complete), sets }
+  supply = survey.supply_of(edit tx, product.id)
+  sets = supply.sets.map(set => view_set(set, product, user.person))
+  outlook = recalls.outlook(supply.sets, product.customer_id, supply.recalls)
+  Tooling {
+    can_be_made: sets.any(set => set.is_complete),
+    can_be_ordered: outlook == :can_be_ordered,
+    sets,
+  }
 }
 
 const max_sets = 50

@@ -2,10 +2,11 @@
 import sql { Row }
 import server/db { Tx }
 import server/row_ids { Id }
-import ./access { Owners, Products, Sets, Tools }
+import ./access { Owners, Products, Releases, Sets, Tools }
 import ./planning { Dependent, Label, Mount, Survey }
 import ./products { Product }
-import ./tooling { Member, ToolingSet }
+import ./recalls { Recall }
+import ./tooling { Leaving, Member, ToolingSet }
 
 // Returns all that could be affected if these tools left.
 pub fn around(edit tx: Tx, tools: [Id<Tools>]) -> Survey {
@@ -92,4 +93,30 @@ pub fn sets_of(edit tx: Tx, products: [Id<Products>]) -> Map<Id<Products>, List<
   }
 
   sets
+}
+
+// A product's sets, and the approved releases that touch them.
+pub data Supply { sets: List<ToolingSet>, recalls: List<Recall> }
+
+data RecallRow is Row { id: Id<Releases>, buyer_id: Id<Owners>?, tool_ids: List<Id<Tools>> }
+
+pub fn supply_of(edit tx: Tx, product: Id<Products>) -> Supply {
+  var by_product = sets_of(edit tx, [product])
+  sets = by_product.swap_remove(product) else []
+
+  // This counts tools that have left in a lot, but any set that has one is incomplete already.
+  (all, used) = (access.whole_register(), sets.flat_map(set => set.tools_and_plates()))
+  rows = tx.all<RecallRow>("""
+    select release.id, release.buyer_id, array_agg(release_tool.tool_id) as tool_ids
+    from {all.release_tools} join {all.releases} on release.id = release_tool.release_id
+    where release_tool.tool_id = any({used}) and release.status = 'approved'
+    group by release.id, release.buyer_id
+    """)
+  Supply {
+    sets,
+    recalls: rows.map(row => Recall {
+      release_id: row.id,
+      leaving: Leaving(row.tool_ids, row.buyer_id),
+    }),
+  }
 }

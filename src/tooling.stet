@@ -16,6 +16,10 @@ pub data Member is Row {
 // All that it takes to make a product in one way. The product's other sets are its alternatives.
 pub data ToolingSet { id: Id<Sets>, members: List<Member> }
 
+pub fn ToolingSet.tools_and_plates(self) -> List<Id<Tools>> {
+  @members.map(member => member.tool_id) + @members.filter_map(member => member.plate_id)
+}
+
 // Tools that leave their owner. They leave the store too, unless they're sold to a buyer.
 pub data Leaving { tools: Set<Id<Tools>> = Set(), buyer_id: Id<Owners>? = none }
 

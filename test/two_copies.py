@@ -7,10 +7,11 @@ from served import PORT, add_account, admin, server
 ROUNDS = 25
 
 
-def race(keeper, first, second):
+def race(keeper, first, second, first_by=None):
     """Sends one request to each copy at once, and returns their statuses."""
+    callers = [(first_by or keeper).at(PORT), keeper.at(PORT + 1)]
     with ThreadPoolExecutor(2) as pool:
-        sent = [pool.submit(keeper.at(PORT + i).send, *request) for i, request in enumerate([first, second])]
+        sent = [pool.submit(caller.send, *request) for caller, request in zip(callers, [first, second])]
         return [reply.result()[0] for reply in sent]
 
 
@@ -43,7 +44,22 @@ with server(PORT), server(PORT + 1):
         box = add_tool("core_box", f"only {n}")
         order = {"product_id": add_product(f"Hub {n}", [box]), "reference": "PO-1"}
         statuses = race(keeper, completion(box), ("POST", "/orders", order))
-        assert statuses in ([200, 409], [409, 201]), statuses
+        assert statuses == [200, 409], statuses
+
+        # An order comes as its only core box is recalled, and holds it just if it was taken.
+        box = add_tool("core_box", f"recalled {n}")
+        order = {"product_id": add_product(f"Pulley {n}", [box]), "reference": "PO-1"}
+        path = f"/releases/{ashok.add('/releases', action='return', tool_ids=[box])}"
+        statuses = race(keeper, ("POST", f"{path}/approve"), ("POST", "/orders", order), first_by=ashok)
+        statuses.append(keeper.send("POST", f"{path}/complete", {})[0])
+        assert statuses in ([200, 409, 200], [200, 201, 409]), statuses
+
+        # A release's last two lots are sent at once.
+        boxes = [add_tool("core_box", f"{side} lot {n}") for side in "ab"]
+        path = f"/releases/{ashok.add('/releases', action='return', tool_ids=boxes)}"
+        ashok.post(f"{path}/approve")
+        statuses = race(keeper, *[("POST", f"{path}/lots", {"tool_ids": [box]}) for box in boxes])
+        assert statuses == [201, 201] and ashok.get(path)["status"] == "completed", statuses
 
         # Two releases each count on the other's core box to stay.
         boxes = [add_tool("core_box", f"{side} box {n}") for side in "ab"]

@@ -1,0 +1,100 @@
+import server/scenarios { Reply }
+import ./scene {
+  Boxes, add_account, add_customer, add_storekeeper, is_conflict, three_boxes, with_server,
+}
+
+with scenarios
+
+fn is_recalled_by(refusal: Reply, release: Int) -> Bool {
+  is_conflict(refusal, "tooling_recalled")
+    and refusal.text_at("error").contains("release {release}.")
+}
+
+test "tooling takes no new order from its approval until that's withdrawn" {
+  with_server(() => {
+    Boxes { keeper, ashok, x, .. } = three_boxes()
+    impeller = keeper.add_product_with(ashok, "Impeller", [[x]])
+    id = ashok.request([x]).int_at("id")
+    expect is_conflict(keeper.send(id, [x]), "not_approved")
+    expect keeper.order(impeller).status() == 201
+
+    _ = ashok.approve(id)
+    expect is_recalled_by(keeper.order(impeller), id)
+    expect ashok.can_make(impeller) and not ashok.can_order(impeller)
+    expect ashok.plan(id).json_at("held_tool_ids") == "[{x}]"
+    expect add_account("Meera", "manager", 1).send(id, [x]).status() == 403
+
+    _ = ashok.cancel(id)
+    expect keeper.order(impeller).status() == 201
+  })
+}
+
+test "a product can be ordered until each of its sets is recalled, by whichever owner" {
+  with_server(() => {
+    keeper = add_storekeeper()
+    (ashok, bharat, chandra) =
+      (add_customer("Ashok"), add_customer("Bharat"), add_customer("Chandra"))
+    (x, y) = (keeper.add_tool(ashok, "core_box", "X"), keeper.add_tool(bharat, "core_box", "Y"))
+    hub = keeper.add_product_with(chandra, "Hub", [[x], [y]])
+    first = ashok.approved_release([x])
+    expect chandra.can_order(hub)
+
+    _ = bharat.approved_release([y])
+    expect not chandra.can_order(hub) and is_recalled_by(keeper.order(hub), first)
+    _ = keeper.add_set(hub, [keeper.add_tool(chandra, "core_box", "Z")])
+    expect keeper.order(hub).status() == 201
+  })
+}
+
+test "a recalled plate stops orders until the pattern is moved off it" {
+  with_server(() => {
+    (keeper, ashok, bharat) = (add_storekeeper(), add_customer("Ashok"), add_customer("Bharat"))
+    (plate, pattern) = (keeper.add_plate(ashok, "A-1"), keeper.add_tool(bharat, "pattern", "B-1"))
+    _ = keeper.mount(pattern, plate, 1)
+    drum = keeper.add_product_with(bharat, "Drum", [[pattern]])
+    id = ashok.approved_release([plate])
+    expect is_recalled_by(keeper.order(drum), id)
+
+    expect keeper.mount(pattern, keeper.add_plate(keeper, "F-1"), 1).status() == 200
+    expect keeper.order(drum).status() == 201 and keeper.complete(id).status() == 200
+    expect keeper.plan(id).json_at("unmount") == "[]"
+  })
+}
+
+test "a refusal names the lowest release that breaks a complete set, if there's such a set" {
+  with_server(() => {
+    Boxes { keeper, ashok, x, y, z } = three_boxes()
+    (bharat, unmounted) = (add_customer("Bharat"), keeper.add_tool(ashok, "pattern", "P"))
+    drum = keeper.add_product_with(bharat, "Drum", [[unmounted]])
+    no_set = keeper.order(drum)
+    _ = ashok.approved_release([unmounted])
+    expect keeper.order(drum).body == no_set.body and no_set.contains("without a complete set")
+    expect not bharat.can_order(drum)
+
+    for set in [[x, y], [x, z]] { _ = keeper.add_set(drum, set) }
+    _ = ashok.approved_sale([x], bharat)
+    lowest = ashok.request([z]).int_at("id")
+    _ = ashok.approved_release([y])
+    _ = ashok.approve(lowest)
+    expect is_recalled_by(keeper.order(drum), lowest)
+  })
+}
+
+test "a pattern and its plate that are sold apart break the buyer's set, but not together" {
+  with_server(() => {
+    (keeper, ashok, bharat) = (add_storekeeper(), add_customer("Ashok"), add_customer("Bharat"))
+    (plate, pattern) = (keeper.add_plate(ashok, "A-1"), keeper.add_tool(ashok, "pattern", "A-2"))
+    _ = keeper.mount(pattern, plate, 1)
+    drum = keeper.add_product_with(bharat, "Drum", [[pattern]])
+    apart = [plate, pattern].map(tool => ashok.approved_sale([tool], bharat))
+    for id in apart {
+      expect is_recalled_by(keeper.order(drum), id)
+      _ = ashok.cancel(id)
+    }
+
+    id = ashok.approved_sale([plate, pattern], bharat)
+    expect keeper.order(drum).status() == 201
+    expect is_conflict(keeper.send(id, [pattern], [pattern]), "held_by_order")
+    expect keeper.send(id, [pattern, plate]).status() == 201 and bharat.can_order(drum)
+  })
+}
