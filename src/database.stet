@@ -339,15 +339,14 @@ pub Migrations is db.Schema {
           select 1 from account where account.id = release.closed_by and role = 'storekeeper')
         """,
     ),
+    // Counting is enough, since its lots have only its own tools, and each at most once.
     db_rules.always(
       "completed_when_all_have_left",
       "release",
       """
-        (status <> 'completed') = exists (
-          select 1 from release_tool
-          where release_tool.release_id = release.id and not exists (
-            select 1 from lot_tool
-            where lot_tool.release_id = release.id and lot_tool.tool_id = release_tool.tool_id))
+        (status = 'completed') = (
+          (select count(*) from lot_tool where lot_tool.release_id = release.id)
+            = (select count(*) from release_tool where release_tool.release_id = release.id))
         """,
     ),
     db_rules.on_update("lot_is_fixed", "lot", "false"),

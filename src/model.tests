@@ -3,7 +3,9 @@
 import json
 import server/scenarios { Reply }
 import ./room { Fate, Item, Lot, Mount, Owner, Product, Release, Room, ToolSet }
-import ./scene { Party, add_account, add_customer, add_storekeeper, is_conflict, with_server }
+import ./scene {
+  Party, add_account, add_customer, add_storekeeper, is_conflict, is_refused_by, with_server,
+}
 
 with scenarios
 
@@ -125,6 +127,12 @@ fn Trial.order(edit self, product: Product) {
   } else {
     expect reply.status() == 409 and reply.contains("without a complete set")
   }
+}
+
+fn Trial.order_briefly(edit self, product: Product) {
+  before = @room.orders.size
+  @order(product)
+  for (id, _) in @room.orders.split_off(before) { expect @keeper.close(id).status() == 200 }
 }
 
 fn Trial.close(edit self, pick: Pick) {
@@ -372,7 +380,7 @@ test "an order for a loose pattern's product doesn't hold its plate, unless a se
   set_time_limit(120s)
   with_server(() => {
     var trial = start_trial()
-    trial.run([:order(:casing), :release([:foundry_plate], :scrapped)])
+    trial.run([:approve([:foundry_plate], :scrapped), :order(:casing), :complete(0)])
     expect trial.completed.size == 1
 
     trial.run([
@@ -403,7 +411,9 @@ test "a pattern, its plate or both are sold, whoever owns each and whoever buys"
       trial.order(product)
     }
 
-    trial.run([:release(sold, :sold(buyer))])
+    _ = trial.approve(sold, :sold(buyer))
+    for product in Product.all { trial.order_briefly(product) }
+    trial.run([:complete(0)])
     while not trial.approved.is_empty() { trial.run([:close(0), :complete(0)]) }
   })
 }

@@ -65,6 +65,13 @@ with server():
         status, reply = keeper.send(*completion)
         assert status == 409 and "held_by_order" in str(reply), (status, reply)
 
+    with timed("plan them as a lot, and refuse that and a new order"):
+        assert ashok.get(f"/releases/{release}/plan?" + "&".join(f"tool_id={id}" for id in plates)) == plan
+        status, reply = keeper.send("POST", f"/releases/{release}/lots", {"tool_ids": plates, **completion[2]})
+        assert (status, reply["code"]) == (409, "held_by_order"), reply
+        status, reply = keeper.send("POST", "/orders", dict(product_id=product, reference="PO"))
+        assert (status, reply["code"]) == (409, "tooling_recalled"), reply
+
     psql("update casting_order set status = 'closed'")
     with timed("complete it once the orders have closed"):
         assert keeper.succeed(*completion)["status"] == "completed"
@@ -73,6 +80,9 @@ with server():
         plan = keeper.get(f"/releases/{release}/plan")
         assert [mount["pattern"]["id"] for mount in plan["unmount"]] == patterns
         assert len(plan["lost_products"]) == PATTERNS + 1
+
+    with timed("list its lot"):
+        assert [lot["plan"] for lot in keeper.get(f"/releases/{release}/lots")["items"]] == [plan]
 
     with timed("sell as many tools as a release holds"):
         sold = patterns[:PLATES]

@@ -12,15 +12,20 @@ ADMIN_TOKEN = secrets.token_hex(16)
 
 
 class Caller:
-    def __init__(self, token, port=PORT):
-        self.token, self.port = token, port
+    def __init__(self, token, port=PORT, key=None):
+        self.token, self.port, self.key = token, port, key
 
     def at(self, port):
         return Caller(self.token, port)
 
+    def with_key(self, key):
+        return Caller(self.token, self.port, key)
+
     def send(self, method, path, body=None):
         """Returns the reply's status and its JSON."""
         headers = {"authorization": f"Bearer {self.token}", "content-type": "application/json"}
+        if self.key:
+            headers["idempotency-key"] = self.key
         with contextlib.closing(http.client.HTTPConnection("127.0.0.1", self.port, timeout=120)) as link:
             link.request(method, path, None if body is None else json.dumps(body), headers)
             reply = link.getresponse()
