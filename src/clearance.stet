@@ -17,7 +17,8 @@ pub type Clearance {
   unmounted: Set<Id<Tools>>,  // the patterns that the storekeeper has taken off their plates
 }
   claim @release.status == :approved and @keeper.role == :storekeeper
-  claim @leaving == Leaving(@tool_ids, @release.buyer_id)
+  claim @leaving.buyer_id == @release.buyer_id
+  claim every id: Id<Tools> { @leaving.has(id) == @tool_ids.has(id) }
   // What leaves was approved, is the approving owner's, and hasn't left before.
   claim every id in @leaving.tools {
     is_due(@release, id) and any tool in @tools {

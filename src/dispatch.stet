@@ -83,6 +83,8 @@ fn send_lot(keeper: Storekeeper, edit tx: Tx, id: Id<Releases>, new: NewLot) -> 
       and any releases.find(_, _, asked) returned found { asked == id and found == release }
   }
 
+  claim before lots.view(_, viewer) { viewer == keeper.user.person }
+
   release = find_approved(edit tx, keeper, id)
   tool_ids = release.lot_of(new.tool_ids)
   lot = send(edit tx, keeper, release, tool_ids, new.unmounted_pattern_ids, new.reference)

@@ -51,6 +51,8 @@ pub fn view(lot: Lot, viewer: Person) -> LotView {
 }
 
 fn list_lots(user: User, edit tx: Tx, id: Id<Releases>, paging: Paging) -> Page<LotView> {
+  claim before view(_, viewer) { viewer == user.person }
+
   _ = releases.find(edit tx, user, id)
   rows: sql.Rows<Lot> = """
     select lot.*, array(

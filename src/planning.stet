@@ -240,6 +240,20 @@ pub fn Survey.plan(self, tools: [Id<Tools>], buyer_id: Id<Owners>?) -> Plan {
 
 // The plan of a release whose `tools` have all left, in lots that had these plans.
 pub fn joined(plans: [Plan], tools: [Id<Tools>]) -> Plan {
+  claim result.unmount == plans.flat_map(plan => plan.unmount)
+  claim result.free == tools and result.held.is_empty() and result.blocking.is_empty()
+
+  // No product is added, and none is left out.
+  claim every product in result.lost {
+    any plan in plans { plan.lost.has(product) }
+  }
+
+  claim every plan in plans {
+    every product in plan.lost {
+      any listed in result.lost { listed.id == product.id }
+    }
+  }
+
   // A product can be lost twice, as when its pattern is unmounted and later leaves.
   var lost = plans.flat_map(plan => plan.lost)
   lost.sort_by(product => product.id)

@@ -40,6 +40,15 @@ pub fn outlook(sets: [ToolingSet], customer: Id<Owners>, recalls: [Recall]) -> O
 }
 
 fn first_to_break(set: ToolingSet, customer: Id<Owners>, recalls: [Recall]) -> Id<Releases>? {
+  proved require stays_complete(set, customer, Leaving {})
+  claim every recall in recalls {
+    if breaks(recall, set, customer) { result is some(id) and id.value <= recall.release_id.value }
+  }
+
+  claim if result is some(id) {
+    any recall in recalls { recall.release_id == id and breaks(recall, set, customer) }
+  }
+
   // A product can have 10,000 recalls, but at most 200 of them touch one set.
   used = Set.of(set.tools_and_plates())
   breakers = recalls.filter_map(recall => {

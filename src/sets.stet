@@ -56,8 +56,12 @@ fn view_set(set: ToolingSet, product: Product, viewer: Person) -> SetView {
 fn list_sets(user: User, edit tx: Tx, id: Id<Products>) -> Tooling {
   claim before view_set(_, _, viewer) { viewer == user.person }
   claim if succeeds {
-    any recalls.outlook(_, _, _) returned found {
-      result.can_be_ordered == (found == :can_be_ordered)
+    any survey.supply_of(_, _) returned found {
+      any recalls.outlook(sets, _, approved) returned outlook {
+        sets == found.sets
+          and approved == found.recalls
+          and result.can_be_ordered == (outlook == :can_be_ordered)
+      }
     }
   }
 
