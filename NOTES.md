@@ -1,7 +1,9 @@
 # Notes
 
 ## Open questions about the spec
-None.
+- Should staff be able to make a new order hold a recall? They can take the order on a second set, and
+  then remove that set or unmount its pattern. That's allowed, since changing sets and mounts isn't
+  refused for a recall.
 
 ## Rules that must always hold
 1. Tooling that an open order needs stays, unless a complete alternative set stays. No lot leaves an

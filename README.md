@@ -2,13 +2,16 @@
 
 An HTTP service on Postgres that keeps a foundry's tooling register. When a customer recalls, sells
 or scraps tooling, it lists what must be unmounted, which products can no longer be made, and which
-tools have to stay for open orders. The owner approves the release, and a storekeeper completes it.
+tools have to stay for open orders. The owner approves the release, and a storekeeper sends it out,
+whole or in lots. Meanwhile no new order is taken that would rely on what's going.
 SPEC.md is the brief, and NOTES.md has the rules and the open questions.
 
 ## Running it
 Build it with `stet build`, and give it an empty database, where it makes its own tables. Several
 copies can share one. It listens on `HOST` and `PORT`, by default 127.0.0.1:8080. If rows that were
 edited by hand break a rule that a new build adds, it won't start, and prints a query that finds them.
+Once a database has the tables for lots, a build from before them won't start on it, and one that's
+still running can't complete a release. It could still take orders on recalled tooling, so stop it.
 
 ```sh
 export ADMIN_TOKEN=$(openssl rand -hex 16)   # the first manager's token
@@ -41,14 +44,17 @@ call $ASHOK POST /releases/1/approve
 call $ASHOK GET /releases/1/plan     # His plate is held, and he isn't told for whom.
 call $KEEPER GET /releases/1/plan    # B-1 must come off, and the brake drum would be lost.
 call $KEEPER POST /releases/1/complete '{"unmounted_pattern_ids": [2]}'   # 409 held_by_order
+call $KEEPER POST /orders '{"product_id": 1, "reference": "PO-18"}'       # 409 tooling_recalled
 call $KEEPER POST /orders/1/close
 call $KEEPER POST /releases/1/complete '{"unmounted_pattern_ids": [2]}'   # completed
+call $ASHOK GET /releases/1/lots
 ```
 
 ## Routes
 Staff are storekeepers and managers. A customer only reaches what's its own. Lists take `limit` and
 `after`, and a write can be retried safely with an `idempotency-key` header, except that asking for
-a token always makes a new one.
+a token always makes a new one. If a lot's reply was over 1 MiB, its retry gets 409 `already_done`,
+and the lot is in its release's list.
 
 | Route | Who | Body or filters |
 |-|-|-|
@@ -62,44 +68,50 @@ a token always makes a new one.
 | `PUT` or `DELETE /mounts/:pattern_id` | staff | `plate_id`, `position` |
 | `GET /products`, `GET /products/:id` | anyone | `?customer_id` |
 | `POST /products` | staff | `customer_id`, `name` |
-| `GET /products/:id/sets` | anyone | |
+| `GET /products/:id/sets` | anyone | Its reply has `can_be_made` and `can_be_ordered` |
 | `POST /products/:id/sets`, `DELETE /sets/:id` | staff | `tool_ids`, which together are one way to make it |
 | `GET /orders` | anyone | `?product_id`, `status` |
 | `POST /orders`, `POST /orders/:id/close` | staff | `product_id`, `reference` |
 | `GET /plan` | anyone | `?tool_id=1&tool_id=2`, to see what would follow if those left the foundry |
-| `GET /releases`, `/releases/:id`, `/releases/:id/plan` | anyone | `?owner_id`, `status` |
+| `GET /releases`, `/releases/:id` | anyone | `?owner_id`, `status` |
+| `GET /releases/:id/plan` | anyone | `?tool_id=1&tool_id=2`, for a lot of just those |
 | `POST /releases` | anyone | `action` (return, transfer or scrap), `tool_ids`, and a transfer's `recipient` (an outsider's name) or `buyer_id` (an owner) |
 | `POST /releases/:id/approve` | the tools' owner | |
 | `POST /releases/:id/cancel` | anyone | |
-| `POST /releases/:id/complete` | storekeeper | `unmounted_pattern_ids` |
+| `POST /releases/:id/lots` | storekeeper | `tool_ids` from the release's `remaining_tool_ids`, `unmounted_pattern_ids`, and an optional `reference` |
+| `POST /releases/:id/complete` | storekeeper | The same without `tool_ids`, for a lot of all that remain |
+| `GET /releases/:id/lots` | anyone | |
 
 "Anyone" needs a token too. Only `GET /healthz` doesn't. It says that the server is running, even
 while the database is down.
 
 ## What's proved, and what's only tested
-The proofs start from the rows that were read for a plan or a release. They end at the plan that's
-returned to the caller, before it's written as JSON, or at the decision to complete the release.
-The handlers that show a plan or complete a release are proved to ask about the right tools and
-buyer, and to pass on the real caller. That they answer at all, and that a cleared release is then
-saved, is only tested.
+The proofs start from the rows that were read for a plan, a lot or an order. They end at the plan
+that's made for the caller, before it's written as JSON, or at the decision to send the lot or take
+the order. The handlers that show a pending plan or send a lot are proved to ask about the right
+tools and buyer. They, and those that show a kept plan, are proved to pass on the real caller. That
+they answer at all, and that a cleared lot is then saved, is only tested.
 
 Finding those rows and saving the outcome are SQL, which is only tested. The chief test compares the
-tools, mounts, sets and plans that staff and each customer are sent with those of a plain model of
-the store room, after each step of generated runs of returns, scrapping, transfers and sales.
+tools, mounts, sets, lots and plans that staff and each customer are sent with those of a plain model
+of the store room, after each step of generated runs of orders, returns, scrapping, transfers and
+sales.
 
 | Rule | Proved | Checked by the database on every write | Only tested |
 |-|-|-|-|
-| 1. Open orders keep their tooling | A release is cleared only if each open order that was found keeps a complete set. A plan holds a tool back only if such an order would stop it from going with the free ones. It holds at least one just when such an order would stop the release, and none would stop a release of the free ones to the same buyer, if there is one. | No change leaves an open order without a complete set. | Requests that race, also through two copies |
-| 2. No one else's property | A cleared release has only its owner's tools. A pattern that has to come off its plate has been reported as unmounted, and no other that stays is listed to lose its place. The mounts that are listed for a sale to carry over are just those that NOTES.md says keep their positions. Going by tags, renumbering one keeps its pattern, plate and position. | A release lists only its owner's tools. A plate can't leave while a pattern is recorded on it. | Registering the buyer's tools and mounts, and a mounting that races a completion |
-| 3. Approved, and once | A release is cleared only if it's approved, its tools are in the store and the caller is a storekeeper. One that keeps rules 1 to 3 and lists the planned unmounting is always cleared. | The owner's account approved, and the list of tools hasn't changed since. A storekeeper completed, and all of the tools left in the way that was approved. A tool that has left stays gone, and none is in two pending releases. | Signing in, a token that ends during a request, and retries after faults |
+| 1. Open orders keep their tooling | A lot is cleared only if each open order that was found keeps a complete set. A plan holds a tool back only if such an order would stop it from going with the free ones. It holds at least one just when such an order would stop the release, and none would stop a release of the free ones to the same buyer, if there is one. | No change leaves an open order without a complete set. | Requests that race, also through two copies |
+| 2. No one else's property | A cleared lot has only tools of its release's owner. A pattern that has to come off its plate has been reported as unmounted, and no other that stays is listed to lose its place. The mounts that are listed for a sale to carry over are just those that NOTES.md says keep their positions. Going by tags, renumbering one keeps its pattern, plate and position. | A release lists only its owner's tools. A plate can't leave while a pattern is recorded on it. | Registering the buyer's tools and mounts, and a mounting that races a completion |
+| 3. Approved, and once | A lot is cleared only if its release is approved, its tools are among that release's remaining ones and in the store, and the caller is a storekeeper. One that keeps rules 1 to 3 and lists the planned unmounting is always cleared. | The owner's account approved, and the list of tools hasn't changed since. A tool only leaves in a lot that a storekeeper sent while the release was approved, and in the way that was approved. A tool that has left stays gone, and none is in two pending releases. | Signing in, a token that ends during a request, and retries after faults |
 | 4. One pattern in a position | | All of it | |
-| 5. Products are private | A plan that's returned to a customer, whether it's a preview, pending or completed, lists only its own products, and leaves out anyone else's pattern or plate from what's to be unmounted. Whether other customers' products are among a plan's lost or blocking ones makes no difference to that view. | | Refusals, and every other route. Scenes are played with and without a secret product or order, around pending and completed releases and sales, and a customer has to get the same replies. NOTES.md says what it can tell. |
-| 6. Plans are exact | A plan unmounts a pattern just when it or its plate is released without the other, unless a sale keeps it there for the buyer. It lists as lost just the products that lose their last complete set, or their last set whose tools are all in the store, mounted or not. It lists as blocking just those with an open order and no complete set after. Each tool that was asked about is either free or held, and no other is listed. Its reader gets all of that unchanged, apart from what rule 5 hides. | | Keeping a completed release's plan, and which of two alternatives is the one that's freed |
+| 5. Products are private | A plan that's returned to a customer, whether it's a preview, a release's or a lot's, lists only its own products, and leaves out anyone else's pattern or plate from what's to be unmounted. Whether other customers' products are among a plan's lost or blocking ones makes no difference to that view. | | Refusals, and every other route. Scenes are played with and without a secret product or order, around lots and pending and completed releases and sales, and a customer has to get the same replies. NOTES.md says what it can tell. |
+| 6. Plans are exact | A plan unmounts a pattern just when it or its plate is released without the other, unless a sale keeps it there for the buyer. It lists as lost just the products that lose their last complete set, or their last set whose tools are all in the store, mounted or not. It lists as blocking just those with an open order and no complete set after. Each tool that was asked about is either free or held, and no other is listed. Joining lots' plans keeps their unmountings in order, and adds or drops no lost product. A reader gets all of that unchanged, apart from what rule 5 hides. | | Keeping a lot's plan, finding a completed release's lots, listing their lost products once and in order, and which of two alternatives is the one that's freed |
 | 7. Bought tools are for the buyer's sets | | A set can only swap a tool that was sold for one that its product's customer owns. | That each of the buyer's sets gets the right new ids, and that a sale adds no tool to a set |
+| 8. One lot for each tool | A lot counts as the last just when it has all of the remaining tools. | All of it, and that a lot's tools and details don't change | Numbering, and lots that race each other or a cancellation |
+| 9. No orders on recalled tooling | Going by the sets and approved releases that were found, a product can be ordered just when it has a complete set that none of them would break. If it has complete sets and each would be broken, the order isn't taken, and the release that's picked for the refusal is the lowest that breaks one. | An order's product has a complete set. | Finding the product's customer, sets and releases, the refusal's wording, and an order that races an approval or a lot |
 
 The database doesn't stop another program from changing a stored tool's owner, or from deleting it,
 if it has never been in a release. Nor does it stop one from changing a stored tool's tag, or a
-product's customer. No route does any of those.
+product's customer, or from adding an order on recalled tooling. No route does any of those.
 
 ## Large releases
 | Script | Release | Planned in | Completed in | Server's memory |
@@ -108,6 +120,10 @@ product's customer. No route does any of those.
 | slow/shared_box.py | A core box for 400 products, each with 50 sets of 100 tools | 4 s | 4 s | 500 MB |
 | slow/large_sale.py | 500 plates, sold to the owner of their 50,000 patterns, whose sets name the plates | 1 s | 10 to 15 s | 200 MB |
 
+A lot costs about what a completion of its tools does. slow/large_lots.py sends 500 full plates as one
+lot, and as 500 lots whose plans take 1 s to join. An order whose product is touched by 10,000
+approved releases takes 0.1 s (test/many_recalls.py).
+
 While others are writing, a large completion takes about three times as long (test/busy_store.py).
 
 Nothing limits how many products share a tool, so a larger release can exceed a request's 1 GiB or
@@ -115,8 +131,8 @@ Nothing limits how many products share a tool, so a larger release can exceed a 
 for 15,000 products held one of them and each had a set of 100.
 
 A sale also takes about a second for each 12,000 times that the buyer's sets name a sold tool. A
-completion has two minutes, and other writes only wait 15 s for it, so complete a sale that's
-as large as slow/large_sale.py's while nobody else is writing.
+lot or a completion has two minutes, and other writes only wait 15 s for it. So send a sale that's as
+large as slow/large_sale.py's in several lots, or while nobody else is writing.
 
 The gate doesn't run slow/. After `stet build`, run each of its scripts like this:
 
