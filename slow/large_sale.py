@@ -29,11 +29,11 @@ with server():
 
     plates = list(range(1, PLATES + 1))
     sale = ashok.add("/releases", action="transfer", tool_ids=plates, buyer_id=bharat_id)
-    ashok.post(f"/releases/{sale}/approve")
 
     impeller = keeper.add("/products", customer_id=ashok_id, name="Impeller")
     keeper.add(f"/products/{impeller}/sets", tool_ids=plates[:100])
     order = keeper.add("/orders", product_id=impeller, reference="PO")
+    ashok.post(f"/releases/{sale}/approve")
     with timed("plan the sale while the seller's order holds it"):
         plan = keeper.get(f"/releases/{sale}/plan")
         assert (plan["held_tool_ids"], plan["free_tool_ids"]) == (plates[:100], plates[100:])
