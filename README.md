@@ -106,7 +106,7 @@ sales.
 | 5. Products are private | A plan that's returned to a customer, whether it's a preview, a release's or a lot's, lists only its own products, and leaves out anyone else's pattern or plate from what's to be unmounted. Whether other customers' products are among a plan's lost or blocking ones makes no difference to that view. | | Refusals, and every other route. Scenes are played with and without a secret product or order, around lots and pending and completed releases and sales, and a customer has to get the same replies. NOTES.md says what it can tell. |
 | 6. Plans are exact | A plan unmounts a pattern just when it or its plate is released without the other, unless a sale keeps it there for the buyer. It lists as lost just the products that lose their last complete set, or their last set whose tools are all in the store, mounted or not. It lists as blocking just those with an open order and no complete set after. Each tool that was asked about is either free or held, and no other is listed. Joining lots' plans keeps their unmountings in order, and adds or drops no lost product. A reader gets all of that unchanged, apart from what rule 5 hides. | | Keeping a lot's plan, finding a completed release's lots, listing their lost products once and in order, and which of two alternatives is the one that's freed |
 | 7. Bought tools are for the buyer's sets | | A set can only swap a tool that was sold for one that its product's customer owns. | That each of the buyer's sets gets the right new ids, and that a sale adds no tool to a set |
-| 8. One lot for each tool | A lot counts as the last just when it has all of the remaining tools. | All of it, and that a lot's tools and details don't change | Numbering, and lots that race each other or a cancellation |
+| 8. One lot for each tool | A lot counts as the last just when it has all of the remaining tools. | All of it, and that a tool stays in its lot | Numbering, and lots that race each other or a cancellation |
 | 9. No orders on recalled tooling | Going by the sets and approved releases that were found, a product can be ordered just when it has a complete set that none of them would break. If it has complete sets and each would be broken, the order isn't taken, and the release that's picked for the refusal is the lowest that breaks one. | An order's product has a complete set. | Finding the product's customer, sets and releases, the refusal's wording, and an order that races an approval or a lot |
 
 The database doesn't stop another program from changing a stored tool's owner, or from deleting it,
