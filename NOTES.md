@@ -1,9 +1,11 @@
 # Notes
 
 ## Open questions about the spec
-- Should staff be able to make a new order hold a recall? They can take the order on a second set, and
-  then remove that set or unmount its pattern. That's allowed, since changing sets and mounts isn't
-  refused for a recall.
+- Should adding to an approved release end its approval, or be refused? Keeping the approval would let
+  the added tools leave unapproved, against rule 3. So it ends, and until the owner approves again,
+  even the tools that were approved can't be sent, and can take new orders.
+- Should an approval name the tools that it's for? It covers the list as it stands, which may have
+  grown since the owner last read it. The approval's reply shows that list, and the owner can cancel.
 
 ## Rules that must always hold
 1. Tooling that an open order needs stays, unless a complete alternative set stays. No lot leaves an
@@ -19,6 +21,9 @@
 8. Each tool of a release leaves in at most one lot, and the release is completed just when all of
    them have left.
 9. No order is taken unless its product has a complete set that no approved release would break.
+10. A tool waits in at most one pending release, which is one that's requested or approved, even when
+    requests arrive together.
+11. An addition adds all of the tools that it names or none, and drops no tool.
 
 ## Other rules
 **Tools and sets**
@@ -40,17 +45,16 @@
   `tooling_recalled`, with the lowest id of a release that breaks one of those sets. A product with no
   complete set is refused for that instead.
 - An order holds tooling until it's closed, even if it came after the approval.
-- A recall doesn't stop staff from mounting its tools or changing sets, even if an open order then
-  comes to hold it.
+- A recall doesn't stop staff from changing mounts or sets, even if a new order then comes to hold
+  it, as when they remove its other set or unmount a pattern. The owner has settled that.
 
 **Releases**
 - A manager approves for the foundry's own tooling.
-- An approval doesn't lapse if the plan changes. The owner approves a fixed list of tools and where
-  they go, and can cancel until the release is completed.
+- The owner approves a fixed list of tools and where they go, and can cancel until the release is
+  completed. An approval lapses if a tool is added, but not if only the plan changes.
 - Canceling withdraws only the remaining tools, which can then go in another release. The lots stay
   sent and listed.
-- A tool is in at most one release that's requested or approved.
-- Staff can request or cancel a release for any owner.
+- Staff can request, add to or cancel a release for any owner.
 - A release that an order holds can still be requested and approved.
 - If either of two tools could leave, but not both, the plan frees the one that's listed first. In
   a release or a lot, that's the one with the lower id.
@@ -61,6 +65,18 @@
   joins its lots' plans: the unmountings lot by lot, each lost product once by id, and all tools free.
 - `GET /plan`, a return, scrapping and a transfer to a `recipient` all plan for the tools leaving the
   foundry.
+
+**Additions**
+- Adding to an approved release makes it `requested` again, with no `approved_by` or `approved_at`.
+  That's so even if the owner adds, just as an owner's own request needs approving. Its lots stay
+  sent, and the approval that they left under stays in the database.
+- An empty list or a repeated id gets 400. Then come 404 for someone else's release, and 409
+  `already_completed` or `canceled`. Then each tool in turn can get 404 or 409 `tool_gone`, and then
+  the list can get 409 `several_owners`, `already_requested` and last `too_many_tools`.
+- Tools that have left in lots count toward a release's 500. A list that's over 500 by itself gets
+  `too_many_tools` too.
+- A tool that an order holds can be added. No tool can be taken off, so an owner who doesn't want an
+  added tool to go has to cancel the release.
 
 **Lots**
 - A lot is any of an approved release's remaining tools, whether or not its plan calls them free. It's
@@ -113,4 +129,4 @@
 - A tag has up to 50 characters, and a name, a recipient or a reference up to 200. None can have a
   line break, a control character or a mark that changes the text's direction.
 - A plate has up to 100 positions, a set 100 tools, a product 50 sets, and a release 500 tools.
-- A customer's account can request 200 releases in 24 hours.
+- A customer's account can request 200 releases in 24 hours. Additions don't count.
