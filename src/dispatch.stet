@@ -10,7 +10,7 @@ import ./clearance { Clearance, Refusal }
 import ./inputs { Name }
 import ./lots { Lot, LotView }
 import ./plans { PlanView }
-import ./releases { Action, Picked, Release }
+import ./releases { Action, OneOrMore, Picked, Release }
 import ./sales
 import ./survey
 import ./tools
@@ -66,10 +66,8 @@ fn show_plan(user: User, edit tx: Tx, id: Id<Releases>, wanted: Wanted) -> PlanV
   plans.view(plan, user.person)
 }
 
-type LotToolIds = Picked where not it.is_empty(), "must list a tool"
-
 data NewLot is Json {
-  tool_ids: LotToolIds,
+  tool_ids: OneOrMore,
   unmounted_pattern_ids: List<Id<Tools>> = [],
   reference: Name?,
 }

@@ -302,7 +302,9 @@ fn use_each_route(customer: Party, keeper: Party, name: Str) {
   _ = customer.preview([plate])
   _ = keeper.complete(customer.approved_release([boxes[0]]))
   _ = customer.plan_lot(customer.request([plate, boxes[1]]).int_at("id"), [plate, boxes[1]])
-  _ = customer.cancel(customer.request([boxes[2]]).int_at("id"))
+  withdrawn = customer.request([boxes[2]]).int_at("id")
+  _ = customer.add_to(withdrawn, [pattern])
+  _ = customer.cancel(withdrawn)
   _ = keeper.send(customer.approved_release(boxes[4..]), [boxes[4]])
   _ = customer.approved_release([boxes[3]])
 }

@@ -1,4 +1,4 @@
-// A release is a fixed list of one owner's tools, and where they're to go. It's requested, then
+// A release is a list of one owner's tools, and where they're to go. It's requested, then
 // approved by that owner, and then sent by a storekeeper in one or more lots. The last completes
 // it, and until then it can be canceled.
 import error
@@ -11,12 +11,13 @@ import server/row_ids { Id }
 import server/verbs { Verbs }
 import ./access { Accounts, Credential, Owners, Releases, Tools, User }
 import ./inputs { Name, Paging }
-import ./tools { ToolIds }
+import ./tools { Tool, ToolIds, max_release_size }
 
 pub fn add_routes(edit router: http.Router<Credential>) {
   router.query("GET /releases", list_releases)
   router.query("GET /releases/:id", show_release)
   router.change("POST /releases", request_release)
+  router.change("POST /releases/:id/tools", add_tools)
   router.change("POST /releases/:id/approve", approve)
   router.change("POST /releases/:id/cancel", cancel)
 }
@@ -46,8 +47,9 @@ pub data Release is Json, Row {
   closed_at: Moment?,
 }
 
-// The tools that a request names for a lot.
+// The tools that a request names for a lot or an addition.
 pub type Picked = List<Id<Tools>> where Set.of(it).size == it.size, "must not list a tool twice"
+pub type OneOrMore = Picked where not it.is_empty(), "must list a tool"
 
 // Returns them in a release's order. It fails unless all of them remain.
 pub fn Release.lot_of(self, picked: Picked) -> List<Id<Tools>> {
@@ -114,10 +116,7 @@ fn request_release(user: User, edit tx: Tx, new: NewRelease) -> Created<Release>
 
   listed = tools.find_stored(edit tx, access.visible_tools(user), new.tool_ids)
   owner_id = listed[0].owner_id
-  if listed.any(tool => tool.owner_id != owner_id) {
-    fail error.conflict("A release has only one owner's tools.", code: "several_owners")
-  }
-
+  check_one_owner(listed, owner_id)
   if new.buyer_id is some(buyer_id) {
     error.check(buyer_id != owner_id, "The buyer owns these tools already.")
     access.check_owner_exists(edit tx, buyer_id)
@@ -130,11 +129,38 @@ fn request_release(user: User, edit tx: Tx, new: NewRelease) -> Created<Release>
     values ({owner_id}, {new.action}, {new.recipient}, {new.buyer_id}, {user.person.id})
     returning id
     """))
+  put_on_list(edit tx, user, id, listed)
+  Created(find(edit tx, user, id))
+}
+
+data Addition is Json { tool_ids: OneOrMore }
+
+fn add_tools(user: User, edit tx: Tx, id: Id<Releases>, addition: Addition) -> Release {
+  release = find(edit tx, user, id)
+  if release.status != :requested { fail wrong_status(release.status) }
+
+  added = tools.find_stored(edit tx, access.visible_tools(user), addition.tool_ids)
+  check_one_owner(added, release.owner_id)
+  check_not_pending(edit tx, user, addition.tool_ids)
+  if release.tool_ids.size + added.size > max_release_size {
+    fail error.conflict("A release has at most {max_release_size} tools.", code: "too_many_tools")
+  }
+
+  put_on_list(edit tx, user, id, added)
+  find(edit tx, user, id)
+}
+
+fn put_on_list(edit tx: Tx, user: User, release_id: Id<Releases>, listed: [Tool]) {
   _ = tx.insert_all(
     access.own_release_tools(user),
-    listed.map(tool => ReleaseTool { release_id: id, tool_id: tool.id, owner_id }),
+    listed.map(tool => ReleaseTool { release_id, tool_id: tool.id, owner_id: tool.owner_id }),
   )
-  Created(find(edit tx, user, id))
+}
+
+fn check_one_owner(listed: [Tool], owner_id: Id<Owners>) {
+  if listed.any(tool => tool.owner_id != owner_id) {
+    fail error.conflict("A release has only one owner's tools.", code: "several_owners")
+  }
 }
 
 fn check_not_pending(edit tx: Tx, user: User, tool_ids: [Id<Tools>]) {

@@ -121,15 +121,19 @@ test "a recipient's name can't break its line or disguise itself, but can join i
   })
 }
 
-test "a customer's account requests at most 200 releases a day" {
+test "a customer's account requests at most 200 releases a day, and additions don't count" {
   set_time_limit(120s)
   with_server(() => {
     shop = shared_plate()
-    for _ in 0..200 {
+    spares = ["X", "Y"].map(tag => shop.keeper.add_tool(shop.ashok, "core_box", tag))
+    first = shop.ashok.request([shop.impeller_pattern]).int_at("id")
+    expect shop.ashok.add_to(first, [spares[0]]).status() == 200
+    for _ in 1..200 {
       _ = shop.ashok.cancel(shop.ashok.request([shop.plate]).int_at("id"))
     }
 
     expect shop.ashok.request([shop.plate]).status() == 429
+    expect shop.ashok.add_to(first, [spares[1]]).status() == 200
     colleague = add_account("Asha", "customer", shop.ashok.owner_id)
     expect colleague.request([shop.core_box]).status() == 201
 

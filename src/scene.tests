@@ -125,6 +125,10 @@ pub fn Party.sell(self, tools: [Int], buyer_id: Int) -> Reply {
   @client.post("/releases", body.finish())
 }
 
+pub fn Party.add_to(self, release: Int, tools: [Int]) -> Reply {
+  @client.post("/releases/{release}/tools", json.object().put("tool_ids", tools).finish())
+}
+
 pub fn Party.approve(self, release: Int) -> Reply {
   @client.post("/releases/{release}/approve", "")
 }

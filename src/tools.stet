@@ -78,8 +78,10 @@ fn add_tool(staff: Staff, edit tx: Tx, new: NewTool) -> Created<Tool> {
   )
 }
 
+pub const max_release_size = 500
+
 // The tools of one release.
-pub type ToolIds = List<Id<Tools>> where 1 <= it.size <= 500
+pub type ToolIds = List<Id<Tools>> where 1 <= it.size <= max_release_size
 
 // Returns the tools with these ids, in that order. It fails unless each is named once, is among
 // `rows` and is still in the store.
