@@ -255,6 +255,9 @@ pub Releases is row_ids.Table {
 pub type ReleaseTools {}
 ReleaseTools is tables.Shared { name = "release_tool" }
 
+pub type LapsedApprovals {}
+LapsedApprovals is tables.Shared { name = "lapsed_approval" }
+
 pub fn own_releases(user: User) -> sql.Writable<Releases, sql.Everyone> {
   if user.person.role != :customer { return Releases.rows() }
   Releases.rows().restrict_to("owner_id = {user.person.owner_id}")
@@ -263,6 +266,11 @@ pub fn own_releases(user: User) -> sql.Writable<Releases, sql.Everyone> {
 pub fn own_release_tools(user: User) -> sql.Writable<ReleaseTools, sql.Everyone> {
   if user.person.role != :customer { return ReleaseTools.rows() }
   ReleaseTools.rows().restrict_to("owner_id = {user.person.owner_id}")
+}
+
+pub fn own_lapsed_approvals(user: User) -> sql.Writable<LapsedApprovals, sql.Everyone> {
+  if user.person.role != :customer { return LapsedApprovals.rows() }
+  LapsedApprovals.rows().restrict_to("owner_id = {user.person.owner_id}")
 }
 
 // ## Lots

@@ -1,5 +1,6 @@
 // Adding tools to a release that has been requested already.
 import server/scenarios { move_clock }
+import server/test_db
 import ./scene {
   Boxes, add_account, add_customer, is_conflict, is_saved, names_in, shared_plate, three_boxes,
   with_server,
@@ -135,6 +136,20 @@ test "a release grows to 500 tools and no further" {
   })
 }
 
+test "tools that have left in lots count toward the 500, and a longer list is refused alike" {
+  set_time_limit(120s)
+  with_server(() => {
+    Boxes { keeper, ashok, x, y, z } = three_boxes()
+    (many, id) = (many_boxes(), ashok.approved_release([x, y]))
+    expect keeper.send(id, [x]).status() == 201
+    expect is_conflict(ashok.add_to(id, many), "too_many_tools")
+
+    spare = keeper.add_tool(ashok, "core_box", "W")
+    expect is_conflict(ashok.add_to(id, many + [z, spare]), "too_many_tools")
+    expect ashok.add_to(id, many[1..]).int_at("remaining_tool_ids.size") == 499
+  })
+}
+
 test "a tool that's added to a sale goes to its buyer" {
   with_server(() => {
     Boxes { keeper, ashok, x, y, .. } = three_boxes()
@@ -152,5 +167,65 @@ test "a tool that's added to a sale goes to its buyer" {
     expect bharat.client.get("/tools").int_at("items.size") == 2
     sets = bharat.client.get("/products/{drum}/sets")
     expect sets.json_at("sets.0.is_complete") == "true" and sets.int_at("sets.0.other_tools") == 0
+  })
+}
+
+test "whoever adds to an approved release, nothing leaves until its owner approves again" {
+  with_server(() => {
+    Boxes { keeper, ashok, x, y, .. } = three_boxes()
+    requested = ashok.request([x], "scrap")
+    id = ashok.approve(requested.int_at("id")).int_at("id")
+
+    adder = [keeper, ashok, add_account("Meera", "manager", 1)][each(0..3)]
+    expect adder.add_to(id, [y]).body == requested.body.replace("[{x}]", "[{x},{y}]")
+    expect is_conflict(keeper.send(id, [y]), "not_approved")
+    expect is_conflict(keeper.complete(id), "not_approved")
+    expect ashok.status_of(y) == "stored"
+
+    expect ashok.approve(id).json_at("tool_ids") == "[{x},{y}]"
+    expect keeper.complete(id).status() == 200 and ashok.status_of(y) == "scrapped"
+  })
+}
+
+test "a refused addition leaves the approval standing" {
+  with_server(() => {
+    Boxes { keeper, ashok, x, y, .. } = three_boxes()
+    approved = ashok.approve(ashok.request([x]).int_at("id"))
+    id = approved.int_at("id")
+    expect is_conflict(keeper.add_to(id, [y, x]), "already_requested")
+    expect ashok.client.get("/releases/{id}").body == approved.body
+  })
+}
+
+test "a partly sent release keeps its lots, and a record of the approval that they left under" {
+  with_server(() => {
+    Boxes { keeper, ashok, x, y, z } = three_boxes()
+    id = ashok.approved_release([y, z])
+    lot = keeper.send(id, [y])
+    approval = test_db.rows("select id, approved_by, approved_at from release")
+    expect is_conflict(keeper.add_to(id, [y]), "tool_gone")
+
+    expect keeper.add_to(id, [x]).json_at("tool_ids") == "[{x},{y},{z}]"
+    expect ashok.remaining(id) == [x, z] and keeper.lots(id).json_at("items") == "[{lot.body}]"
+
+    asha = add_account("Asha", "customer", ashok.owner_id)
+    _ = asha.approve(id)
+    expect keeper.complete(id).int_at("approved_by") == asha.account_id
+    expect keeper.lots(id).json_at("items.1.tool_ids") == "[{x},{z}]"
+    expect test_db.rows("select release_id, approved_by, approved_at from lapsed_approval")
+      == approval
+  })
+}
+
+test "a release that's added to stops orders only once it's approved again" {
+  with_server(() => {
+    Boxes { keeper, ashok, x, y, .. } = three_boxes()
+    products = [x, y].map(tool => keeper.add_product_with(ashok, "Hub {tool}", [[tool]]))
+    id = ashok.approved_release([x])
+    _ = keeper.add_to(id, [y])
+    expect products.all(product => ashok.can_order(product))
+
+    _ = ashok.approve(id)
+    expect products.all(product => is_conflict(keeper.order(product), "tooling_recalled"))
   })
 }

@@ -354,5 +354,38 @@ pub Migrations is db.Schema {
     db_rules.on_delete("sent_tools_stay_sent", "lot_tool", "false"),
     // This only let a tool leave by a completed release. The rules above say the rest of it.
     db_rules.drop("left_by_release"),
+    // The approvals that ended when tools were added to their releases.
+    db.step(
+      "create_lapsed_approval",
+      """
+        create table lapsed_approval (
+          id bigserial primary key,
+          release_id bigint not null,
+          owner_id bigint not null,
+          approved_by bigint not null references account,
+          approved_at timestamptz,
+          lapsed_at timestamptz not null default now(),
+          foreign key (owner_id, release_id) references release (owner_id, id));
+        create index lapsed_by_release on lapsed_approval (release_id)
+        """,
+    ),
+    // This replaces `release_moves_forward`, and also lets an approval lapse if it's kept on
+    // record.
+    db_rules.on_update(
+      "release_moves_in_order",
+      "release",
+      """
+        new.action = old.action and new.recipient is not distinct from old.recipient and (
+          (old.status, new.status) in (
+            ('requested', 'approved'), ('approved', 'completed'),
+            ('requested', 'canceled'), ('approved', 'canceled'))
+          or (old.status, new.status) = ('approved', 'requested') and new.approved_by is null
+            and exists (
+              select 1 from lapsed_approval lapsed
+              where lapsed.release_id = old.id and lapsed.approved_by = old.approved_by
+                and lapsed.approved_at is not distinct from old.approved_at))
+        """,
+    ),
+    db_rules.drop("release_moves_forward"),
   ]
 }

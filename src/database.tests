@@ -127,6 +127,27 @@ test "a tool can't be added to a second release until the first is canceled" {
   })
 }
 
+test "an approval lapses only if it's cleared and kept on record, and lets no lot go after" {
+  with_server(() => {
+    _ = request_two_boxes().ashok.approve(1)
+
+    rule = "release_moves_in_order"
+    record: Sql = """
+      insert into lapsed_approval (release_id, owner_id, approved_by, approved_at)
+      select id, owner_id, approved_by, approved_at from release
+      """
+    lapse: Sql = "update release set status = 'requested', approved_by = null, approved_at = null"
+    expect is_refused_by(rule, lapse)
+    expect is_refused_by(rule, record, then: ["update release set status = 'requested'"])
+    expect is_refused_by(rule, record, then: [
+      "update release set status = 'requested', approved_by = null, action = 'scrap'",
+    ])
+
+    expect is_saved(record, then: [lapse])
+    expect is_refused_by("sent_while_approved", return_one, then: [add_lot, fill_lot])
+  })
+}
+
 test "a bought tool can't take the sold one's place in the seller's set or a third customer's" {
   with_server(() => {
     (shop, chetan) = (shared_plate(), add_customer("Chetan"))

@@ -1,6 +1,6 @@
 // A release is a list of one owner's tools, and where they're to go. It's requested, then
 // approved by that owner, and then sent by a storekeeper in one or more lots. The last completes
-// it, and until then it can be canceled.
+// it, and until then it can be canceled, or have tools added and be approved again.
 import error
 import json { Json }
 import sql { Row }
@@ -137,7 +137,7 @@ data Addition is Json { tool_ids: OneOrMore }
 
 fn add_tools(user: User, edit tx: Tx, id: Id<Releases>, addition: Addition) -> Release {
   release = find(edit tx, user, id)
-  if release.status != :requested { fail wrong_status(release.status) }
+  if release.status is :completed | :canceled { fail wrong_status(release.status) }
 
   added = tools.find_stored(edit tx, access.visible_tools(user), addition.tool_ids)
   check_one_owner(added, release.owner_id)
@@ -146,8 +146,22 @@ fn add_tools(user: User, edit tx: Tx, id: Id<Releases>, addition: Addition) -> R
     fail error.conflict("A release has at most {max_release_size} tools.", code: "too_many_tools")
   }
 
+  // The owner's approval was for the shorter list, and mustn't let the added tools leave.
+  if release.status == :approved { end_approval(edit tx, user, id) }
   put_on_list(edit tx, user, id, added)
   find(edit tx, user, id)
+}
+
+// It's kept on record, since lots may have left under it.
+fn end_approval(edit tx: Tx, user: User, id: Id<Releases>) {
+  tx.must_change("""
+    insert into {access.own_lapsed_approvals(user)} (release_id, owner_id, approved_by, approved_at)
+    select id, owner_id, approved_by, approved_at from {access.own_releases(user)} where id = {id}
+    """)
+  tx.must_change("""
+    update {access.own_releases(user)}
+    set status = 'requested', approved_by = null, approved_at = null where id = {id}
+    """)
 }
 
 fn put_on_list(edit tx: Tx, user: User, release_id: Id<Releases>, listed: [Tool]) {

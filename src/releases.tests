@@ -46,7 +46,7 @@ test "only the owner approves, and a manager does for the foundry" {
 
     // What was approved can't be changed.
     expect is_refused_by("tools_come_before_approval", "insert into release_tool values (1, 4, 2)")
-    expect is_refused_by("release_moves_forward", "update release set action = 'scrap'")
+    expect is_refused_by("release_moves_in_order", "update release set action = 'scrap'")
     expect is_refused_by("listed_tools_are_fixed", "update release_tool set tool_id = 4")
     expect is_refused_by("listed_tools_stay_listed", "delete from release_tool")
 
@@ -77,7 +77,7 @@ test "staff cancel any owner's release, and it then has no plan" {
     id = shop.ashok.approved_release([shop.plate])
     expect shop.keeper.cancel(id).int_at("closed_by") == shop.keeper.account_id
     expect shop.ashok.client.get("/releases/{id}/plan").text_at("code") == "canceled"
-    expect is_refused_by("release_moves_forward", "update release set status = 'approved'")
+    expect is_refused_by("release_moves_in_order", "update release set status = 'approved'")
   })
 }
 
