@@ -287,6 +287,95 @@ test "a lot that's retried after a fault is sent once" {
   })
 }
 
+test "of an addition and another claim on its tool that come at once, one is refused whole" {
+  set_time_limit(120s)
+  is_request = each(false, true)
+  with_server(() => {
+    Boxes { keeper, ashok, x, y, z } = three_boxes()
+    id = ashok.request([x]).int_at("id")
+    scrapping = ashok.request([keeper.add_tool(ashok, "core_box", "W")], "scrap").int_at("id")
+    (added, rival) = simulate(only: [], () => {
+      tasks.all(
+        () => ashok.add_to(id, [y, z]),
+        () => if is_request { keeper.request([z]) } else { keeper.add_to(scrapping, [z]) },
+      )
+    })
+
+    if added.status() == 200 {
+      expect is_conflict(rival, "already_requested") and ashok.remaining(id) == [x, y, z]
+    } else {
+      expect is_conflict(added, "already_requested") and ashok.remaining(id) == [x]
+      expect ashok.remaining(rival.int_at("id")).has(z)
+    }
+  })
+}
+
+test "two additions to a release both stand, even if they come at once" {
+  set_time_limit(120s)
+  with_server(() => {
+    Boxes { keeper, ashok, x, y, z } = three_boxes()
+    id = ashok.approved_release([x])
+    statuses = simulate(only: [], () => {
+      tasks.all(() => ashok.add_to(id, [y]).status(), () => keeper.add_to(id, [z]).status())
+    })
+
+    expect statuses == (200, 200) and ashok.remaining(id) == [x, y, z]
+  })
+}
+
+test "a tool that's added as its release is completed doesn't leave" {
+  set_time_limit(120s)
+  with_server(() => {
+    Boxes { keeper, ashok, x, y, .. } = three_boxes()
+    id = ashok.approved_release([x])
+    (added, completed) = simulate(only: [], () => {
+      tasks.all(() => keeper.add_to(id, [y]), () => keeper.complete(id))
+    })
+
+    expect ashok.status_of(y) == "stored"
+    if added.status() == 200 {
+      expect is_conflict(completed, "not_approved") and ashok.remaining(id) == [x, y]
+    } else {
+      expect is_conflict(added, "already_completed") and completed.json_at("tool_ids") == "[{x}]"
+    }
+  })
+}
+
+test "an approval that comes with an addition stands only if it covered the added tool" {
+  set_time_limit(120s)
+  with_server(() => {
+    Boxes { keeper, ashok, x, y, .. } = three_boxes()
+    id = ashok.request([x]).int_at("id")
+    (added, approved) = simulate(only: [], () => {
+      tasks.all(() => keeper.add_to(id, [y]), () => ashok.approve(id))
+    })
+
+    expect added.status() == 200
+    expect ashok.client.get("/releases/{id}").text_at("status")
+      == if approved.json_at("tool_ids") == "[{x},{y}]" { "approved" } else { "requested" }
+  })
+}
+
+test "an addition that's retried after a fault is made whole, and once" {
+  set_time_limit(5m)
+  with_server(() => {
+    Boxes { keeper, ashok, x, y, z } = three_boxes()
+    id = ashok.approved_release([x])
+    retrier = Party { ..keeper, client: keeper.client.with_header("idempotency-key", "k") }
+
+    _ = simulate(() => retrier.add_to(id, [y, z]))
+    kill()
+    start([])
+    status = ashok.client.get("/releases/{id}").text_at("status")
+    expect ashok.remaining(id) == if status == "approved" { [x] } else { [x, y, z] }
+    expect retrier.add_to(id, [y, z]).json_at("tool_ids") == "[{x},{y},{z}]"
+
+    // A late retry doesn't end the next approval.
+    _ = ashok.approve(id)
+    expect retrier.add_to(id, [y, z]).status() == 200 and keeper.complete(id).status() == 200
+  })
+}
+
 fn use_each_route(customer: Party, keeper: Party, name: Str) {
   plate = keeper.add_plate(customer, "{name} plate")
   pattern = keeper.add_tool(customer, "pattern", "{name} pattern")

@@ -83,3 +83,17 @@ with server(PORT), server(PORT + 1):
         mounted = keeper.get(f"/mounts?pattern_id={pattern}")["items"]
         outcome = statuses, ashok.get(f"/tools/{plate}")["status"], len(mounted)
         assert outcome in (([200, 409], "returned", 0), ([409, 200], "stored", 1)), outcome
+
+        # Two pending releases each have one core box added.
+        boxes = [add_tool("core_box", f"{side} listed {n}") for side in "ab"]
+        paths = [f"/releases/{ashok.add('/releases', action='return', tool_ids=[box])}" for box in boxes]
+        forgotten = {"tool_ids": [add_tool("core_box", f"forgotten {n}")]}
+        statuses = race(keeper, *[("POST", f"{path}/tools", forgotten) for path in paths])
+        assert sorted(statuses) == [200, 409], statuses
+
+        # A core box is added as the release that missed that one is completed.
+        path, box = paths[statuses.index(409)], add_tool("core_box", f"unapproved {n}")
+        ashok.post(f"{path}/approve")
+        statuses = race(keeper, ("POST", f"{path}/tools", {"tool_ids": [box]}), ("POST", f"{path}/complete", {}))
+        outcome = statuses, ashok.get(path)["status"], ashok.get(f"/tools/{box}")["status"]
+        assert outcome in (([200, 409], "requested", "stored"), ([409, 200], "completed", "stored")), outcome
