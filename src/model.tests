@@ -24,6 +24,7 @@ type Action =
   | order(Product)
   | close(Pick)
   | approve(Items, Fate)
+  | add(release: Pick, tools: Items, adder: Owner)
   | cancel(Pick)
   | send(release: Pick, tools: Picks)
   | complete(Pick)
@@ -180,6 +181,33 @@ fn Trial.approve(edit self, wanted: Items, fate: Fate) -> Release? {
   none
 }
 
+fn Trial.add(edit self, at: Int, ids: [Int], adder: Owner) {
+  release = @approved[at]
+  reply = @party(adder).add_to(release.id, ids)
+  unfit = ids.first_where(id => not adder.sees(@room.tool(id).owner) or not @room.is_stored(id))
+  if not adder.sees(release.owner) or (unfit is some(id) and not adder.sees(@room.tool(id).owner)) {
+    expect reply.status() == 404
+  } else if unfit is not none {
+    expect is_conflict(reply, "tool_gone")
+  } else if ids.any(id => @room.tool(id).owner != release.owner) {
+    expect is_conflict(reply, "several_owners")
+  } else if @approved.any(pending => pending.tool_ids.any(id => ids.has(id))) {
+    expect is_conflict(reply, "already_requested")
+  } else {
+    expect reply.status() == 200 and is_conflict(@keeper.send(release.id, ids), "not_approved")
+    expect @party(release.owner).approve(release.id).status() == 200
+    @approved[at].tool_ids = (release.tool_ids + ids).sorted()
+  }
+}
+
+// Anyone tries to add all of them, and then the release's owner tries each alone.
+fn Trial.add_any(edit self, pick: Pick, items: [Item], adder: Owner) {
+  if @approved.is_empty() { return }
+  (at, ids) = (pick % @approved.size, @ids(items))
+  @add(at, ids, adder)
+  for id in ids { @add(at, [id], @approved[at].owner) }
+}
+
 fn Trial.cancel(edit self, pick: Pick) {
   if @approved.is_empty() { return }
   release = @approved.remove(pick % @approved.size)
@@ -232,6 +260,7 @@ fn Trial.apply(edit self, action: Action) {
     :order(product) => @order(product)
     :close(pick) => @close(pick)
     :approve(items, fate) => _ = @approve(items, fate)
+    :add(pick, items, adder) => @add_any(pick, items, adder)
     :cancel(pick) => @cancel(pick)
     :send(pick, tools) => if not @approved.is_empty() {
       @send(@approved[pick % @approved.size], tools)
@@ -373,6 +402,22 @@ test "a plate and its patterns go in lots, in each way and whichever is first" {
       :complete(0),
     ])
     expect trial.lots.size == 3 and trial.completed.size == 1
+  })
+}
+
+test "a plate is added to its patterns' release after one has left, in each way" {
+  set_time_limit(5m)
+  fate: Fate = each(:returned, :scrapped, :sent_away, :sold(:bharat), :sold(:foundry))
+  with_server(() => {
+    var trial = start_trial()
+    trial.mount(:loose_pattern, :ashok_plate, 4)
+    trial.run([
+      :approve([:ashok_pattern, :loose_pattern], fate),
+      :send(release: 0, tools: [1]),
+      :add(release: 0, tools: [:ashok_box, :ashok_plate], adder: :foundry),
+      :complete(0),
+    ])
+    expect trial.lots.map(lot => lot.part.tool_ids.size) == [1, 3]
   })
 }
 

@@ -14,11 +14,17 @@ fn order_new_product(keeper: Party, customer: Party, name: Str, sets: [List<Int>
   order
 }
 
+// A scene has to make an addition, or that route isn't compared.
+fn approve_with_addition(owner: Party, requested: Reply, tool: Int) -> Int {
+  id = owner.add_to(requested.int_at("id"), [tool]).int_at("id")
+  owner.approve(id).int_at("id")
+}
+
 test "Ashok can't tell which products Bharat makes with his plate and core box" {
   set_time_limit(5m)
   two_worlds.run(with_server, worlds => {
     shop = shared_plate()
-    _ = shop.ashok.approved_release([shop.plate, shop.core_box])
+    _ = approve_with_addition(shop.ashok, shop.ashok.request([shop.plate]), shop.core_box)
     _ = worlds.secretly(owner: shop.bharat.client, outsiders: [shop.ashok.client], () => {
       flywheel = shop.keeper.add_product(shop.bharat, "Flywheel")
       shop.keeper.client.post("/products/{flywheel}/sets", `{"tool_ids": [3, 4]}`)
@@ -38,7 +44,7 @@ test "Ashok can't tell of Bharat's orders that are closed, or that can do withou
       order_new_product(shop.keeper, shop.bharat, "Flywheel", [[shop.core_box], [spare]])
     })
 
-    _ = shop.ashok.approved_release([shop.plate, shop.core_box])
+    _ = approve_with_addition(shop.ashok, shop.ashok.request([shop.plate]), shop.core_box)
     worlds.also_get(["/plan?tool_id={shop.plate}&tool_id={shop.core_box}"])
   })
 }
@@ -58,7 +64,8 @@ test "Ashok can't tell whose orders hold his tools, for what, or how many" {
       },
     )
 
-    id = shop.ashok.approved_release([shop.core_box])
+    gauge = shop.keeper.add_tool(shop.ashok, "other", "A-gauge")
+    id = approve_with_addition(shop.ashok, shop.ashok.request([gauge]), shop.core_box)
     expect shop.keeper.complete(id).text_at("code") == "held_by_order"
     worlds.also_get(["/plan?tool_id={shop.plate}&tool_id={shop.core_box}"])
   })
@@ -68,7 +75,7 @@ test "the plan that's kept with Ashok's completed release tells him nothing that
   set_time_limit(5m)
   two_worlds.run(with_server, worlds => {
     shop = shared_plate()
-    id = shop.ashok.approved_release([shop.plate, shop.impeller_pattern])
+    id = approve_with_addition(shop.ashok, shop.ashok.request([shop.plate]), shop.impeller_pattern)
     mounted = worlds.secretly_either(
       owner: shop.bharat.client,
       outsiders: [shop.ashok.client],
@@ -86,7 +93,7 @@ test "Ashok's lots, and the plan that joins them, tell him nothing that Bharat l
   set_time_limit(5m)
   two_worlds.run(with_server, worlds => {
     shop = shared_plate()
-    id = shop.ashok.approved_release([shop.plate, shop.core_box])
+    id = approve_with_addition(shop.ashok, shop.ashok.request([shop.plate]), shop.core_box)
     mounted = worlds.secretly_either(
       owner: shop.bharat.client,
       outsiders: [shop.ashok.client],
@@ -131,7 +138,7 @@ test "a buyer can't tell what the seller or anyone else made with the tools" {
     sell_all_to(chetan, shop)
 
     // These give him plans to read for what he has bought.
-    expect chetan.request([5, 7]).status() == 201
+    expect chetan.add_to(chetan.request([5]).int_at("id"), [7]).status() == 200
     expect chetan.request([6]).status() == 201
   })
 }
@@ -146,7 +153,9 @@ test "a seller can't tell what the buyer goes on to make with the tools" {
     })
 
     expect shop.ashok.request([6, 7]).status() == 404
-    expect shop.ashok.request([shop.keeper.add_plate(shop.ashok, "A-new")]).status() == 201
+    id = shop.ashok.request([shop.keeper.add_plate(shop.ashok, "A-new")]).int_at("id")
+    expect shop.ashok.add_to(id, [6, 7]).status() == 404
+    expect shop.ashok.add_to(id, [shop.keeper.add_plate(shop.ashok, "A-newer")]).status() == 200
   })
 }
 
@@ -166,7 +175,8 @@ test "a seller can't tell which of the buyer's products, orders and patterns a s
       },
     )
 
-    id = shop.ashok.approved_sale([shop.plate, shop.impeller_pattern], shop.bharat)
+    sale = shop.ashok.sell([shop.plate], shop.bharat.owner_id)
+    id = approve_with_addition(shop.ashok, sale, shop.impeller_pattern)
     expect shop.keeper.complete(id).status() == 200
     _ = shop.ashok.approved_sale([shop.core_box], shop.bharat)
   })
