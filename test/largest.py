@@ -58,7 +58,17 @@ with server():
         assert len(plan["unmount"]) == PATTERNS and plan["held_tool_ids"] == plates
         assert plan["lost_products"] == []
 
-    release = ashok.add("/releases", action="return", tool_ids=plates)
+    with timed("refuse to add about as many tools as a body can name"):
+        small = bharat.add("/releases", action="return", tool_ids=patterns[-1:])
+        status, reply = bharat.send("POST", f"/releases/{small}/tools", {"tool_ids": patterns[:10_700]})
+        assert (status, reply["code"]) == (409, "too_many_tools"), reply
+        bharat.post(f"/releases/{small}/cancel")
+
+    release = ashok.add("/releases", action="return", tool_ids=plates[:1])
+    ashok.post(f"/releases/{release}/approve")
+    with timed("add as many tools as a release has room for"):
+        assert ashok.post(f"/releases/{release}/tools", tool_ids=plates[1:])["tool_ids"] == plates
+
     ashok.post(f"/releases/{release}/approve")
     completion = ("POST", f"/releases/{release}/complete", {"unmounted_pattern_ids": patterns})
     with timed("refuse to complete it"):
@@ -94,4 +104,4 @@ with server():
         for path in ["/tools", "/products", "/orders"]:
             assert len(bharat.get(path + "?limit=100")["items"]) == 100
         assert keeper.get("/mounts")["items"] == []
-        assert len(keeper.get("/releases")["items"]) == 2
+        assert len(keeper.get("/releases")["items"]) == 3
