@@ -116,7 +116,7 @@ product's customer, or from adding an order on recalled tooling. No route does a
 ## Large releases
 | Script | Release | Planned in | Completed in | Server's memory |
 |-|-|-|-|-|
-| test/largest.py | 500 plates that carry 50,000 patterns, each for its own product | 1 s | 5 s | 500 MB |
+| slow/many_products.py | 500 plates that carry 50,000 patterns, each for its own product | 1 s | 5 s | 500 MB |
 | slow/shared_box.py | A core box for 400 products, each with 50 sets of 100 tools | 4 s | 4 s | 500 MB |
 | slow/large_sale.py | 500 plates, sold to the owner of their 50,000 patterns, whose sets name the plates | 1 s | 10 to 15 s | 200 MB |
 

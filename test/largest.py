@@ -1,9 +1,12 @@
 #!/usr/bin/env python3
-"""Sends the largest inputs that the limits allow, to a register with a product for each pattern."""
+"""Sends the largest inputs that the limits allow, to a register with a product for each plate."""
+import os
+
 from served import add_account, admin, psql, server, timed
 
 PLATES, POSITIONS, SETS, SET_SIZE = 500, 100, 50, 100
 PATTERNS = PLATES * POSITIONS
+PRODUCTS = int(os.environ.get("PRODUCTS", PLATES))
 TAG_SIZE, NAME_SIZE = 50, 200  # in Brahmi letters, which take four bytes each
 
 
@@ -20,9 +23,9 @@ def fill(ashok_id, bharat_id):
           select {PLATES} + 1 + n, 1 + n / {POSITIONS}, 1 + n % {POSITIONS}
           from generate_series(0, {PATTERNS - 1}) n;
         insert into product (customer_id, name)
-          select {bharat_id}, lpad(n::text, {NAME_SIZE}, '𑀠') from generate_series(1, {PATTERNS}) n;
+          select {bharat_id}, lpad(n::text, {NAME_SIZE}, '𑀠') from generate_series(1, {PRODUCTS}) n;
         insert into tooling_set (product_id) select id from product order by id;
-        insert into set_tool select id, {PLATES} + id from tooling_set;
+        insert into set_tool select id, {PLATES} + id * {PATTERNS // PRODUCTS} from tooling_set;
         insert into casting_order (product_id, reference) select id, 'PO' from product;
         analyze tool, mount, product, tooling_set, set_tool, casting_order"""
     psql(statements)
@@ -89,7 +92,7 @@ with server():
     with timed("read the plan that was carried out"):
         plan = keeper.get(f"/releases/{release}/plan")
         assert [mount["pattern"]["id"] for mount in plan["unmount"]] == patterns
-        assert len(plan["lost_products"]) == PATTERNS + 1
+        assert len(plan["lost_products"]) == PRODUCTS + 1
 
     with timed("list its lot"):
         assert [lot["plan"] for lot in keeper.get(f"/releases/{release}/lots")["items"]] == [plan]
