@@ -136,6 +136,26 @@ fn request_release(user: User, edit tx: Tx, new: NewRelease) -> Created<Release>
 data Addition is Json { tool_ids: OneOrMore }
 
 fn add_tools(user: User, edit tx: Tx, id: Id<Releases>, addition: Addition) -> Release {
+  // What's added is all that was found for the named tools, in one write.
+  claim put_on_list.calls.size <= 1
+  claim if succeeds { put_on_list returned _ }
+  claim before put_on_list(_, _, release_id, listed) {
+    release_id == id and any tools.find_stored(_, _, named) returned found {
+      named == addition.tool_ids and found == listed
+    }
+  }
+
+  // No tool joins a release while an approval stands, or one that's closed, full or someone else's.
+  claim before put_on_list(_, _, release_id, listed) {
+    any find(_, _, asked) returned found {
+      asked == release_id
+        and (found.status == :requested
+          or found.status == :approved and end_approval(id: release_id) returned _)
+        and found.tool_ids.size + listed.size <= 500
+        and every tool in listed { tool.owner_id == found.owner_id }
+    }
+  }
+
   release = find(edit tx, user, id)
   if release.status is :completed | :canceled { fail wrong_status(release.status) }
 
@@ -172,6 +192,8 @@ fn put_on_list(edit tx: Tx, user: User, release_id: Id<Releases>, listed: [Tool]
 }
 
 fn check_one_owner(listed: [Tool], owner_id: Id<Owners>) {
+  claim succeeds == every tool in listed { tool.owner_id == owner_id }
+
   if listed.any(tool => tool.owner_id != owner_id) {
     fail error.conflict("A release has only one owner's tools.", code: "several_owners")
   }
