@@ -3,7 +3,8 @@
 An HTTP service on Postgres that keeps a foundry's tooling register. When a customer recalls, sells
 or scraps tooling, it lists what must be unmounted, which products can no longer be made, and which
 tools have to stay for open orders. The owner approves the release, and a storekeeper sends it out,
-whole or in lots. Meanwhile no new order is taken that would rely on what's going.
+whole or in lots. Meanwhile no new order is taken that would rely on what's going. A forgotten tool
+can be added to a pending release, and if that was approved, its owner has to approve it again.
 SPEC.md is the brief, and NOTES.md has the rules and the open questions.
 
 ## Running it
@@ -76,6 +77,7 @@ and the lot is in its release's list.
 | `GET /releases`, `/releases/:id` | anyone | `?owner_id`, `status` |
 | `GET /releases/:id/plan` | anyone | `?tool_id=1&tool_id=2`, for a lot of just those |
 | `POST /releases` | anyone | `action` (return, transfer or scrap), `tool_ids`, and a transfer's `recipient` (an outsider's name) or `buyer_id` (an owner) |
+| `POST /releases/:id/tools` | anyone | `tool_ids` to add. An approved release goes back to `requested` |
 | `POST /releases/:id/approve` | the tools' owner | |
 | `POST /releases/:id/cancel` | anyone | |
 | `POST /releases/:id/lots` | storekeeper | `tool_ids` from the release's `remaining_tool_ids`, `unmounted_pattern_ids`, and an optional `reference` |
@@ -92,22 +94,28 @@ the order. The handlers that show a pending plan or send a lot are proved to ask
 tools and buyer. They, and those that show a kept plan, are proved to pass on the real caller. That
 they answer at all, and that a cleared lot is then saved, is only tested.
 
+The handler that adds tools is proved to save them only if, going by the rows that it read, the
+release is pending, they're its owner's and it will have at most 500. If it was approved, the step
+that ends the approval is proved to come first. That a good addition is accepted is only tested.
+
 Finding those rows and saving the outcome are SQL, which is only tested. The chief test compares the
 tools, mounts, sets, lots and plans that staff and each customer are sent with those of a plain model
-of the store room, after each step of generated runs of orders, returns, scrapping, transfers and
-sales.
+of the store room, after each step of generated runs of orders, returns, scrapping, transfers, sales
+and additions.
 
 | Rule | Proved | Checked by the database on every write | Only tested |
 |-|-|-|-|
 | 1. Open orders keep their tooling | A lot is cleared only if each open order that was found keeps a complete set. A plan holds a tool back only if such an order would stop it from going with the free ones. It holds at least one just when such an order would stop the release, and none would stop a release of the free ones to the same buyer, if there is one. | No change leaves an open order without a complete set. | Requests that race, also through two copies |
 | 2. No one else's property | A cleared lot has only tools of its release's owner. A pattern that has to come off its plate has been reported as unmounted, and no other that stays is listed to lose its place. The mounts that are listed for a sale to carry over are just those that NOTES.md says keep their positions. Going by tags, renumbering one keeps its pattern, plate and position. | A release lists only its owner's tools. A plate can't leave while a pattern is recorded on it. | Registering the buyer's tools and mounts, and a mounting that races a completion |
-| 3. Approved, and once | A lot is cleared only if its release is approved, its tools are among that release's remaining ones and in the store, and the caller is a storekeeper. One that keeps rules 1 to 3 and lists the planned unmounting is always cleared. | The owner's account approved, and the list of tools hasn't changed since. A tool only leaves in a lot that a storekeeper sent while the release was approved, and in the way that was approved. A tool that has left stays gone, and none is in two pending releases. | Signing in, a token that ends during a request, and retries after faults |
+| 3. Approved, and once | A lot is cleared only if its release is approved, its tools are among that release's remaining ones and in the store, and the caller is a storekeeper. One that keeps rules 1 to 3 and lists the planned unmounting is always cleared. | The owner's account approved, and the list of tools hasn't changed since. An approval only lapses if it's recorded in `lapsed_approval`. A tool only leaves in a lot that a storekeeper sent while the release was approved, and in the way that was approved. A tool that has left stays gone. | Signing in, a token that ends during a request, an addition that races an approval or a completion, and retries after faults |
 | 4. One pattern in a position | | All of it | |
 | 5. Products are private | A plan that's returned to a customer, whether it's a preview, a release's or a lot's, lists only its own products, and leaves out anyone else's pattern or plate from what's to be unmounted. Whether other customers' products are among a plan's lost or blocking ones makes no difference to that view. | | Refusals, and every other route. Scenes are played with and without a secret product or order, around lots and pending and completed releases and sales, and a customer has to get the same replies. NOTES.md says what it can tell. |
 | 6. Plans are exact | A plan unmounts a pattern just when it or its plate is released without the other, unless a sale keeps it there for the buyer. It lists as lost just the products that lose their last complete set, or their last set whose tools are all in the store, mounted or not. It lists as blocking just those with an open order and no complete set after. Each tool that was asked about is either free or held, and no other is listed. Joining lots' plans keeps their unmountings in order, and adds or drops no lost product. A reader gets all of that unchanged, apart from what rule 5 hides. | | Keeping a lot's plan, finding a completed release's lots, listing their lost products once and in order, and which of two alternatives is the one that's freed |
 | 7. Bought tools are for the buyer's sets | | A set can only swap a tool that was sold for one that its product's customer owns. | That each of the buyer's sets gets the right new ids, and that a sale adds no tool to a set |
 | 8. One lot for each tool | A lot counts as the last just when it has all of the remaining tools. | All of it, and that a tool stays in its lot | Numbering, and lots that race each other or a cancellation |
 | 9. No orders on recalled tooling | Going by the sets and approved releases that were found, a product can be ordered just when it has a complete set that none of them would break. If it has complete sets and each would be broken, the order isn't taken, and the release that's picked for the refusal is the lowest that breaks one. | An order's product has a complete set. | Finding the product's customer, sets and releases, the refusal's wording, and an order that races an approval or a lot |
+| 10. One pending release for each tool | | All of it | The refusal, also when requests and additions race |
+| 11. Additions are whole | An addition that succeeds passes all of the tools that were found for it, and no others, to the step that saves them, once. | No tool is taken off a release's list, or swapped for another. | Finding and saving the tools, and that a refusal or a fault leaves no part of an addition |
 
 The database doesn't stop another program from changing a stored tool's owner, or from deleting it,
 if it has never been in a release. Nor does it stop one from changing a stored tool's tag, or a
