@@ -88,34 +88,81 @@ and the lot is in its release's list.
 while the database is down.
 
 ## What's proved, and what's only tested
-The proofs start from the rows that were read for a plan, a lot or an order. They end at the plan
-that's made for the caller, before it's written as JSON, or at the decision to send the lot or take
-the order. The handlers that show a pending plan or send a lot are proved to ask about the right
-tools and buyer. They, and those that show a kept plan, are proved to pass on the real caller. That
-they answer at all, and that a cleared lot is then saved, is only tested.
+The proofs cover decisions: what a plan says, and whether a lot may be sent, an order taken or a tool
+added. They also show that a lot or a pending plan is decided for the tools and buyer that were asked
+about. Completing a release counts as sending a lot.
 
-The handler that adds tools is proved to save them only if, going by the rows that it read, the
-release is pending, they're its owner's and it will have at most 500. If it was approved, the step
-that ends the approval is proved to come first. That a good addition is accepted is only tested.
+For every rule, these are only tested:
+- Finding the right rows. Each proof goes by the tools, mounts, sets, orders and releases that were read.
+- Saving what was decided and sending the reply, and so that a good request succeeds.
+- Signing in, requests that race, also through two copies of the server, and retries after faults.
 
-Finding those rows and saving the outcome are SQL, which is only tested. The chief test compares the
-tools, mounts, sets, lots and plans that staff and each customer are sent with those of a plain model
-of the store room, after each step of generated runs of orders, returns, scrapping, transfers, sales
-and additions.
+The chief test generates runs of orders, returns, scrapping, transfers, sales and additions. After each
+step, it compares what staff and each customer are sent with a plain model of the store room.
 
-| Rule | Proved | Checked by the database on every write | Only tested |
-|-|-|-|-|
-| 1. Open orders keep their tooling | A lot is cleared only if each open order that was found keeps a complete set. A plan holds a tool back only if such an order would stop it from going with the free ones. It holds at least one just when such an order would stop the release, and none would stop a release of the free ones to the same buyer, if there is one. | No change leaves an open order without a complete set. | Requests that race, also through two copies |
-| 2. No one else's property | A cleared lot has only tools of its release's owner. A pattern that has to come off its plate has been reported as unmounted, and no other that stays is listed to lose its place. The mounts that are listed for a sale to carry over are just those that NOTES.md says keep their positions. Going by tags, renumbering one keeps its pattern, plate and position. | A release lists only its owner's tools. A plate can't leave while a pattern is recorded on it. | Registering the buyer's tools and mounts, and a mounting that races a completion |
-| 3. Approved, and once | A lot is cleared only if its release is approved, its tools are among that release's remaining ones and in the store, and the caller is a storekeeper. One that keeps rules 1 to 3 and lists the planned unmounting is always cleared. | The owner's account approved, and the list of tools hasn't changed since. An approval only lapses if it's recorded in `lapsed_approval`. A tool only leaves in a lot that a storekeeper sent while the release was approved, and in the way that was approved. A tool that has left stays gone. | Signing in, a token that ends during a request, an addition that races an approval or a completion, and retries after faults |
-| 4. One pattern in a position | | All of it | |
-| 5. Products are private | A plan that's returned to a customer, whether it's a preview, a release's or a lot's, lists only its own products, and leaves out anyone else's pattern or plate from what's to be unmounted. Whether other customers' products are among a plan's lost or blocking ones makes no difference to that view. | | Refusals, and every other route. Scenes are played with and without a secret product or order, around lots and pending and completed releases and sales, and a customer has to get the same replies. NOTES.md says what it can tell. |
-| 6. Plans are exact | A plan unmounts a pattern just when it or its plate is released without the other, unless a sale keeps it there for the buyer. It lists as lost just the products that lose their last complete set, or their last set whose tools are all in the store, mounted or not. It lists as blocking just those with an open order and no complete set after. Each tool that was asked about is either free or held, and no other is listed. Joining lots' plans keeps their unmountings in order, and adds or drops no lost product. A reader gets all of that unchanged, apart from what rule 5 hides. | | Keeping a lot's plan, finding a completed release's lots, listing their lost products once and in order, and which of two alternatives is the one that's freed |
-| 7. Bought tools are for the buyer's sets | | A set can only swap a tool that was sold for one that its product's customer owns. | That each of the buyer's sets gets the right new ids, and that a sale adds no tool to a set |
-| 8. One lot for each tool | A lot counts as the last just when it has all of the remaining tools. | All of it, and that a tool stays in its lot | Numbering, and lots that race each other or a cancellation |
-| 9. No orders on recalled tooling | Going by the sets and approved releases that were found, a product can be ordered just when it has a complete set that none of them would break. If it has complete sets and each would be broken, the order isn't taken, and the release that's picked for the refusal is the lowest that breaks one. | An order's product has a complete set. | Finding the product's customer, sets and releases, the refusal's wording, and an order that races an approval or a lot |
-| 10. One pending release for each tool | | All of it | The refusal, also when requests and additions race |
-| 11. Additions are whole | An addition that succeeds passes all of the tools that were found for it, and no others, to the step that saves them, once. | No tool is taken off a release's list, or swapped for another. | Finding and saving the tools, and that a refusal or a fault leaves no part of an addition |
+The rules are numbered as in NOTES.md. "Database" is what the database checks on every write.
+
+1. **Open orders keep their tooling.**
+   - Proved: A lot is allowed only if each open order keeps a complete set. A plan holds some tool back
+     just when an order would stop the release, and the tools that it calls free can go together.
+     Except in a sale, an order would stop any held tool from going with them.
+   - Database: No change leaves an open order without a complete set.
+   - Only tested: That each tool held in a sale couldn't go with the free ones, and which of two
+     alternatives is freed.
+2. **No one else's property leaves.**
+   - Proved: A lot has only tools of its release's owner. The storekeeper has reported unmounting
+     exactly the patterns in its plan (rule 6), and no other pattern that stays loses its place.
+   - Database: A release lists only its owner's tools. Neither a pattern nor its plate can leave while
+     the mount is still recorded.
+3. **Tools leave with approval, and once.**
+   - Proved: A lot is allowed only if its release is approved, its tools are still in that release and
+     in the store, and a storekeeper sends it. One that keeps rules 1 to 3 is always allowed.
+   - Database: The approver is an account of the owner's. No tool is added while an approval stands, and
+     an approval can't lapse without being recorded. A tool only leaves in a storekeeper's lot of an
+     approved release, and in the way that was approved. A tool that has left stays gone.
+4. **A position holds one pattern.**
+   - Database: All of it.
+5. **Products are private.**
+   - Proved: `GET /plan` and `GET /releases/:id/plan` show a customer only its own products, and no one
+     else's pattern or plate among the unmountings. They don't even count other customers' products,
+     though the customer can tell when an order holds its tool.
+   - Only tested: Refusals and every other route, including the plans in `GET /releases/:id/lots`.
+     Scenes are played with and without a secret product or order, and a customer has to get the same
+     replies. NOTES.md says what it can tell.
+6. **Plans are exact.**
+   - Proved of products: A plan lists as lost just those that lose their last complete set, or their
+     last set whose tools are all in the store, mounted or not. It lists as blocking just those with an
+     open order and no complete set afterward.
+   - Proved of tools: Each one that was asked about is either free or held. If a plate goes without a
+     pattern that isn't the buyer's, that pattern is unmounted. So is a pattern that goes without its
+     plate, if that's neither the foundry's nor the buyer's. One that goes with its plate isn't.
+   - Proved of a completed release: Joining its lots' plans keeps their unmountings in order, and adds
+     or drops no lost product.
+   - Only tested: The other cases of unmounting, such as a pattern that leaves a foundry plate, and
+     which patterns keep their positions in a sale. Also that lost products are listed once and in order.
+7. **Bought tools are for the buyer's sets.**
+   - Database: A set's entry for a sold tool can only be changed to a tool of the set's own customer.
+     Adding a new entry isn't checked.
+   - Only tested: That the buyer's tools, sets and mounts get the right new ids, and that a sale adds no
+     tool to a set.
+8. **Each tool leaves in one lot.**
+   - Proved: A lot counts as the last just when it has all of the remaining tools.
+   - Database: All of it, and that a tool stays in its lot.
+   - Only tested: Numbering the lots.
+9. **No orders are taken on recalled tooling.**
+   - Proved: `can_be_ordered` is true just when the product has a complete set that no one approved
+     release would break. If it has complete sets and each would be broken, an order is refused, and the
+     release that's blamed is the lowest that breaks one.
+   - Database: An order's product has a complete set.
+   - Only tested: That this is decided for the right product and customer, and the refusal's wording.
+10. **A tool waits in one pending release.**
+    - Database: All of it.
+11. **Additions are whole.**
+    - Proved: Tools are added only to a pending release of their owner's, which then has at most 500. If
+      it was approved, the step that ends the approval comes first. All of the named tools that were
+      found, and no others, are then handed over to be saved, in one step.
+    - Database: No tool is taken off a release's list, or swapped for another.
+    - Only tested: That a refusal or a fault leaves no part of an addition.
 
 The database doesn't stop another program from changing a stored tool's owner, or from deleting it,
 if it has never been in a release. Nor does it stop one from changing a stored tool's tag, or a
