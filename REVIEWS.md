@@ -73,3 +73,76 @@ were right in each.
   the plate be held, though it could go with that pattern.
 - **Rule 7.** By SQL, a bought tool could replace the sold one in a third customer's set, by an insert
   and a delete. The database only refuses the update.
+
+## 2027-01-08, second review, at 8df1407
+This one looked where the first didn't: at upgrades, restores, lost connections, load, and retries that
+come late. It found two bugs, and neither loses data or gives a wrong plan. The code hasn't changed since
+the first review, so that review's bug is still open.
+
+### Bug 1: retrying a revocation under its idempotency key revokes the account's new token
+**Input**, as a manager, for any account but the first:
+1. `DELETE /accounts/:id/token` with `idempotency-key: r1`. It gets 204, but say that reply is lost.
+2. `POST /accounts/:id/token`. The new token works.
+3. Retry step 1, with the same key.
+
+**Right answer:** 204, and the new token still works. README.md says that a write can be retried safely
+with that header, and its one exception is asking for a token. A retried `DELETE /mounts/:pattern_id`
+does leave a newer mount alone.
+
+**What it did:** 204, and the new token then got 401. The account is locked out, and the manager isn't told.
+
+### Bug 2: while a large plan is worked out, `/healthz` gets 503, and unrelated orders can fail
+**Input**, a large and unusual register, loaded by SQL and analyzed, on four cores:
+1. Ashok has 500 core boxes, and the foundry has 99 other tools.
+2. Bharat has 7,000 products. Each has an open order, and one set of those 99 tools and Ashok's last box.
+3. Ashok requests the return of all 500, and calls `GET /releases/:id/plan`.
+4. Meanwhile poll `GET /healthz`, and take orders for a product that uses none of those tools.
+
+**Right answer:** 200 for each health check, and 201 for each order. README.md says that `/healthz` tells
+whether the server is running. It warns that a large plan can itself fail, and that writes wait for a
+large lot, but not that a customer who only reads can make other calls fail.
+
+**What it did:** the plan got 200 in 3 to 5 s. In each of three tries `/healthz` got 503 for 1 to 3 s of
+that, so a monitor would take the server for down.
+
+| Ashok's calls, repeated for 30 s | Health checks that got 503 | Orders that got 503 | Slowest order |
+|-|-|-|-|
+| One at a time | 142 of 268 | none of 1,617 | under 0.1 s |
+| Four at a time | 154 of 168 | 2 of 1,027 | 5 s |
+| Twelve at a time | 9 of 50 | 4 of 101 | 8 s |
+
+The orders in that table were for one of the 7,000 products. With the unrelated product, one order got 503
+in four tries of four plans at once. The plan of slow/shared_box.py, which takes as long, caused no 503.
+
+### For the owner to decide
+The notes allow each of these, or don't mention it. Each was seen, and could hurt a user.
+1. **Two releases can scrap a product's last sets, though neither plan warned its owner.** Ashok's product
+   has one set of X and one of Y. Scrapping X is approved, and the plan for scrapping Y still loses no
+   product. He approves that too, both are completed, and the product can't be made. Should a plan
+   mention what other approved releases will take?
+2. **A report of unmounting is accepted after the pattern has moved.** Two of Ashok's plates are to be
+   returned, and the plan says to take Bharat's pattern off the first. Staff then move it to the second.
+   A completion from the old plan gets 200, since it names the same pattern. A storekeeper who only looked
+   at the first plate would send Bharat's pattern out. Should the report name the plate and position?
+3. **`POST /releases/:id/complete?tool_id=X` scraps all of the remaining tools,** and not only X. That's how
+   a lot's plan is asked for, but here the query is ignored. `tool_ids` in the body does get 400. Likewise,
+   `cancel` with a body of `tool_ids` cancels the whole release.
+4. **An order that's closed by mistake can't be put back** if its tooling's recall is approved. No route
+   reopens it, and entering it again gets `tooling_recalled`. Only canceling or adding to the release helps.
+5. **No route shows who approved a lot, once a tool has been added.** X was scrapped in a lot, and staff
+   added a tool and canceled. The release then has no `approved_by`, and nor has the lot. It takes SQL.
+6. **Two tools in the store can have tags that look the same.** "own" and "own" with a zero-width space
+   after it were both registered, and so was a tag of only that space. Pasted text can have one.
+
+### What else was tried, with no fault found
+- Upgrading from each of four earlier builds, and through all of them in turn, with 250 random steps on
+  each. Every list and completed plan stayed the same. The three builds from before lots then refused to
+  start, as README.md says, and the fourth ran.
+- A dump and a restore, three copies starting at once on an empty database, and a page's `next` at another copy.
+- A sale in 100 lots with an order after each, while the database's connections were cut 699 times,
+  also at commits. Retried under its key, each write was done once. Also the database going away and coming back.
+- 4, 16 and 48 clerks at once, for 40 s each, from registering tools to returning them. No call failed.
+- A register of 30,000 products, 120,000 tools and 457,500 orders. Each call that was timed took under
+  a second, including a return, a sale and a scrapping of 500 tools.
+- Late retries of mounts and sets, two accounts with one key, the 201st request of a day, ids above 2^53,
+  Indic names with joiners, and README.md's example as it's written.
