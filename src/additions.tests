@@ -229,3 +229,31 @@ test "a release that's added to stops orders only once it's approved again" {
     expect products.all(product => is_conflict(keeper.order(product), "tooling_recalled"))
   })
 }
+
+test "an approval has to name a tool that was added since the request" {
+  with_server(() => {
+    Boxes { keeper, ashok, x, y, z } = three_boxes()
+    bharat = add_customer("Bharat")
+    q = keeper.add_tool(bharat, "pattern", "Q")
+    id = ashok.request([x], "scrap").int_at("id")
+    _ = keeper.add_to(id, [y])
+
+    refusal = ashok.approve_naming(id, [x])
+    expect is_conflict(refusal, "tools_differ")
+    for other in [z, q, 99] {
+      expect ashok.approve_naming(id, [x, y, other]).body == refusal.body
+    }
+
+    for body in ["", `{}`, `{"tool_ids": []}`] {
+      expect ashok.client.post("/releases/{id}/approve", body).status() == 400
+    }
+
+    expect ashok.approve_naming(id, [x, x, y]).status() == 400
+    expect keeper.approve_naming(id, [x]).status() == 403
+    expect bharat.approve_naming(id, [x]).status() == 404
+    expect ashok.client.get("/releases/{id}").text_at("status") == "requested"
+
+    expect ashok.approve_naming(id, [y, x]).status() == 200
+    expect is_conflict(ashok.approve_naming(id, [x]), "already_approved")
+  })
+}

@@ -133,6 +133,10 @@ pub fn Party.approve(self, release: Int) -> Reply {
   @client.post("/releases/{release}/approve", "")
 }
 
+pub fn Party.approve_naming(self, release: Int, tools: [Int]) -> Reply {
+  @client.post("/releases/{release}/approve", json.object().put("tool_ids", tools).finish())
+}
+
 pub fn Party.cancel(self, release: Int) -> Reply { @client.post("/releases/{release}/cancel", "") }
 
 pub fn Party.approved_release(self, tools: [Int]) -> Int {
