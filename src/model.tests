@@ -154,6 +154,23 @@ fn request(party: Party, ids: [Int], fate: Fate) -> Reply {
   }
 }
 
+// Each list that's one tool away from the release's: with one dropped, added or swapped in.
+fn Trial.near_misses(self, release: Release) -> List<List<Int>> {
+  ids = release.tool_ids
+  others = @room.tools.map(tool => tool.id).filter(id => not ids.has(id))
+  shorter = ids.map(dropped => ids.filter(id => id != dropped)).filter(list => not list.is_empty())
+  shorter + others.map(id => ids + [id]) + others.map(id => [id] + ids[1..])
+}
+
+fn Trial.consent(self, release: Release) {
+  owner = @party(release.owner)
+  for named in @near_misses(release) {
+    expect is_conflict(owner.approve_naming(release.id, named), "tools_differ")
+  }
+
+  expect owner.approve_naming(release.id, release.tool_ids.reversed()).status() == 200
+}
+
 // The first item's owner asks for all of them, and then for just those that are its own.
 fn Trial.approve(edit self, wanted: Items, fate: Fate) -> Release? {
   owner = @room.latest(wanted[0]).owner
@@ -172,8 +189,8 @@ fn Trial.approve(edit self, wanted: Items, fate: Fate) -> Release? {
   } else if @approved.any(release => release.tool_ids.any(id => ids.has(id))) {
     expect reply.status() == 409 and reply.text_at("code") == "already_requested"
   } else {
-    id = party.approve(reply.int_at("id")).int_at("id")
-    release = Release { id, owner, tool_ids: ids.sorted(), fate }
+    release = Release { id: reply.int_at("id"), owner, tool_ids: ids.sorted(), fate }
+    @consent(release)
     @approved.push(release)
     return release
   }
@@ -195,8 +212,8 @@ fn Trial.add(edit self, at: Int, ids: [Int], adder: Owner) {
     expect is_conflict(reply, "already_requested")
   } else {
     expect reply.status() == 200 and is_conflict(@keeper.send(release.id, ids), "not_approved")
-    expect @party(release.owner).approve(release.id).status() == 200
     @approved[at].tool_ids = (release.tool_ids + ids).sorted()
+    @consent(@approved[at])
   }
 }
 
