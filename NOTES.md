@@ -4,15 +4,13 @@
 - Should adding to an approved release end its approval, or be refused? Keeping the approval would let
   the added tools leave unapproved, against rule 3. So it ends, and until the owner approves again,
   even the tools that were approved can't be sent, and can take new orders.
-- Should an approval name the tools that it's for? It covers the list as it stands, which may have
-  grown since the owner last read it. The approval's reply shows that list, and the owner can cancel.
 
 ## Rules that must always hold
 1. Tooling that an open order needs stays, unless a complete alternative set stays. No lot leaves an
    open order without a complete set, even in a sale, and whoever's order it is.
 2. A release never includes another owner's property, even when it shares a plate.
-3. Nothing leaves until its owner has approved its release and a storekeeper sends it in a lot, and
-   nothing leaves twice.
+3. No tool leaves unless its owner named it in the standing approval and a storekeeper sends it in a
+   lot, and nothing leaves twice. An approval from before they named tools still counts.
 4. A plate position holds at most one pattern, and a pattern is in at most one position.
 5. Customers never see each other's products.
 6. A plan lists exactly what must be unmounted, and the products that the release leaves unmakeable,
@@ -52,6 +50,9 @@
 - A manager approves for the foundry's own tooling.
 - The owner approves a fixed list of tools and where they go, and can cancel until the release is
   completed. An approval lapses if a tool is added, but not if only the plan changes.
+- An approval names exactly the remaining tools, in any order. A missing or empty list, or a repeated
+  id, gets 400. After the caller and the release's status are checked, any other list gets 409
+  `tools_differ`, whoever's tools it names.
 - Canceling withdraws only the remaining tools, which can then go in another release. The lots stay
   sent and listed.
 - Staff can request, add to or cancel a release for any owner.

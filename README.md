@@ -41,7 +41,7 @@ call $KEEPER POST /products/1/sets '{"tool_ids": [2]}'
 call $KEEPER POST /orders '{"product_id": 1, "reference": "PO-17"}'
 
 call $ASHOK POST /releases '{"action": "return", "tool_ids": [1]}'
-call $ASHOK POST /releases/1/approve
+call $ASHOK POST /releases/1/approve '{"tool_ids": [1]}'
 call $ASHOK GET /releases/1/plan     # His plate is held, and he isn't told for whom.
 call $KEEPER GET /releases/1/plan    # B-1 must come off, and the brake drum would be lost.
 call $KEEPER POST /releases/1/complete '{"unmounted_pattern_ids": [2]}'   # 409 held_by_order
@@ -78,7 +78,7 @@ and the lot is in its release's list.
 | `GET /releases/:id/plan` | anyone | `?tool_id=1&tool_id=2`, for a lot of just those |
 | `POST /releases` | anyone | `action` (return, transfer or scrap), `tool_ids`, and a transfer's `recipient` (an outsider's name) or `buyer_id` (an owner) |
 | `POST /releases/:id/tools` | anyone | `tool_ids` to add. An approved release goes back to `requested` |
-| `POST /releases/:id/approve` | the tools' owner | |
+| `POST /releases/:id/approve` | the tools' owner | `tool_ids`, which are exactly the release's `remaining_tool_ids` |
 | `POST /releases/:id/cancel` | anyone | |
 | `POST /releases/:id/lots` | storekeeper | `tool_ids` from the release's `remaining_tool_ids`, `unmounted_pattern_ids`, and an optional `reference` |
 | `POST /releases/:id/complete` | storekeeper | The same without `tool_ids`, for a lot of all that remain |
@@ -117,6 +117,7 @@ The rules are numbered as in NOTES.md. "Database" is what the database checks on
 3. **Tools leave with approval, and once.**
    - Proved: A lot is allowed only if its release is approved, its tools are still in that release and
      in the store, and a storekeeper sends it. One that keeps rules 1 to 3 is always allowed.
+   - Proved of an approval: It succeeds only if the owner has named exactly the remaining tools.
    - Database: The approver is an account of the owner's. No tool is added while an approval stands, and
      an approval can't lapse without being recorded. A tool only leaves in a storekeeper's lot of an
      approved release, and in the way that was approved. A tool that has left stays gone.

@@ -31,7 +31,7 @@ with server():
 
     def approve_return(plates):
         path = f"/releases/{ashok.add('/releases', action='return', tool_ids=plates)}"
-        ashok.post(f"{path}/approve")
+        ashok.post(f"{path}/approve", tool_ids=plates)
         return path
 
     plates = list(range(1, PLATES + 1))

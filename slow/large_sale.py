@@ -33,7 +33,7 @@ with server():
     impeller = keeper.add("/products", customer_id=ashok_id, name="Impeller")
     keeper.add(f"/products/{impeller}/sets", tool_ids=plates[:100])
     order = keeper.add("/orders", product_id=impeller, reference="PO")
-    ashok.post(f"/releases/{sale}/approve")
+    ashok.post(f"/releases/{sale}/approve", tool_ids=plates)
     with timed("plan the sale while the seller's order holds it"):
         plan = keeper.get(f"/releases/{sale}/plan")
         assert (plan["held_tool_ids"], plan["free_tool_ids"]) == (plates[:100], plates[100:])

@@ -24,7 +24,7 @@ with server():
         plan = ashok.get(f"/releases/{release}/plan")
         assert len(plan["lost_products"]) == PRODUCTS
 
-    ashok.post(f"/releases/{release}/approve")
+    ashok.post(f"/releases/{release}/approve", tool_ids=[box])
     with timed("complete it"):
         assert keeper.succeed("POST", f"/releases/{release}/complete", {})["status"] == "completed"
         assert ashok.get(f"/releases/{release}/plan") == plan

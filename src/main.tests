@@ -19,11 +19,12 @@ fn race_with_order(
   product: Int,
   is_late: Bool,
 ) -> (Int, Int) {
-  if not is_late { _ = shop.ashok.approve(release) }
+  tools = shop.ashok.remaining(release)
+  if not is_late { _ = shop.ashok.approve_naming(release, tools) }
   simulate(only: [], () => {
     tasks.all(
       () => {
-        if is_late { _ = shop.ashok.approve(release) }
+        if is_late { _ = shop.ashok.approve_naming(release, tools) }
         shop.keeper.complete(release, unmounted).status()
       },
       () => shop.keeper.order(product).status(),
@@ -341,18 +342,25 @@ test "a tool that's added as its release is completed doesn't leave" {
   })
 }
 
-test "an approval that comes with an addition stands only if it covered the added tool" {
+test "an approval that comes with an addition stands only if it named the added tool" {
   set_time_limit(120s)
+  names_both = each(false, true)
   with_server(() => {
     Boxes { keeper, ashok, x, y, .. } = three_boxes()
     id = ashok.request([x]).int_at("id")
+    named: List<Int> = if names_both { [x, y] } else { [x] }
     (added, approved) = simulate(only: [], () => {
-      tasks.all(() => keeper.add_to(id, [y]), () => ashok.approve(id))
+      tasks.all(() => keeper.add_to(id, [y]), () => ashok.approve_naming(id, named))
     })
 
     expect added.status() == 200
-    expect ashok.client.get("/releases/{id}").text_at("status")
-      == if approved.json_at("tool_ids") == "[{x},{y}]" { "approved" } else { "requested" }
+    status = ashok.client.get("/releases/{id}").text_at("status")
+    if approved.status() == 200 {
+      expect approved.json_at("tool_ids") == json.encode(named)
+      expect status == if names_both { "approved" } else { "requested" }
+    } else {
+      expect is_conflict(approved, "tools_differ") and status == "requested"
+    }
   })
 }
 

@@ -47,7 +47,7 @@ pub data Release is Json, Row {
   closed_at: Moment?,
 }
 
-// The tools that a request names for a lot or an addition.
+// The tools that a request names to add, approve or send.
 pub type Picked = List<Id<Tools>> where Set.of(it).size == it.size, "must not list a tool twice"
 pub type OneOrMore = Picked where not it.is_empty(), "must list a tool"
 
@@ -64,6 +64,20 @@ pub fn Release.lot_of(self, picked: Picked) -> List<Id<Tools>> {
   }
 
   picked.sorted()
+}
+
+// The list may have grown since the caller read it. The refusal is the same whoever's tools it
+// named, so it tells a customer nothing of them.
+pub fn Release.check_all_named(self, picked: Picked) {
+  claim succeeds == are_same_tools(picked, @remaining_tool_ids)
+
+  if Set.of(picked) != Set.of(@remaining_tool_ids) {
+    fail error.conflict("Those aren't exactly the release's remaining tools.", code: "tools_differ")
+  }
+}
+
+pub spec fn are_same_tools(named: [Id<Tools>], listed: [Id<Tools>]) -> Bool {
+  every id: Id<Tools> { named.has(id) == listed.has(id) }
 }
 
 fn visible(user: User) -> sql.Rows<Release> {
@@ -231,13 +245,26 @@ fn check_quota(edit tx: Tx, user: User) {
   }
 }
 
-fn approve(user: User, edit tx: Tx, id: Id<Releases>) -> Release {
+data Approval is Json { tool_ids: OneOrMore }
+
+fn approve(user: User, edit tx: Tx, id: Id<Releases>, approval: Approval) -> Release {
+  // A release is only approved by its owner, who has named each tool that's still to leave.
+  claim if succeeds {
+    any find(_, _, asked) returned found {
+      asked == id
+        and found.status == :requested
+        and user.person.speaks_for(found.owner_id)
+        and are_same_tools(approval.tool_ids, found.remaining_tool_ids)
+    }
+  }
+
   release = find(edit tx, user, id)
   if not user.person.speaks_for(release.owner_id) {
     fail error.forbidden("Only the tools' owner approves a release.", code: "not_owner")
   }
 
   if release.status != :requested { fail wrong_status(release.status) }
+  release.check_all_named(approval.tool_ids)
   tx.must_change("""
     update {access.own_releases(user)}
     set status = 'approved', approved_by = {user.person.id}, approved_at = now() where id = {id}

@@ -26,7 +26,8 @@ test "a customer can't see or touch another's release" {
     expect shop.ashok.client.get("/releases?status=requested").int_at("items.0.id") == id
     expect shop.bharat.client.get("/releases?owner_id=2").int_at("items.size") == 0
     expect shop.bharat.client.get("/releases/{id}").status() == 404
-    expect shop.bharat.approve(id).status() == 404 and shop.bharat.cancel(id).status() == 404
+    expect shop.bharat.approve_naming(id, [shop.plate]).status() == 404
+    expect shop.bharat.cancel(id).status() == 404
   })
 }
 
@@ -35,7 +36,7 @@ test "only the owner approves, and a manager does for the foundry" {
     shop = shared_plate()
     id = shop.keeper.request([shop.plate]).int_at("id")
     expect shop.keeper.approve(id).status() == 403
-    expect admin().post("/releases/{id}/approve", "").status() == 403
+    expect admin().post("/releases/{id}/approve", `{"tool_ids": [1]}`).status() == 403
     expect is_refused_by(
       "approved_by_owner",
       "update release set status = 'approved', approved_by = 1, approved_at = now()",
@@ -52,7 +53,8 @@ test "only the owner approves, and a manager does for the foundry" {
 
     own = shop.keeper.request([shop.keeper.add_plate(shop.keeper, "F-1")], "scrap").int_at("id")
     expect shop.keeper.approve(own).status() == 403
-    expect admin().post("/releases/{own}/approve", "").text_at("status") == "approved"
+    expect admin().post("/releases/{own}/approve", `{"tool_ids": [5]}`).text_at("status")
+      == "approved"
   })
 }
 

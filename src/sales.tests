@@ -8,7 +8,7 @@ test "a buyer who is a customer gets the tools, and none of the seller's history
   with_server(() => {
     (shop, chetan) = (shared_plate(), add_customer("Chetan"))
     id = shop.ashok.sell([shop.plate, shop.impeller_pattern], chetan.owner_id).int_at("id")
-    expect chetan.approve(id).status() == 404
+    expect chetan.approve_naming(id, [shop.plate, shop.impeller_pattern]).status() == 404
     _ = shop.ashok.approve(id)
     expect shop.keeper.complete(id, [shop.drum_pattern]).status() == 200
 

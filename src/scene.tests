@@ -129,9 +129,8 @@ pub fn Party.add_to(self, release: Int, tools: [Int]) -> Reply {
   @client.post("/releases/{release}/tools", json.object().put("tool_ids", tools).finish())
 }
 
-pub fn Party.approve(self, release: Int) -> Reply {
-  @client.post("/releases/{release}/approve", "")
-}
+// Reads the release, and approves what it lists.
+pub fn Party.approve(self, release: Int) -> Reply { @approve_naming(release, @remaining(release)) }
 
 pub fn Party.approve_naming(self, release: Int, tools: [Int]) -> Reply {
   @client.post("/releases/{release}/approve", json.object().put("tool_ids", tools).finish())
@@ -140,11 +139,11 @@ pub fn Party.approve_naming(self, release: Int, tools: [Int]) -> Reply {
 pub fn Party.cancel(self, release: Int) -> Reply { @client.post("/releases/{release}/cancel", "") }
 
 pub fn Party.approved_release(self, tools: [Int]) -> Int {
-  @approve(@request(tools).int_at("id")).int_at("id")
+  @approve_naming(@request(tools).int_at("id"), tools).int_at("id")
 }
 
 pub fn Party.approved_sale(self, tools: [Int], buyer: Party) -> Int {
-  @approve(@sell(tools, buyer.owner_id).int_at("id")).int_at("id")
+  @approve_naming(@sell(tools, buyer.owner_id).int_at("id"), tools).int_at("id")
 }
 
 pub fn Party.plan(self, release: Int) -> Reply { @client.get("/releases/{release}/plan") }

@@ -38,8 +38,9 @@ with server():
     with timed("fill the register"):
         fill(owner_id)
 
-    release = ashok.add("/releases", action="return", tool_ids=list(range(1, PLATES + 1)))
-    ashok.post(f"/releases/{release}/approve")
+    plates = list(range(1, PLATES + 1))
+    release = ashok.add("/releases", action="return", tool_ids=plates)
+    ashok.post(f"/releases/{release}/approve", tool_ids=plates)
     patterns = list(range(PLATES + 1, PLATES + PATTERNS + 1))
     with timed("complete it while orders are taken"), ThreadPoolExecutor(1) as pool:
         completion = pool.submit(keeper.post, f"/releases/{release}/complete", unmounted_pattern_ids=patterns)

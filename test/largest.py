@@ -68,11 +68,11 @@ with server():
         bharat.post(f"/releases/{small}/cancel")
 
     release = ashok.add("/releases", action="return", tool_ids=plates[:1])
-    ashok.post(f"/releases/{release}/approve")
+    ashok.post(f"/releases/{release}/approve", tool_ids=plates[:1])
     with timed("add as many tools as a release has room for"):
         assert ashok.post(f"/releases/{release}/tools", tool_ids=plates[1:])["tool_ids"] == plates
 
-    ashok.post(f"/releases/{release}/approve")
+    ashok.post(f"/releases/{release}/approve", tool_ids=plates)
     completion = ("POST", f"/releases/{release}/complete", {"unmounted_pattern_ids": patterns})
     with timed("refuse to complete it"):
         status, reply = keeper.send(*completion)
@@ -100,7 +100,7 @@ with server():
     with timed("sell as many tools as a release holds"):
         sold = patterns[:PLATES]
         sale = bharat.add("/releases", action="transfer", tool_ids=sold, buyer_id=ashok_id)
-        bharat.post(f"/releases/{sale}/approve")
+        bharat.post(f"/releases/{sale}/approve", tool_ids=sold)
         keeper.succeed("POST", f"/releases/{sale}/complete", {})
 
     with timed("read a full page of each list"):

@@ -30,7 +30,7 @@ with server(PORT), server(PORT + 1):
 
     def completion(tool):
         release = ashok.add("/releases", action="return", tool_ids=[tool])
-        ashok.post(f"/releases/{release}/approve")
+        ashok.post(f"/releases/{release}/approve", tool_ids=[tool])
         return "POST", f"/releases/{release}/complete", {}
 
     for n in range(ROUNDS):
@@ -50,14 +50,15 @@ with server(PORT), server(PORT + 1):
         box = add_tool("core_box", f"recalled {n}")
         order = {"product_id": add_product(f"Pulley {n}", [box]), "reference": "PO-1"}
         path = f"/releases/{ashok.add('/releases', action='return', tool_ids=[box])}"
-        statuses = race(keeper, ("POST", f"{path}/approve"), ("POST", "/orders", order), first_by=ashok)
+        named = {"tool_ids": [box]}
+        statuses = race(keeper, ("POST", f"{path}/approve", named), ("POST", "/orders", order), first_by=ashok)
         statuses.append(keeper.send("POST", f"{path}/complete", {})[0])
         assert statuses in ([200, 409, 200], [200, 201, 409]), statuses
 
         # A release's last two lots are sent at once.
         boxes = [add_tool("core_box", f"{side} lot {n}") for side in "ab"]
         path = f"/releases/{ashok.add('/releases', action='return', tool_ids=boxes)}"
-        ashok.post(f"{path}/approve")
+        ashok.post(f"{path}/approve", tool_ids=boxes)
         statuses = race(keeper, *[("POST", f"{path}/lots", {"tool_ids": [box]}) for box in boxes])
         assert statuses == [201, 201] and ashok.get(path)["status"] == "completed", statuses
 
@@ -93,7 +94,8 @@ with server(PORT), server(PORT + 1):
 
         # A core box is added as the release that missed that one is completed.
         path, box = paths[statuses.index(409)], add_tool("core_box", f"unapproved {n}")
-        ashok.post(f"{path}/approve")
+        named = {"tool_ids": ashok.get(path)["tool_ids"]}
+        ashok.post(f"{path}/approve", **named)
         statuses = race(keeper, ("POST", f"{path}/tools", {"tool_ids": [box]}), ("POST", f"{path}/complete", {}))
         outcome = statuses, ashok.get(path)["status"], ashok.get(f"/tools/{box}")["status"]
         assert outcome in (([200, 409], "requested", "stored"), ([409, 200], "completed", "stored")), outcome
