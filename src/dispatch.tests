@@ -1,5 +1,5 @@
 import server/scenarios
-import ./scene { admin, is_refused_by, shared_plate, with_server }
+import ./scene { admin, is_refused_by, places_of, shared_plate, with_server }
 
 with scenarios
 
@@ -8,7 +8,7 @@ test "a recalled plate leaves with its owner's pattern, and the other owner's st
     shop = shared_plate()
     id = shop.ashok.approved_release([shop.plate, shop.impeller_pattern])
     planned = shop.keeper.client.get("/releases/{id}/plan").body
-    expect shop.keeper.complete(id, [shop.drum_pattern]).text_at("status") == "completed"
+    expect shop.keeper.complete(id, places_of([shop.drum_pattern])).text_at("status") == "completed"
 
     expect shop.ashok.status_of(shop.plate) == "returned"
     expect shop.ashok.status_of(shop.impeller_pattern) == "returned"
@@ -85,13 +85,14 @@ test "a pattern that's mounted after the plan was read doesn't leave on the plat
   with_server(() => {
     shop = shared_plate()
     id = shop.ashok.approved_release([shop.plate, shop.impeller_pattern])
+    planned = places_of([shop.drum_pattern])
     late = shop.keeper.add_tool(shop.bharat, "pattern", "B-late")
     _ = shop.keeper.mount(late, shop.plate, 3)
 
-    expect shop.keeper.complete(id, [shop.drum_pattern]).text_at("code") == "unmounting_differs"
-    expect shop.keeper.complete(id, [shop.drum_pattern, late, shop.impeller_pattern]).status()
-      == 409
-    expect shop.keeper.complete(id, [late, shop.drum_pattern]).status() == 200
+    expect shop.keeper.complete(id, planned).text_at("code") == "unmounting_differs"
+    too_many = places_of([shop.drum_pattern, late, shop.impeller_pattern])
+    expect shop.keeper.complete(id, too_many).status() == 409
+    expect shop.keeper.complete(id, places_of([late, shop.drum_pattern])).status() == 200
     expect shop.keeper.mount(late, shop.plate, 3).text_at("code") == "tool_gone"
   })
 }

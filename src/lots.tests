@@ -1,7 +1,7 @@
 import server/scenarios
 import ./scene {
-  Boxes, Party, add_customer, add_storekeeper, admin, is_conflict, names_in, shared_plate,
-  three_boxes, with_server, with_upgraded_server,
+  Boxes, Party, add_customer, add_storekeeper, admin, is_conflict, names_in, places_of,
+  shared_plate, three_boxes, with_server, with_upgraded_server,
 }
 
 with scenarios
@@ -76,8 +76,8 @@ test "a pattern comes off a plate that leaves in a later lot" {
     }
 
     expect is_conflict(keeper.send(id, [p]), "unmounting_differs")
-    expect keeper.send(id, [p], [p]).status() == 201
-    expect keeper.send(id, [plate], [q]).status() == 201 and status_of(id) == "completed"
+    expect keeper.send(id, [p], places_of([p])).status() == 201
+    expect keeper.send(id, [plate], places_of([q])).status() == 201 and status_of(id) == "completed"
     joined = keeper.plan(id)
     expect joined.int_at("unmount.size") == 2
     expect joined.int_at("unmount.0.position") == 1 and joined.int_at("unmount.1.position") == 2

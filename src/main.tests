@@ -5,8 +5,8 @@ import server/access_test { Customer }
 import server/request_search
 import server/scenarios { Reply, kill, start }
 import ./scene {
-  Boxes, Party, Shop, add_account, add_customer, add_storekeeper, admin, is_conflict, shared_plate,
-  three_boxes, with_server,
+  Boxes, Party, Shop, add_account, add_customer, add_storekeeper, admin, is_conflict, places_of,
+  shared_plate, three_boxes, with_server,
 }
 
 with scenarios
@@ -19,13 +19,13 @@ fn race_with_order(
   product: Int,
   is_late: Bool,
 ) -> (Int, Int) {
-  tools = shop.ashok.remaining(release)
+  (tools, report) = (shop.ashok.remaining(release), places_of(unmounted))
   if not is_late { _ = shop.ashok.approve_naming(release, tools) }
   simulate(only: [], () => {
     tasks.all(
       () => {
         if is_late { _ = shop.ashok.approve_naming(release, tools) }
-        shop.keeper.complete(release, unmounted).status()
+        shop.keeper.complete(release, report).status()
       },
       () => shop.keeper.order(product).status(),
     )
@@ -178,13 +178,14 @@ test "a sale that's retried after a fault is made whole, and once" {
     shop = shared_plate()
     bell_pattern = shop.keeper.add_tool(shop.keeper, "pattern", "F-bell")
     _ = shop.keeper.mount(bell_pattern, shop.plate, 3)
+    report = places_of([bell_pattern])
     id = shop.ashok.approved_sale([shop.plate, shop.impeller_pattern, shop.core_box], shop.bharat)
     keeper = Party { ..shop.keeper, client: shop.keeper.client.with_header("idempotency-key", "k") }
 
-    _ = simulate(() => keeper.complete(id, [bell_pattern]))
+    _ = simulate(() => keeper.complete(id, report))
     kill()
     start([])
-    expect keeper.complete(id, [bell_pattern]).status() == 200
+    expect keeper.complete(id, report).status() == 200
     expect shop.bharat.client.get("/tools").int_at("items.size") == 4
     expect shop.keeper.client.get("/mounts").int_at("items.size") == 2
     expect shop.bharat.can_make(shop.drum) and not shop.ashok.can_make(shop.impeller)
@@ -243,9 +244,9 @@ test "of a buyer's order and a lot that unmounts its pattern, one is refused" {
     (plate, pattern) = (keeper.add_plate(ashok, "A-1"), keeper.add_tool(ashok, "pattern", "A-2"))
     _ = keeper.mount(pattern, plate, 1)
     bell = keeper.add_product_with(keeper, "Bell", [[pattern]])
-    id = ashok.approved_sale([plate, pattern], keeper)
+    (id, report) = (ashok.approved_sale([plate, pattern], keeper), places_of([pattern]))
     (sent, ordered) = simulate(only: [], () => {
-      tasks.all(() => keeper.send(id, [plate], [pattern]), () => keeper.order(bell))
+      tasks.all(() => keeper.send(id, [plate], report), () => keeper.order(bell))
     })
 
     expect [sent.status(), ordered.status()].sorted() == [201, 409]

@@ -232,7 +232,7 @@ fn Trial.cancel(edit self, pick: Pick) {
 }
 
 fn Trial.complete(edit self, release: Release) {
-  unmounted = @room.to_unmount(release).map(mount => mount.pattern_id)
+  unmounted = @room.to_unmount(release)
   if not unmounted.is_empty() {
     expect @keeper.complete(release.id, unmounted[1..]).status() == 409
   }
@@ -249,7 +249,7 @@ fn Trial.send(edit self, release: Release, picks: [Pick]) {
     expect @party(viewer).plan_lot(release.id, ids).body == @room.plan_json(part, viewer)
   }
 
-  reply = @keeper.send(release.id, ids, @room.to_unmount(part).map(mount => mount.pattern_id))
+  reply = @keeper.send(release.id, ids, @room.to_unmount(part))
   if reply.status() == 201 {
     expect reply.json_at("plan") == @room.plan_json(part, :foundry)
     @record(part)

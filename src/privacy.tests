@@ -2,7 +2,7 @@
 // to get the same replies from every route.
 import server/scenarios { Reply }
 import server/two_worlds
-import ./scene { Party, Shop, add_customer, shared_plate, with_server }
+import ./scene { Party, Shop, add_customer, places_of, shared_plate, with_server }
 
 with scenarios
 
@@ -83,8 +83,8 @@ test "the plan that's kept with Ashok's completed release tells him nothing that
       () => mount_for_bharat(shop, ["Pulley", "Idler"]),
     )
 
-    expect shop.keeper.complete(id, [shop.drum_pattern, mounted.int_at("pattern_id")]).status()
-      == 200
+    report = places_of([shop.drum_pattern, mounted.int_at("pattern_id")])
+    expect shop.keeper.complete(id, report).status() == 200
     expect shop.ashok.client.get("/releases/{id}/plan").int_at("unmount.size") == 2
   })
 }
@@ -102,7 +102,7 @@ test "Ashok's lots, and the plan that joins them, tell him nothing that Bharat l
     )
 
     patterns = [shop.impeller_pattern, shop.drum_pattern, mounted.int_at("pattern_id")]
-    expect shop.keeper.send(id, [shop.plate], patterns).status() == 201
+    expect shop.keeper.send(id, [shop.plate], places_of(patterns)).status() == 201
     expect shop.keeper.send(id, [shop.core_box]).status() == 201
   })
 }
@@ -121,7 +121,7 @@ fn sell_all_to(buyer: Party, shop: Shop) {
   id = shop.ashok.sell([shop.plate, shop.impeller_pattern, shop.core_box], buyer.owner_id)
     .int_at("id")
   _ = shop.ashok.approve(id)
-  expect shop.keeper.complete(id, [shop.drum_pattern]).status() == 200
+  expect shop.keeper.complete(id, places_of([shop.drum_pattern])).status() == 200
 }
 
 test "a buyer can't tell what the seller or anyone else made with the tools" {

@@ -1,6 +1,7 @@
 import server/scenarios { Reply }
 import ./scene {
-  Boxes, add_account, add_customer, add_storekeeper, is_conflict, three_boxes, with_server,
+  Boxes, add_account, add_customer, add_storekeeper, is_conflict, places_of, three_boxes,
+  with_server,
 }
 
 with scenarios
@@ -94,7 +95,7 @@ test "a pattern and its plate that are sold apart break the buyer's set, but not
 
     id = ashok.approved_sale([plate, pattern], bharat)
     expect keeper.order(drum).status() == 201
-    expect is_conflict(keeper.send(id, [pattern], [pattern]), "held_by_order")
+    expect is_conflict(keeper.send(id, [pattern], places_of([pattern])), "held_by_order")
     expect keeper.send(id, [pattern, plate]).status() == 201 and bharat.can_order(drum)
   })
 }

@@ -1,6 +1,8 @@
 import json
 import server/scenarios { Reply }
-import ./scene { Party, add_customer, add_storekeeper, names_in, shared_plate, with_server }
+import ./scene {
+  Party, add_customer, add_storekeeper, names_in, places_of, shared_plate, with_server,
+}
 
 with scenarios
 
@@ -10,7 +12,7 @@ test "a buyer who is a customer gets the tools, and none of the seller's history
     id = shop.ashok.sell([shop.plate, shop.impeller_pattern], chetan.owner_id).int_at("id")
     expect chetan.approve_naming(id, [shop.plate, shop.impeller_pattern]).status() == 404
     _ = shop.ashok.approve(id)
-    expect shop.keeper.complete(id, [shop.drum_pattern]).status() == 200
+    expect shop.keeper.complete(id, places_of([shop.drum_pattern])).status() == 200
 
     expect shop.ashok.status_of(shop.plate) == "transferred"
     expect not shop.ashok.can_make(shop.impeller) and not shop.bharat.can_make(shop.drum)
@@ -149,9 +151,9 @@ test "a plate that's sold alone keeps only the buyer's pattern" {
     expect plan.int_at("unmount.size") == 2
     expect plan.int_at("unmount.0.position") == 2 and plan.int_at("unmount.1.position") == 3
 
-    refusal = keeper.complete(id, patterns)
+    refusal = keeper.complete(id, places_of(patterns))
     expect refusal.status() == 409 and refusal.text_at("code") == "unmounting_differs"
-    expect keeper.complete(id, patterns[1..]).status() == 200
+    expect keeper.complete(id, places_of(patterns[1..])).status() == 200
     expect_only_mount(keeper, patterns[0], bought(bharat, "A-plate"), 1)
   })
 }
@@ -183,7 +185,7 @@ test "a buyer's order holds a pattern on the seller's plate, unless the plate is
     expect plan.int_at("unmount.size") == 1 and plan.int_at("unmount.0.pattern.id") == pattern
     expect plan.json_at("held_tool_ids") == "[{pattern}]"
     for list in ["lost_products", "blocking_products"] { expect names_in(plan, list) == ["Drum"] }
-    expect keeper.complete(alone, [pattern]).text_at("code") == "held_by_order"
+    expect keeper.complete(alone, places_of([pattern])).text_at("code") == "held_by_order"
     expect ashok.cancel(alone).status() == 200
 
     together = ashok.approved_sale([pattern, plate], bharat)

@@ -6,6 +6,7 @@ import server/scenarios { Reply, TestClient, as_user }
 import server/test_db
 import ./database
 import ./main
+import ./room { Mount }
 
 const admin_token: Str = "the admin's token for tests"
 
@@ -152,13 +153,22 @@ pub fn Party.plan_lot(self, release: Int, tools: [Int]) -> Reply {
   @client.get("/releases/{release}/plan?{query_for(tools)}")
 }
 
-pub fn Party.complete(self, release: Int, unmounted: [Int] = []) -> Reply {
-  body = json.object().put("unmounted_pattern_ids", unmounted).finish()
+// Where each of these patterns is mounted now.
+pub fn places_of(patterns: [Int]) -> List<Mount> {
+  patterns.map(id => json.decode<Mount>(admin().get("/mounts?pattern_id={id}").json_at("items.0")))
+}
+
+pub fn Party.complete(self, release: Int, unmounted: [Mount] = []) -> Reply {
+  body =
+    json.object().put("unmounted_pattern_ids", unmounted.map(mount => mount.pattern_id)).finish()
   @client.post("/releases/{release}/complete", body)
 }
 
-pub fn Party.send(self, release: Int, tools: [Int], unmounted: [Int] = []) -> Reply {
-  body = json.object().put("tool_ids", tools).put("unmounted_pattern_ids", unmounted).finish()
+pub fn Party.send(self, release: Int, tools: [Int], unmounted: [Mount] = []) -> Reply {
+  body = json.object()
+    .put("tool_ids", tools)
+    .put("unmounted_pattern_ids", unmounted.map(mount => mount.pattern_id))
+    .finish()
   @client.post("/releases/{release}/lots", body)
 }
 
