@@ -1,5 +1,9 @@
 import server/scenarios
-import ./scene { admin, is_refused_by, places_of, shared_plate, with_server }
+import ./room { Mount }
+import ./scene {
+  add_customer, add_storekeeper, admin, is_conflict, is_refused_by, places_of, shared_plate,
+  with_server,
+}
 
 with scenarios
 
@@ -94,5 +98,33 @@ test "a pattern that's mounted after the plan was read doesn't leave on the plat
     expect shop.keeper.complete(id, too_many).status() == 409
     expect shop.keeper.complete(id, places_of([late, shop.drum_pattern])).status() == 200
     expect shop.keeper.mount(late, shop.plate, 3).text_at("code") == "tool_gone"
+  })
+}
+
+test "a pattern that's moved to another leaving plate has to be reported where it is now" {
+  with_server(() => {
+    (keeper, ashok, bharat) = (add_storekeeper(), add_customer("Ashok"), add_customer("Bharat"))
+    (l, m) = (keeper.add_plate(ashok, "L"), keeper.add_plate(ashok, "M"))
+    q = keeper.add_tool(bharat, "pattern", "Q")
+    _ = keeper.mount(q, l, 1)
+    (id, planned) = (ashok.approved_release([l, m]), places_of([q]))
+    _ = keeper.mount(q, m, 2)
+
+    for (plate_id, position) in [(l, 1), (l, 2), (m, 1), (m, 0), (m, 101)] {
+      elsewhere = Mount { pattern_id: q, plate_id, position }
+      expect is_conflict(keeper.complete(id, [elsewhere]), "unmounting_differs")
+    }
+
+    expect is_conflict(keeper.complete(id), "unmounting_differs")
+    expect is_conflict(keeper.send(id, [m], planned), "unmounting_differs")
+    old_form = json.object().put("tool_ids", [l, m]).put("unmounted_pattern_ids", [q]).finish()
+    for route in ["lots", "complete"] {
+      expect keeper.client.post("/releases/{id}/{route}", old_form).status() == 400
+    }
+
+    present = Mount { pattern_id: q, plate_id: m, position: 2 }
+    expect places_of([q]) == [present] and keeper.complete(id, [present]).status() == 200
+    expect [l, m].all(plate => ashok.status_of(plate) == "returned")
+    expect bharat.status_of(q) == "stored" and keeper.client.get("/mounts").json_at("items") == "[]"
   })
 }
