@@ -231,13 +231,31 @@ fn Trial.cancel(edit self, pick: Pick) {
   expect @party(release.owner).cancel(release.id).status() == 200
 }
 
-fn Trial.complete(edit self, release: Release) {
-  unmounted = @room.to_unmount(release)
-  if not unmounted.is_empty() {
-    expect @keeper.complete(release.id, unmounted[1..]).status() == 409
+// Reports that leave out one of the plan's unmountings, get one detail wrong, or have one too many.
+fn Trial.wrong_reports(self, planned: List<Mount>) -> List<List<Mount>> {
+  var reports = @room.mounts.filter(mount => not planned.has(mount)).map(extra => planned + [extra])
+  for mount in planned {
+    rest = planned.filter(other => other != mount)
+    slips = @ids(patterns).map(pattern_id => Mount { ..mount, pattern_id })
+      + @ids(plates).map(plate_id => Mount { ..mount, plate_id })
+      + [Mount { ..mount, position: mount.position % 4 + 1 }]
+    reports.push(rest)
+    for slip in slips.filter(it => it != mount) { reports += [rest + [slip], planned + [slip]] }
   }
 
-  status = @keeper.complete(release.id, unmounted).status()
+  reports
+}
+
+// Sends each wrong report, and returns the reply to the right one.
+fn Trial.report(self, part: Release, send: fn([Mount]) -> Reply) -> Reply {
+  planned = @room.to_unmount(part)
+  code = if @room.after(part).can_fill_orders() { "unmounting_differs" } else { "held_by_order" }
+  for wrong in @wrong_reports(planned) { expect is_conflict(send(wrong), code) }
+  send(planned.reversed() + planned)  // Order and repeats don't matter.
+}
+
+fn Trial.complete(edit self, release: Release) {
+  status = @report(release, unmounted => @keeper.complete(release.id, unmounted)).status()
   if status == 200 { @record(release) }
   @settle(status, true, @room.after(release))
 }
@@ -249,7 +267,7 @@ fn Trial.send(edit self, release: Release, picks: [Pick]) {
     expect @party(viewer).plan_lot(release.id, ids).body == @room.plan_json(part, viewer)
   }
 
-  reply = @keeper.send(release.id, ids, @room.to_unmount(part))
+  reply = @report(part, unmounted => @keeper.send(release.id, ids, unmounted))
   if reply.status() == 201 {
     expect reply.json_at("plan") == @room.plan_json(part, :foundry)
     @record(part)
