@@ -9,8 +9,9 @@
 1. Tooling that an open order needs stays, unless a complete alternative set stays. No lot leaves an
    open order without a complete set, even in a sale, and whoever's order it is.
 2. A release never includes another owner's property, even when it shares a plate.
-3. No tool leaves unless its owner named it in the standing approval and a storekeeper sends it in a
-   lot, and nothing leaves twice. An approval from before they named tools still counts.
+3. No tool leaves unless its owner named it in the standing approval and a storekeeper sent it in a
+   lot, reporting each unmounting at its present plate and position. Nothing leaves twice.
+   An approval from before they named tools still counts.
 4. A plate position holds at most one pattern, and a pattern is in at most one position.
 5. Customers never see each other's products.
 6. A plan lists exactly what must be unmounted, and the products that the release leaves unmakeable,
@@ -85,7 +86,8 @@
   plate that go in different lots are parted, even in a sale.
 - An empty list or a repeated id gets 400. After the caller and the release's status are checked, an
   id that isn't remaining gets 409 `not_remaining`, whoever's tool it is and even if there's none.
-- A lot is refused unless it lists exactly the patterns that its plan now says to unmount.
+- A lot gets 409 `unmounting_differs` unless it reports exactly the unmountings that its plan now has,
+  each by pattern, plate and position. Order and repeats don't matter, and no `unmounted` means none.
 - Completing a release sends all that remains as one lot. Whoever sends the last lot closes the release.
 - A lot can be planned before the release is approved. Once that's completed, asking for a lot's plan
   gets 409 `already_completed`, as sending one does.

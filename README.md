@@ -44,10 +44,11 @@ call $ASHOK POST /releases '{"action": "return", "tool_ids": [1]}'
 call $ASHOK POST /releases/1/approve '{"tool_ids": [1]}'
 call $ASHOK GET /releases/1/plan     # His plate is held, and he isn't told for whom.
 call $KEEPER GET /releases/1/plan    # B-1 must come off, and the brake drum would be lost.
-call $KEEPER POST /releases/1/complete '{"unmounted_pattern_ids": [2]}'   # 409 held_by_order
+PACKED='{"unmounted": [{"pattern_id": 2, "plate_id": 1, "position": 1}]}'
+call $KEEPER POST /releases/1/complete "$PACKED"                          # 409 held_by_order
 call $KEEPER POST /orders '{"product_id": 1, "reference": "PO-18"}'       # 409 tooling_recalled
 call $KEEPER POST /orders/1/close
-call $KEEPER POST /releases/1/complete '{"unmounted_pattern_ids": [2]}'   # completed
+call $KEEPER POST /releases/1/complete "$PACKED"                          # completed
 call $ASHOK GET /releases/1/lots
 ```
 
@@ -80,7 +81,7 @@ and the lot is in its release's list.
 | `POST /releases/:id/tools` | anyone | `tool_ids` to add. An approved release goes back to `requested` |
 | `POST /releases/:id/approve` | the tools' owner | `tool_ids`, which are exactly the release's `remaining_tool_ids` |
 | `POST /releases/:id/cancel` | anyone | |
-| `POST /releases/:id/lots` | storekeeper | `tool_ids` from the release's `remaining_tool_ids`, `unmounted_pattern_ids`, and an optional `reference` |
+| `POST /releases/:id/lots` | storekeeper | `tool_ids` from the release's `remaining_tool_ids`, `unmounted` (each with `pattern_id`, `plate_id` and `position`), and an optional `reference` |
 | `POST /releases/:id/complete` | storekeeper | The same without `tool_ids`, for a lot of all that remain |
 | `GET /releases/:id/lots` | anyone | |
 
@@ -111,7 +112,8 @@ The rules are numbered as in NOTES.md. "Database" is what the database checks on
      alternatives is freed.
 2. **No one else's property leaves.**
    - Proved: A lot has only tools of its release's owner. The storekeeper has reported unmounting
-     exactly the patterns in its plan (rule 6), and no other pattern that stays loses its place.
+     exactly the patterns in its plan (rule 6), each at its present plate and position, and no other
+     pattern that stays loses its place.
    - Database: A release lists only its owner's tools. Neither a pattern nor its plate can leave while
      the mount is still recorded.
 3. **Tools leave with approval, and once.**

@@ -1,6 +1,6 @@
 #!/usr/bin/env python3
 """Sends 500 full plates as one lot, and 500 more as a lot each."""
-from served import add_account, admin, psql, server, timed
+from served import add_account, admin, full_plates, psql, server, timed
 
 PLATES, POSITIONS = 500, 100
 PATTERNS = PLATES * POSITIONS
@@ -37,7 +37,7 @@ with server():
     plates = list(range(1, PLATES + 1))
     release = approve_return(plates)
     request = "POST", f"{release}/lots", dict(
-        tool_ids=plates, unmounted_pattern_ids=patterns_on(plates), reference="𑀠" * 200)
+        tool_ids=plates, unmounted=full_plates(plates, patterns_on(plates)), reference="𑀠" * 200)
     with timed("send them as one lot"):
         lot = keeper.with_key("first").succeed(*request)
         assert len(lot["plan"]["unmount"]) == len(lot["plan"]["lost_products"]) == PATTERNS
@@ -50,7 +50,7 @@ with server():
     release = approve_return(plates)
     with timed("send a lot for each plate"):
         for plate in plates:
-            keeper.post(f"{release}/lots", tool_ids=[plate], unmounted_pattern_ids=patterns_on([plate]))
+            keeper.post(f"{release}/lots", tool_ids=[plate], unmounted=full_plates([plate], patterns_on([plate])))
 
     with timed("read a full page of them"):
         assert [lot["number"] for lot in keeper.get(f"{release}/lots")["items"]] == list(range(1, 101))

@@ -1,11 +1,22 @@
 // Decides whether a lot may be sent. Tools only leave the store with a Clearance, and only this
 // module can make one.
+import json { Json }
 import server/row_ids { Id }
 import ./access { Person, Tools }
 import ./planning { Mount, Survey, keeps_orders_supplied }
 import ./releases { Release }
 import ./tooling { Leaving }
 import ./tools { Tool }
+
+// A storekeeper's report of having taken this pattern off this plate, at this position.
+pub data Unmounting is Json { pattern_id: Id<Tools>, plate_id: Id<Tools>, position: Int }
+
+fn unmounting_of(mount: Mount) -> Unmounting {
+  claim result.pattern_id == mount.pattern.id
+  claim result.plate_id == mount.plate.id and result.position == mount.position
+
+  Unmounting { pattern_id: mount.pattern.id, plate_id: mount.plate.id, position: mount.position }
+}
 
 pub type Clearance {
   pub readonly release: Release,
@@ -14,7 +25,7 @@ pub type Clearance {
   pub readonly tools: List<Tool>,
   pub readonly leaving: Leaving,
   pub readonly survey: Survey,
-  unmounted: Set<Id<Tools>>,  // the patterns that the storekeeper has taken off their plates
+  unmounted: Set<Unmounting>,
 }
   claim @release.status == :approved and @keeper.role == :storekeeper
   claim @leaving.buyer_id == @release.buyer_id
@@ -28,7 +39,7 @@ pub type Clearance {
   claim keeps_orders_supplied(@survey.dependents, @leaving)
   // Nothing else goes out of the gate by being fixed to something that does.
   claim every mount in @survey.mounts {
-    @unmounted.has(mount.pattern.id) or not mount.comes_off(@leaving)
+    @unmounted.has(unmounting_of(mount)) or not mount.comes_off(@leaving)
   }
 
 spec fn is_due(release: Release, tool: Id<Tools>) -> Bool {
@@ -48,7 +59,9 @@ pub fn Clearance.displaced_patterns(self) -> List<Id<Tools>> {
   }
 
   // A pattern that stays only loses its place if the storekeeper has taken it off.
-  claim every id in result { @leaving.has(id) or @unmounted.has(id) }
+  claim every id in result {
+    @leaving.has(id) or any reported in @unmounted { reported.pattern_id == id }
+  }
 
   @survey.mounts.filter(mount => not mount.is_kept(@leaving)).map(mount => mount.pattern.id)
 }
@@ -68,13 +81,15 @@ pub type Refusal = not_storekeeper | not_approved | wrong_tools | held_by_order 
 spec fn is_unmounted_as_planned(
   survey: Survey,
   leaving: Leaving,
-  unmounted: Set<Id<Tools>>,
+  unmounted: Set<Unmounting>,
 ) -> Bool {
   (every mount in survey.mounts {
-    if mount.comes_off(leaving) { unmounted.has(mount.pattern.id) }
+    if mount.comes_off(leaving) { unmounted.has(unmounting_of(mount)) }
   })
-    and every id in unmounted {
-      any mount in survey.mounts { mount.pattern.id == id and mount.comes_off(leaving) }
+    and every reported in unmounted {
+      any mount in survey.mounts {
+        unmounting_of(mount) == reported and mount.comes_off(leaving)
+      }
     }
 }
 
@@ -85,7 +100,7 @@ pub fn clear(
   tool_ids: [Id<Tools>],
   tools: [Tool],
   survey: Survey,
-  unmounted: Set<Id<Tools>>,
+  unmounted: Set<Unmounting>,
 ) -> Clearance {
   // A lot that keeps the rules is never refused, and all of its tools leave.
   claim if keeper.role == :storekeeper
@@ -119,7 +134,7 @@ pub fn clear(
   if not survey.stranded(leaving).is_empty() { fail Refusal.held_by_order }
 
   // A pattern may have been mounted or moved since the storekeeper read the plan.
-  planned = Set.of(survey.to_unmount(leaving).map(mount => mount.pattern.id))
+  planned = Set.of(survey.to_unmount(leaving).map(unmounting_of))
   if unmounted != planned { fail Refusal.unmounting_differs }
 
   Clearance { release, keeper, tool_ids, tools, leaving, survey, unmounted }

@@ -6,7 +6,7 @@ import server/http { Created }
 import server/row_ids { Id }
 import server/verbs { Verbs }
 import ./access { Credential, Releases, Storekeeper, Tools, User }
-import ./clearance { Clearance, Refusal }
+import ./clearance { Clearance, Refusal, Unmounting }
 import ./inputs { Name }
 import ./lots { Lot, LotView }
 import ./plans { PlanView }
@@ -15,9 +15,9 @@ import ./sales
 import ./survey
 import ./tools
 
-// A lot can list a pattern for each position of 500 plates. In a busy store it takes a few
-// tries, each of which can last for seconds.
-const large_lot = http.Options { ..plans.large_plan, max_body: 2_000_000, time_limit: 2m }
+// A lot can report an unmounting for each position of 500 plates, with 160 bytes for each. In a
+// busy store it takes a few tries, each of which can last for seconds.
+const large_lot = http.Options { ..plans.large_plan, max_body: 8_000_000, time_limit: 2m }
 
 pub fn add_routes(edit router: http.Router<Credential>) {
   router.with(plans.large_plan, group => group.query("GET /releases/:id/plan", show_plan))
@@ -66,18 +66,14 @@ fn show_plan(user: User, edit tx: Tx, id: Id<Releases>, wanted: Wanted) -> PlanV
   plans.view(plan, user.person)
 }
 
-data NewLot is Json {
-  tool_ids: OneOrMore,
-  unmounted_pattern_ids: List<Id<Tools>> = [],
-  reference: Name?,
-}
+data NewLot is Json { tool_ids: OneOrMore, unmounted: List<Unmounting> = [], reference: Name? }
 
 fn send_lot(keeper: Storekeeper, edit tx: Tx, id: Id<Releases>, new: NewLot) -> Created<LotView> {
   // Just the tools that the caller named are sent, from this release and on their own report.
   claim before send(_, sender, release, tool_ids, unmounted, _) {
     sender.user.person == keeper.user.person
       and is_permutation(tool_ids, new.tool_ids)
-      and unmounted == new.unmounted_pattern_ids
+      and unmounted == new.unmounted
       and any releases.find(_, _, asked) returned found { asked == id and found == release }
   }
 
@@ -85,24 +81,24 @@ fn send_lot(keeper: Storekeeper, edit tx: Tx, id: Id<Releases>, new: NewLot) -> 
 
   release = find_approved(edit tx, keeper, id)
   tool_ids = release.lot_of(new.tool_ids)
-  lot = send(edit tx, keeper, release, tool_ids, new.unmounted_pattern_ids, new.reference)
+  lot = send(edit tx, keeper, release, tool_ids, new.unmounted, new.reference)
   Created(lots.view(lot, keeper.user.person))
 }
 
-data Completion is Json { unmounted_pattern_ids: List<Id<Tools>> = [], reference: Name? }
+data Completion is Json { unmounted: List<Unmounting> = [], reference: Name? }
 
 fn complete(keeper: Storekeeper, edit tx: Tx, id: Id<Releases>, done: Completion) -> Release {
   // All that remains of this release is sent, on the caller's own report.
   claim before send(_, sender, release, tool_ids, unmounted, _) {
     sender.user.person == keeper.user.person
       and tool_ids == release.remaining_tool_ids
-      and unmounted == done.unmounted_pattern_ids
+      and unmounted == done.unmounted
       and any releases.find(_, _, asked) returned found { asked == id and found == release }
   }
 
   release = find_approved(edit tx, keeper, id)
   tool_ids = release.remaining_tool_ids
-  _ = send(edit tx, keeper, release, tool_ids, done.unmounted_pattern_ids, done.reference)
+  _ = send(edit tx, keeper, release, tool_ids, done.unmounted, done.reference)
   releases.find(edit tx, keeper.user, id)
 }
 
@@ -117,7 +113,7 @@ fn send(
   keeper: Storekeeper,
   release: Release,
   tool_ids: [Id<Tools>],
-  unmounted: [Id<Tools>],
+  unmounted: [Unmounting],
   reference: Name?,
 ) -> Lot {
   // The decision is made on what was passed in, and on a survey of all of the lot's tools.
@@ -153,7 +149,7 @@ fn explain(refusal: Refusal) -> error.Error {
       code: "held_by_order",
     )
     :unmounting_differs => error.conflict(
-      "The unmounted patterns aren't those that the release's plan now lists.",
+      "Those aren't the patterns, plates and positions that the plan now lists for unmounting.",
       code: "unmounting_differs",
     )
     :not_storekeeper | :not_approved | :wrong_tools => panic("the handlers have ruled this out")

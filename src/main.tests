@@ -427,9 +427,9 @@ fn send_other_fields(customer: Party, keeper: Party, name: Str) {
   worn = keeper.add_tool(customer, "pattern", "{name} worn")
   _ = keeper.mount(worn, plate, 3)
   id = customer.approved_release([plate, worn])
-  lot = json.object().put("tool_ids", [worn]).put("unmounted_pattern_ids", [worn])
+  lot = json.object().put("tool_ids", [worn]).put("unmounted", places_of([worn]))
   _ = keeper.client.post("/releases/{id}/lots", lot.put("reference", "{name} DC-1").finish())
-  rest = json.object().put("unmounted_pattern_ids", patterns).put("reference", "{name} DC-2")
+  rest = json.object().put("unmounted", places_of(patterns)).put("reference", "{name} DC-2")
   _ = keeper.client.post("/releases/{id}/complete", rest.finish())
   _ = customer.sell([keeper.add_tool(customer, "other", "{name} gauge")], 1)
   to_outsider = json.object().put("action", "transfer").put("tool_ids", patterns)

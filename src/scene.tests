@@ -155,20 +155,20 @@ pub fn Party.plan_lot(self, release: Int, tools: [Int]) -> Reply {
 
 // Where each of these patterns is mounted now.
 pub fn places_of(patterns: [Int]) -> List<Mount> {
-  patterns.map(id => json.decode<Mount>(admin().get("/mounts?pattern_id={id}").json_at("items.0")))
+  patterns.map(pattern_id => {
+    found = admin().get("/mounts?pattern_id={pattern_id}")
+    (plate_id, position) = (found.int_at("items.0.plate_id"), found.int_at("items.0.position"))
+    Mount { pattern_id, plate_id, position }
+  })
 }
 
 pub fn Party.complete(self, release: Int, unmounted: [Mount] = []) -> Reply {
-  body =
-    json.object().put("unmounted_pattern_ids", unmounted.map(mount => mount.pattern_id)).finish()
+  body = json.object().put("unmounted", unmounted).finish()
   @client.post("/releases/{release}/complete", body)
 }
 
 pub fn Party.send(self, release: Int, tools: [Int], unmounted: [Mount] = []) -> Reply {
-  body = json.object()
-    .put("tool_ids", tools)
-    .put("unmounted_pattern_ids", unmounted.map(mount => mount.pattern_id))
-    .finish()
+  body = json.object().put("tool_ids", tools).put("unmounted", unmounted).finish()
   @client.post("/releases/{release}/lots", body)
 }
 

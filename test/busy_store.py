@@ -3,7 +3,7 @@
 import itertools
 from concurrent.futures import ThreadPoolExecutor, wait
 
-from served import add_account, admin, psql, server, timed
+from served import add_account, admin, full_plates, psql, server, timed
 
 PLATES, POSITIONS, PRODUCTS = 500, 100, 5000
 PATTERNS = PLATES * POSITIONS
@@ -41,9 +41,9 @@ with server():
     plates = list(range(1, PLATES + 1))
     release = ashok.add("/releases", action="return", tool_ids=plates)
     ashok.post(f"/releases/{release}/approve", tool_ids=plates)
-    patterns = list(range(PLATES + 1, PLATES + PATTERNS + 1))
+    report = full_plates(plates, range(PLATES + 1, PLATES + PATTERNS + 1))
     with timed("complete it while orders are taken"), ThreadPoolExecutor(1) as pool:
-        completion = pool.submit(keeper.post, f"/releases/{release}/complete", unmounted_pattern_ids=patterns)
+        completion = pool.submit(keeper.post, f"/releases/{release}/complete", unmounted=report)
         for n in itertools.count():
             if wait([completion], timeout=0.5).done:
                 break

@@ -2,7 +2,7 @@
 """Sends the largest inputs that the limits allow, to a register with a product for each plate."""
 import os
 
-from served import add_account, admin, psql, server, timed
+from served import add_account, admin, full_plates, psql, server, timed
 
 PLATES, POSITIONS, SETS, SET_SIZE = 500, 100, 50, 100
 PATTERNS = PLATES * POSITIONS
@@ -73,7 +73,7 @@ with server():
         assert ashok.post(f"/releases/{release}/tools", tool_ids=plates[1:])["tool_ids"] == plates
 
     ashok.post(f"/releases/{release}/approve", tool_ids=plates)
-    completion = ("POST", f"/releases/{release}/complete", {"unmounted_pattern_ids": patterns})
+    completion = ("POST", f"/releases/{release}/complete", {"unmounted": full_plates(plates, patterns)})
     with timed("refuse to complete it"):
         status, reply = keeper.send(*completion)
         assert status == 409 and "held_by_order" in str(reply), (status, reply)

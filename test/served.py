@@ -85,3 +85,12 @@ def timed(what):
 
 def psql(statements):
     subprocess.run(["psql", "-q", "-v", "ON_ERROR_STOP=1", "-c", statements, os.environ["DATABASE_URL"]], check=True)
+
+
+def full_plates(plates, patterns):
+    """Returns the report of unmounting these patterns, which fill each of the plates in turn."""
+    positions = len(patterns) // len(plates)
+    return [
+        dict(pattern_id=pattern, plate_id=plates[n // positions], position=1 + n % positions)
+        for n, pattern in enumerate(patterns)
+    ]
