@@ -257,3 +257,44 @@ test "an approval has to name a tool that was added since the request" {
     expect is_conflict(ashok.approve_naming(id, [x]), "already_approved")
   })
 }
+
+test "a completion has to name a tool that was added since the plan was read" {
+  with_server(() => {
+    Boxes { keeper, ashok, x, y, .. } = three_boxes()
+    id = ashok.approved_release([x])
+    _ = ashok.add_to(id, [y])
+    early = keeper.complete_naming(id, [x])
+    _ = ashok.approve_naming(id, [x, y])
+
+    for route in ["complete", "complete?tool_id={x}"] {
+      expect keeper.client.post("/releases/{id}/{route}", `{}`).status() == 400
+    }
+
+    expect is_conflict(early, "not_approved")
+    expect is_conflict(keeper.complete_naming(id, [x]), "tools_differ")
+    expect keeper.complete_naming(id, []).status() == 400
+    expect keeper.complete_naming(id, [x, x, y]).status() == 400
+    expect ashok.complete_naming(id, [x]).status() == 403
+    expect [x, y].all(tool => ashok.status_of(tool) == "stored")
+
+    expect keeper.complete_naming(id, [y, x]).status() == 200
+    expect [x, y].all(tool => ashok.status_of(tool) == "returned")
+    lots = ashok.lots(id)
+    expect lots.int_at("items.size") == 1 and lots.json_at("items.0.tool_ids") == "[{x},{y}]"
+  })
+}
+
+test "a tool that has left in a lot is named in neither the next approval nor the completion" {
+  with_server(() => {
+    Boxes { keeper, ashok, x, y, z } = three_boxes()
+    id = ashok.approved_release([x, y])
+    _ = keeper.send(id, [x])
+    _ = keeper.add_to(id, [z])
+
+    expect is_conflict(ashok.approve_naming(id, [x, y, z]), "tools_differ")
+    expect ashok.approve_naming(id, [y, z]).status() == 200
+    expect is_conflict(keeper.complete_naming(id, [x, y, z]), "tools_differ")
+    expect keeper.complete_naming(id, [y, z]).status() == 200
+    expect ashok.lots(id).int_at("items.size") == 2
+  })
+}

@@ -167,6 +167,11 @@ pub fn Party.complete(self, release: Int, unmounted: [Mount] = []) -> Reply {
   @client.post("/releases/{release}/complete", body)
 }
 
+pub fn Party.complete_naming(self, release: Int, tools: [Int], unmounted: [Mount] = []) -> Reply {
+  body = json.object().put("tool_ids", tools).put("unmounted", unmounted).finish()
+  @client.post("/releases/{release}/complete", body)
+}
+
 pub fn Party.send(self, release: Int, tools: [Int], unmounted: [Mount] = []) -> Reply {
   body = json.object().put("tool_ids", tools).put("unmounted", unmounted).finish()
   @client.post("/releases/{release}/lots", body)
