@@ -66,7 +66,7 @@ fn show_plan(user: User, edit tx: Tx, id: Id<Releases>, wanted: Wanted) -> PlanV
   plans.view(plan, user.person)
 }
 
-data NewLot is Json { tool_ids: OneOrMore, unmounted: List<Unmounting> = [], reference: Name? }
+pub data NewLot is Json { tool_ids: OneOrMore, unmounted: List<Unmounting> = [], reference: Name? }
 
 fn send_lot(keeper: Storekeeper, edit tx: Tx, id: Id<Releases>, new: NewLot) -> Created<LotView> {
   // Just the tools that the caller named are sent, from this release and on their own report.

@@ -10,6 +10,7 @@ import server/db { Db, Tx }
 import server/http
 import ./access { Credential, Role }
 import ./accounts
+import ./clearance
 import ./database
 import ./dispatch
 import ./lots
@@ -21,6 +22,13 @@ import ./products
 import ./releases
 import ./sets
 import ./tools
+
+// Whichever route sends tools, it sends just those that its request named, on that request's report.
+claim before clearance.clear(_, _, tool_ids, _, _, unmounted) inside db.change {
+  any http.has_read<dispatch.NewLot>(_, _, packed) returned _ {
+    releases.are_same_tools(packed.tool_ids, tool_ids) and unmounted == Set.of(packed.unmounted)
+  }
+}
 
 fn add_routes(edit router: http.Router<Credential>) {
   owners.add_routes(edit router)
