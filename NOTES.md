@@ -9,9 +9,9 @@
 1. Tooling that an open order needs stays, unless a complete alternative set stays. No lot leaves an
    open order without a complete set, even in a sale, and whoever's order it is.
 2. A release never includes another owner's property, even when it shares a plate.
-3. No tool leaves unless its owner named it in the standing approval and a storekeeper sent it in a
-   lot, reporting each unmounting at its present plate and position. Nothing leaves twice.
-   An approval from before they named tools still counts.
+3. No tool leaves unless its owner named it in the standing approval and a storekeeper named it in
+   a lot, reporting each unmounting at its present plate and position. Nothing leaves twice. An
+   approval from before approvals named their tools still counts.
 4. A plate position holds at most one pattern, and a pattern is in at most one position.
 5. Customers never see each other's products.
 6. A plan lists exactly what must be unmounted, and the products that the release leaves unmakeable,
@@ -89,6 +89,8 @@
 - A lot gets 409 `unmounting_differs` unless it reports exactly the unmountings that its plan now has,
   each by pattern, plate and position. Order and repeats don't matter, and no `unmounted` means none.
 - Completing a release sends all that remains as one lot. Whoever sends the last lot closes the release.
+- A completion names its tools just as an approval does. Its `tools_differ` comes before
+  `held_by_order`, and that before `unmounting_differs`.
 - A lot can be planned before the release is approved. Once that's completed, asking for a lot's plan
   gets 409 `already_completed`, as sending one does.
 - A lot keeps the plan that was carried out, even if the rules have changed since.

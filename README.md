@@ -44,7 +44,7 @@ call $ASHOK POST /releases '{"action": "return", "tool_ids": [1]}'
 call $ASHOK POST /releases/1/approve '{"tool_ids": [1]}'
 call $ASHOK GET /releases/1/plan     # His plate is held, and he isn't told for whom.
 call $KEEPER GET /releases/1/plan    # B-1 must come off, and the brake drum would be lost.
-PACKED='{"unmounted": [{"pattern_id": 2, "plate_id": 1, "position": 1}]}'
+PACKED='{"tool_ids": [1], "unmounted": [{"pattern_id": 2, "plate_id": 1, "position": 1}]}'
 call $KEEPER POST /releases/1/complete "$PACKED"                          # 409 held_by_order
 call $KEEPER POST /orders '{"product_id": 1, "reference": "PO-18"}'       # 409 tooling_recalled
 call $KEEPER POST /orders/1/close
@@ -82,7 +82,7 @@ and the lot is in its release's list.
 | `POST /releases/:id/approve` | the tools' owner | `tool_ids`, which are exactly the release's `remaining_tool_ids` |
 | `POST /releases/:id/cancel` | anyone | |
 | `POST /releases/:id/lots` | storekeeper | `tool_ids` from the release's `remaining_tool_ids`, `unmounted` (each with `pattern_id`, `plate_id` and `position`), and an optional `reference` |
-| `POST /releases/:id/complete` | storekeeper | The same without `tool_ids`, for a lot of all that remain |
+| `POST /releases/:id/complete` | storekeeper | The same, but `tool_ids` has to name all that remain |
 | `GET /releases/:id/lots` | anyone | |
 
 "Anyone" needs a token too. Only `GET /healthz` doesn't. It says that the server is running, even
@@ -119,7 +119,8 @@ The rules are numbered as in NOTES.md. "Database" is what the database checks on
 3. **Tools leave with approval, and once.**
    - Proved: A lot is allowed only if its release is approved, its tools are still in that release and
      in the store, and a storekeeper sends it. One that keeps rules 1 to 3 is always allowed.
-   - Proved of an approval: It succeeds only if the owner has named exactly the remaining tools.
+   - Proved of naming: An approval succeeds only if the owner has named exactly the remaining tools.
+     Whatever the route, a lot is decided for just the tools and the unmountings that its request named.
    - Database: The approver is an account of the owner's. No tool is added while an approval stands, and
      an approval can't lapse without being recorded. A tool only leaves in a storekeeper's lot of an
      approved release, and in the way that was approved. A tool that has left stays gone.

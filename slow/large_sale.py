@@ -45,7 +45,7 @@ with server():
         assert [product["id"] for product in plan["lost_products"]] == [impeller]
 
     with timed("complete it"):
-        assert keeper.succeed("POST", f"/releases/{sale}/complete", {})["status"] == "completed"
+        assert keeper.post(f"/releases/{sale}/complete", tool_ids=plates)["status"] == "completed"
 
     last_pattern, last_plate = PLATES + PATTERNS, PLATES + PATTERNS + PLATES
     [last_set] = keeper.get(f"/products/{PATTERNS}/sets")["sets"]

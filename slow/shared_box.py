@@ -26,5 +26,5 @@ with server():
 
     ashok.post(f"/releases/{release}/approve", tool_ids=[box])
     with timed("complete it"):
-        assert keeper.succeed("POST", f"/releases/{release}/complete", {})["status"] == "completed"
+        assert keeper.post(f"/releases/{release}/complete", tool_ids=[box])["status"] == "completed"
         assert ashok.get(f"/releases/{release}/plan") == plan

@@ -67,7 +67,7 @@ test "no write is saved with a token that ended while it was on its way" {
       (keeper, "DELETE", "/sets/3", `{    }`),
       (customer, "POST", "/releases", `{"action": "scrap", "tool_ids": [4]}`),
       (customer, "POST", "/releases/1/approve", `{"tool_ids": [4]}`),
-      (keeper, "POST", "/releases/1/complete", `{    }`),
+      (keeper, "POST", "/releases/1/complete", `{"tool_ids": [4]}`),
       (keeper, "POST", "/releases", `{"action": "scrap", "tool_ids": [5]}`),
       (customer, "POST", "/releases/2/cancel", `{    }`),
     ] {

@@ -263,14 +263,13 @@ test "a completion has to name a tool that was added since the plan was read" {
     Boxes { keeper, ashok, x, y, .. } = three_boxes()
     id = ashok.approved_release([x])
     _ = ashok.add_to(id, [y])
-    early = keeper.complete_naming(id, [x])
+    expect is_conflict(keeper.complete_naming(id, [x]), "not_approved")
     _ = ashok.approve_naming(id, [x, y])
 
     for route in ["complete", "complete?tool_id={x}"] {
       expect keeper.client.post("/releases/{id}/{route}", `{}`).status() == 400
     }
 
-    expect is_conflict(early, "not_approved")
     expect is_conflict(keeper.complete_naming(id, [x]), "tools_differ")
     expect keeper.complete_naming(id, []).status() == 400
     expect keeper.complete_naming(id, [x, x, y]).status() == 400

@@ -85,20 +85,18 @@ fn send_lot(keeper: Storekeeper, edit tx: Tx, id: Id<Releases>, new: NewLot) -> 
   Created(lots.view(lot, keeper.user.person))
 }
 
-data Completion is Json { unmounted: List<Unmounting> = [], reference: Name? }
-
-fn complete(keeper: Storekeeper, edit tx: Tx, id: Id<Releases>, done: Completion) -> Release {
+fn complete(keeper: Storekeeper, edit tx: Tx, id: Id<Releases>, new: NewLot) -> Release {
   // All that remains of this release is sent, on the caller's own report.
   claim before send(_, sender, release, tool_ids, unmounted, _) {
     sender.user.person == keeper.user.person
       and tool_ids == release.remaining_tool_ids
-      and unmounted == done.unmounted
+      and unmounted == new.unmounted
       and any releases.find(_, _, asked) returned found { asked == id and found == release }
   }
 
   release = find_approved(edit tx, keeper, id)
-  tool_ids = release.remaining_tool_ids
-  _ = send(edit tx, keeper, release, tool_ids, done.unmounted, done.reference)
+  release.check_all_named(new.tool_ids)
+  _ = send(edit tx, keeper, release, release.remaining_tool_ids, new.unmounted, new.reference)
   releases.find(edit tx, keeper.user, id)
 }
 

@@ -37,7 +37,7 @@ test "only a storekeeper completes a release, only once it's approved, and only 
     expect shop.keeper.complete(id).text_at("code") == "not_approved"
     _ = shop.ashok.approve(id)
     expect shop.ashok.complete(id).status() == 403
-    expect admin().post("/releases/{id}/complete", `{}`).status() == 403
+    expect admin().post("/releases/{id}/complete", `{"tool_ids": [4]}`).status() == 403
     expect is_refused_by("left_in_lot", "update tool set status = 'scrapped' where id = 4")
     expect is_refused_by(
       "left_in_lot",
@@ -46,7 +46,7 @@ test "only a storekeeper completes a release, only once it's approved, and only 
 
     expect shop.keeper.complete(id).int_at("closed_by") == shop.keeper.account_id
     expect shop.ashok.status_of(shop.core_box) == "scrapped"
-    expect shop.keeper.complete(id).text_at("code") == "already_completed"
+    expect shop.keeper.complete_naming(id, [shop.core_box]).text_at("code") == "already_completed"
     expect shop.ashok.cancel(id).text_at("code") == "already_completed"
     expect shop.ashok.request([shop.core_box]).text_at("code") == "tool_gone"
     expect is_refused_by(

@@ -14,12 +14,12 @@ test "completing a release sends a lot, which only those who may see the release
     expect shop.ashok.remaining(id) == [shop.core_box]
     expect shop.ashok.lots(id).json_at("items") == "[]"
     for reference in ["", " DC-7", "DC\n7", "7".repeat(201)] {
-      body = json.object().put("reference", reference).finish()
+      body = json.object().put("tool_ids", [shop.core_box]).put("reference", reference).finish()
       expect shop.keeper.client.post(path, body).status() == 400
     }
 
     planned = shop.ashok.plan(id).body
-    release = shop.keeper.client.post(path, `{"reference": "DC-7"}`)
+    release = shop.keeper.client.post(path, `{"tool_ids": [4], "reference": "DC-7"}`)
     expect release.json_at("tool_ids") == "[4]" and release.json_at("remaining_tool_ids") == "[]"
 
     lots = shop.ashok.lots(id)

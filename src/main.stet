@@ -23,7 +23,8 @@ import ./releases
 import ./sets
 import ./tools
 
-// Whichever route sends tools, it sends just those that its request named, on that request's report.
+// Whichever route sends tools, it sends just those that its request named, on that request's
+// report.
 claim before clearance.clear(_, _, tool_ids, _, _, unmounted) inside db.change {
   any http.has_read<dispatch.NewLot>(_, _, packed) returned _ {
     releases.are_same_tools(packed.tool_ids, tool_ids) and unmounted == Set.of(packed.unmounted)

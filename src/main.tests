@@ -25,7 +25,7 @@ fn race_with_order(
     tasks.all(
       () => {
         if is_late { _ = shop.ashok.approve_naming(release, tools) }
-        shop.keeper.complete(release, report).status()
+        shop.keeper.complete_naming(release, tools, report).status()
       },
       () => shop.keeper.order(product).status(),
     )
@@ -52,10 +52,11 @@ test "two releases can't each count on the other's tools as the alternative" {
     spare = shop.keeper.add_tool(shop.bharat, "core_box", "B-box")
     _ = shop.keeper.add_set(shop.drum, [shop.drum_pattern, spare])
     _ = shop.keeper.order(shop.drum)
+    boxes = [shop.core_box, spare]
     ids = [shop.ashok.approved_release([shop.core_box]), shop.bharat.approved_release([spare])]
 
     statuses = simulate(only: [], () => {
-      tasks.map_index(2, i => shop.keeper.complete(ids[i]).status())
+      tasks.map_index(2, i => shop.keeper.complete_naming(ids[i], [boxes[i]]).status())
     })
 
     expect statuses.sorted() == [200, 409] and shop.bharat.can_make(shop.drum)
@@ -68,7 +69,10 @@ test "a release that's canceled as it's completed ends just one way" {
     shop = shared_plate()
     id = shop.ashok.approved_release([shop.core_box])
     (completed, canceled) = simulate(only: [], () => {
-      tasks.all(() => shop.keeper.complete(id).status(), () => shop.ashok.cancel(id).status())
+      tasks.all(
+        () => shop.keeper.complete_naming(id, [shop.core_box]).status(),
+        () => shop.ashok.cancel(id).status(),
+      )
     })
 
     expect [completed, canceled].sorted() == [200, 409]
@@ -106,7 +110,7 @@ test "another owner's pattern that's mounted as the plate leaves doesn't go with
     (plate, pattern) = (keeper.add_plate(ashok, "A-1"), keeper.add_tool(keeper, "pattern", "F-1"))
     id = ashok.approved_release([plate])
     (completed, mounted) = simulate(only: [], () => {
-      tasks.all(() => keeper.complete(id), () => keeper.mount(pattern, plate, 1))
+      tasks.all(() => keeper.complete_naming(id, [plate]), () => keeper.mount(pattern, plate, 1))
     })
 
     mounts = keeper.client.get("/mounts").json_at("items")
@@ -124,9 +128,11 @@ test "a sale that two storekeepers complete at once is made once" {
   set_time_limit(120s)
   with_server(() => {
     (keepers, ashok) = ([add_storekeeper(), add_storekeeper()], add_customer("Ashok"))
-    id = ashok.sell([keepers[0].add_plate(ashok, "A-1")], keepers[0].owner_id).int_at("id")
-    _ = ashok.approve(id)
-    statuses = simulate(only: [], () => tasks.map_index(2, i => keepers[i].complete(id).status()))
+    plate = keepers[0].add_plate(ashok, "A-1")
+    id = ashok.approved_sale([plate], keepers[0])
+    statuses = simulate(only: [], () => {
+      tasks.map_index(2, i => keepers[i].complete_naming(id, [plate]).status())
+    })
 
     expect statuses.sorted() == [200, 409]
     expect keepers[0].client.get("/tools").int_at("items.size") == 2
@@ -160,7 +166,10 @@ test "a buyer's set that's recorded during the sale is carried over or refused" 
     id = ashok.approved_sale([core_box], bharat)
     set = json.object().put("tool_ids", [core_box]).finish()
     (completed, added) = simulate(only: [], () => {
-      tasks.all(() => keeper.complete(id), () => keeper.client.post("/products/{hub}/sets", set))
+      tasks.all(
+        () => keeper.complete_naming(id, [core_box]),
+        () => keeper.client.post("/products/{hub}/sets", set),
+      )
     })
 
     expect completed.status() == 200
@@ -179,13 +188,14 @@ test "a sale that's retried after a fault is made whole, and once" {
     bell_pattern = shop.keeper.add_tool(shop.keeper, "pattern", "F-bell")
     _ = shop.keeper.mount(bell_pattern, shop.plate, 3)
     report = places_of([bell_pattern])
-    id = shop.ashok.approved_sale([shop.plate, shop.impeller_pattern, shop.core_box], shop.bharat)
+    sold = [shop.plate, shop.impeller_pattern, shop.core_box]
+    id = shop.ashok.approved_sale(sold, shop.bharat)
     keeper = Party { ..shop.keeper, client: shop.keeper.client.with_header("idempotency-key", "k") }
 
-    _ = simulate(() => keeper.complete(id, report))
+    _ = simulate(() => keeper.complete_naming(id, sold, report))
     kill()
     start([])
-    expect keeper.complete(id, report).status() == 200
+    expect keeper.complete_naming(id, sold, report).status() == 200
     expect shop.bharat.client.get("/tools").int_at("items.size") == 4
     expect shop.keeper.client.get("/mounts").int_at("items.size") == 2
     expect shop.bharat.can_make(shop.drum) and not shop.ashok.can_make(shop.impeller)
@@ -331,7 +341,7 @@ test "a tool that's added as its release is completed doesn't leave" {
     Boxes { keeper, ashok, x, y, .. } = three_boxes()
     id = ashok.approved_release([x])
     (added, completed) = simulate(only: [], () => {
-      tasks.all(() => keeper.add_to(id, [y]), () => keeper.complete(id))
+      tasks.all(() => keeper.add_to(id, [y]), () => keeper.complete_naming(id, [x]))
     })
 
     expect ashok.status_of(y) == "stored"
@@ -340,6 +350,22 @@ test "a tool that's added as its release is completed doesn't leave" {
     } else {
       expect is_conflict(added, "already_completed") and completed.json_at("tool_ids") == "[{x}]"
     }
+  })
+}
+
+test "a tool that's added and approved as its release is completed doesn't leave either" {
+  set_time_limit(120s)
+  with_server(() => {
+    Boxes { keeper, ashok, x, y, .. } = three_boxes()
+    id = ashok.approved_release([x])
+    slow = Party { ..keeper, client: keeper.client.with_slow_body(2s) }
+    (completed, approved) = tasks.all(
+      () => slow.complete_naming(id, [x]),
+      () => ashok.approve_naming(ashok.add_to(id, [y]).int_at("id"), [x, y]),
+    )
+
+    expect approved.status() == 200 and is_conflict(completed, "tools_differ")
+    expect ashok.remaining(id) == [x, y]
   })
 }
 
@@ -398,7 +424,7 @@ fn use_each_route(customer: Party, keeper: Party, name: Str) {
   _ = keeper.close(keeper.order(product).int_at("id"))
   _ = keeper.order(product)
   _ = customer.preview([plate])
-  _ = keeper.complete(customer.approved_release([boxes[0]]))
+  _ = keeper.complete_naming(customer.approved_release([boxes[0]]), [boxes[0]])
   _ = customer.plan_lot(customer.request([plate, boxes[1]]).int_at("id"), [plate, boxes[1]])
   withdrawn = customer.request([boxes[2]]).int_at("id")
   _ = customer.add_to(withdrawn, [pattern])
@@ -429,8 +455,8 @@ fn send_other_fields(customer: Party, keeper: Party, name: Str) {
   id = customer.approved_release([plate, worn])
   lot = json.object().put("tool_ids", [worn]).put("unmounted", places_of([worn]))
   _ = keeper.client.post("/releases/{id}/lots", lot.put("reference", "{name} DC-1").finish())
-  rest = json.object().put("unmounted", places_of(patterns)).put("reference", "{name} DC-2")
-  _ = keeper.client.post("/releases/{id}/complete", rest.finish())
+  rest = json.object().put("tool_ids", [plate]).put("unmounted", places_of(patterns))
+  _ = keeper.client.post("/releases/{id}/complete", rest.put("reference", "{name} DC-2").finish())
   _ = customer.sell([keeper.add_tool(customer, "other", "{name} gauge")], 1)
   to_outsider = json.object().put("action", "transfer").put("tool_ids", patterns)
   _ = customer.client.post("/releases", to_outsider.put("recipient", "{name} Exports").finish())

@@ -255,7 +255,12 @@ fn Trial.report(self, part: Release, send: fn([Mount]) -> Reply) -> Reply {
 }
 
 fn Trial.complete(edit self, release: Release) {
-  status = @report(release, unmounted => @keeper.complete(release.id, unmounted)).status()
+  for named in @near_misses(release) {
+    expect is_conflict(@keeper.complete_naming(release.id, named), "tools_differ")
+  }
+
+  ids = release.tool_ids.reversed()
+  status = @report(release, report => @keeper.complete_naming(release.id, ids, report)).status()
   if status == 200 { @record(release) }
   @settle(status, true, @room.after(release))
 }

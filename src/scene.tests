@@ -162,9 +162,9 @@ pub fn places_of(patterns: [Int]) -> List<Mount> {
   })
 }
 
+// Reads the release, and completes it with what it lists.
 pub fn Party.complete(self, release: Int, unmounted: [Mount] = []) -> Reply {
-  body = json.object().put("unmounted", unmounted).finish()
-  @client.post("/releases/{release}/complete", body)
+  @complete_naming(release, @remaining(release), unmounted)
 }
 
 pub fn Party.complete_naming(self, release: Int, tools: [Int], unmounted: [Mount] = []) -> Reply {

@@ -43,7 +43,7 @@ with server():
     ashok.post(f"/releases/{release}/approve", tool_ids=plates)
     report = full_plates(plates, range(PLATES + 1, PLATES + PATTERNS + 1))
     with timed("complete it while orders are taken"), ThreadPoolExecutor(1) as pool:
-        completion = pool.submit(keeper.post, f"/releases/{release}/complete", unmounted=report)
+        completion = pool.submit(keeper.post, f"/releases/{release}/complete", tool_ids=plates, unmounted=report)
         for n in itertools.count():
             if wait([completion], timeout=0.5).done:
                 break

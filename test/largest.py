@@ -73,19 +73,26 @@ with server():
         assert ashok.post(f"/releases/{release}/tools", tool_ids=plates[1:])["tool_ids"] == plates
 
     ashok.post(f"/releases/{release}/approve", tool_ids=plates)
-    completion = ("POST", f"/releases/{release}/complete", {"unmounted": full_plates(plates, patterns)})
+    packed = dict(tool_ids=plates, unmounted=full_plates(plates, patterns))
+    completion = ("POST", f"/releases/{release}/complete", packed)
     with timed("refuse to complete it"):
         status, reply = keeper.send(*completion)
         assert status == 409 and "held_by_order" in str(reply), (status, reply)
 
     with timed("plan them as a lot, and refuse that and a new order"):
         assert ashok.get(f"/releases/{release}/plan?" + "&".join(f"tool_id={id}" for id in plates)) == plan
-        status, reply = keeper.send("POST", f"/releases/{release}/lots", {"tool_ids": plates, **completion[2]})
+        status, reply = keeper.send("POST", f"/releases/{release}/lots", packed)
         assert (status, reply["code"]) == (409, "held_by_order"), reply
         status, reply = keeper.send("POST", "/orders", dict(product_id=product, reference="PO"))
         assert (status, reply["code"]) == (409, "tooling_recalled"), reply
 
     psql("update casting_order set status = 'closed'")
+    with timed("refuse a full report that has the longest ids"):
+        longest = range(2**63 - PATTERNS, 2**63)
+        wrong = dict(tool_ids=plates, unmounted=full_plates(longest[:PLATES], longest))
+        status, reply = keeper.send("POST", f"/releases/{release}/lots", wrong)
+        assert (status, reply["code"]) == (409, "unmounting_differs"), reply
+
     with timed("complete it once the orders have closed"):
         assert keeper.succeed(*completion)["status"] == "completed"
 
@@ -101,7 +108,7 @@ with server():
         sold = patterns[:PLATES]
         sale = bharat.add("/releases", action="transfer", tool_ids=sold, buyer_id=ashok_id)
         bharat.post(f"/releases/{sale}/approve", tool_ids=sold)
-        keeper.succeed("POST", f"/releases/{sale}/complete", {})
+        keeper.post(f"/releases/{sale}/complete", tool_ids=sold)
 
     with timed("read a full page of each list"):
         for path in ["/tools", "/products", "/orders"]:

@@ -31,7 +31,7 @@ with server(PORT), server(PORT + 1):
     def completion(tool):
         release = ashok.add("/releases", action="return", tool_ids=[tool])
         ashok.post(f"/releases/{release}/approve", tool_ids=[tool])
-        return "POST", f"/releases/{release}/complete", {}
+        return "POST", f"/releases/{release}/complete", {"tool_ids": [tool]}
 
     for n in range(ROUNDS):
         # Two patterns want one position.
@@ -52,7 +52,7 @@ with server(PORT), server(PORT + 1):
         path = f"/releases/{ashok.add('/releases', action='return', tool_ids=[box])}"
         named = {"tool_ids": [box]}
         statuses = race(keeper, ("POST", f"{path}/approve", named), ("POST", "/orders", order), first_by=ashok)
-        statuses.append(keeper.send("POST", f"{path}/complete", {})[0])
+        statuses.append(keeper.send("POST", f"{path}/complete", named)[0])
         assert statuses in ([200, 409, 200], [200, 201, 409]), statuses
 
         # A release's last two lots are sent at once.
@@ -96,6 +96,6 @@ with server(PORT), server(PORT + 1):
         path, box = paths[statuses.index(409)], add_tool("core_box", f"unapproved {n}")
         named = {"tool_ids": ashok.get(path)["tool_ids"]}
         ashok.post(f"{path}/approve", **named)
-        statuses = race(keeper, ("POST", f"{path}/tools", {"tool_ids": [box]}), ("POST", f"{path}/complete", {}))
+        statuses = race(keeper, ("POST", f"{path}/tools", {"tool_ids": [box]}), ("POST", f"{path}/complete", named))
         outcome = statuses, ashok.get(path)["status"], ashok.get(f"/tools/{box}")["status"]
         assert outcome in (([200, 409], "requested", "stored"), ([409, 200], "completed", "stored")), outcome
