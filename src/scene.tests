@@ -80,9 +80,12 @@ pub fn Party.add_product(self, customer: Party, name: Str) -> Int {
   @client.post("/products", body).int_at("id")
 }
 
-pub fn Party.add_set(self, product: Int, tools: [Int]) -> Int {
+pub fn Party.try_set(self, product: Int, tools: [Int]) -> Reply {
   @client.post("/products/{product}/sets", json.object().put("tool_ids", tools).finish())
-    .int_at("id")
+}
+
+pub fn Party.add_set(self, product: Int, tools: [Int]) -> Int {
+  @try_set(product, tools).int_at("id")
 }
 
 pub fn Party.add_product_with(self, customer: Party, name: Str, sets: [List<Int>]) -> Int {

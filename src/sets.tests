@@ -1,5 +1,5 @@
 import server/scenarios
-import ./scene { add_customer, add_storekeeper, with_server }
+import ./scene { add_customer, add_storekeeper, is_conflict, places_of, with_server }
 
 with scenarios
 
@@ -54,5 +54,27 @@ test "a set lists tools that exist, each once, and a product has at most 50" {
 
     for _ in 0..50 { _ = keeper.add_set(product, [box]) }
     expect keeper.client.post(path, `{"tool_ids": [1]}`).text_at("code") == "too_many_sets"
+  })
+}
+
+test "a bare plate can't be recorded as the alternative to an open order's pattern" {
+  with_server(() => {
+    (keeper, ashok) = (add_storekeeper(), add_customer("Ashok"))
+    (l, m) = (keeper.add_plate(ashok, "L"), keeper.add_plate(ashok, "M"))
+    (p, x) = (keeper.add_tool(ashok, "pattern", "P"), keeper.add_tool(ashok, "core_box", "X"))
+    _ = keeper.mount(p, l, 1)
+    impeller = keeper.add_product_with(ashok, "Impeller", [[p]])
+    expect keeper.order(impeller).status() == 201
+
+    expect is_conflict(keeper.try_set(impeller, [l]), "no_pattern")
+    expect is_conflict(keeper.try_set(impeller, [l, x]), "no_pattern")
+    expect keeper.client.get("/products/{impeller}/sets").int_at("sets.size") == 1
+
+    id = ashok.approve(ashok.request([p], "scrap").int_at("id")).int_at("id")
+    expect is_conflict(keeper.complete(id, places_of([p])), "held_by_order")
+
+    casing = keeper.add_product(ashok, "Casing")
+    sets: List<List<Int>> = [[l, p], [m, p], [x]]
+    for set in sets { expect keeper.try_set(casing, set).status() == 201 }
   })
 }
