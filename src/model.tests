@@ -4,7 +4,8 @@ import json
 import server/scenarios { Reply }
 import ./room { Fate, Item, Lot, Mount, Owner, Product, Release, Room, ToolSet }
 import ./scene {
-  Party, add_account, add_customer, add_storekeeper, is_conflict, is_refused_by, with_server,
+  Party, add_account, add_customer, add_old_set, add_storekeeper, is_conflict, is_refused_by,
+  with_server,
 }
 
 with scenarios
@@ -102,11 +103,16 @@ fn Trial.unmount(edit self, pattern: Item) {
 fn Trial.add_set(edit self, product: Product, items: [Item]) {
   ids = @ids(items).filter(id => @room.is_stored(id))
   if ids.is_empty() { return }
-  @room.sets.push(ToolSet {
-    id: @keeper.add_set(product.id(), ids),
-    product,
-    tool_ids: ids.sorted(),
-  })
+  (reply, kinds) = (@keeper.try_set(product.id(), ids), ids.map(id => @room.tool(id).item.kind))
+  id = if kinds.has("pattern") or not kinds.has("plate") {
+    reply.int_at("id")
+  } else {
+    // Such a set still counts if it's recorded already.
+    expect is_conflict(reply, "no_pattern")
+    add_old_set(product.id(), ids)
+  }
+
+  @room.sets.push(ToolSet { id, product, tool_ids: ids.sorted() })
 }
 
 fn Trial.remove_set(edit self, pick: Pick) {
@@ -509,5 +515,15 @@ test "a buyer's sets follow its tools when it buys them, but not when it buys th
     var trial = start_trial()
     trial.run([Owner.bharat, :ashok, :bharat].map(it => Action.release([:ashok_box], :sold(it))))
     expect trial.completed.size == 3 and not trial.room.can_make(:casing)
+  })
+}
+
+test "a set is tried of each pair of tools, and of each alone" {
+  first = each(Item.all)
+  with_server(() => {
+    var trial = start_trial()
+    trial.unmount(:ashok_pattern)
+    for second in Item.all { trial.add_set(:bell, [first, second]) }
+    trial.run([:order(:bell)])
   })
 }

@@ -255,3 +255,13 @@ pub fn is_refused_by(rule: Str, statement: Sql, then: [Sql] = []) -> Bool {
 }
 
 pub fn is_saved(statement: Sql, then: [Sql] = []) -> Bool { refusal_of(statement, then) is none }
+
+// Records a set with no check of its tools' kinds, as older builds did, and returns its id.
+pub fn add_old_set(product: Int, tools: [Int]) -> Int {
+  expect is_saved("""
+    with added as (insert into tooling_set (product_id) values ({product}) returning id)
+    insert into set_tool select id, unnest({tools}::bigint[]) from added
+    """)
+  listed = admin().get("/products/{product}/sets")
+  listed.int_at("sets.{listed.int_at("sets.size") - 1}.id")
+}
