@@ -29,7 +29,9 @@
 - A tag is unique among the tools in the store. A tool that comes back is registered afresh.
 - Tags are compared exactly, so "A-1" and "a-1" are different tools.
 - A pattern is only usable while it's mounted, unless it was registered with `is_loose`.
-- A set doesn't name its patterns' plates. It needs whichever plates they're on now.
+- A set needn't name its patterns' plates. It needs whichever plates they're on now.
+- After its other checks, a new set that names a plate but no pattern gets 409 `no_pattern`. Any
+  pattern will do, mounted or not.
 - Unmounting a pattern or removing a set is refused if an open order would have no complete set.
   Moving a pattern to a free position is always allowed.
 - One customer's product may use another's tooling, if staff record such a set. The register doesn't

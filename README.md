@@ -7,6 +7,10 @@ whole or in lots. Meanwhile no new order is taken that would rely on what's goin
 can be added to a pending release, and if that was approved, its owner has to approve it again.
 SPEC.md is the brief, and NOTES.md has the rules and the open questions.
 
+A new set of tooling is refused if it names a plate but no pattern. Otherwise the register trusts
+staff that a set is enough to make its product, and a wrong one can let an open order's real tooling
+leave. Sets that are recorded already still count, even of a bare plate.
+
 ## Running it
 Build it with `stet build`, and give it an empty database, where it makes its own tables. Several
 copies can share one. It listens on `HOST` and `PORT`, by default 127.0.0.1:8080. If rows that were

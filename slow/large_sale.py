@@ -31,7 +31,10 @@ with server():
     sale = ashok.add("/releases", action="transfer", tool_ids=plates, buyer_id=bharat_id)
 
     impeller = keeper.add("/products", customer_id=ashok_id, name="Impeller")
-    keeper.add(f"/products/{impeller}/sets", tool_ids=plates[:100])
+    # An older build could record a set of bare plates, and it still counts.
+    psql(f"""
+        with added as (insert into tooling_set (product_id) values ({impeller}) returning id)
+        insert into set_tool select id, generate_series(1, 100) from added""")
     order = keeper.add("/orders", product_id=impeller, reference="PO")
     ashok.post(f"/releases/{sale}/approve", tool_ids=plates)
     with timed("plan the sale while the seller's order holds it"):

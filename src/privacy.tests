@@ -60,7 +60,7 @@ test "Ashok can't tell whose orders hold his tools, for what, or how many" {
       () => shop.keeper.order(shop.drum),
       () => {
         _ = order_new_product(shop.keeper, chetan, "Flywheel", [[shop.core_box]])
-        order_new_product(shop.keeper, chetan, "Pulley", [[shop.plate]])
+        order_new_product(shop.keeper, chetan, "Pulley", [[shop.plate, shop.drum_pattern]])
       },
     )
 
@@ -170,7 +170,8 @@ test "a seller can't tell which of the buyer's products, orders and patterns a s
       outsiders: [shop.ashok.client],
       () => mount_for_bharat(shop, ["Flywheel"]),
       () => {
-        _ = order_new_product(shop.keeper, shop.bharat, "Rotor", [[shop.plate, shop.core_box]])
+        set: List<Int> = [shop.plate, shop.drum_pattern, shop.core_box]
+        _ = order_new_product(shop.keeper, shop.bharat, "Rotor", [set])
         mount_for_bharat(shop, ["Pulley", "Idler"])
       },
     )

@@ -91,6 +91,12 @@ fn add_set(staff: Staff, edit tx: Tx, id: Id<Products>, new: NewSet) -> Created<
     fail error.conflict("A product has at most {max_sets} sets.", code: "too_many_sets")
   }
 
+  // A bare plate makes nothing, but it would count as an alternative to an order's only pattern.
+  kinds = members.map(tool => tool.kind)
+  if kinds.has(:plate) and not kinds.has(:pattern) {
+    fail error.conflict("A set that has a plate needs a pattern too.", code: "no_pattern")
+  }
+
   added = row.required(
     tx.execute_one<Added>("insert into {sets} (product_id) values ({id}) returning id")
   )

@@ -78,3 +78,18 @@ test "a bare plate can't be recorded as the alternative to an open order's patte
     for set in sets { expect keeper.try_set(casing, set).status() == 201 }
   })
 }
+
+test "a set's lack of a pattern is the last thing that's checked" {
+  with_server(() => {
+    (keeper, ashok) = (add_storekeeper(), add_customer("Ashok"))
+    (plate, gone) = (keeper.add_plate(ashok, "L"), keeper.add_tool(ashok, "core_box", "X"))
+    full = keeper.add_product_with(ashok, "Hub", List.filled_by(50, _ => [gone]))
+    _ = keeper.complete(ashok.approved_release([gone]))
+
+    expect keeper.try_set(9, [plate]).status() == 404
+    expect keeper.try_set(full, [plate, plate]).status() == 400
+    expect keeper.try_set(full, [plate, 9]).status() == 404
+    expect is_conflict(keeper.try_set(full, [plate, gone]), "tool_gone")
+    expect is_conflict(keeper.try_set(full, [plate]), "too_many_sets")
+  })
+}

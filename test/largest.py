@@ -44,7 +44,7 @@ with server():
         product = keeper.add("/products", customer_id=bharat_id, name="ड" * 200)
         for n in range(SETS):
             keeper.add(f"/products/{product}/sets", tool_ids=patterns[n::PLATES][:SET_SIZE])
-        assert keeper.send("POST", f"/products/{product}/sets", {"tool_ids": [1]})[0] == 409
+        assert keeper.send("POST", f"/products/{product}/sets", {"tool_ids": [1]})[1]["code"] == "too_many_sets"
         assert len(bharat.get(f"/products/{product}/sets")["sets"]) == SETS
 
     with timed("refuse one more than each limit"):
