@@ -217,19 +217,6 @@ test "a partly sent release keeps its lots, and a record of the approval that th
   })
 }
 
-test "a release that's added to stops orders only once it's approved again" {
-  with_server(() => {
-    Boxes { keeper, ashok, x, y, .. } = three_boxes()
-    products = [x, y].map(tool => keeper.add_product_with(ashok, "Hub {tool}", [[tool]]))
-    id = ashok.approved_release([x])
-    _ = keeper.add_to(id, [y])
-    expect products.all(product => ashok.can_order(product))
-
-    _ = ashok.approve(id)
-    expect products.all(product => is_conflict(keeper.order(product), "tooling_recalled"))
-  })
-}
-
 test "an approval has to name a tool that was added since the request" {
   with_server(() => {
     Boxes { keeper, ashok, x, y, z } = three_boxes()

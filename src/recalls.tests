@@ -99,3 +99,39 @@ test "a pattern and its plate that are sold apart break the buyer's set, but not
     expect keeper.send(id, [pattern, plate]).status() == 201 and bharat.can_order(drum)
   })
 }
+
+test "a recall outlasts an addition, and the added tool recalls nothing until it's approved" {
+  with_server(() => {
+    Boxes { keeper, ashok, x, y, .. } = three_boxes()
+    impeller = keeper.add_product_with(ashok, "Impeller", [[x]])
+    casing = keeper.add_product_with(ashok, "Casing", [[y]])
+    id = ashok.approved_release([x])
+    expect keeper.add_to(id, [y]).text_at("status") == "requested"
+    expect is_conflict(keeper.send(id, [x]), "not_approved")
+    expect is_recalled_by(keeper.order(impeller), id) and not ashok.can_order(impeller)
+    expect keeper.order(casing).status() == 201
+
+    _ = ashok.approve_naming(id, [x, y])
+    expect is_recalled_by(keeper.order(casing), id) and keeper.send(id, [x]).status() == 201
+  })
+}
+
+test "the tools that were last approved stay recalled through each addition, until it's canceled" {
+  with_server(() => {
+    Boxes { keeper, ashok, x, y, z } = three_boxes()
+    impeller = keeper.add_product_with(ashok, "Impeller", [[x], [y]])
+    id = ashok.approved_release([x])
+    expect ashok.add_to(id, [y]).status() == 200 and ashok.can_order(impeller)
+    expect ashok.approve_naming(id, [x, y]).status() == 200 and not ashok.can_order(impeller)
+
+    for tool in [z, keeper.add_plate(ashok, "L")] {
+      expect ashok.add_to(id, [tool]).status() == 200 and is_recalled_by(keeper.order(impeller), id)
+    }
+
+    _ = ashok.cancel(id)
+    expect keeper.order(impeller).status() == 201
+
+    // Nor does that approval count for the tools' next release.
+    expect ashok.request([x, y]).status() == 201 and keeper.order(impeller).status() == 201
+  })
+}
