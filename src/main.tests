@@ -335,6 +335,23 @@ test "two additions to a release both stand, even if they come at once" {
   })
 }
 
+test "an order on recalled tooling is refused at each moment of an addition and its approval" {
+  set_time_limit(120s)
+  with_server(() => {
+    Boxes { keeper, ashok, x, y, .. } = three_boxes()
+    impeller = keeper.add_product_with(ashok, "Impeller", [[x]])
+    id = ashok.approved_release([x])
+    (approved, orders) = simulate(only: [], () => {
+      tasks.all(
+        () => ashok.approve_naming(keeper.add_to(id, [y]).int_at("id"), [x, y]),
+        () => List.filled_by(3, _ => keeper.order(impeller)),
+      )
+    })
+
+    expect approved.status() == 200 and orders.all(order => is_conflict(order, "tooling_recalled"))
+  })
+}
+
 test "a tool that's added as its release is completed doesn't leave" {
   set_time_limit(120s)
   with_server(() => {

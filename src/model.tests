@@ -26,6 +26,7 @@ type Action =
   | close(Pick)
   | approve(Items, Fate)
   | add(release: Pick, tools: Items, adder: Owner)
+  | approve_again(Pick)
   | cancel(Pick)
   | send(release: Pick, tools: Picks)
   | complete(Pick)
@@ -38,7 +39,8 @@ data Trial {
   keeper: Party,
   parties: List<Party>,  // who speaks for each Owner
   room: Room = Room {},
-  approved: List<Release> = [],  // each with just its remaining tools
+  approved: List<Release> = [],        // each with just the remaining tools of its last approval
+  added: Map<Int, List<Int>> = Map(),  // by release, the tools that have been added since then
   completed: List<Release> = [],
   lots: List<Lot> = [],
 }
@@ -48,6 +50,15 @@ fn Trial.id(self, item: Item) -> Int { @room.latest(item).id }
 
 // In the order that they're given, without repeats.
 fn Trial.ids(self, items: [Item]) -> List<Int> { Set.of(items.map(item => @id(item))).keys() }
+
+fn Trial.with_added(self, release: Release) -> Release {
+  added = @added.get(release.id) else return release
+  Release { ..release, tool_ids: (release.tool_ids + added).sorted() }
+}
+
+fn Trial.is_waiting(self, id: Int) -> Bool {
+  @approved.any(release => @with_added(release).tool_ids.has(id))
+}
 
 // The server has to accept a change exactly when it's possible and leaves the orders supplied.
 fn Trial.settle(edit self, status: Int, is_possible: Bool, take after: Room) {
@@ -192,7 +203,7 @@ fn Trial.approve(edit self, wanted: Items, fate: Fate) -> Release? {
     expect reply.status() == 409 and reply.text_at("code") == "tool_gone"
   } else if fate == :sold(owner) {
     expect reply.status() == 400
-  } else if @approved.any(release => release.tool_ids.any(id => ids.has(id))) {
+  } else if ids.any(id => @is_waiting(id)) {
     expect reply.status() == 409 and reply.text_at("code") == "already_requested"
   } else {
     release = Release { id: reply.int_at("id"), owner, tool_ids: ids.sorted(), fate }
@@ -214,12 +225,11 @@ fn Trial.add(edit self, at: Int, ids: [Int], adder: Owner) {
     expect is_conflict(reply, "tool_gone")
   } else if ids.any(id => @room.tool(id).owner != release.owner) {
     expect is_conflict(reply, "several_owners")
-  } else if @approved.any(pending => pending.tool_ids.any(id => ids.has(id))) {
+  } else if ids.any(id => @is_waiting(id)) {
     expect is_conflict(reply, "already_requested")
   } else {
     expect reply.status() == 200 and is_conflict(@keeper.send(release.id, ids), "not_approved")
-    @approved[at].tool_ids = (release.tool_ids + ids).sorted()
-    @consent(@approved[at])
+    @added.get_or_insert(release.id, []).extend(ids)
   }
 }
 
@@ -229,6 +239,17 @@ fn Trial.add_any(edit self, pick: Pick, items: [Item], adder: Owner) {
   (at, ids) = (pick % @approved.size, @ids(items))
   @add(at, ids, adder)
   for id in ids { @add(at, [id], @approved[at].owner) }
+  for product in Product.all { @order_briefly(product) }
+}
+
+// Picks a pending release, and has its owner approve any tools that were added to it.
+fn Trial.approve_again(edit self, pick: Pick) -> Release? {
+  if @approved.is_empty() { return none }
+  at = pick % @approved.size
+  release = @with_added(@approved[at])
+  if @added.swap_remove(release.id) is not none { @consent(release) }
+  @approved[at] = release
+  release
 }
 
 fn Trial.cancel(edit self, pick: Pick) {
@@ -307,11 +328,10 @@ fn Trial.apply(edit self, action: Action) {
     :close(pick) => @close(pick)
     :approve(items, fate) => _ = @approve(items, fate)
     :add(pick, items, adder) => @add_any(pick, items, adder)
+    :approve_again(pick) => _ = @approve_again(pick)
     :cancel(pick) => @cancel(pick)
-    :send(pick, tools) => if not @approved.is_empty() {
-      @send(@approved[pick % @approved.size], tools)
-    }
-    :complete(pick) => if not @approved.is_empty() { @complete(@approved[pick % @approved.size]) }
+    :send(pick, tools) => if @approve_again(pick) is some(release) { @send(release, tools) }
+    :complete(pick) => if @approve_again(pick) is some(release) { @complete(release) }
     :release(items, fate) => if @approve(items, fate) is some(release) { @complete(release) }
     :register(item) => @register(item, item.first_owner)
   }
@@ -339,7 +359,8 @@ fn Trial.compare_release(self, release: Release, viewer: Owner) {
     expect shown.text_at("status") == "completed"
       and plan.body == room.joined_plan_json(lots, viewer)
   } else {
-    expect shown.text_at("status") == "approved" and plan.body == @room.plan_json(release, viewer)
+    expect shown.text_at("status") == if @added.has(release.id) { "requested" } else { "approved" }
+    expect plan.body == @room.plan_json(release, viewer)
   }
 }
 
@@ -351,7 +372,7 @@ fn Trial.compare_as(self, viewer: Owner) {
       == @room.sets_json(product, @approved, viewer)
   }
 
-  for release in @completed + @approved { @compare_release(release, viewer) }
+  for release in @completed + @approved { @compare_release(@with_added(release), viewer) }
 
   // A release lists its oldest tool first, so this lists the newest first.
   stored = @room.tools.filter(tool => viewer.sees(tool.owner) and tool.status == "stored")
@@ -464,6 +485,28 @@ test "a plate is added to its patterns' release after one has left, in each way"
       :complete(0),
     ])
     expect trial.lots.map(lot => lot.part.tool_ids.size) == [1, 3]
+  })
+}
+
+// In the sale, adding the plate to its pattern would mend the buyer's set, if that counted at once.
+test "additions change no order until they're approved, whichever tool is first and in each way" {
+  set_time_limit(5m)
+  fate: Fate = each(:returned, :sold(:bharat))
+  items: Items = [:ashok_pattern, :ashok_plate, :ashok_box]
+  (first, second) = (each(items), each(items))
+  if first == second { return }
+  with_server(() => {
+    var trial = start_trial()
+    trial.run([
+      :remove_set(4),  // the hub's
+      :add_set(:hub, [:ashok_pattern]),
+      :approve([first], fate),
+      :add(release: 0, tools: [second], adder: :foundry),
+      :add(release: 0, tools: [:loose_pattern], adder: :ashok),
+      :approve_again(0),
+      :add(release: 0, tools: items, adder: :ashok),
+      :cancel(0),
+    ])
   })
 }
 
