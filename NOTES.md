@@ -1,9 +1,7 @@
 # Notes
 
 ## Open questions about the spec
-- Should adding to an approved release end its approval, or be refused? Keeping the approval would let
-  the added tools leave unapproved, against rule 3. So it ends, and until the owner approves again,
-  even the tools that were approved can't be sent, and can take new orders.
+None.
 
 ## Rules that must always hold
 1. Tooling that an open order needs stays, unless a complete alternative set stays. No lot leaves an
@@ -19,10 +17,12 @@
 7. A sale puts a bought tool in no set but those of the buyer's own products.
 8. Each tool of a release leaves in at most one lot, and the release is completed just when all of
    them have left.
-9. No order is taken unless its product has a complete set that no approved release would break.
+9. No order is taken unless its product has a complete set that no approved release would break. A
+   pending release whose approval has lapsed counts as an approved one of the tools last approved.
 10. A tool waits in at most one pending release, which is one that's requested or approved, even when
     requests arrive together.
 11. An addition adds all of the tools that it names or none, and drops no tool.
+12. Adding a tool to a release never changes which orders can be taken.
 
 ## Other rules
 **Tools and sets**
@@ -45,6 +45,8 @@
 - If an approved release breaks each of a product's complete sets, an order gets 409
   `tooling_recalled`, with the lowest id of a release that breaks one of those sets. A product with no
   complete set is refused for that instead.
+- A release whose approval lapsed before approvals named their tools recalls nothing until it's
+  approved again.
 - An order holds tooling until it's closed, even if it came after the approval.
 - A recall doesn't stop staff from changing mounts or sets, even if a new order then comes to hold
   it, as when they remove its other set or unmount a pattern. The owner has settled that.

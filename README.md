@@ -5,6 +5,7 @@ or scraps tooling, it lists what must be unmounted, which products can no longer
 tools have to stay for open orders. The owner approves the release, and a storekeeper sends it out,
 whole or in lots. Meanwhile no new order is taken that would rely on what's going. A forgotten tool
 can be added to a pending release, and if that was approved, its owner has to approve it again.
+Until then nothing is sent, and the tools that were approved stay recalled.
 SPEC.md is the brief, and NOTES.md has the rules and the open questions.
 
 A new set of tooling is refused if it names a plate but no pattern. Otherwise the register trusts
@@ -163,6 +164,7 @@ The rules are numbered as in NOTES.md. "Database" is what the database checks on
      release that's blamed is the lowest that breaks one.
    - Database: An order's product has a complete set.
    - Only tested: That this is decided for the right product and customer, and the refusal's wording.
+     Also that a lapsed approval counts, and for which tools.
 10. **A tool waits in one pending release.**
     - Database: All of it.
 11. **Additions are whole.**
@@ -171,6 +173,8 @@ The rules are numbered as in NOTES.md. "Database" is what the database checks on
       found, and no others, are then handed over to be saved, in one step.
     - Database: No tool is taken off a release's list, or swapped for another.
     - Only tested: That a refusal or a fault leaves no part of an addition.
+12. **An addition doesn't change which orders can be taken.**
+    - Only tested: All of it.
 
 The database doesn't stop another program from changing a stored tool's owner, or from deleting it,
 if it has never been in a release. Nor does it stop one from changing a stored tool's tag, or a

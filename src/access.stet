@@ -258,6 +258,9 @@ ReleaseTools is tables.Shared { name = "release_tool" }
 pub type LapsedApprovals {}
 LapsedApprovals is tables.Shared { name = "lapsed_approval" }
 
+pub type LapsedTools {}
+LapsedTools is tables.Shared { name = "lapsed_tool" }
+
 pub fn own_releases(user: User) -> sql.Writable<Releases, sql.Everyone> {
   if user.person.role != :customer { return Releases.rows() }
   Releases.rows().restrict_to("owner_id = {user.person.owner_id}")
@@ -271,6 +274,11 @@ pub fn own_release_tools(user: User) -> sql.Writable<ReleaseTools, sql.Everyone>
 pub fn own_lapsed_approvals(user: User) -> sql.Writable<LapsedApprovals, sql.Everyone> {
   if user.person.role != :customer { return LapsedApprovals.rows() }
   LapsedApprovals.rows().restrict_to("owner_id = {user.person.owner_id}")
+}
+
+pub fn own_lapsed_tools(user: User) -> sql.Writable<LapsedTools, sql.Everyone> {
+  if user.person.role != :customer { return LapsedTools.rows() }
+  LapsedTools.rows().restrict_to("owner_id = {user.person.owner_id}")
 }
 
 // ## Lots
@@ -309,6 +317,7 @@ pub data Register {
   orders: sql.Rows<Orders>,
   releases: sql.Rows<Releases>,
   release_tools: sql.Rows<ReleaseTools>,
+  lapsed_tools: sql.Rows<LapsedTools>,
 }
 
 // Everyone's rows, with no caller. package.stet lets only survey.stet call this.
@@ -322,5 +331,6 @@ pub fn whole_register() -> Register {
     orders: Orders.rows().read_only(),
     releases: Releases.rows().read_only(),
     release_tools: ReleaseTools.rows().read_only(),
+    lapsed_tools: LapsedTools.rows().read_only(),
   }
 }

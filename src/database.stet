@@ -387,5 +387,19 @@ pub Migrations is db.Schema {
         """,
     ),
     db_rules.drop("release_moves_forward"),
+    // The tools that a release's lapsed approvals were for. Nothing says which those were for an
+    // approval that lapsed before this step, so it has none.
+    db.step(
+      "create_lapsed_tool",
+      """
+        create table lapsed_tool (
+          release_id bigint not null,
+          tool_id bigint not null,
+          owner_id bigint not null,
+          primary key (release_id, tool_id),
+          foreign key (release_id, tool_id) references release_tool,
+          foreign key (owner_id, release_id) references release (owner_id, id))
+        """,
+    ),
   ]
 }

@@ -4,6 +4,7 @@ import ./access { Owners, Releases }
 import ./tooling { Leaving, ToolingSet, stays_complete }
 
 // An approved release, and what completing it now would take of a product's tools and their plates.
+// A release whose approval has lapsed counts too, for just the tools that were last approved.
 pub data Recall { release_id: Id<Releases>, leaving: Leaving }
 
 pub type Outlook = can_be_ordered | no_complete_set | recalled(Id<Releases>)

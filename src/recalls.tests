@@ -1,7 +1,8 @@
+import sql
 import server/scenarios { Reply }
 import ./scene {
   Boxes, add_account, add_customer, add_storekeeper, is_conflict, places_of, three_boxes,
-  with_server,
+  with_server, with_upgraded_server,
 }
 
 with scenarios
@@ -133,5 +134,36 @@ test "the tools that were last approved stay recalled through each addition, unt
 
     // Nor does that approval count for the tools' next release.
     expect ashok.request([x, y]).status() == 201 and keeper.order(impeller).status() == 201
+  })
+}
+
+const steps_before_lapsed_tools = 40
+
+test "an approval from an older build still counts, but one that lapsed there recalls nothing" {
+  rows: Sql = """
+    insert into tool (owner_id, kind, tag, name, is_loose)
+      select 1, 'core_box', n::text, 'Box', false from generate_series(1, 6) n;
+    with added as (
+      insert into release (owner_id, action, requested_by)
+      select 1, 'scrap', 1 from generate_series(1, 3) returning id)
+    insert into release_tool select id, id, 1 from added
+    """
+  history: Sql = """
+    update release set status = 'approved', approved_by = 1;
+    insert into lapsed_approval (release_id, owner_id, approved_by) values (3, 1, 1);
+    update release set status = 'requested', approved_by = null where id = 3;
+    insert into release_tool values (3, 4, 1)
+    """
+  with_upgraded_server(steps_before_lapsed_tools, [rows, history], () => {
+    (keeper, meera) = (add_storekeeper(), add_account("Meera", "manager", 1))
+    expect keeper.complete_naming(1, [1]).status() == 200
+
+    bell = keeper.add_product_with(keeper, "Bell", [[2]])
+    expect keeper.add_to(2, [5]).status() == 200 and is_recalled_by(keeper.order(bell), 2)
+
+    grate = keeper.add_product_with(keeper, "Grate", [[3]])
+    expect keeper.order(grate).status() == 201
+    expect keeper.add_to(3, [6]).status() == 200 and keeper.order(grate).status() == 201
+    expect meera.approve(3).status() == 200 and is_recalled_by(keeper.order(grate), 3)
   })
 }

@@ -186,11 +186,16 @@ fn add_tools(user: User, edit tx: Tx, id: Id<Releases>, addition: Addition) -> R
   find(edit tx, user, id)
 }
 
-// It's kept on record, since lots may have left under it.
+// It's kept on record, since lots may have left under it, and its tools stay recalled.
 fn end_approval(edit tx: Tx, user: User, id: Id<Releases>) {
   tx.must_change("""
     insert into {access.own_lapsed_approvals(user)} (release_id, owner_id, approved_by, approved_at)
     select id, owner_id, approved_by, approved_at from {access.own_releases(user)} where id = {id}
+    """)
+  tx.execute("""
+    insert into {access.own_lapsed_tools(user)} (release_id, tool_id, owner_id)
+    select release_id, tool_id, owner_id from {access.own_release_tools(user)} where release_id = {id}
+    on conflict do nothing
     """)
   tx.must_change("""
     update {access.own_releases(user)}

@@ -95,7 +95,7 @@ pub fn sets_of(edit tx: Tx, products: [Id<Products>]) -> Map<Id<Products>, List<
   sets
 }
 
-// A product's sets, and the approved releases that touch them.
+// A product's sets, and the recalls that touch them.
 pub data Supply { sets: List<ToolingSet>, recalls: List<Recall> }
 
 data RecallRow is Row { id: Id<Releases>, buyer_id: Id<Owners>?, tool_ids: List<Id<Tools>> }
@@ -109,7 +109,10 @@ pub fn supply_of(edit tx: Tx, product: Id<Products>) -> Supply {
   rows = tx.all<RecallRow>("""
     select release.id, release.buyer_id, array_agg(release_tool.tool_id) as tool_ids
     from {all.release_tools} join {all.releases} on release.id = release_tool.release_id
-    where release_tool.tool_id = any({used}) and release.status = 'approved'
+    left join {all.lapsed_tools}
+      on lapsed_tool.release_id = release.id and lapsed_tool.tool_id = release_tool.tool_id
+    where release_tool.tool_id = any({used}) and (
+      release.status = 'approved' or release.status = 'requested' and lapsed_tool.tool_id is not null)
     group by release.id, release.buyer_id
     """)
   Supply {

@@ -35,3 +35,11 @@ with server():
         assert not bharat.get(f"/products/{drum}/sets")["can_be_ordered"]
         status, reply = keeper.send(*order)
         assert status == 409 and reply["error"].endswith(f"release {PATTERNS + 1}."), reply
+
+    psql("""
+        insert into lapsed_approval (release_id, owner_id, approved_by) select id, 1, 1 from release;
+        insert into lapsed_tool select * from release_tool;
+        update release set status = 'requested', approved_by = null;
+        analyze lapsed_approval, lapsed_tool, release""")
+    with timed("refuse it alike once every approval has lapsed"):
+        assert keeper.send(*order) == (status, reply)
