@@ -29,6 +29,22 @@ test "a token ends when it's replaced or revoked" {
   })
 }
 
+test "a revocation that's retried under its key leaves a newer token working" {
+  with_server(() => {
+    bharat = add_customer("Bharat")
+    path = "/accounts/{bharat.account_id}/token"
+    retrier = admin().with_header("idempotency-key", "r1")
+    expect retrier.delete(path).status() == 204
+
+    renewed = bharat.with_new_token().client
+    expect retrier.delete(path).status() == 204
+    expect renewed.get("/owners").status() == 200
+
+    expect admin().with_header("idempotency-key", "r2").delete(path).status() == 204
+    expect renewed.get("/owners").status() == 401
+  })
+}
+
 test "a manager whose token is revoked can't get another by a request that was on its way" {
   with_server(() => {
     meera = scene.add_account("Meera", "manager", 1)
