@@ -45,6 +45,15 @@ test "a revocation that's retried under its key leaves a newer token working" {
   })
 }
 
+test "asking for a token makes a new one, even under a used key" {
+  with_server(() => {
+    path = "/accounts/{add_customer("Bharat").account_id}/token"
+    retrier = admin().with_header("idempotency-key", "t1")
+    first = retrier.post(path, "").text_at("token")
+    expect retrier.post(path, "").text_at("token") != first
+  })
+}
+
 test "a manager whose token is revoked can't get another by a request that was on its way" {
   with_server(() => {
     meera = scene.add_account("Meera", "manager", 1)

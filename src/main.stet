@@ -8,6 +8,7 @@ import system
 import server/config
 import server/db { Db, Tx }
 import server/http
+import server/verbs
 import ./access { Credential, Role }
 import ./accounts
 import ./clearance
@@ -32,6 +33,12 @@ claim before clearance.clear(_, _, tool_ids, _, _, unmounted) inside db.change {
 }
 
 fn add_routes(edit router: http.Router<Credential>) {
+  // Asking for a token has to ignore idempotency keys, and no second route does.
+  claim http.Router.ignore_idempotency_keys never called
+  claim before verbs.Verbs.change(_, _, _, key) {
+    if key == :ignored { not verbs.Verbs.change(key: :ignored) called }
+  }
+
   owners.add_routes(edit router)
   accounts.add_routes(edit router)
   tools.add_routes(edit router)

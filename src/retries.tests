@@ -1,0 +1,68 @@
+// Writes that are sent again under their idempotency keys, after other things have happened.
+import sql
+import server/scenarios { Reply, kill, start }
+import server/test_db
+import ./scene { Party, add_account, shared_plate, with_server }
+
+with scenarios
+
+type Role = customer | keeper | manager
+
+// One for each route that saves, except for asking for a token. Each succeeds in its turn, starting
+// from `shared_plate`.
+const writes: [(Role, Str, Str, Str)] = [
+  (:manager, "POST", "/accounts", `{"name": "Mohan", "role": "manager"}`),
+  (:manager, "DELETE", "/accounts/6/token", ""),
+  (:keeper, "POST", "/owners", `{"name": "Chetan"}`),
+  (:keeper, "POST", "/tools", `{"owner_id": 2, "kind": "other", "tag": "A-2", "name": "Gauge"}`),
+  (:keeper, "PUT", "/mounts/2", `{"plate_id": 1, "position": 3}`),
+  (:keeper, "DELETE", "/mounts/2", ""),
+  (:keeper, "POST", "/products", `{"customer_id": 2, "name": "Hub"}`),
+  (:keeper, "POST", "/products/3/sets", `{"tool_ids": [4]}`),
+  (:keeper, "POST", "/orders", `{"product_id": 3, "reference": "PO-1"}`),
+  (:keeper, "POST", "/orders/1/close", ""),
+  (:keeper, "DELETE", "/sets/1", ""),
+  (:customer, "POST", "/releases", `{"action": "scrap", "tool_ids": [4]}`),
+  (:customer, "POST", "/releases/1/tools", `{"tool_ids": [5]}`),
+  (:customer, "POST", "/releases/1/approve", `{"tool_ids": [4, 5]}`),
+  (:keeper, "POST", "/releases/1/lots", `{"tool_ids": [4]}`),
+  (:keeper, "POST", "/releases/1/complete", `{"tool_ids": [5]}`),
+  (:keeper, "POST", "/releases", `{"action": "return", "tool_ids": [1]}`),
+  (:customer, "POST", "/releases/2/cancel", ""),
+]
+
+const all_tables: Sql = """
+  select query_to_xml('select * from ' || tablename || ' t order by t::text', true, false, '')::text
+  from pg_tables where schemaname = 'public' order by tablename
+  """
+
+// Each write has a key of its own. `parties` has one for each Role.
+fn send_each(parties: [Party]) -> List<Reply> {
+  List.filled_by(writes.size, at => {
+    (role, method, path, body) = writes[at]
+    parties[Int(role)].client.with_header("idempotency-key", "k{at}").call(method, path, body)
+  })
+}
+
+test "each write's retry gets the first reply and changes nothing, after all that follows it" {
+  with_server(() => {
+    shop = shared_plate()
+    parties = [shop.ashok, shop.keeper, add_account("Meera", "manager", 1)]
+    first = send_each(parties)
+    expect first.all(reply => 200 <= reply.status() <= 204)
+
+    // Undo the deletions, replace each token and restart the server.
+    expect parties[2].client.post("/accounts/6/token", "").status() == 201
+    expect shop.keeper.mount(shop.impeller_pattern, shop.plate, 1).status() == 200
+    renewed = parties.map(party => party.with_new_token())
+    kill()
+    start([])
+
+    rows = test_db.rows(all_tables)
+    for at, retry in send_each(renewed) {
+      expect retry.status() == first[at].status() and retry.body == first[at].body
+    }
+
+    expect test_db.rows(all_tables) == rows
+  })
+}
