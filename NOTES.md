@@ -23,6 +23,8 @@ None.
     requests arrive together.
 11. An addition adds all of the tools that it names or none, and drops no tool.
 12. Adding a tool to a release never changes which orders can be taken.
+13. A write that's retried under its idempotency key is done once, whatever happened in between.
+    Asking for a token is the one exception.
 
 ## Other rules
 **Tools and sets**

@@ -175,6 +175,9 @@ The rules are numbered as in NOTES.md. "Database" is what the database checks on
     - Only tested: That a refusal or a fault leaves no part of an addition.
 12. **An addition doesn't change which orders can be taken.**
     - Only tested: All of it.
+13. **A retried write is done once.**
+    - Proved: At most one route is set to ignore idempotency keys.
+    - Only tested: That it's the one that issues tokens, and that any other's retry changes nothing.
 
 The database doesn't stop another program from changing a stored tool's owner, or from deleting it,
 if it has never been in a release. Nor does it stop one from changing a stored tool's tag, or a

@@ -14,10 +14,10 @@ import ./inputs { Name, Paging }
 pub fn add_routes(edit router: http.Router<Credential>) {
   router.query("GET /accounts", list_accounts)
   router.change("POST /accounts", add_account)
+  router.change("DELETE /accounts/:id/token", revoke_token)
 
   // A token is never stored, so a retry can't be sent the same one. It gets a new one.
   router.change("POST /accounts/:id/token", replace_token, key: :ignored)
-  router.change("DELETE /accounts/:id/token", revoke_token, key: :ignored)
 }
 
 data Account is Json, Row { id: Id<Accounts>, name: Text, role: Role, owner_id: Id<Owners> }
