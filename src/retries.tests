@@ -1,6 +1,6 @@
 // Writes that are sent again under their idempotency keys, after other things have happened.
 import sql
-import server/scenarios { Reply, kill, start }
+import server/scenarios { Reply, kill, move_clock, start }
 import server/test_db
 import ./scene { Party, add_account, shared_plate, with_server }
 
@@ -44,7 +44,8 @@ fn send_each(parties: [Party]) -> List<Reply> {
   })
 }
 
-test "each write's retry gets the first reply and changes nothing, after all that follows it" {
+test "each write's retry gets the first reply and changes nothing, however late it comes" {
+  delay = each(1s, 25h, 3650 * 24h)
   with_server(() => {
     shop = shared_plate()
     parties = [shop.ashok, shop.keeper, add_account("Meera", "manager", 1)]
@@ -57,6 +58,7 @@ test "each write's retry gets the first reply and changes nothing, after all tha
     renewed = parties.map(party => party.with_new_token())
     kill()
     start([])
+    move_clock(delay)
 
     rows = test_db.rows(all_tables)
     for at, retry in send_each(renewed) {
