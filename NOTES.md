@@ -1,7 +1,9 @@
 # Notes
 
 ## Open questions about the spec
-None.
+- Does rule 13's "whatever happened in between" include any length of time? We take it to, so
+  idempotency keys and their replies are kept for good, and an account can never use a key for a second
+  request. A time limit would bound that storage, but a retry after it would be done again.
 
 ## Rules that must always hold
 1. Tooling that an open order needs stays, unless a complete alternative set stays. No lot leaves an

@@ -61,7 +61,8 @@ call $ASHOK GET /releases/1/lots
 Staff are storekeepers and managers. A customer only reaches what's its own. Lists take `limit` and
 `after`, and a write can be retried safely with an `idempotency-key` header, except that asking for
 a token always makes a new one. If a lot's reply was over 1 MiB, its retry gets 409 `already_done`,
-and the lot is in its release's list.
+and the lot is in its release's list. Keys never expire, and an account that sends a different request
+under one that it has used gets 409 `key_reused`.
 
 | Route | Who | Body or filters |
 |-|-|-|

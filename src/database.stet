@@ -401,5 +401,17 @@ pub Migrations is db.Schema {
           foreign key (owner_id, release_id) references release (owner_id, id))
         """,
     ),
+    // `router.change` gives an idempotency key one day, and has no setting for that. A later retry
+    // would be done again, so this has the library's table keep each key until the year 9999.
+    db.step(
+      "keep_idempotency_keys",
+      """
+        create function keep_idempotency_key() returns trigger language plpgsql
+          as 'begin new.until_ms := 253402300799000; return new; end';
+        create trigger keep_idempotency_key before insert or update on acted_once
+          for each row execute function keep_idempotency_key();
+        update acted_once set until_ms = 253402300799000
+        """,
+    ),
   ]
 }

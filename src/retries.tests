@@ -2,7 +2,7 @@
 import sql
 import server/scenarios { Reply, kill, move_clock, start }
 import server/test_db
-import ./scene { Party, add_account, shared_plate, with_server }
+import ./scene { Party, add_account, admin, is_conflict, shared_plate, with_server }
 
 with scenarios
 
@@ -66,5 +66,15 @@ test "each write's retry gets the first reply and changes nothing, however late 
     }
 
     expect test_db.rows(all_tables) == rows
+  })
+}
+
+test "a used key is never free for another request, but a refused write leaves its key unused" {
+  with_server(() => {
+    retrier = admin().with_header("idempotency-key", "k")
+    expect is_conflict(retrier.post("/owners", `{"name": "Foundry"}`), "name_taken")
+    expect retrier.post("/owners", `{"name": "Ashok"}`).status() == 201
+    move_clock(25h)
+    expect is_conflict(retrier.post("/owners", `{"name": "Bharat"}`), "key_reused")
   })
 }
