@@ -142,4 +142,5 @@
 - A tag has up to 50 characters, and a name, a recipient or a reference up to 200. None can have a
   line break, a control character or a mark that changes the text's direction.
 - A plate has up to 100 positions, a set 100 tools, a product 50 sets, and a release 500 tools.
+- The body of a lot or a completion can be 8 MB, which is enough to report 500 full plates.
 - A customer's account can request 200 releases in 24 hours. Additions don't count.

@@ -18,6 +18,8 @@ copies can share one. It listens on `HOST` and `PORT`, by default 127.0.0.1:8080
 edited by hand break a rule that a new build adds, it won't start, and prints a query that finds them.
 Once a database has the tables for lots, a build from before them won't start on it, and one that's
 still running can't complete a release. It could still take orders on recalled tooling, so stop it.
+A build from before approvals named their tools does start, but doesn't keep rules 3, 12 and 13, so
+don't leave one running either.
 
 ```sh
 export ADMIN_TOKEN=$(openssl rand -hex 16)   # the first manager's token
@@ -178,7 +180,8 @@ The rules are numbered as in NOTES.md. "Database" is what the database checks on
     - Only tested: All of it.
 13. **A retried write is done once.**
     - Proved: At most one route is set to ignore idempotency keys.
-    - Only tested: That it's the one that issues tokens, and that any other's retry changes nothing.
+    - Only tested: That it's the one that issues tokens, and that any other's retry changes nothing,
+      however late it comes.
 
 The database doesn't stop another program from changing a stored tool's owner, or from deleting it,
 if it has never been in a release. Nor does it stop one from changing a stored tool's tag, or a
