@@ -1,4 +1,5 @@
 // Adding tools to a release that has been requested already.
+import json
 import server/scenarios { move_clock }
 import server/test_db
 import ./scene {
@@ -282,5 +283,21 @@ test "a tool that has left in a lot is named in neither the next approval nor th
     expect is_conflict(keeper.complete_naming(id, [x, y, z]), "tools_differ")
     expect keeper.complete_naming(id, [y, z]).status() == 200
     expect ashok.lots(id).int_at("items.size") == 2
+  })
+}
+
+test "canceling withdraws all that remains, whatever its body names, and shows no lapsed approval" {
+  with_server(() => {
+    Boxes { keeper, ashok, x, y, z } = three_boxes()
+    id = ashok.approve(ashok.request([x, y], "scrap").int_at("id")).int_at("id")
+    lot = keeper.send(id, [x])
+    expect keeper.add_to(id, [z]).status() == 200
+
+    canceled =
+      ashok.client.post("/releases/{id}/cancel", json.object().put("tool_ids", [z]).finish())
+    expect canceled.status() == 200 and canceled.text_at("status") == "canceled"
+    expect canceled.json_at("remaining_tool_ids") == "[{y},{z}]"
+    expect not canceled.contains("approved_by")
+    expect ashok.lots(id).json_at("items") == "[{lot.body}]"
   })
 }

@@ -1,5 +1,7 @@
 import server/scenarios
-import ./scene { add_customer, add_storekeeper, names_in, shared_plate, with_server }
+import ./scene {
+  Boxes, add_customer, add_storekeeper, names_in, shared_plate, three_boxes, with_server,
+}
 
 with scenarios
 
@@ -98,5 +100,20 @@ test "another customer's product that's waiting to be mounted is lost, which onl
     expect names_in(for_staff, "lost_products") == ["Drum"]
     expect for_ashok.json_at("lost_products") == "[]"
     for plan in [for_staff, for_ashok] { expect plan.json_at("free_tool_ids") == "[{core_box}]" }
+  })
+}
+
+test "a plan doesn't count on another approved release until that's completed" {
+  with_server(() => {
+    Boxes { keeper, ashok, x, y, .. } = three_boxes()
+    _ = keeper.add_product_with(ashok, "Impeller", [[x], [y]])
+    ids = [x, y].map(
+      tool => ashok.approve(ashok.request([tool], "scrap").int_at("id")).int_at("id")
+    )
+    for id in ids { expect ashok.plan(id).json_at("lost_products") == "[]" }
+
+    expect keeper.complete(ids[0]).status() == 200
+    expect names_in(ashok.plan(ids[1]), "lost_products") == ["Impeller"]
+    expect keeper.complete(ids[1]).status() == 200
   })
 }

@@ -167,3 +167,32 @@ test "an approval from an older build still counts, but one that lapsed there re
     expect meera.approve(3).status() == 200 and is_recalled_by(keeper.order(grate), 3)
   })
 }
+
+test "two sales that only break a set together don't stop an order, which then holds the second" {
+  with_server(() => {
+    (keeper, ashok, bharat) = (add_storekeeper(), add_customer("Ashok"), add_customer("Bharat"))
+    (pattern, plate) = (keeper.add_tool(ashok, "pattern", "P"), keeper.add_plate(keeper, "F"))
+    _ = keeper.mount(pattern, plate, 1)
+    drum = keeper.add_product_with(bharat, "Drum", [[pattern]])
+    first = ashok.approved_sale([pattern], bharat)
+    second = add_account("Meera", "manager", 1).approved_sale([plate], ashok)
+    expect keeper.order(drum).status() == 201 and keeper.complete(first).status() == 200
+
+    bought = keeper.plan(second).int_at("unmount.0.pattern.id")
+    expect is_conflict(keeper.complete(second, places_of([bought])), "held_by_order")
+    expect is_recalled_by(keeper.order(drum), second)
+  })
+}
+
+test "an order can be closed twice, but not entered again once its tooling is recalled" {
+  with_server(() => {
+    Boxes { keeper, ashok, x, .. } = three_boxes()
+    impeller = keeper.add_product_with(ashok, "Impeller", [[x]])
+    order = keeper.order(impeller).int_at("id")
+    id = ashok.approved_release([x])
+
+    (closed, again) = (keeper.close(order), keeper.close(order))
+    expect closed.status() == 200 and again.status() == 200 and again.body == closed.body
+    expect is_recalled_by(keeper.order(impeller), id)
+  })
+}

@@ -2,7 +2,9 @@
 import sql
 import server/scenarios { Reply, kill, move_clock, start }
 import server/test_db
-import ./scene { Party, add_account, admin, is_conflict, shared_plate, with_server }
+import ./scene {
+  Boxes, Party, add_account, admin, is_conflict, shared_plate, three_boxes, with_server,
+}
 
 with scenarios
 
@@ -76,5 +78,20 @@ test "a used key is never free for another request, but a refused write leaves i
     expect retrier.post("/owners", `{"name": "Ashok"}`).status() == 201
     move_clock(25h)
     expect is_conflict(retrier.post("/owners", `{"name": "Bharat"}`), "key_reused")
+  })
+}
+
+test "each account has its own keys, and a retried approval doesn't bring back one that lapsed" {
+  with_server(() => {
+    Boxes { keeper, ashok, x, y, .. } = three_boxes()
+    id = ashok.request([x]).int_at("id")
+    approver = Party { ..ashok, client: ashok.client.with_header("idempotency-key", "k") }
+    adder = Party { ..keeper, client: keeper.client.with_header("idempotency-key", "k") }
+    first = approver.approve_naming(id, [x])
+    expect first.status() == 200 and adder.add_to(id, [y]).status() == 200
+
+    retry = approver.approve_naming(id, [x])
+    expect retry.status() == 200 and retry.body == first.body
+    expect ashok.client.get("/releases/{id}").text_at("status") == "requested"
   })
 }

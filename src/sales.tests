@@ -194,3 +194,18 @@ test "a buyer's order holds a pattern on the seller's plate, unless the plate is
     expect bharat.can_make(drum.product)
   })
 }
+
+test "a pattern and its plate that a blocked sale holds can still go to the buyer in one lot" {
+  with_server(() => {
+    (keeper, ashok, bharat) = add_parties()
+    x = keeper.add_tool(ashok, "core_box", "X")
+    (pattern, plate) = (keeper.add_tool(ashok, "pattern", "P"), keeper.add_plate(ashok, "L"))
+    _ = keeper.mount(pattern, plate, 1)
+    drum = put_on_order(keeper, bharat, "Drum", [pattern])
+    _ = put_on_order(keeper, ashok, "Impeller", [x])
+
+    id = ashok.approved_sale([x, pattern, plate], bharat)
+    expect keeper.plan(id).json_at("held_tool_ids") == "[{x},{pattern},{plate}]"
+    expect keeper.send(id, [pattern, plate]).status() == 201 and bharat.can_make(drum.product)
+  })
+}

@@ -59,3 +59,12 @@ test "tags that differ only in case are different tools" {
     }
   })
 }
+
+test "tags that differ only by a zero-width space are different tools" {
+  with_server(() => {
+    keeper = add_storekeeper()
+    ids = ["own", "own\u{200b}"].map(tag => keeper.add_tool(keeper, "other", tag))
+    found = keeper.client.get("/tools?tag=own")
+    expect ids == [1, 2] and found.int_at("items.size") == 1 and found.int_at("items.0.id") == 1
+  })
+}
