@@ -5,14 +5,15 @@ import server/db { Tx }
 import server/http { Created }
 import server/row_ids { Id }
 import server/verbs { Verbs }
-import ./access { Credential, Releases, Storekeeper, Tools, User }
+import ./access { Credential, Releases, Storekeeper, User }
 import ./clearance { Clearance, Refusal, Unmounting }
 import ./inputs { Name }
 import ./lots { Lot, LotView }
 import ./plans { PlanView }
-import ./releases { Action, OneOrMore, Picked, Release }
+import ./releases { Action, Release }
 import ./sales
 import ./survey
+import ./tool_lists { ToolFilter, ToolIds }
 import ./tools
 
 // A lot can report an unmounting for each position of 500 plates, with 160 bytes for each. In a
@@ -27,7 +28,7 @@ pub fn add_routes(edit router: http.Router<Credential>) {
   })
 }
 
-data Wanted is http.Query { tool_id: Picked = [] }
+data Wanted is http.Query { tool_id: ToolFilter = [] }
 
 // A pending release is planned afresh, for a lot of the wanted tools or else of all that remain. A
 // completed one shows what was carried out.
@@ -66,7 +67,7 @@ fn show_plan(user: User, edit tx: Tx, id: Id<Releases>, wanted: Wanted) -> PlanV
   plans.view(plan, user.person)
 }
 
-pub data NewLot is Json { tool_ids: OneOrMore, unmounted: List<Unmounting> = [], reference: Name? }
+pub data NewLot is Json { tool_ids: ToolIds, unmounted: List<Unmounting> = [], reference: Name? }
 
 fn send_lot(keeper: Storekeeper, edit tx: Tx, id: Id<Releases>, new: NewLot) -> Created<LotView> {
   // Just the tools that the caller named are sent, from this release and on their own report.
@@ -110,7 +111,7 @@ fn send(
   edit tx: Tx,
   keeper: Storekeeper,
   release: Release,
-  tool_ids: [Id<Tools>],
+  tool_ids: ToolIds,
   unmounted: [Unmounting],
   reference: Name?,
 ) -> Lot {

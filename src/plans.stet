@@ -7,8 +7,10 @@ import server/verbs { Verbs }
 import ./access { Credential, Owners, Person, Tools, User }
 import ./planning { Label, Mount, Plan }
 import ./products { Product }
+import ./releases { max_release_size }
 import ./survey
-import ./tools { ToolIds }
+import ./tool_lists
+import ./tools
 
 // One release can touch 50,000 patterns, and every set of each of their products.
 pub const large_plan = http.Options { cpu: 5s, memory: 1 << 30 }
@@ -17,7 +19,7 @@ pub fn add_routes(edit router: http.Router<Credential>) {
   router.with(large_plan, group => group.query("GET /plan", preview))
 }
 
-data Wanted is http.Query { tool_id: ToolIds }
+data Wanted is http.Query { tool_id: List<Id<Tools>> where 1 <= it.size <= max_release_size }
 
 // What would follow if these tools left the store now.
 fn preview(user: User, edit tx: Tx, wanted: Wanted) -> PlanView {
@@ -28,8 +30,9 @@ fn preview(user: User, edit tx: Tx, wanted: Wanted) -> PlanView {
     }
   }
 
-  _ = tools.find_stored(edit tx, access.visible_tools(user), wanted.tool_id)
-  view(survey.around(edit tx, wanted.tool_id).plan(wanted.tool_id, none), user.person)
+  tool_ids = tool_lists.check_repeats(wanted.tool_id)
+  _ = tools.find_stored(edit tx, access.visible_tools(user), tool_ids)
+  view(survey.around(edit tx, tool_ids).plan(tool_ids, none), user.person)
 }
 
 // A pattern or a plate is null if it's someone else's.

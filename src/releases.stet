@@ -11,7 +11,8 @@ import server/row_ids { Id }
 import server/verbs { Verbs }
 import ./access { Accounts, Credential, Owners, Releases, Tools, User }
 import ./inputs { Name, Paging }
-import ./tools { Tool, ToolIds, max_release_size }
+import ./tool_lists { ToolIds }
+import ./tools { Tool }
 
 pub fn add_routes(edit router: http.Router<Credential>) {
   router.query("GET /releases", list_releases)
@@ -21,6 +22,8 @@ pub fn add_routes(edit router: http.Router<Credential>) {
   router.change("POST /releases/:id/approve", approve)
   router.change("POST /releases/:id/cancel", cancel)
 }
+
+pub const max_release_size = 500
 
 pub type Action = give_back | transfer | scrap
 pub Action is Json { give_back as "return" }
@@ -47,12 +50,8 @@ pub data Release is Json, Row {
   closed_at: Moment?,
 }
 
-// The tools that a request names to add, approve or send.
-pub type Picked = List<Id<Tools>> where Set.of(it).size == it.size, "must not list a tool twice"
-pub type OneOrMore = Picked where not it.is_empty(), "must list a tool"
-
 // Returns them in a release's order. It fails unless all of them remain.
-pub fn Release.lot_of(self, picked: Picked) -> List<Id<Tools>> {
+pub fn Release.lot_of(self, picked: ToolIds) -> ToolIds {
   claim succeeds == picked.all(id => @remaining_tool_ids.has(id))
   claim if succeeds { is_permutation(result, picked) }
 
@@ -68,7 +67,7 @@ pub fn Release.lot_of(self, picked: Picked) -> List<Id<Tools>> {
 
 // The list may have grown since the caller read it. The refusal is the same whoever's tools it
 // named, so it tells a customer nothing of them.
-pub fn Release.check_all_named(self, picked: Picked) {
+pub fn Release.check_all_named(self, picked: ToolIds) {
   claim succeeds == are_same_tools(picked, @remaining_tool_ids)
 
   if Set.of(picked) != Set.of(@remaining_tool_ids) {
@@ -113,7 +112,7 @@ fn list_releases(user: User, edit tx: Tx, filter: Filter, paging: Paging) -> Pag
 
 data NewRelease is Json {
   action: Action,
-  tool_ids: ToolIds,
+  tool_ids: List<Id<Tools>> where 1 <= it.size <= max_release_size,
   recipient: Name?,
   buyer_id: Id<Owners>?,
 }
@@ -128,7 +127,8 @@ fn request_release(user: User, edit tx: Tx, new: NewRelease) -> Created<Release>
     "A transfer needs either a recipient or a buyer_id, and no other release has one.",
   )
 
-  listed = tools.find_stored(edit tx, access.visible_tools(user), new.tool_ids)
+  tool_ids = tool_lists.check_repeats(new.tool_ids)
+  listed = tools.find_stored(edit tx, access.visible_tools(user), tool_ids)
   owner_id = listed[0].owner_id
   check_one_owner(listed, owner_id)
   if new.buyer_id is some(buyer_id) {
@@ -136,7 +136,7 @@ fn request_release(user: User, edit tx: Tx, new: NewRelease) -> Created<Release>
     access.check_owner_exists(edit tx, buyer_id)
   }
 
-  check_not_pending(edit tx, user, new.tool_ids)
+  check_not_pending(edit tx, user, tool_ids)
   check_quota(edit tx, user)
   id = row.required(tx.execute_one<Id<Releases>>("""
     insert into {access.own_releases(user)} (owner_id, action, recipient, buyer_id, requested_by)
@@ -147,7 +147,7 @@ fn request_release(user: User, edit tx: Tx, new: NewRelease) -> Created<Release>
   Created(find(edit tx, user, id))
 }
 
-data Addition is Json { tool_ids: OneOrMore }
+data Addition is Json { tool_ids: ToolIds }
 
 fn add_tools(user: User, edit tx: Tx, id: Id<Releases>, addition: Addition) -> Release {
   // What's added is all that was found for the named tools, in one write.
@@ -250,7 +250,7 @@ fn check_quota(edit tx: Tx, user: User) {
   }
 }
 
-data Approval is Json { tool_ids: OneOrMore }
+data Approval is Json { tool_ids: ToolIds }
 
 fn approve(user: User, edit tx: Tx, id: Id<Releases>, approval: Approval) -> Release {
   // A release is only approved by its owner, who has named each tool that's still to leave.

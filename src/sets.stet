@@ -11,6 +11,7 @@ import ./access { Credential, Person, Products, Sets, Staff, Tools, User }
 import ./products { Product }
 import ./recalls
 import ./survey
+import ./tool_lists
 import ./tooling { Leaving, ToolingSet, stays_complete }
 import ./tools
 
@@ -77,15 +78,16 @@ fn list_sets(user: User, edit tx: Tx, id: Id<Products>) -> Tooling {
 }
 
 const max_sets = 50
+const max_set_size = 100
 
-type SetTools = List<Id<Tools>> where 1 <= it.size <= 100
-data NewSet is Json { tool_ids: SetTools }
+data NewSet is Json { tool_ids: List<Id<Tools>> where 1 <= it.size <= max_set_size }
 data Added is Json, Row { id: Id<Sets> }
 data SetTool is Row { set_id: Id<Sets>, tool_id: Id<Tools> }
 
 fn add_set(staff: Staff, edit tx: Tx, id: Id<Products>, new: NewSet) -> Created<Added> {
   _ = error.found(tx.find<Product>(access.products_for_staff(staff), id))
-  members = tools.find_stored(edit tx, access.tools_for_staff(staff).read_only(), new.tool_ids)
+  tool_ids = tool_lists.check_repeats(new.tool_ids)
+  members = tools.find_stored(edit tx, access.tools_for_staff(staff).read_only(), tool_ids)
   sets = access.sets_for_staff(staff)
   if row.required(tx.one<Int>("select count(*) from {sets} where product_id = {id}")) >= max_sets {
     fail error.conflict("A product has at most {max_sets} sets.", code: "too_many_sets")

@@ -8,6 +8,7 @@ import server/row_ids { Id }
 import server/verbs { Verbs }
 import ./access { Credential, Owners, Releases, Staff, Tools, User }
 import ./inputs { Name, Paging, Tag }
+import ./tool_lists { ToolIds }
 
 pub fn add_routes(edit router: http.Router<Credential>) {
   router.query("GET /tools", list_tools)
@@ -78,15 +79,9 @@ fn add_tool(staff: Staff, edit tx: Tx, new: NewTool) -> Created<Tool> {
   )
 }
 
-pub const max_release_size = 500
-
-// The tools of one release.
-pub type ToolIds = List<Id<Tools>> where 1 <= it.size <= max_release_size
-
-// Returns the tools with these ids, in that order. It fails unless each is named once, is among
-// `rows` and is still in the store.
-pub fn find_stored(edit tx: Tx, rows: sql.Rows<Tools>, ids: [Id<Tools>]) -> List<Tool> {
-  error.check(Set.of(ids).size == ids.size, "A tool is listed twice.")
+// Returns the tools with these ids, in that order. It fails unless each is among `rows` and is
+// still in the store.
+pub fn find_stored(edit tx: Tx, rows: sql.Rows<Tools>, ids: ToolIds) -> List<Tool> {
   found =
     Map.of(tx.all<Tool>("select * from {rows} where id = any({ids})"), tool => (tool.id, tool))
   ids.map(id => {
