@@ -1,21 +1,19 @@
 // Decides whether a lot may be sent. Tools only leave the store with a Clearance, and only this
 // module can make one.
-import json { Json }
 import server/row_ids { Id }
 import ./access { Person, Tools }
-import ./planning { Mount, Survey, keeps_orders_supplied }
+import ./mounts { Mount }
+import ./planning { LabeledMount, Survey, keeps_orders_supplied }
 import ./releases { Release }
 import ./tooling { Leaving }
 import ./tools { Tool }
 
-// A storekeeper's report of having taken this pattern off this plate, at this position.
-pub data Unmounting is Json { pattern_id: Id<Tools>, plate_id: Id<Tools>, position: Int }
-
-fn unmounting_of(mount: Mount) -> Unmounting {
+// What a storekeeper reports once the pattern has been taken off.
+fn unmounting_of(mount: LabeledMount) -> Mount {
   claim result.pattern_id == mount.pattern.id
   claim result.plate_id == mount.plate.id and result.position == mount.position
 
-  Unmounting { pattern_id: mount.pattern.id, plate_id: mount.plate.id, position: mount.position }
+  Mount { pattern_id: mount.pattern.id, plate_id: mount.plate.id, position: mount.position }
 }
 
 pub type Clearance {
@@ -25,7 +23,7 @@ pub type Clearance {
   pub readonly tools: List<Tool>,
   pub readonly leaving: Leaving,
   pub readonly survey: Survey,
-  unmounted: Set<Unmounting>,
+  unmounted: Set<Mount>,
 }
   claim @release.status == :approved and @keeper.role == :storekeeper
   claim @leaving.buyer_id == @release.buyer_id
@@ -67,7 +65,7 @@ pub fn Clearance.displaced_patterns(self) -> List<Id<Tools>> {
 }
 
 // The mounts that a sale carries over to the buyer's tools.
-pub fn Clearance.kept_mounts(self) -> List<Mount> {
+pub fn Clearance.kept_mounts(self) -> List<LabeledMount> {
   claim every mount in result { @survey.mounts.has(mount) and mount.is_kept(@leaving) }
   claim every mount in @survey.mounts {
     if mount.is_kept(@leaving) { result.has(mount) }
@@ -78,11 +76,7 @@ pub fn Clearance.kept_mounts(self) -> List<Mount> {
 
 pub type Refusal = not_storekeeper | not_approved | wrong_tools | held_by_order | unmounting_differs
 
-spec fn is_unmounted_as_planned(
-  survey: Survey,
-  leaving: Leaving,
-  unmounted: Set<Unmounting>,
-) -> Bool {
+spec fn is_unmounted_as_planned(survey: Survey, leaving: Leaving, unmounted: Set<Mount>) -> Bool {
   (every mount in survey.mounts {
     if mount.comes_off(leaving) { unmounted.has(unmounting_of(mount)) }
   })
@@ -100,7 +94,7 @@ pub fn clear(
   tool_ids: [Id<Tools>],
   tools: [Tool],
   survey: Survey,
-  unmounted: Set<Unmounting>,
+  unmounted: Set<Mount>,
 ) -> Clearance {
   // A lot that keeps the rules is never refused, and all of its tools leave.
   claim if keeper.role == :storekeeper

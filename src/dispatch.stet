@@ -6,9 +6,10 @@ import server/http { Created }
 import server/row_ids { Id }
 import server/verbs { Verbs }
 import ./access { Credential, Releases, Storekeeper, User }
-import ./clearance { Clearance, Refusal, Unmounting }
+import ./clearance { Clearance, Refusal }
 import ./inputs { Name }
 import ./lots { Lot, LotView }
+import ./mounts { Mount }
 import ./plans { PlanView }
 import ./releases { Action, Release }
 import ./sales
@@ -67,7 +68,7 @@ fn show_plan(user: User, edit tx: Tx, id: Id<Releases>, wanted: Wanted) -> PlanV
   plans.view(plan, user.person)
 }
 
-pub data NewLot is Json { tool_ids: ToolIds, unmounted: List<Unmounting> = [], reference: Name? }
+pub data NewLot is Json { tool_ids: ToolIds, unmounted: List<Mount> = [], reference: Name? }
 
 fn send_lot(keeper: Storekeeper, edit tx: Tx, id: Id<Releases>, new: NewLot) -> Created<LotView> {
   // Just the tools that the caller named are sent, from this release and on their own report.
@@ -112,7 +113,7 @@ fn send(
   keeper: Storekeeper,
   release: Release,
   tool_ids: ToolIds,
-  unmounted: [Unmounting],
+  unmounted: [Mount],
   reference: Name?,
 ) -> Lot {
   // The decision is made on what was passed in, and on a survey of all of the lot's tools.

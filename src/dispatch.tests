@@ -1,5 +1,5 @@
 import server/scenarios
-import ./room { Mount }
+import ./room
 import ./scene {
   add_customer, add_storekeeper, admin, is_conflict, is_refused_by, places_of, shared_plate,
   with_server,
@@ -111,7 +111,7 @@ test "a pattern that's moved to another leaving plate has to be reported where i
     _ = keeper.mount(q, m, 2)
 
     for (plate_id, position) in [(l, 1), (l, 2), (m, 1), (m, 0), (m, 101)] {
-      elsewhere = Mount { pattern_id: q, plate_id, position }
+      elsewhere = room.Mount { pattern_id: q, plate_id, position }
       expect is_conflict(keeper.complete(id, [elsewhere]), "unmounting_differs")
     }
 
@@ -122,7 +122,7 @@ test "a pattern that's moved to another leaving plate has to be reported where i
       expect keeper.client.post("/releases/{id}/{route}", old_form).status() == 400
     }
 
-    present = Mount { pattern_id: q, plate_id: m, position: 2 }
+    present = room.Mount { pattern_id: q, plate_id: m, position: 2 }
     expect places_of([q]) == [present] and keeper.complete(id, [present]).status() == 200
     expect [l, m].all(plate => ashok.status_of(plate) == "returned")
     expect bharat.status_of(q) == "stored" and keeper.client.get("/mounts").json_at("items") == "[]"

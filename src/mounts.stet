@@ -17,7 +17,9 @@ pub fn add_routes(edit router: http.Router<Credential>) {
   router.change("DELETE /mounts/:pattern_id", unmount)
 }
 
+// A storekeeper also reports an unmounting as one of these, with the place that the pattern had.
 pub data Mount is Json, Row { pattern_id: Id<Tools>, plate_id: Id<Tools>, position: Int }
+
 data Filter is http.Query { pattern_id: Id<Tools>?, plate_id: Id<Tools>? }
 
 fn list_mounts(staff: Staff, edit tx: Tx, filter: Filter, paging: Paging) -> Page<Mount> {

@@ -6,13 +6,15 @@ import ./products { Product }
 import ./tooling { Leaving, ToolingSet, is_broken_by, stays_complete, stays_in_store }
 
 pub data Label is Json { id: Id<Tools>, owner_id: Id<Owners>, tag: Text }
-pub data Mount { pattern: Label, plate: Label, position: Int }
+
+// A `mounts.Mount` with the owner and the tag of each of its tools, which a plan needs.
+pub data LabeledMount { pattern: Label, plate: Label, position: Int }
 
 // A product that uses one of the tools, or a pattern that's mounted on one.
 pub data Dependent { product: Product, sets: List<ToolingSet>, has_open_order: Bool }
 
 // The part of the register that the tools touch, whoever owns it.
-pub data Survey { mounts: List<Mount>, dependents: List<Dependent> }
+pub data Survey { mounts: List<LabeledMount>, dependents: List<Dependent> }
 
 pub spec fn keeps_a_set(dependent: Dependent, leaving: Leaving) -> Bool {
   any set in dependent.sets { stays_complete(set, dependent.product.customer_id, leaving) }
@@ -67,7 +69,7 @@ fn Dependent.has_tools_after(self, leaving: Leaving) -> Bool {
   @sets.any(set => set.is_in_store_after(@product.customer_id, leaving))
 }
 
-pub fn Mount.is_kept(self, leaving: Leaving) -> Bool {
+pub fn LabeledMount.is_kept(self, leaving: Leaving) -> Bool {
   // A sold plate carries nobody's pattern but its buyer's.
   claim if result and leaving.has(@plate.id) {
     leaving.has(@pattern.id) or leaving.buyer_id == some(@pattern.owner_id)
@@ -84,13 +86,13 @@ pub fn Mount.is_kept(self, leaving: Leaving) -> Bool {
 }
 
 // A pattern comes off its plate if just one of the two leaves, unless it's kept there for a buyer.
-pub fn Mount.comes_off(self, leaving: Leaving) -> Bool {
+pub fn LabeledMount.comes_off(self, leaving: Leaving) -> Bool {
   claim result == not (@is_kept(leaving) or (leaving.has(@pattern.id) and leaving.has(@plate.id)))
 
   leaving.has(@pattern.id) != leaving.has(@plate.id) and not @is_kept(leaving)
 }
 
-pub fn Survey.to_unmount(self, leaving: Leaving) -> List<Mount> {
+pub fn Survey.to_unmount(self, leaving: Leaving) -> List<LabeledMount> {
   // Nothing that stays is left fixed to something that leaves, except for its buyer.
   claim every mount in @mounts {
     if not result.has(mount) { not mount.comes_off(leaving) }
@@ -201,7 +203,7 @@ fn with_spare_tools(start: Leaving, tools: [Id<Tools>], at_risk: [Dependent]) ->
 // `blocking` are the products whose open orders stop the tools from all leaving now, and `held` are
 // the tools that would have to stay for them.
 pub data Plan {
-  unmount: List<Mount>,
+  unmount: List<LabeledMount>,
   lost: List<Product>,
   blocking: List<Product>,
   free: List<Id<Tools>>,

@@ -41,7 +41,7 @@ fn ordered_product(sets: [List<Member>]) -> Survey {
 
 test "a pattern is unmounted unless its plate does as it does" {
   label = Label { id: Id<Tools>(1), owner_id, tag: "T" }
-  mount = Mount { pattern: label, plate: Label { ..label, id: Id<Tools>(9) }, position: 1 }
+  mount = LabeledMount { pattern: label, plate: Label { ..label, id: Id<Tools>(9) }, position: 1 }
   survey = Survey { mounts: [mount], dependents: [] }
   expect survey.to_unmount(leaving([1])) == [mount] and survey.to_unmount(leaving([9])) == [mount]
   expect survey.to_unmount(leaving([1, 9])).is_empty() and survey.to_unmount(leaving([])).is_empty()

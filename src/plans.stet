@@ -5,7 +5,7 @@ import server/http
 import server/row_ids { Id }
 import server/verbs { Verbs }
 import ./access { Credential, Owners, Person, Tools, User }
-import ./planning { Label, Mount, Plan }
+import ./planning { Label, LabeledMount, Plan }
 import ./products { Product }
 import ./releases { max_release_size }
 import ./survey
@@ -100,7 +100,7 @@ pub fn view(plan: Plan, viewer: Person) -> PlanView {
   }
 }
 
-fn view_mount(mount: Mount, viewer: Person) -> MountView {
+fn view_mount(mount: LabeledMount, viewer: Person) -> MountView {
   MountView {
     pattern: if viewer.may_see(mount.pattern.owner_id) { mount.pattern } else { none },
     plate: if viewer.may_see(mount.plate.owner_id) { mount.plate } else { none },

@@ -4,7 +4,7 @@ import server/row_ids { Id }
 import ./access { Owners, Staff, Tools }
 import ./clearance { Clearance }
 import ./mounts { Mount }
-import ./planning { Label }
+import ./planning { Label, LabeledMount }
 import ./tools { Tool }
 
 // Registers the tools afresh as the buyer's, once the seller's rows have given up their tags. Only
@@ -45,7 +45,7 @@ spec fn is_id_of(id: Id<Tools>, before: Label, bought: [Tool]) -> Bool {
   }
 }
 
-fn renumbered(mounts: [planning.Mount], bought: [Tool]) -> List<Mount> {
+fn renumbered(mounts: [LabeledMount], bought: [Tool]) -> List<Mount> {
   // Each pattern is on the same plate as it was, in the same position, and no other is mounted.
   claim result.size == mounts.size
   claim every at, new in result {

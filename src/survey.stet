@@ -3,7 +3,7 @@ import sql { Row }
 import server/db { Tx }
 import server/row_ids { Id }
 import ./access { Owners, Products, Releases, Sets, Tools }
-import ./planning { Dependent, Label, Mount, Survey }
+import ./planning { Dependent, Label, LabeledMount, Survey }
 import ./products { Product }
 import ./recalls { Recall }
 import ./tooling { Leaving, Member, ToolingSet }
@@ -25,7 +25,7 @@ data MountRow is Row {
   position: Int,
 }
 
-fn mounts_of(edit tx: Tx, tools: [Id<Tools>]) -> List<Mount> {
+fn mounts_of(edit tx: Tx, tools: [Id<Tools>]) -> List<LabeledMount> {
   all = access.whole_register()
   rows = tx.all<MountRow>("""
     select mount.*, pattern.owner_id as pattern_owner, pattern.tag as pattern_tag,
@@ -36,7 +36,7 @@ fn mounts_of(edit tx: Tx, tools: [Id<Tools>]) -> List<Mount> {
     where mount.pattern_id = any({tools}) or mount.plate_id = any({tools})
     order by mount.plate_id, mount.position
     """)
-  rows.map(row => Mount {
+  rows.map(row => LabeledMount {
     pattern: Label { id: row.pattern_id, owner_id: row.pattern_owner, tag: row.pattern_tag },
     plate: Label { id: row.plate_id, owner_id: row.plate_owner, tag: row.plate_tag },
     position: row.position,
