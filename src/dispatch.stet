@@ -1,20 +1,20 @@
-// A release's plan, and the storekeeper's sending of its tools.
+// A storekeeper sends an approved release's tools, in lots or all that remain at once.
 import error
 import json { Json }
 import server/db { Tx }
 import server/http { Created }
 import server/row_ids { Id }
 import server/verbs { Verbs }
-import ./access { Credential, Releases, Storekeeper, User }
+import ./access { Credential, Releases, Storekeeper }
 import ./clearance { Clearance, Refusal }
 import ./inputs { Name }
 import ./lots { Lot, LotView }
 import ./mounts { Mount }
-import ./plans { PlanView }
+import ./plans
 import ./releases { Action, Release }
 import ./sales
 import ./survey
-import ./tool_lists { ToolFilter, ToolIds }
+import ./tool_lists { ToolIds }
 import ./tools
 
 // A lot can report an unmounting for each position of 500 plates, with 160 bytes for each. In a
@@ -22,50 +22,10 @@ import ./tools
 const large_lot = http.Options { ..plans.large_plan, max_body: 8_000_000, time_limit: 2m }
 
 pub fn add_routes(edit router: http.Router<Credential>) {
-  router.with(plans.large_plan, group => group.query("GET /releases/:id/plan", show_plan))
   router.with(large_lot, group => {
     group.change("POST /releases/:id/lots", send_lot)
     group.change("POST /releases/:id/complete", complete)
   })
-}
-
-data Wanted is http.Query { tool_id: ToolFilter = [] }
-
-// A pending release is planned afresh, for a lot of the wanted tools or else of all that remain. A
-// completed one shows what was carried out.
-fn show_plan(user: User, edit tx: Tx, id: Id<Releases>, wanted: Wanted) -> PlanView {
-  // Whatever the release's status, the reply is a plan as the caller may see it.
-  claim if succeeds {
-    any plans.view(_, viewer) returned shown { viewer == user.person and result == shown }
-  }
-
-  claim before plans.view(plan, _) {
-    any releases.find(_, _, asked) returned release {
-      asked == id
-        and if release.status != :completed {
-          any survey.around(_, surveyed) returned found {
-            plan == found.plan(surveyed, release.buyer_id)
-              and if wanted.tool_id.is_empty() {
-                surveyed == release.remaining_tool_ids
-              } else {
-                is_permutation(surveyed, wanted.tool_id)
-              }
-          }
-        }
-    }
-  }
-
-  (release, is_whole) = (releases.find(edit tx, user, id), wanted.tool_id.is_empty())
-  plan = match release.status {
-    :requested | :approved => {
-      tool_ids = if is_whole { release.remaining_tool_ids } else { release.lot_of(wanted.tool_id) }
-      survey.around(edit tx, tool_ids).plan(tool_ids, release.buyer_id)
-    }
-    :completed if is_whole => lots.completed_plan(edit tx, user, release)
-    :completed | :canceled => fail releases.wrong_status(release.status)
-  }
-
-  plans.view(plan, user.person)
 }
 
 pub data NewLot is Json { tool_ids: ToolIds, unmounted: List<Mount> = [], reference: Name? }

@@ -11,7 +11,7 @@ import ./clearance { Clearance }
 import ./inputs { Name, Paging }
 import ./planning { Plan }
 import ./plans { PlanView }
-import ./releases { Release }
+import ./releases
 
 pub fn add_routes(edit router: http.Router<Credential>) {
   router.with(plans.large_plan, group => group.query("GET /releases/:id/lots", list_lots))
@@ -86,13 +86,4 @@ pub fn record(edit tx: Tx, keeper: Storekeeper, cleared: Clearance, reference: N
     tool_ids.map(tool_id => LotTool { tool_id, release_id, number }),
   )
   Lot { number, tool_ids, reference, sent_by, sent_at, plan }
-}
-
-pub fn completed_plan(edit tx: Tx, user: User, release: Release) -> Plan {
-  kept = tx.all<json.AsText<Plan>>(
-    "select plan from {access.visible_lots(user)} where release_id = {release.id} order by number"
-  )
-  var carried_out = List<Plan>()
-  for plan in take kept { carried_out.push(plan.value) }
-  planning.joined(carried_out, release.tool_ids)
 }

@@ -1,22 +1,25 @@
-// Shows a plan to someone, without what they may not see.
+// Serves the plan for some tools or for a release, without what the caller may not see.
 import json { Json }
 import server/db { Tx }
 import server/http
 import server/row_ids { Id }
 import server/verbs { Verbs }
-import ./access { Credential, Owners, Person, Tools, User }
+import ./access { Credential, Owners, Person, Releases, Tools, User }
 import ./planning { Label, LabeledMount, Plan }
 import ./products { Product }
-import ./releases { max_release_size }
+import ./releases { Release, max_release_size }
 import ./survey
-import ./tool_lists
+import ./tool_lists { ToolFilter }
 import ./tools
 
 // One release can touch 50,000 patterns, and every set of each of their products.
 pub const large_plan = http.Options { cpu: 5s, memory: 1 << 30 }
 
 pub fn add_routes(edit router: http.Router<Credential>) {
-  router.with(large_plan, group => group.query("GET /plan", preview))
+  router.with(large_plan, group => {
+    group.query("GET /plan", preview)
+    group.query("GET /releases/:id/plan", show_plan)
+  })
 }
 
 data Wanted is http.Query { tool_id: List<Id<Tools>> where 1 <= it.size <= max_release_size }
@@ -33,6 +36,54 @@ fn preview(user: User, edit tx: Tx, wanted: Wanted) -> PlanView {
   tool_ids = tool_lists.check_repeats(wanted.tool_id)
   _ = tools.find_stored(edit tx, access.visible_tools(user), tool_ids)
   view(survey.around(edit tx, tool_ids).plan(tool_ids, none), user.person)
+}
+
+data WantedLot is http.Query { tool_id: ToolFilter = [] }
+
+// A pending release is planned afresh, for a lot of the wanted tools or else of all that remain. A
+// completed one shows what was carried out.
+fn show_plan(user: User, edit tx: Tx, id: Id<Releases>, wanted: WantedLot) -> PlanView {
+  // Whatever the release's status, the reply is a plan as the caller may see it.
+  claim if succeeds {
+    any view(_, viewer) returned shown { viewer == user.person and result == shown }
+  }
+
+  claim before view(plan, _) {
+    any releases.find(_, _, asked) returned release {
+      asked == id
+        and if release.status != :completed {
+          any survey.around(_, surveyed) returned found {
+            plan == found.plan(surveyed, release.buyer_id)
+              and if wanted.tool_id.is_empty() {
+                surveyed == release.remaining_tool_ids
+              } else {
+                is_permutation(surveyed, wanted.tool_id)
+              }
+          }
+        }
+    }
+  }
+
+  (release, is_whole) = (releases.find(edit tx, user, id), wanted.tool_id.is_empty())
+  plan = match release.status {
+    :requested | :approved => {
+      tool_ids = if is_whole { release.remaining_tool_ids } else { release.lot_of(wanted.tool_id) }
+      survey.around(edit tx, tool_ids).plan(tool_ids, release.buyer_id)
+    }
+    :completed if is_whole => completed_plan(edit tx, user, release)
+    :completed | :canceled => fail releases.wrong_status(release.status)
+  }
+
+  view(plan, user.person)
+}
+
+fn completed_plan(edit tx: Tx, user: User, release: Release) -> Plan {
+  kept = tx.all<json.AsText<Plan>>(
+    "select plan from {access.visible_lots(user)} where release_id = {release.id} order by number"
+  )
+  var carried_out = List<Plan>()
+  for plan in take kept { carried_out.push(plan.value) }
+  planning.joined(carried_out, release.tool_ids)
 }
 
 // A pattern or a plate is null if it's someone else's.
