@@ -1,4 +1,5 @@
 // A storekeeper sends an approved release's tools, in lots or all that remain at once.
+// clearance.stet decides whether a lot may go, and a claim in main.stet ties that to the request.
 import error
 import json { Json }
 import server/db { Tx }
@@ -31,34 +32,21 @@ pub fn add_routes(edit router: http.Router<Credential>) {
 pub data NewLot is Json { tool_ids: ToolIds, unmounted: List<Mount> = [], reference: Name? }
 
 fn send_lot(keeper: Storekeeper, edit tx: Tx, id: Id<Releases>, new: NewLot) -> Created<LotView> {
-  // Just the tools that the caller named are sent, from this release and on their own report.
-  claim before send(_, sender, release, tool_ids, unmounted, _) {
-    sender.user.person == keeper.user.person
-      and is_permutation(tool_ids, new.tool_ids)
-      and unmounted == new.unmounted
-      and any releases.find(_, _, asked) returned found { asked == id and found == release }
-  }
-
   claim before lots.view(_, viewer) { viewer == keeper.user.person }
 
   release = find_approved(edit tx, keeper, id)
-  tool_ids = release.lot_of(new.tool_ids)
-  lot = send(edit tx, keeper, release, tool_ids, new.unmounted, new.reference)
-  Created(lots.view(lot, keeper.user.person))
+  Created(lots.view(send(edit tx, keeper, release, new), keeper.user.person))
 }
 
 fn complete(keeper: Storekeeper, edit tx: Tx, id: Id<Releases>, new: NewLot) -> Release {
-  // All that remains of this release is sent, on the caller's own report.
-  claim before send(_, sender, release, tool_ids, unmounted, _) {
-    sender.user.person == keeper.user.person
-      and tool_ids == release.remaining_tool_ids
-      and unmounted == new.unmounted
-      and any releases.find(_, _, asked) returned found { asked == id and found == release }
+  // A completion is a lot that leaves none of its release's tools behind.
+  claim before clearance.clear(release, _, tool_ids, _, _, _) {
+    releases.are_same_tools(tool_ids, release.remaining_tool_ids)
   }
 
   release = find_approved(edit tx, keeper, id)
   release.check_all_named(new.tool_ids)
-  _ = send(edit tx, keeper, release, release.remaining_tool_ids, new.unmounted, new.reference)
+  _ = send(edit tx, keeper, release, new)
   releases.find(edit tx, keeper.user, id)
 }
 
@@ -68,38 +56,17 @@ fn find_approved(edit tx: Tx, keeper: Storekeeper, id: Id<Releases>) -> Release 
   release
 }
 
-fn send(
-  edit tx: Tx,
-  keeper: Storekeeper,
-  release: Release,
-  tool_ids: ToolIds,
-  unmounted: [Mount],
-  reference: Name?,
-) -> Lot {
-  // The decision is made on what was passed in, and on a survey of all of the lot's tools.
-  claim before clearance.clear(of, person, asked, _, around, reported) {
-    of == release
-      and person == keeper.user.person
-      and asked == tool_ids
-      and reported == Set.of(unmounted)
-      and any survey.around(_, surveyed) returned found { surveyed == tool_ids and found == around }
-  }
-
+fn send(edit tx: Tx, keeper: Storekeeper, release: Release, new: NewLot) -> Lot {
+  tool_ids = release.lot_of(new.tool_ids)
   listed = tools.find_stored(edit tx, access.visible_tools(keeper.user), tool_ids)
-  (person, around) = (keeper.user.person, survey.around(edit tx, tool_ids))
-  cleared = clearance.clear(
-    release,
-    person,
-    tool_ids,
-    listed,
-    around,
-    Set.of(unmounted),
-  ) catch why {
+  around = survey.around(edit tx, tool_ids)
+  (person, unmounted) = (keeper.user.person, Set.of(new.unmounted))
+  cleared = clearance.clear(release, person, tool_ids, listed, around, unmounted) catch why {
     fail explain(why)
   }
 
   carry_out(edit tx, keeper, cleared)
-  lots.record(edit tx, keeper, cleared, reference)
+  lots.record(edit tx, keeper, cleared, new.reference)
 }
 
 fn explain(refusal: Refusal) -> error.Error {

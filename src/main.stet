@@ -8,8 +8,9 @@ import system
 import server/config
 import server/db { Db, Tx }
 import server/http
+import server/row_ids { Id }
 import server/verbs
-import ./access { Credential, Role }
+import ./access { Credential, Releases, Role }
 import ./accounts
 import ./clearance
 import ./database
@@ -22,14 +23,34 @@ import ./plans
 import ./products
 import ./releases
 import ./sets
+import ./survey
 import ./tools
 
-// Whichever route sends tools, it sends just those that its request named, on that request's
-// report.
+// `clearance.clear` decides on what it's given. Whichever route sends a lot, these say that it's
+// given the right things. First, the tools and the unmountings are those that the request named.
 claim before clearance.clear(_, _, tool_ids, _, _, unmounted) inside db.change {
-  any http.has_read<dispatch.NewLot>(_, _, packed) returned _ {
-    releases.are_same_tools(packed.tool_ids, tool_ids) and unmounted == Set.of(packed.unmounted)
+  any http.has_read<dispatch.NewLot>(_, _, new) returned _ {
+    is_permutation(tool_ids, new.tool_ids)
+      and tool_ids.is_sorted()
+      and unmounted == Set.of(new.unmounted)
   }
+}
+
+// The release is the one in the request's path.
+claim before clearance.clear(release, _, _, _, _, _) inside db.change {
+  any releases.find(_, _, id) returned found {
+    found == release and http.has_read<Id<Releases>>(_, _, id) returned _
+  }
+}
+
+// The sender is the caller.
+claim before clearance.clear(_, sender, _, _, _, _) inside db.change {
+  any access.find_user(_, _) returned user { sender == user.person }
+}
+
+// The survey is of all of the lot's tools.
+claim before clearance.clear(_, _, tool_ids, _, around, _) inside db.change {
+  any survey.around(_, surveyed) returned found { surveyed == tool_ids and found == around }
 }
 
 fn add_routes(edit router: http.Router<Credential>) {

@@ -53,7 +53,7 @@ pub data Release is Json, Row {
 // Returns them in a release's order. It fails unless all of them remain.
 pub fn Release.lot_of(self, picked: ToolIds) -> ToolIds {
   claim succeeds == picked.all(id => @remaining_tool_ids.has(id))
-  claim if succeeds { is_permutation(result, picked) }
+  claim if succeeds { is_permutation(result, picked) and result.is_sorted() }
 
   if picked.first_where(id => not @remaining_tool_ids.has(id)) is some(other) {
     fail error.conflict(
