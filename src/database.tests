@@ -163,8 +163,6 @@ test "a bought tool can't take the sold one's place in the seller's set or a thi
   })
 }
 
-const steps_of_first_build = 22
-
 test "the first build's rows pass the later rules, and its admin's second token is revoked" {
   rows: Sql = """
     update account set token_hash = 'second' where id = 1;
@@ -179,7 +177,7 @@ test "the first build's rows pass the later rules, and its admin's second token 
     update release set status = 'completed', closed_by = 2, plan = 'null' where id = 2;
     update tool set status = 'scrapped', release_id = 2
     """
-  with_upgraded_server(steps_of_first_build, [rows, history], () => {
+  with_upgraded_server(first_build, [rows, history], () => {
     expect admin().get("/tools/1").text_at("status") == "scrapped"
     expect test_db.rows("select name from account where token_hash is not null") == [["Suresh"]]
     expect is_refused_by("admin_has_one_token", "update account set token_hash = 'x' where id = 1")

@@ -1,4 +1,5 @@
 import server/scenarios
+import ./database
 import ./scene {
   Boxes, Party, add_customer, add_storekeeper, admin, is_conflict, names_in, places_of,
   shared_plate, three_boxes, with_server, with_upgraded_server,
@@ -192,8 +193,6 @@ test "lots are listed by number, a page at a time" {
   })
 }
 
-const steps_before_lots = 27
-
 test "a release that was completed before there were lots has one, made from its own record" {
   rows: Sql = """
     insert into owner (name) values ('Ashok');
@@ -214,7 +213,7 @@ test "a release that was completed before there were lots has one, made from its
         "blocking": [], "free": [1, 2], "held": []}'
     where id = 2
     """
-  with_upgraded_server(steps_before_lots, [rows, history], () => {
+  with_upgraded_server(database.before_lots, [rows, history], () => {
     (release, plan) = (admin().get("/releases/2"), admin().get("/releases/2/plan"))
     expect release.json_at("remaining_tool_ids") == "[]"
     expect names_in(plan, "lost_products") == ["Hub"] and plan.json_at("free_tool_ids") == "[1,2]"

@@ -1,5 +1,6 @@
 import sql
 import server/scenarios { Reply }
+import ./database
 import ./scene {
   Boxes, add_account, add_customer, add_storekeeper, is_conflict, places_of, three_boxes,
   with_server, with_upgraded_server,
@@ -137,8 +138,6 @@ test "the tools that were last approved stay recalled through each addition, unt
   })
 }
 
-const steps_before_lapsed_tools = 40
-
 test "an approval from an older build still counts, but one that lapsed there recalls nothing" {
   rows: Sql = """
     insert into tool (owner_id, kind, tag, name, is_loose)
@@ -154,7 +153,7 @@ test "an approval from an older build still counts, but one that lapsed there re
     update release set status = 'requested', approved_by = null where id = 3;
     insert into release_tool values (3, 4, 1)
     """
-  with_upgraded_server(steps_before_lapsed_tools, [rows, history], () => {
+  with_upgraded_server(database.before_lapsed_tools, [rows, history], () => {
     (keeper, meera) = (add_storekeeper(), add_account("Meera", "manager", 1))
     expect keeper.complete_naming(1, [1]).status() == 200
 

@@ -14,16 +14,9 @@ pub fn with_server(scene: fn()) {
   test_db.run(main.main, database.Migrations.steps, settings: ["ADMIN_TOKEN={admin_token}"], scene)
 }
 
-// Starts on a database that an older build left with these rows, after its first `steps`
-// migrations.
-pub fn with_upgraded_server(steps: Size, inserts: [Sql], scene: fn()) {
-  test_db.run(
-    main.main,
-    database.Migrations.steps[..steps],
-    settings: ["ADMIN_TOKEN={admin_token}"],
-    inserts: inserts,
-    scene,
-  )
+// Starts on a database where an older build ran these steps, and left these rows.
+pub fn with_upgraded_server(steps: [db.Step], inserts: [Sql], scene: fn()) {
+  test_db.run(main.main, steps, settings: ["ADMIN_TOKEN={admin_token}"], inserts: inserts, scene)
 }
 
 fn with_token(name: Str, token: Str) -> TestClient {
