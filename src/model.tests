@@ -4,8 +4,7 @@ import json
 import server/scenarios { Reply }
 import ./room { Fate, Item, Lot, Mount, Owner, Product, Release, Room, ToolSet }
 import ./scene {
-  Party, add_account, add_customer, add_old_set, add_storekeeper, is_conflict, is_refused_by,
-  with_server,
+  Party, add_account, add_customer, add_old_set, add_storekeeper, is_conflict, with_server,
 }
 
 with scenarios
@@ -39,7 +38,9 @@ data Trial {
   keeper: Party,
   parties: List<Party>,  // who speaks for each Owner
   room: Room = Room {},
-  approved: List<Release> = [],        // each with just the remaining tools of its last approval
+  // The releases that recall tooling, even if their approvals have lapsed. Each has just the
+  // remaining tools of its last approval.
+  recalls: List<Release> = [],
   added: Map<Int, List<Int>> = Map(),  // by release, the tools that have been added since then
   completed: List<Release> = [],
   lots: List<Lot> = [],
@@ -57,7 +58,7 @@ fn Trial.with_added(self, release: Release) -> Release {
 }
 
 fn Trial.is_waiting(self, id: Int) -> Bool {
-  @approved.any(release => @with_added(release).tool_ids.has(id))
+  @recalls.any(release => @with_added(release).tool_ids.has(id))
 }
 
 // The server has to accept a change exactly when it's possible and leaves the orders supplied.
@@ -136,8 +137,8 @@ fn Trial.remove_set(edit self, pick: Pick) {
 fn Trial.order(edit self, product: Product) {
   reply = @keeper.order(product.id())
   sets = @room.sets.filter(set => set.product == product)
-  breakers = @approved.filter(release => sets.any(set => @room.breaks(release, set)))
-  if @room.can_order(product, @approved) {
+  breakers = @recalls.filter(release => sets.any(set => @room.breaks(release, set)))
+  if @room.can_order(product, @recalls) {
     expect reply.status() == 201
     @room.orders.push((reply.int_at("id"), product))
   } else if breakers.map(release => release.id).min() is some(id) {
@@ -208,7 +209,7 @@ fn Trial.approve(edit self, wanted: Items, fate: Fate) -> Release? {
   } else {
     release = Release { id: reply.int_at("id"), owner, tool_ids: ids.sorted(), fate }
     @consent(release)
-    @approved.push(release)
+    @recalls.push(release)
     return release
   }
 
@@ -216,7 +217,7 @@ fn Trial.approve(edit self, wanted: Items, fate: Fate) -> Release? {
 }
 
 fn Trial.add(edit self, at: Int, ids: [Int], adder: Owner) {
-  release = @approved[at]
+  release = @recalls[at]
   reply = @party(adder).add_to(release.id, ids)
   unfit = ids.first_where(id => not adder.sees(@room.tool(id).owner) or not @room.is_stored(id))
   if not adder.sees(release.owner) or (unfit is some(id) and not adder.sees(@room.tool(id).owner)) {
@@ -235,26 +236,26 @@ fn Trial.add(edit self, at: Int, ids: [Int], adder: Owner) {
 
 // Anyone tries to add all of them, and then the release's owner tries each alone.
 fn Trial.add_any(edit self, pick: Pick, items: [Item], adder: Owner) {
-  if @approved.is_empty() { return }
-  (at, ids) = (pick % @approved.size, @ids(items))
+  if @recalls.is_empty() { return }
+  (at, ids) = (pick % @recalls.size, @ids(items))
   @add(at, ids, adder)
-  for id in ids { @add(at, [id], @approved[at].owner) }
+  for id in ids { @add(at, [id], @recalls[at].owner) }
   for product in Product.all { @order_briefly(product) }
 }
 
 // Picks a pending release, and has its owner approve any tools that were added to it.
 fn Trial.approve_again(edit self, pick: Pick) -> Release? {
-  if @approved.is_empty() { return none }
-  at = pick % @approved.size
-  release = @with_added(@approved[at])
+  if @recalls.is_empty() { return none }
+  at = pick % @recalls.size
+  release = @with_added(@recalls[at])
   if @added.swap_remove(release.id) is not none { @consent(release) }
-  @approved[at] = release
+  @recalls[at] = release
   release
 }
 
 fn Trial.cancel(edit self, pick: Pick) {
-  if @approved.is_empty() { return }
-  release = @approved.remove(pick % @approved.size)
+  if @recalls.is_empty() { return }
+  release = @recalls.remove(pick % @recalls.size)
   expect @party(release.owner).cancel(release.id).status() == 200
 }
 
@@ -312,9 +313,9 @@ fn Trial.send(edit self, release: Release, picks: [Pick]) {
 
 fn Trial.record(edit self, part: Release) {
   @lots.push(Lot { part, sent_from: @room })
-  for edit release in @approved { release.tool_ids.retain(id => not part.tool_ids.has(id)) }
-  @completed += @approved.filter(release => release.tool_ids.is_empty())
-  @approved.retain(release => not release.tool_ids.is_empty())
+  for edit release in @recalls { release.tool_ids.retain(id => not part.tool_ids.has(id)) }
+  @completed += @recalls.filter(release => release.tool_ids.is_empty())
+  @recalls.retain(release => not release.tool_ids.is_empty())
 }
 
 fn Trial.apply(edit self, action: Action) {
@@ -369,10 +370,10 @@ fn Trial.compare_as(self, viewer: Owner) {
   expect party.client.get("/tools?limit=100").json_at("items") == @room.tools_json(viewer)
   for product in Product.all.filter(it => viewer.sees(it.customer)) {
     expect party.client.get("/products/{product.id()}/sets").body
-      == @room.sets_json(product, @approved, viewer)
+      == @room.sets_json(product, @recalls, viewer)
   }
 
-  for release in @completed + @approved { @compare_release(@with_added(release), viewer) }
+  for release in @completed + @recalls { @compare_release(@with_added(release), viewer) }
 
   // A release lists its oldest tool first, so this lists the newest first.
   stored = @room.tools.filter(tool => viewer.sees(tool.owner) and tool.status == "stored")
@@ -548,7 +549,7 @@ test "a pattern, its plate or both are sold, whoever owns each and whoever buys"
     _ = trial.approve(sold, :sold(buyer))
     for product in Product.all { trial.order_briefly(product) }
     trial.run([:complete(0)])
-    while not trial.approved.is_empty() { trial.run([:close(0), :complete(0)]) }
+    while not trial.recalls.is_empty() { trial.run([:close(0), :complete(0)]) }
   })
 }
 

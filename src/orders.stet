@@ -43,10 +43,11 @@ fn list_orders(user: User, edit tx: Tx, filter: Filter, paging: Paging) -> Page<
 data NewOrder is Json { product_id: Id<Products>, reference: Name }
 
 fn add_order(staff: Staff, edit tx: Tx, new: NewOrder) -> Created<Order> {
+  // Every recall that was found is counted, including those whose approvals have lapsed.
   claim if succeeds {
     any survey.supply_of(_, _) returned found {
-      any recalls.outlook(sets, _, approved) returned outlook {
-        sets == found.sets and approved == found.recalls and outlook is not :recalled(_)
+      any recalls.outlook(sets, _, counted) returned outlook {
+        sets == found.sets and counted == found.recalls and outlook is not :recalled(_)
       }
     }
   }

@@ -126,11 +126,6 @@ pub fn view(plan: Plan, viewer: Person) -> PlanView {
     }
   }
 
-  // None of their own products is left out, and staff are shown all.
-  claim every product in plan.lost {
-    if viewer.may_see(product.customer_id) { result.lost_products.has(product) }
-  }
-
   // Apart from what's hidden, the view is the plan, with nothing added, dropped or moved.
   claim result.lost_products == products_for(viewer, plan.lost)
   claim result.blocking_products == products_for(viewer, plan.blocking)

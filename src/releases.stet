@@ -234,7 +234,9 @@ fn check_not_pending(edit tx: Tx, user: User, tool_ids: [Id<Tools>]) {
 
 const max_requests_a_day = 200
 
-// Releases are the only rows that a customer can add, and canceled ones are kept.
+// Canceled releases are kept, so without this a customer could add rows without end. Its lapsed
+// approvals and its replies under idempotency keys are kept too. They aren't counted, since a
+// release only allows so many additions and approvals.
 fn check_quota(edit tx: Tx, user: User) {
   if user.person.role != :customer { return }
   made = row.required(tx.one<Int>("""

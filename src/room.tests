@@ -89,9 +89,9 @@ pub fn Room.breaks(self, release: Release, set: ToolSet) -> Bool {
   @is_complete(set) and after.sets.any(same => same.id == set.id and not after.is_complete(same))
 }
 
-pub fn Room.can_order(self, product: Product, approved: [Release]) -> Bool {
+pub fn Room.can_order(self, product: Product, recalls: [Release]) -> Bool {
   @sets.any(set => {
-    set.product == product and @is_complete(set) and not approved.any(it => @breaks(it, set))
+    set.product == product and @is_complete(set) and not recalls.any(it => @breaks(it, set))
   })
 }
 
@@ -202,7 +202,7 @@ pub fn Room.mounts_json(self) -> Text { json.encode(@mounts_in_order()) }
 data ShownSet { id: Int, is_complete: Bool, tool_ids: List<Int>, other_tools: Int }
 data ShownSets is Json { can_be_made: Bool, can_be_ordered: Bool, sets: List<ShownSet> }
 
-pub fn Room.sets_json(self, product: Product, approved: [Release], viewer: Owner) -> Text {
+pub fn Room.sets_json(self, product: Product, recalls: [Release], viewer: Owner) -> Text {
   sets = @sets.filter(set => set.product == product).map(set => ShownSet {
     id: set.id,
     is_complete: @is_complete(set),
@@ -210,7 +210,7 @@ pub fn Room.sets_json(self, product: Product, approved: [Release], viewer: Owner
     other_tools: set.tool_ids.count(id => not viewer.sees(@tool(id).owner)),
   })
 
-  can_be_ordered = @can_order(product, approved)
+  can_be_ordered = @can_order(product, recalls)
   json.encode(ShownSets { can_be_made: @can_make(product), can_be_ordered, sets })
 }
 

@@ -58,9 +58,9 @@ fn list_sets(user: User, edit tx: Tx, id: Id<Products>) -> Tooling {
   claim before view_set(_, _, viewer) { viewer == user.person }
   claim if succeeds {
     any survey.supply_of(_, _) returned found {
-      any recalls.outlook(sets, _, approved) returned outlook {
+      any recalls.outlook(sets, _, counted) returned outlook {
         sets == found.sets
-          and approved == found.recalls
+          and counted == found.recalls
           and result.can_be_ordered == (outlook == :can_be_ordered)
       }
     }
