@@ -61,7 +61,7 @@ test "nothing is added if one of the tools is waiting in a release" {
 test "a tool can be added even if an order then holds the release" {
   with_server(() => {
     Boxes { keeper, ashok, x, y, .. } = three_boxes()
-    _ = keeper.order(keeper.add_product_with(ashok, "Impeller", [[x], [y]]))
+    _ = keeper.order_new_product(ashok, "Impeller", [[x], [y]])
     id = ashok.request([y], "scrap").int_at("id")
     before = ashok.plan(id)
     expect before.json_at("free_tool_ids") == "[{y}]" and before.json_at("lost_products") == "[]"

@@ -1,8 +1,7 @@
 import server/scenarios
 import ./room
 import ./scene {
-  add_customer, add_storekeeper, admin, is_conflict, is_refused_by, places_of, shared_plate,
-  with_server,
+  add_parties, admin, is_conflict, is_refused_by, places_of, shared_plate, with_server,
 }
 
 with scenarios
@@ -103,7 +102,7 @@ test "a pattern that's mounted after the plan was read doesn't leave on the plat
 
 test "a pattern that's moved to another leaving plate has to be reported where it is now" {
   with_server(() => {
-    (keeper, ashok, bharat) = (add_storekeeper(), add_customer("Ashok"), add_customer("Bharat"))
+    (keeper, ashok, bharat) = add_parties()
     (l, m) = (keeper.add_plate(ashok, "L"), keeper.add_plate(ashok, "M"))
     q = keeper.add_tool(bharat, "pattern", "Q")
     _ = keeper.mount(q, l, 1)

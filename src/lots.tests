@@ -1,7 +1,7 @@
 import server/scenarios
 import ./database
 import ./scene {
-  Boxes, Party, add_customer, add_storekeeper, admin, is_conflict, names_in, places_of,
+  Boxes, add_customer, add_parties, add_storekeeper, admin, is_conflict, names_in, places_of,
   shared_plate, three_boxes, with_server, with_upgraded_server,
 }
 
@@ -66,7 +66,7 @@ test "the tools that no order holds go first, and the rest once it has closed" {
 
 test "a pattern comes off a plate that leaves in a later lot" {
   with_server(() => {
-    (keeper, ashok, bharat) = (add_storekeeper(), add_customer("Ashok"), add_customer("Bharat"))
+    (keeper, ashok, bharat) = add_parties()
     plate = keeper.add_plate(ashok, "A-plate")
     (p, q) = (keeper.add_tool(ashok, "pattern", "P"), keeper.add_tool(bharat, "pattern", "Q"))
     for at, pattern in [p, q] { _ = keeper.mount(pattern, plate, at + 1) }
@@ -95,7 +95,7 @@ test "a pattern comes off a plate that leaves in a later lot" {
 test "a lot needn't be the free tools, and stays sent when the rest are canceled" {
   with_server(() => {
     Boxes { keeper, ashok, x, y, .. } = three_boxes()
-    order = keeper.order(keeper.add_product_with(ashok, "Impeller", [[x], [y]])).int_at("id")
+    order = keeper.order_new_product(ashok, "Impeller", [[x], [y]]).int_at("id")
     id = ashok.approve(ashok.request([x, y], "scrap").int_at("id")).int_at("id")
     plan = keeper.plan(id)
     expect plan.json_at("free_tool_ids") == "[{x}]" and plan.json_at("held_tool_ids") == "[{y}]"
@@ -158,7 +158,7 @@ test "a lot's list is checked before its release's status, and its tools after" 
 test "the ids for a lot's plan are checked as a lot's are, and the lower is freed" {
   with_server(() => {
     Boxes { keeper, ashok, x, y, z } = three_boxes()
-    order = keeper.order(keeper.add_product_with(ashok, "Impeller", [[x], [y]])).int_at("id")
+    order = keeper.order_new_product(ashok, "Impeller", [[x], [y]]).int_at("id")
     id = ashok.request([x, y]).int_at("id")
     expect ashok.plan_lot(id, [y, x]).json_at("free_tool_ids") == "[{x}]"
     expect ashok.plan_lot(id, [y]).json_at("free_tool_ids") == "[{y}]"

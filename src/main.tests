@@ -5,8 +5,8 @@ import server/access_test { Customer }
 import server/request_search
 import server/scenarios { Reply, kill, start }
 import ./scene {
-  Boxes, Party, Shop, add_account, add_customer, add_storekeeper, admin, is_conflict, places_of,
-  shared_plate, three_boxes, with_server,
+  Boxes, Party, Shop, add_account, add_customer, add_parties, add_storekeeper, admin, is_conflict,
+  places_of, shared_plate, three_boxes, with_server,
 }
 
 with scenarios
@@ -161,7 +161,7 @@ test "an order that comes during a sale stands beside it only if it's the buyer'
 test "a buyer's set that's recorded during the sale is carried over or refused" {
   set_time_limit(5m)
   with_server(() => {
-    (keeper, ashok, bharat) = (add_storekeeper(), add_customer("Ashok"), add_customer("Bharat"))
+    (keeper, ashok, bharat) = add_parties()
     (core_box, hub) = (keeper.add_tool(ashok, "core_box", "A-1"), keeper.add_product(bharat, "Hub"))
     id = ashok.approved_sale([core_box], bharat)
     set = json.object().put("tool_ids", [core_box]).finish()

@@ -1,12 +1,12 @@
 import tasks
 import server/scenarios
-import ./scene { add_customer, add_storekeeper, is_refused_by, with_server }
+import ./scene { add_parties, add_storekeeper, is_refused_by, with_server }
 
 with scenarios
 
 test "a position holds one pattern, and a pattern that's mounted again moves" {
   with_server(() => {
-    (keeper, ashok, bharat) = (add_storekeeper(), add_customer("Ashok"), add_customer("Bharat"))
+    (keeper, ashok, bharat) = add_parties()
     plate = keeper.add_plate(keeper, "F-1")
     impeller = keeper.add_tool(ashok, "pattern", "A-1")
     drum = keeper.add_tool(bharat, "pattern", "B-1")

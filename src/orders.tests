@@ -1,11 +1,11 @@
 import server/scenarios
-import ./scene { add_customer, add_storekeeper, is_refused_by, with_server }
+import ./scene { add_customer, add_parties, add_storekeeper, is_refused_by, with_server }
 
 with scenarios
 
 test "staff open and close orders, and a customer sees only its own" {
   with_server(() => {
-    (keeper, ashok, bharat) = (add_storekeeper(), add_customer("Ashok"), add_customer("Bharat"))
+    (keeper, ashok, bharat) = add_parties()
     product = keeper.add_product(ashok, "Hub")
     _ = keeper.add_set(product, [keeper.add_tool(bharat, "core_box", "B-1")])
     expect ashok.order(product).status() == 403

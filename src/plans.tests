@@ -1,6 +1,7 @@
 import server/scenarios
 import ./scene {
-  Boxes, add_customer, add_storekeeper, names_in, shared_plate, three_boxes, with_server,
+  Boxes, add_customer, add_parties, add_storekeeper, names_in, shared_plate, three_boxes,
+  with_server,
 }
 
 with scenarios
@@ -79,7 +80,7 @@ test "a release's record has the lost product, even if its pattern was unmounted
     pattern = keeper.add_tool(ashok, "pattern", "P")
     core_box = keeper.add_tool(ashok, "core_box", "A-box")
     _ = keeper.mount(pattern, keeper.add_plate(keeper, "F-plate"), 1)
-    _ = keeper.add_set(keeper.add_product(ashok, "Impeller"), [pattern, core_box])
+    _ = keeper.add_product_with(ashok, "Impeller", [[pattern, core_box]])
     id = ashok.approve(ashok.request([pattern], "scrap").int_at("id")).int_at("id")
 
     expect keeper.client.delete("/mounts/{pattern}").status() == 204
@@ -91,10 +92,10 @@ test "a release's record has the lost product, even if its pattern was unmounted
 
 test "another customer's product that's waiting to be mounted is lost, which only staff see" {
   with_server(() => {
-    (keeper, ashok, bharat) = (add_storekeeper(), add_customer("Ashok"), add_customer("Bharat"))
+    (keeper, ashok, bharat) = add_parties()
     pattern = keeper.add_tool(bharat, "pattern", "B-drum")
     core_box = keeper.add_tool(ashok, "core_box", "A-box")
-    _ = keeper.add_set(keeper.add_product(bharat, "Drum"), [pattern, core_box])
+    _ = keeper.add_product_with(bharat, "Drum", [[pattern, core_box]])
 
     (for_staff, for_ashok) = (keeper.preview([core_box]), ashok.preview([core_box]))
     expect names_in(for_staff, "lost_products") == ["Drum"]

@@ -6,14 +6,6 @@ import ./scene { Party, Shop, add_customer, places_of, shared_plate, with_server
 
 with scenarios
 
-fn order_new_product(keeper: Party, customer: Party, name: Str, sets: [List<Int>]) -> Reply {
-  product = keeper.add_product(customer, name)
-  for set in sets { _ = keeper.add_set(product, set) }
-  order = keeper.order(product)
-  expect order.status() == 201
-  order
-}
-
 // A scene has to make an addition, or that route isn't compared.
 fn approve_with_addition(owner: Party, requested: Reply, tool: Int) -> Int {
   id = owner.add_to(requested.int_at("id"), [tool]).int_at("id")
@@ -41,7 +33,7 @@ test "Ashok can't tell of Bharat's orders that are closed, or that can do withou
     spare = shop.keeper.add_tool(shop.bharat, "core_box", "B-box")
     _ = worlds.secretly(owner: shop.bharat.client, outsiders: [shop.ashok.client], () => {
       _ = shop.keeper.close(shop.keeper.order(shop.drum).int_at("id"))
-      order_new_product(shop.keeper, shop.bharat, "Flywheel", [[shop.core_box], [spare]])
+      shop.keeper.order_new_product(shop.bharat, "Flywheel", [[shop.core_box], [spare]])
     })
 
     _ = approve_with_addition(shop.ashok, shop.ashok.request([shop.plate]), shop.core_box)
@@ -59,8 +51,8 @@ test "Ashok can't tell whose orders hold his tools, for what, or how many" {
       outsiders: [shop.ashok.client],
       () => shop.keeper.order(shop.drum),
       () => {
-        _ = order_new_product(shop.keeper, chetan, "Flywheel", [[shop.core_box]])
-        order_new_product(shop.keeper, chetan, "Pulley", [[shop.plate, shop.drum_pattern]])
+        _ = shop.keeper.order_new_product(chetan, "Flywheel", [[shop.core_box]])
+        shop.keeper.order_new_product(chetan, "Pulley", [[shop.plate, shop.drum_pattern]])
       },
     )
 
@@ -111,7 +103,7 @@ test "Ashok's lots, and the plan that joins them, tell him nothing that Bharat l
 fn mount_for_bharat(shop: Shop, products: [Text]) -> Reply {
   pattern = shop.keeper.add_tool(shop.bharat, "pattern", products.join(" and "))
   for name in products {
-    _ = shop.keeper.add_set(shop.keeper.add_product(shop.bharat, name), [pattern])
+    _ = shop.keeper.add_product_with(shop.bharat, name, [[pattern]])
   }
 
   shop.keeper.mount(pattern, shop.plate, 3)
@@ -129,8 +121,8 @@ test "a buyer can't tell what the seller or anyone else made with the tools" {
   two_worlds.run(with_server, worlds => {
     (shop, chetan) = (shared_plate(), add_customer("Chetan"))
     _ = worlds.secretly(owner: shop.ashok.client, outsiders: [chetan.client], () => {
-      casing = order_new_product(shop.keeper, shop.ashok, "Casing", [[shop.impeller_pattern]])
-      flywheel = order_new_product(shop.keeper, shop.bharat, "Flywheel", [[shop.core_box]])
+      casing = shop.keeper.order_new_product(shop.ashok, "Casing", [[shop.impeller_pattern]])
+      flywheel = shop.keeper.order_new_product(shop.bharat, "Flywheel", [[shop.core_box]])
       _ = shop.keeper.close(casing.int_at("id"))
       shop.keeper.close(flywheel.int_at("id"))
     })
@@ -149,7 +141,7 @@ test "a seller can't tell what the buyer goes on to make with the tools" {
     (shop, chetan) = (shared_plate(), add_customer("Chetan"))
     sell_all_to(chetan, shop)
     _ = worlds.secretly(owner: chetan.client, outsiders: [shop.ashok.client], () => {
-      order_new_product(shop.keeper, chetan, "Rotor", [[6, 7]])
+      shop.keeper.order_new_product(chetan, "Rotor", [[6, 7]])
     })
 
     expect shop.ashok.request([6, 7]).status() == 404
@@ -171,7 +163,7 @@ test "a seller can't tell which of the buyer's products, orders and patterns a s
       () => mount_for_bharat(shop, ["Flywheel"]),
       () => {
         set: List<Int> = [shop.plate, shop.drum_pattern, shop.core_box]
-        _ = order_new_product(shop.keeper, shop.bharat, "Rotor", [set])
+        _ = shop.keeper.order_new_product(shop.bharat, "Rotor", [set])
         mount_for_bharat(shop, ["Pulley", "Idler"])
       },
     )

@@ -1,11 +1,11 @@
 import server/scenarios
-import ./scene { add_customer, add_storekeeper, with_server }
+import ./scene { add_parties, with_server }
 
 with scenarios
 
 test "a customer sees only its own products" {
   with_server(() => {
-    (keeper, ashok, bharat) = (add_storekeeper(), add_customer("Ashok"), add_customer("Bharat"))
+    (keeper, ashok, bharat) = add_parties()
     impeller = keeper.add_product(ashok, "Impeller")
     _ = keeper.add_product(bharat, "Drum")
 
@@ -20,7 +20,7 @@ test "a customer sees only its own products" {
 
 test "only staff add products, and a name is unique for each customer" {
   with_server(() => {
-    (keeper, ashok, _) = (add_storekeeper(), add_customer("Ashok"), add_customer("Bharat"))
+    (keeper, ashok, _) = add_parties()
     expect ashok.client.post("/products", `{"customer_id": 2, "name": "Hub"}`).status() == 403
     for (customer, status) in [(2, 201), (2, 409), (3, 201), (9, 404)] {
       body = "\{\"customer_id\": {customer}, \"name\": \"Hub\"}"

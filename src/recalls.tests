@@ -2,8 +2,8 @@ import sql
 import server/scenarios { Reply }
 import ./database
 import ./scene {
-  Boxes, add_account, add_customer, add_storekeeper, is_conflict, places_of, three_boxes,
-  with_server, with_upgraded_server,
+  Boxes, add_account, add_customer, add_parties, add_storekeeper, is_conflict, places_of,
+  three_boxes, with_server, with_upgraded_server,
 }
 
 with scenarios
@@ -34,9 +34,8 @@ test "tooling takes no new order from its approval until that's withdrawn" {
 
 test "a product can be ordered until each of its sets is recalled, by whichever owner" {
   with_server(() => {
-    keeper = add_storekeeper()
-    (ashok, bharat, chandra) =
-      (add_customer("Ashok"), add_customer("Bharat"), add_customer("Chandra"))
+    (keeper, ashok, bharat) = add_parties()
+    chandra = add_customer("Chandra")
     (x, y) = (keeper.add_tool(ashok, "core_box", "X"), keeper.add_tool(bharat, "core_box", "Y"))
     hub = keeper.add_product_with(chandra, "Hub", [[x], [y]])
     first = ashok.approved_release([x])
@@ -51,7 +50,7 @@ test "a product can be ordered until each of its sets is recalled, by whichever 
 
 test "a recalled plate stops orders until the pattern is moved off it" {
   with_server(() => {
-    (keeper, ashok, bharat) = (add_storekeeper(), add_customer("Ashok"), add_customer("Bharat"))
+    (keeper, ashok, bharat) = add_parties()
     (plate, pattern) = (keeper.add_plate(ashok, "A-1"), keeper.add_tool(bharat, "pattern", "B-1"))
     _ = keeper.mount(pattern, plate, 1)
     drum = keeper.add_product_with(bharat, "Drum", [[pattern]])
@@ -85,7 +84,7 @@ test "a refusal names the lowest release that breaks a complete set, if there's 
 
 test "a pattern and its plate that are sold apart break the buyer's set, but not together" {
   with_server(() => {
-    (keeper, ashok, bharat) = (add_storekeeper(), add_customer("Ashok"), add_customer("Bharat"))
+    (keeper, ashok, bharat) = add_parties()
     (plate, pattern) = (keeper.add_plate(ashok, "A-1"), keeper.add_tool(ashok, "pattern", "A-2"))
     _ = keeper.mount(pattern, plate, 1)
     drum = keeper.add_product_with(bharat, "Drum", [[pattern]])
@@ -169,7 +168,7 @@ test "an approval from an older build still counts, but one that lapsed there re
 
 test "two sales that only break a set together don't stop an order, which then holds the second" {
   with_server(() => {
-    (keeper, ashok, bharat) = (add_storekeeper(), add_customer("Ashok"), add_customer("Bharat"))
+    (keeper, ashok, bharat) = add_parties()
     (pattern, plate) = (keeper.add_tool(ashok, "pattern", "P"), keeper.add_plate(keeper, "F"))
     _ = keeper.mount(pattern, plate, 1)
     drum = keeper.add_product_with(bharat, "Drum", [[pattern]])

@@ -1,8 +1,6 @@
 import json
 import server/scenarios { Reply }
-import ./scene {
-  Party, add_customer, add_storekeeper, names_in, places_of, shared_plate, with_server,
-}
+import ./scene { Party, add_customer, add_parties, names_in, places_of, shared_plate, with_server }
 
 with scenarios
 
@@ -59,19 +57,6 @@ test "an open order holds tools that are sold, and a buyer is another owner" {
   })
 }
 
-fn add_parties() -> (Party, Party, Party) {
-  (add_storekeeper(), add_customer("Ashok"), add_customer("Bharat"))
-}
-
-// A product that has one set and an open order.
-data OnOrder { product: Int, set: Int, order: Int }
-
-fn put_on_order(keeper: Party, customer: Party, name: Str, tools: [Int]) -> OnOrder {
-  product = keeper.add_product(customer, name)
-  set = keeper.add_set(product, tools)
-  OnOrder { product, set, order: keeper.order(product).int_at("id") }
-}
-
 fn expect_harmless(plan: Reply, tools: List<Int>) {
   expect plan.json_at("free_tool_ids") == json.encode(tools)
   for list in ["unmount", "lost_products", "blocking_products", "held_tool_ids"] {
@@ -94,7 +79,8 @@ test "a buyer goes on using the core box that its open order needs" {
     pattern = keeper.add_tool(bharat, "pattern", "B-drum")
     core_box = keeper.add_tool(ashok, "core_box", "A-box")
     _ = keeper.mount(pattern, keeper.add_plate(keeper, "F-plate"), 1)
-    drum = put_on_order(keeper, bharat, "Drum", [pattern, core_box])
+    drum = keeper.order_new_product(bharat, "Drum", [[pattern, core_box]]).int_at("product_id")
+    set_id = bharat.client.get("/products/{drum}/sets").int_at("sets.0.id")
     expect ashok.preview([core_box]).json_at("held_tool_ids") == "[{core_box}]"
 
     id = ashok.approved_sale([core_box], bharat)
@@ -103,11 +89,11 @@ test "a buyer goes on using the core box that its open order needs" {
     expect bharat.client.get("/orders").text_at("items.0.status") == "open"
 
     set = json.object()
-      .put("id", drum.set)
+      .put("id", set_id)
       .put("is_complete", true)
       .put("tool_ids", [pattern, bought(bharat, "A-box")])
       .put("other_tools", 0)
-    expect bharat.client.get("/products/{drum.product}/sets").json_at("sets") == "[{set.finish()}]"
+    expect bharat.client.get("/products/{drum}/sets").json_at("sets") == "[{set.finish()}]"
   })
 }
 
@@ -118,8 +104,9 @@ test "a third customer's order holds a sale, and its product is lost by it" {
     pattern = keeper.add_tool(bharat, "pattern", "B-drum")
     core_box = keeper.add_tool(ashok, "core_box", "A-box")
     _ = keeper.mount(pattern, keeper.add_plate(keeper, "F-plate"), 1)
-    drum = put_on_order(keeper, bharat, "Drum", [pattern, core_box])
-    hub = put_on_order(keeper, chandra, "Hub", [keeper.add_loose_pattern(chandra, "C-1"), core_box])
+    drum = keeper.order_new_product(bharat, "Drum", [[pattern, core_box]]).int_at("product_id")
+    loose = keeper.add_loose_pattern(chandra, "C-1")
+    hub_order = keeper.order_new_product(chandra, "Hub", [[loose, core_box]])
 
     id = ashok.approved_sale([core_box], bharat)
     (for_staff, for_ashok) = (keeper.plan(id), ashok.plan(id))
@@ -131,9 +118,9 @@ test "a third customer's order holds a sale, and its product is lost by it" {
     refusal = keeper.complete(id)
     expect refusal.status() == 409 and refusal.text_at("code") == "held_by_order"
 
-    _ = keeper.close(hub.order)
+    _ = keeper.close(hub_order.int_at("id"))
     expect keeper.complete(id).status() == 200
-    expect bharat.can_make(drum.product) and not chandra.can_make(hub.product)
+    expect bharat.can_make(drum) and not chandra.can_make(hub_order.int_at("product_id"))
   })
 }
 
@@ -163,13 +150,13 @@ test "a pattern that's sold stays on the foundry's plate" {
     (keeper, ashok, bharat) = add_parties()
     (pattern, plate) = (keeper.add_tool(ashok, "pattern", "A-1"), keeper.add_plate(keeper, "F-1"))
     _ = keeper.mount(pattern, plate, 2)
-    drum = put_on_order(keeper, bharat, "Drum", [pattern])
+    drum = keeper.order_new_product(bharat, "Drum", [[pattern]]).int_at("product_id")
 
     id = ashok.approved_sale([pattern], bharat)
     expect_harmless(keeper.plan(id), [pattern])
     expect keeper.complete(id).status() == 200
     expect_only_mount(keeper, bought(bharat, "A-1"), plate, 2)
-    expect bharat.can_make(drum.product)
+    expect bharat.can_make(drum)
   })
 }
 
@@ -178,7 +165,7 @@ test "a buyer's order holds a pattern on the seller's plate, unless the plate is
     (keeper, ashok, bharat) = add_parties()
     (pattern, plate) = (keeper.add_tool(ashok, "pattern", "A-1"), keeper.add_plate(ashok, "A-2"))
     _ = keeper.mount(pattern, plate, 2)
-    drum = put_on_order(keeper, bharat, "Drum", [pattern])
+    drum = keeper.order_new_product(bharat, "Drum", [[pattern]]).int_at("product_id")
 
     alone = ashok.approved_sale([pattern], bharat)
     plan = keeper.plan(alone)
@@ -191,7 +178,7 @@ test "a buyer's order holds a pattern on the seller's plate, unless the plate is
     together = ashok.approved_sale([pattern, plate], bharat)
     expect_harmless(keeper.plan(together), [pattern, plate])
     expect keeper.complete(together).status() == 200
-    expect bharat.can_make(drum.product)
+    expect bharat.can_make(drum)
   })
 }
 
@@ -201,11 +188,11 @@ test "a pattern and its plate that a blocked sale holds can still go to the buye
     x = keeper.add_tool(ashok, "core_box", "X")
     (pattern, plate) = (keeper.add_tool(ashok, "pattern", "P"), keeper.add_plate(ashok, "L"))
     _ = keeper.mount(pattern, plate, 1)
-    drum = put_on_order(keeper, bharat, "Drum", [pattern])
-    _ = put_on_order(keeper, ashok, "Impeller", [x])
+    drum = keeper.order_new_product(bharat, "Drum", [[pattern]]).int_at("product_id")
+    _ = keeper.order_new_product(ashok, "Impeller", [[x]])
 
     id = ashok.approved_sale([x, pattern, plate], bharat)
     expect keeper.plan(id).json_at("held_tool_ids") == "[{x},{pattern},{plate}]"
-    expect keeper.send(id, [pattern, plate]).status() == 201 and bharat.can_make(drum.product)
+    expect keeper.send(id, [pattern, plate]).status() == 201 and bharat.can_make(drum)
   })
 }

@@ -46,6 +46,10 @@ pub fn add_customer(name: Str) -> Party {
 
 pub fn add_storekeeper() -> Party { add_account("Suresh", "storekeeper", 1) }
 
+pub fn add_parties() -> (Party, Party, Party) {
+  (add_storekeeper(), add_customer("Ashok"), add_customer("Bharat"))
+}
+
 fn tool_body(owner: Party, kind: Str, tag: Str) -> json.Writer {
   json.object().put("owner_id", owner.owner_id).put("kind", kind).put("tag", tag).put("name", tag)
 }
@@ -100,6 +104,13 @@ pub fn Party.order(self, product: Int) -> Reply {
     "/orders",
     json.object().put("product_id", product).put("reference", "PO-1").finish(),
   )
+}
+
+// Returns the order, which has to be taken.
+pub fn Party.order_new_product(self, customer: Party, name: Str, sets: [List<Int>]) -> Reply {
+  order = @order(@add_product_with(customer, name, sets))
+  expect order.status() == 201
+  order
 }
 
 pub fn Party.close(self, order: Int) -> Reply { @client.post("/orders/{order}/close", "") }
@@ -209,7 +220,7 @@ pub data Shop {
 // Ashok's plate carries the patterns for his impeller and for Bharat's brake drum, and both
 // products use Ashok's core box.
 pub fn shared_plate() -> Shop {
-  (keeper, ashok, bharat) = (add_storekeeper(), add_customer("Ashok"), add_customer("Bharat"))
+  (keeper, ashok, bharat) = add_parties()
   shop = Shop {
     keeper,
     ashok,

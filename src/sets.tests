@@ -1,5 +1,5 @@
 import server/scenarios
-import ./scene { add_customer, add_storekeeper, is_conflict, places_of, with_server }
+import ./scene { add_customer, add_parties, add_storekeeper, is_conflict, places_of, with_server }
 
 with scenarios
 
@@ -26,7 +26,7 @@ test "a product can be made once a set's patterns are mounted, or if they're loo
 
 test "a customer is only told how many of a set's tools are someone else's" {
   with_server(() => {
-    (keeper, ashok, bharat) = (add_storekeeper(), add_customer("Ashok"), add_customer("Bharat"))
+    (keeper, ashok, bharat) = add_parties()
     product = keeper.add_product(ashok, "Impeller")
     _ = keeper.add_set(product, [
       keeper.add_tool(ashok, "other", "A-1"),

@@ -1,11 +1,11 @@
 import server/scenarios
-import ./scene { add_customer, add_storekeeper, with_server }
+import ./scene { add_customer, add_parties, add_storekeeper, with_server }
 
 with scenarios
 
 test "a customer sees only its own tools, and staff can filter them all" {
   with_server(() => {
-    (keeper, ashok, bharat) = (add_storekeeper(), add_customer("Ashok"), add_customer("Bharat"))
+    (keeper, ashok, bharat) = add_parties()
     impeller = keeper.add_tool(ashok, "pattern", "A-1")
     _ = keeper.add_plate(bharat, "B-1")
 
