@@ -14,17 +14,17 @@ test "only a manager adds accounts and hands out tokens" {
       expect client.delete("/accounts/{ashok.account_id}/token").status() == 403
     }
 
-    expect admin().get("/accounts").int_at("items.size") == 3
+    expect admin().client.get("/accounts").int_at("items.size") == 3
   })
 }
 
 test "a token ends when it's replaced or revoked" {
   with_server(() => {
     (ashok, bharat) = (add_customer("Ashok"), add_customer("Bharat"))
-    expect admin().post("/accounts/{ashok.account_id}/token", "").status() == 201
+    expect admin().client.post("/accounts/{ashok.account_id}/token", "").status() == 201
     expect ashok.client.get("/owners").status() == 401
     expect bharat.client.get("/owners").status() == 200
-    expect admin().delete("/accounts/{bharat.account_id}/token").status() == 204
+    expect admin().client.delete("/accounts/{bharat.account_id}/token").status() == 204
     expect bharat.client.get("/owners").status() == 401
   })
 }
@@ -33,14 +33,14 @@ test "a revocation that's retried under its key leaves a newer token working" {
   with_server(() => {
     bharat = add_customer("Bharat")
     path = "/accounts/{bharat.account_id}/token"
-    retrier = admin().with_header("idempotency-key", "r1")
+    retrier = admin().with_key("r1").client
     expect retrier.delete(path).status() == 204
 
     renewed = bharat.with_new_token().client
     expect retrier.delete(path).status() == 204
     expect renewed.get("/owners").status() == 200
 
-    expect admin().with_header("idempotency-key", "r2").delete(path).status() == 204
+    expect admin().with_key("r2").client.delete(path).status() == 204
     expect renewed.get("/owners").status() == 401
   })
 }
@@ -48,7 +48,7 @@ test "a revocation that's retried under its key leaves a newer token working" {
 test "asking for a token makes a new one, even under a used key" {
   with_server(() => {
     path = "/accounts/{add_customer("Bharat").account_id}/token"
-    retrier = admin().with_header("idempotency-key", "t1")
+    retrier = admin().with_key("t1").client
     first = retrier.post(path, "").text_at("token")
     expect retrier.post(path, "").text_at("token") != first
   })
@@ -62,7 +62,7 @@ test "a manager whose token is revoked can't get another by a request that was o
       () => meera.client.with_slow_body(2s).post(path, `{    }`),
       () => {
         wait(1s)
-        admin().delete(path)
+        admin().client.delete(path)
       },
     )
 
@@ -101,7 +101,7 @@ test "no write is saved with a token that ended while it was on its way" {
         () => slow.call(method, path, body),
         () => {
           wait(1s)
-          admin().call(ending, "/accounts/{party.account_id}/token", "")
+          admin().client.call(ending, "/accounts/{party.account_id}/token", "")
         },
       )
 
@@ -113,9 +113,9 @@ test "no write is saved with a token that ended while it was on its way" {
 
 test "the first manager's only token is ADMIN_TOKEN, which no route pretends to end" {
   with_server(() => {
-    expect admin().post("/accounts/1/token", "").text_at("code") == "token_is_a_setting"
-    expect admin().delete("/accounts/1/token").text_at("code") == "token_is_a_setting"
-    expect admin().get("/accounts").status() == 200
+    expect admin().client.post("/accounts/1/token", "").text_at("code") == "token_is_a_setting"
+    expect admin().client.delete("/accounts/1/token").text_at("code") == "token_is_a_setting"
+    expect admin().client.get("/accounts").status() == 200
   })
 }
 
@@ -128,7 +128,7 @@ test "a customer's account never speaks for the foundry, nor staff for a custome
       (`{"name": "A", "role": "customer", "owner_id": 9}`, 404),
       (`{"name": "A", "role": "storekeeper"}`, 201),
     ] {
-      expect admin().post("/accounts", body).status() == status
+      expect admin().client.post("/accounts", body).status() == status
     }
   })
 }

@@ -22,7 +22,7 @@ test "added tools are listed in order, and sent with the release's others" {
 
     _ = ashok.approve(id)
     expect keeper.complete(id).text_at("status") == "completed"
-    expect [x, y, z].all(tool => ashok.status_of(tool) == "returned")
+    expect [x, y, z].all(tool => ashok.tool_status(tool) == "returned")
     expect ashok.lots(id).int_at("items.size") == 1
   })
 }
@@ -181,10 +181,10 @@ test "whoever adds to an approved release, nothing leaves until its owner approv
     expect adder.add_to(id, [y]).body == requested.body.replace("[{x}]", "[{x},{y}]")
     expect is_conflict(keeper.send(id, [y]), "not_approved")
     expect is_conflict(keeper.complete(id), "not_approved")
-    expect ashok.status_of(y) == "stored"
+    expect ashok.tool_status(y) == "stored"
 
     expect ashok.approve(id).json_at("tool_ids") == "[{x},{y}]"
-    expect keeper.complete(id).status() == 200 and ashok.status_of(y) == "scrapped"
+    expect keeper.complete(id).status() == 200 and ashok.tool_status(y) == "scrapped"
   })
 }
 
@@ -239,7 +239,7 @@ test "an approval has to name a tool that was added since the request" {
     expect ashok.approve_naming(id, [x, x, y]).status() == 400
     expect keeper.approve_naming(id, [x]).status() == 403
     expect bharat.approve_naming(id, [x]).status() == 404
-    expect ashok.client.get("/releases/{id}").text_at("status") == "requested"
+    expect ashok.release_status(id) == "requested"
 
     expect ashok.approve_naming(id, [y, x]).status() == 200
     expect is_conflict(ashok.approve_naming(id, [x]), "already_approved")
@@ -262,10 +262,10 @@ test "a completion has to name a tool that was added since the plan was read" {
     expect keeper.complete_naming(id, []).status() == 400
     expect keeper.complete_naming(id, [x, x, y]).status() == 400
     expect ashok.complete_naming(id, [x]).status() == 403
-    expect [x, y].all(tool => ashok.status_of(tool) == "stored")
+    expect [x, y].all(tool => ashok.tool_status(tool) == "stored")
 
     expect keeper.complete_naming(id, [y, x]).status() == 200
-    expect [x, y].all(tool => ashok.status_of(tool) == "returned")
+    expect [x, y].all(tool => ashok.tool_status(tool) == "returned")
     lots = ashok.lots(id)
     expect lots.int_at("items.size") == 1 and lots.json_at("items.0.tool_ids") == "[{x},{y}]"
   })
@@ -289,7 +289,7 @@ test "a tool that has left in a lot is named in neither the next approval nor th
 test "canceling withdraws all that remains, whatever its body names, and shows no lapsed approval" {
   with_server(() => {
     Boxes { keeper, ashok, x, y, z } = three_boxes()
-    id = ashok.approve(ashok.request([x, y], "scrap").int_at("id")).int_at("id")
+    id = ashok.approved_release([x, y], "scrap")
     lot = keeper.send(id, [x])
     expect keeper.add_to(id, [z]).status() == 200
 

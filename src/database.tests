@@ -90,7 +90,7 @@ test "a tool that has left can't leave by a second release" {
 test "a release can't be completed by a manager, or for a destination that wasn't approved" {
   with_server(() => {
     (shop, chetan) = (shared_plate(), add_customer("Chetan"))
-    _ = shop.ashok.approve(shop.ashok.sell([shop.core_box], chetan.owner_id).int_at("id"))
+    _ = shop.ashok.approved_sale([shop.core_box], chetan)
 
     transfer: Sql = "update tool set status = 'transferred', release_id = 1 where id = 4"
     expect is_refused_by(
@@ -178,7 +178,7 @@ test "the first build's rows pass the later rules, and its admin's second token 
     update tool set status = 'scrapped', release_id = 2
     """
   with_upgraded_server(first_build, [rows, history], () => {
-    expect admin().get("/tools/1").text_at("status") == "scrapped"
+    expect admin().tool_status(1) == "scrapped"
     expect test_db.rows("select name from account where token_hash is not null") == [["Suresh"]]
     expect is_refused_by("admin_has_one_token", "update account set token_hash = 'x' where id = 1")
   })

@@ -10,22 +10,22 @@ test "a recalled plate leaves with its owner's pattern, and the other owner's st
   with_server(() => {
     shop = shared_plate()
     id = shop.ashok.approved_release([shop.plate, shop.impeller_pattern])
-    planned = shop.keeper.client.get("/releases/{id}/plan").body
+    planned = shop.keeper.plan(id).body
     expect shop.keeper.complete(id, places_of([shop.drum_pattern])).text_at("status") == "completed"
 
-    expect shop.ashok.status_of(shop.plate) == "returned"
-    expect shop.ashok.status_of(shop.impeller_pattern) == "returned"
-    expect shop.ashok.status_of(shop.core_box) == "stored"
-    expect shop.bharat.status_of(shop.drum_pattern) == "stored"
+    expect shop.ashok.tool_status(shop.plate) == "returned"
+    expect shop.ashok.tool_status(shop.impeller_pattern) == "returned"
+    expect shop.ashok.tool_status(shop.core_box) == "stored"
+    expect shop.bharat.tool_status(shop.drum_pattern) == "stored"
     expect shop.keeper.client.get("/mounts").int_at("items.size") == 0
     expect not shop.ashok.can_make(shop.impeller) and not shop.bharat.can_make(shop.drum)
 
     // The drum only needs another plate, and the plan that was carried out is kept.
     _ = shop.keeper.mount(shop.drum_pattern, shop.keeper.add_plate(shop.keeper, "F-1"), 1)
     expect shop.bharat.can_make(shop.drum)
-    expect shop.keeper.client.get("/releases/{id}/plan").body == planned
-    expect not shop.ashok.client.get("/releases/{id}/plan").contains("drum")
-    expect shop.bharat.client.get("/releases/{id}/plan").status() == 404
+    expect shop.keeper.plan(id).body == planned
+    expect not shop.ashok.plan(id).contains("drum")
+    expect shop.bharat.plan(id).status() == 404
   })
 }
 
@@ -36,7 +36,7 @@ test "only a storekeeper completes a release, only once it's approved, and only 
     expect shop.keeper.complete(id).text_at("code") == "not_approved"
     _ = shop.ashok.approve(id)
     expect shop.ashok.complete(id).status() == 403
-    expect admin().post("/releases/{id}/complete", `{"tool_ids": [4]}`).status() == 403
+    expect admin().complete(id).status() == 403
     expect is_refused_by("left_in_lot", "update tool set status = 'scrapped' where id = 4")
     expect is_refused_by(
       "left_in_lot",
@@ -44,7 +44,7 @@ test "only a storekeeper completes a release, only once it's approved, and only 
     )
 
     expect shop.keeper.complete(id).int_at("closed_by") == shop.keeper.account_id
-    expect shop.ashok.status_of(shop.core_box) == "scrapped"
+    expect shop.ashok.tool_status(shop.core_box) == "scrapped"
     expect shop.keeper.complete_naming(id, [shop.core_box]).text_at("code") == "already_completed"
     expect shop.ashok.cancel(id).text_at("code") == "already_completed"
     expect shop.ashok.request([shop.core_box]).text_at("code") == "tool_gone"
@@ -61,7 +61,7 @@ test "a withdrawn approval stops the release" {
     id = shop.ashok.approved_release([shop.core_box])
     _ = shop.ashok.cancel(id)
     expect shop.keeper.complete(id).text_at("code") == "canceled"
-    expect shop.ashok.status_of(shop.core_box) == "stored"
+    expect shop.ashok.tool_status(shop.core_box) == "stored"
   })
 }
 
@@ -123,7 +123,8 @@ test "a pattern that's moved to another leaving plate has to be reported where i
 
     present = room.Mount { pattern_id: q, plate_id: m, position: 2 }
     expect places_of([q]) == [present] and keeper.complete(id, [present]).status() == 200
-    expect [l, m].all(plate => ashok.status_of(plate) == "returned")
-    expect bharat.status_of(q) == "stored" and keeper.client.get("/mounts").json_at("items") == "[]"
+    expect [l, m].all(plate => ashok.tool_status(plate) == "returned")
+    expect bharat.tool_status(q) == "stored"
+      and keeper.client.get("/mounts").json_at("items") == "[]"
   })
 }

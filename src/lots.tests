@@ -34,8 +34,6 @@ test "completing a release sends a lot, which only those who may see the release
   })
 }
 
-fn status_of(release: Int) -> Text { admin().get("/releases/{release}").text_at("status") }
-
 test "the tools that no order holds go first, and the rest once it has closed" {
   with_server(() => {
     Boxes { keeper, ashok, x, y, z } = three_boxes()
@@ -43,14 +41,14 @@ test "the tools that no order holds go first, and the rest once it has closed" {
     order = keeper.order(products[0]).int_at("id")
     id = ashok.approved_release([x, y, z])
     expect is_conflict(keeper.send(id, [x, y]), "held_by_order")
-    expect [x, y].all(tool => ashok.status_of(tool) == "stored")
+    expect [x, y].all(tool => ashok.tool_status(tool) == "stored")
 
     lot = keeper.client.post("/releases/{id}/lots", `{"tool_ids": [3, 2], "reference": "DC-41"}`)
     expect lot.status() == 201 and lot.int_at("number") == 1 and lot.text_at("reference") == "DC-41"
     expect lot.json_at("tool_ids") == "[{y},{z}]"
     expect names_in(lot, "plan.lost_products") == ["Hub {y}", "Hub {z}"]
-    expect [y, z].all(tool => ashok.status_of(tool) == "returned")
-    expect status_of(id) == "approved" and ashok.remaining(id) == [x]
+    expect [y, z].all(tool => ashok.tool_status(tool) == "returned")
+    expect admin().release_status(id) == "approved" and ashok.remaining(id) == [x]
     pending = ashok.plan(id)
     expect pending.json_at("held_tool_ids") == "[{x}]" and pending.json_at("free_tool_ids") == "[]"
     expect is_conflict(keeper.send(id, [y]), "not_remaining")
@@ -78,7 +76,8 @@ test "a pattern comes off a plate that leaves in a later lot" {
 
     expect is_conflict(keeper.send(id, [p]), "unmounting_differs")
     expect keeper.send(id, [p], places_of([p])).status() == 201
-    expect keeper.send(id, [plate], places_of([q])).status() == 201 and status_of(id) == "completed"
+    expect keeper.send(id, [plate], places_of([q])).status() == 201
+      and admin().release_status(id) == "completed"
     joined = keeper.plan(id)
     expect joined.int_at("unmount.size") == 2
     expect joined.int_at("unmount.0.position") == 1 and joined.int_at("unmount.1.position") == 2
@@ -96,21 +95,21 @@ test "a lot needn't be the free tools, and stays sent when the rest are canceled
   with_server(() => {
     Boxes { keeper, ashok, x, y, .. } = three_boxes()
     order = keeper.order_new_product(ashok, "Impeller", [[x], [y]]).int_at("id")
-    id = ashok.approve(ashok.request([x, y], "scrap").int_at("id")).int_at("id")
+    id = ashok.approved_release([x, y], "scrap")
     plan = keeper.plan(id)
     expect plan.json_at("free_tool_ids") == "[{x}]" and plan.json_at("held_tool_ids") == "[{y}]"
     lot = keeper.send(id, [y])
     expect lot.status() == 201 and is_conflict(keeper.send(id, [x]), "held_by_order")
 
     expect ashok.cancel(id).json_at("remaining_tool_ids") == "[{x}]"
-    expect ashok.status_of(y) == "scrapped" and ashok.lots(id).json_at("items") == "[{lot.body}]"
+    expect ashok.tool_status(y) == "scrapped" and ashok.lots(id).json_at("items") == "[{lot.body}]"
     expect is_conflict(keeper.send(id, [x]), "canceled")
     expect is_conflict(ashok.request([y]), "tool_gone")
 
     // X is still in none of the first release's lots, once it has left by another.
     _ = keeper.close(order)
     expect keeper.send(ashok.approved_release([x]), [x]).int_at("number") == 1
-    expect ashok.remaining(id) == [x] and status_of(id) == "canceled"
+    expect ashok.remaining(id) == [x] and admin().release_status(id) == "canceled"
   })
 }
 
@@ -127,7 +126,7 @@ test "a sale in lots hands over each tool once, and the buyer's set stays comple
     expect bharat.client.get("/products/{drum}/sets").json_at("sets")
       == `[{"id":1,"is_complete":true,"tool_ids":[4],"other_tools":1}]`
 
-    expect keeper.send(id, [y]).status() == 201 and status_of(id) == "completed"
+    expect keeper.send(id, [y]).status() == 201 and admin().release_status(id) == "completed"
     expect bharat.client.get("/products/{drum}/sets").json_at("sets")
       == `[{"id":1,"is_complete":true,"tool_ids":[4,5],"other_tools":0}]`
     expect bharat.client.get("/tools").int_at("items.size") == 2
@@ -214,7 +213,7 @@ test "a release that was completed before there were lots has one, made from its
     where id = 2
     """
   with_upgraded_server(database.before_lots, [rows, history], () => {
-    (release, plan) = (admin().get("/releases/2"), admin().get("/releases/2/plan"))
+    (release, plan) = (admin().client.get("/releases/2"), admin().plan(2))
     expect release.json_at("remaining_tool_ids") == "[]"
     expect names_in(plan, "lost_products") == ["Hub"] and plan.json_at("free_tool_ids") == "[1,2]"
 

@@ -76,7 +76,7 @@ test "a release that's canceled as it's completed ends just one way" {
     })
 
     expect [completed, canceled].sorted() == [200, 409]
-    expect shop.ashok.status_of(shop.core_box)
+    expect shop.ashok.tool_status(shop.core_box)
       == if canceled == 200 { "stored" } else { "returned" }
   })
 }
@@ -116,10 +116,10 @@ test "another owner's pattern that's mounted as the plate leaves doesn't go with
     mounts = keeper.client.get("/mounts").json_at("items")
     if completed.status() == 200 {
       expect mounted.text_at("code") == "tool_gone"
-      expect ashok.status_of(plate) == "returned" and mounts == "[]"
+      expect ashok.tool_status(plate) == "returned" and mounts == "[]"
     } else {
       expect completed.text_at("code") == "unmounting_differs"
-      expect ashok.status_of(plate) == "stored" and mounts == "[{mounted.body}]"
+      expect ashok.tool_status(plate) == "stored" and mounts == "[{mounted.body}]"
     }
   })
 }
@@ -190,7 +190,7 @@ test "a sale that's retried after a fault is made whole, and once" {
     report = places_of([bell_pattern])
     sold = [shop.plate, shop.impeller_pattern, shop.core_box]
     id = shop.ashok.approved_sale(sold, shop.bharat)
-    keeper = Party { ..shop.keeper, client: shop.keeper.client.with_header("idempotency-key", "k") }
+    keeper = shop.keeper.with_key("k")
 
     _ = simulate(() => keeper.complete_naming(id, sold, report))
     kill()
@@ -229,7 +229,7 @@ test "the last two lots complete their release, even if they come at once" {
     replies = race_lots(keeper, id, [[x], [y]])
 
     expect replies.map(reply => reply.int_at("number")).sorted() == [1, 2]
-    expect ashok.client.get("/releases/{id}").text_at("status") == "completed"
+    expect ashok.release_status(id) == "completed"
   })
 }
 
@@ -275,10 +275,10 @@ test "a lot that comes as its release is canceled is sent before that or not at 
 
     withdrawn = canceled.json_at("remaining_tool_ids")
     if lot.status() == 201 {
-      expect withdrawn == "[{y}]" and ashok.status_of(x) == "returned"
+      expect withdrawn == "[{y}]" and ashok.tool_status(x) == "returned"
     } else {
       expect is_conflict(lot, "canceled")
-      expect withdrawn == "[{x},{y}]" and ashok.status_of(x) == "stored"
+      expect withdrawn == "[{x},{y}]" and ashok.tool_status(x) == "stored"
     }
   })
 }
@@ -288,7 +288,7 @@ test "a lot that's retried after a fault is sent once" {
   with_server(() => {
     Boxes { keeper, ashok, x, y, .. } = three_boxes()
     id = ashok.approved_sale([x, y], keeper)
-    retrier = Party { ..keeper, client: keeper.client.with_header("idempotency-key", "k") }
+    retrier = keeper.with_key("k")
 
     _ = simulate(() => retrier.send(id, [x]))
     kill()
@@ -361,7 +361,7 @@ test "a tool that's added as its release is completed doesn't leave" {
       tasks.all(() => keeper.add_to(id, [y]), () => keeper.complete_naming(id, [x]))
     })
 
-    expect ashok.status_of(y) == "stored"
+    expect ashok.tool_status(y) == "stored"
     if added.status() == 200 {
       expect is_conflict(completed, "not_approved") and ashok.remaining(id) == [x, y]
     } else {
@@ -398,7 +398,7 @@ test "an approval that comes with an addition stands only if it named the added 
     })
 
     expect added.status() == 200
-    status = ashok.client.get("/releases/{id}").text_at("status")
+    status = ashok.release_status(id)
     if approved.status() == 200 {
       expect approved.json_at("tool_ids") == json.encode(named)
       expect status == if names_both { "approved" } else { "requested" }
@@ -413,12 +413,12 @@ test "an addition that's retried after a fault is made whole, and once" {
   with_server(() => {
     Boxes { keeper, ashok, x, y, z } = three_boxes()
     id = ashok.approved_release([x])
-    retrier = Party { ..keeper, client: keeper.client.with_header("idempotency-key", "k") }
+    retrier = keeper.with_key("k")
 
     _ = simulate(() => retrier.add_to(id, [y, z]))
     kill()
     start([])
-    status = ashok.client.get("/releases/{id}").text_at("status")
+    status = ashok.release_status(id)
     expect ashok.remaining(id) == if status == "approved" { [x] } else { [x, y, z] }
     expect retrier.add_to(id, [y, z]).json_at("tool_ids") == "[{x},{y},{z}]"
 
@@ -485,7 +485,7 @@ fn set_up_customer(name: Str, sends_all_fields: Bool) -> Customer {
   if sends_all_fields { send_other_fields(customer, keeper, name) }
   Customer {
     people: [customer.client],
-    staff: [admin(), keeper.client],
+    staff: [admin().client, keeper.client],
     staff_only: [
       "/accounts/*",
       "/mounts/*",

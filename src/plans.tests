@@ -81,11 +81,11 @@ test "a release's record has the lost product, even if its pattern was unmounted
     core_box = keeper.add_tool(ashok, "core_box", "A-box")
     _ = keeper.mount(pattern, keeper.add_plate(keeper, "F-plate"), 1)
     _ = keeper.add_product_with(ashok, "Impeller", [[pattern, core_box]])
-    id = ashok.approve(ashok.request([pattern], "scrap").int_at("id")).int_at("id")
+    id = ashok.approved_release([pattern], "scrap")
 
     expect keeper.client.delete("/mounts/{pattern}").status() == 204
     expect keeper.complete(id).status() == 200
-    expect names_in(ashok.client.get("/releases/{id}/plan"), "lost_products") == ["Impeller"]
+    expect names_in(ashok.plan(id), "lost_products") == ["Impeller"]
     expect ashok.preview([core_box]).json_at("lost_products") == "[]"
   })
 }
@@ -108,9 +108,7 @@ test "a plan doesn't count on another approved release until that's completed" {
   with_server(() => {
     Boxes { keeper, ashok, x, y, .. } = three_boxes()
     _ = keeper.add_product_with(ashok, "Impeller", [[x], [y]])
-    ids = [x, y].map(
-      tool => ashok.approve(ashok.request([tool], "scrap").int_at("id")).int_at("id")
-    )
+    ids = [x, y].map(tool => ashok.approved_release([tool], "scrap"))
     for id in ids { expect ashok.plan(id).json_at("lost_products") == "[]" }
 
     expect keeper.complete(ids[0]).status() == 200

@@ -77,7 +77,7 @@ test "the plan that's kept with Ashok's completed release tells him nothing that
 
     report = places_of([shop.drum_pattern, mounted.int_at("pattern_id")])
     expect shop.keeper.complete(id, report).status() == 200
-    expect shop.ashok.client.get("/releases/{id}/plan").int_at("unmount.size") == 2
+    expect shop.ashok.plan(id).int_at("unmount.size") == 2
   })
 }
 
@@ -110,9 +110,7 @@ fn mount_for_bharat(shop: Shop, products: [Text]) -> Reply {
 }
 
 fn sell_all_to(buyer: Party, shop: Shop) {
-  id = shop.ashok.sell([shop.plate, shop.impeller_pattern, shop.core_box], buyer.owner_id)
-    .int_at("id")
-  _ = shop.ashok.approve(id)
+  id = shop.ashok.approved_sale([shop.plate, shop.impeller_pattern, shop.core_box], buyer)
   expect shop.keeper.complete(id, places_of([shop.drum_pattern])).status() == 200
 }
 

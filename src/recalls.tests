@@ -2,7 +2,7 @@ import sql
 import server/scenarios { Reply }
 import ./database
 import ./scene {
-  Boxes, add_account, add_customer, add_parties, add_storekeeper, is_conflict, places_of,
+  Boxes, add_account, add_customer, add_parties, add_storekeeper, admin, is_conflict, places_of,
   three_boxes, with_server, with_upgraded_server,
 }
 
@@ -173,7 +173,7 @@ test "two sales that only break a set together don't stop an order, which then h
     _ = keeper.mount(pattern, plate, 1)
     drum = keeper.add_product_with(bharat, "Drum", [[pattern]])
     first = ashok.approved_sale([pattern], bharat)
-    second = add_account("Meera", "manager", 1).approved_sale([plate], ashok)
+    second = admin().approved_sale([plate], ashok)
     expect keeper.order(drum).status() == 201 and keeper.complete(first).status() == 200
 
     bought = keeper.plan(second).int_at("unmount.0.pattern.id")

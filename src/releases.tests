@@ -36,7 +36,7 @@ test "only the owner approves, and a manager does for the foundry" {
     shop = shared_plate()
     id = shop.keeper.request([shop.plate]).int_at("id")
     expect shop.keeper.approve(id).status() == 403
-    expect admin().post("/releases/{id}/approve", `{"tool_ids": [1]}`).status() == 403
+    expect admin().approve(id).status() == 403
     expect is_refused_by(
       "approved_by_owner",
       "update release set status = 'approved', approved_by = 1, approved_at = now()",
@@ -53,8 +53,7 @@ test "only the owner approves, and a manager does for the foundry" {
 
     own = shop.keeper.request([shop.keeper.add_plate(shop.keeper, "F-1")], "scrap").int_at("id")
     expect shop.keeper.approve(own).status() == 403
-    expect admin().post("/releases/{own}/approve", `{"tool_ids": [5]}`).text_at("status")
-      == "approved"
+    expect admin().approve(own).text_at("status") == "approved"
   })
 }
 
@@ -78,7 +77,7 @@ test "staff cancel any owner's release, and it then has no plan" {
     shop = shared_plate()
     id = shop.ashok.approved_release([shop.plate])
     expect shop.keeper.cancel(id).int_at("closed_by") == shop.keeper.account_id
-    expect shop.ashok.client.get("/releases/{id}/plan").text_at("code") == "canceled"
+    expect shop.ashok.plan(id).text_at("code") == "canceled"
     expect is_refused_by("release_moves_in_order", "update release set status = 'approved'")
   })
 }
@@ -87,7 +86,7 @@ test "an approval stands after its account's token is revoked" {
   with_server(() => {
     shop = shared_plate()
     id = shop.ashok.approved_release([shop.core_box])
-    expect admin().delete("/accounts/{shop.ashok.account_id}/token").status() == 204
+    expect admin().client.delete("/accounts/{shop.ashok.account_id}/token").status() == 204
     expect shop.keeper.complete(id).int_at("approved_by") == shop.ashok.account_id
   })
 }

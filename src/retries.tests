@@ -42,7 +42,7 @@ const all_tables: Sql = """
 fn send_each(parties: [Party]) -> List<Reply> {
   List.filled_by(writes.size, at => {
     (role, method, path, body) = writes[at]
-    parties[Int(role)].client.with_header("idempotency-key", "k{at}").call(method, path, body)
+    parties[Int(role)].with_key("k{at}").client.call(method, path, body)
   })
 }
 
@@ -73,7 +73,7 @@ test "each write's retry gets the first reply and changes nothing, however late 
 
 test "a used key is never free for another request, but a refused write leaves its key unused" {
   with_server(() => {
-    retrier = admin().with_header("idempotency-key", "k")
+    retrier = admin().with_key("k").client
     expect is_conflict(retrier.post("/owners", `{"name": "Foundry"}`), "name_taken")
     expect retrier.post("/owners", `{"name": "Ashok"}`).status() == 201
     move_clock(25h)
@@ -85,13 +85,12 @@ test "each account has its own keys, and a retried approval doesn't bring back o
   with_server(() => {
     Boxes { keeper, ashok, x, y, .. } = three_boxes()
     id = ashok.request([x]).int_at("id")
-    approver = Party { ..ashok, client: ashok.client.with_header("idempotency-key", "k") }
-    adder = Party { ..keeper, client: keeper.client.with_header("idempotency-key", "k") }
+    (approver, adder) = (ashok.with_key("k"), keeper.with_key("k"))
     first = approver.approve_naming(id, [x])
     expect first.status() == 200 and adder.add_to(id, [y]).status() == 200
 
     retry = approver.approve_naming(id, [x])
     expect retry.status() == 200 and retry.body == first.body
-    expect ashok.client.get("/releases/{id}").text_at("status") == "requested"
+    expect ashok.release_status(id) == "requested"
   })
 }

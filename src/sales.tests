@@ -12,7 +12,7 @@ test "a buyer who is a customer gets the tools, and none of the seller's history
     _ = shop.ashok.approve(id)
     expect shop.keeper.complete(id, places_of([shop.drum_pattern])).status() == 200
 
-    expect shop.ashok.status_of(shop.plate) == "transferred"
+    expect shop.ashok.tool_status(shop.plate) == "transferred"
     expect not shop.ashok.can_make(shop.impeller) and not shop.bharat.can_make(shop.drum)
     bought = chetan.client.get("/tools?status=stored")
     expect bought.int_at("items.size") == 2 and bought.text_at("items.0.tag") == "A-plate"
@@ -51,8 +51,7 @@ test "an open order holds tools that are sold, and a buyer is another owner" {
     }
 
     _ = shop.keeper.order(shop.impeller)
-    id = shop.ashok.sell([shop.core_box], shop.bharat.owner_id).int_at("id")
-    _ = shop.ashok.approve(id)
+    id = shop.ashok.approved_sale([shop.core_box], shop.bharat)
     expect shop.keeper.complete(id).text_at("code") == "held_by_order"
   })
 }

@@ -23,24 +23,31 @@ fn with_token(name: Str, token: Str) -> TestClient {
   as_user(name).with_header("authorization", "Bearer {token}")
 }
 
-pub fn admin() -> TestClient { with_token("admin", admin_token) }
-
 // Someone who is signed in, and the owner that their account belongs to.
 pub data Party { client: TestClient, account_id: Int, owner_id: Int }
 
+// The first manager.
+pub fn admin() -> Party {
+  Party { client: with_token("admin", admin_token), account_id: 1, owner_id: 1 }
+}
+
 pub fn add_account(name: Str, role: Str, owner_id: Int) -> Party {
   body = json.object().put("name", name).put("role", role).put("owner_id", owner_id).finish()
-  account_id = admin().post("/accounts", body).int_at("id")
+  account_id = admin().client.post("/accounts", body).int_at("id")
   Party { client: as_user(name), account_id, owner_id }.with_new_token()
 }
 
 pub fn Party.with_new_token(self) -> Party {
-  token = admin().post("/accounts/{@account_id}/token", "").text_at("token")
+  token = admin().client.post("/accounts/{@account_id}/token", "").text_at("token")
   Party { ..self, client: with_token(@client.name, token) }
 }
 
+pub fn Party.with_key(self, key: Str) -> Party {
+  Party { ..self, client: @client.with_header("idempotency-key", key) }
+}
+
 pub fn add_customer(name: Str) -> Party {
-  owner_id = admin().post("/owners", json.object().put("name", name).finish()).int_at("id")
+  owner_id = admin().client.post("/owners", json.object().put("name", name).finish()).int_at("id")
   add_account(name, "customer", owner_id)
 }
 
@@ -146,8 +153,8 @@ pub fn Party.approve_naming(self, release: Int, tools: [Int]) -> Reply {
 
 pub fn Party.cancel(self, release: Int) -> Reply { @client.post("/releases/{release}/cancel", "") }
 
-pub fn Party.approved_release(self, tools: [Int]) -> Int {
-  @approve_naming(@request(tools).int_at("id"), tools).int_at("id")
+pub fn Party.approved_release(self, tools: [Int], action: Str = "return") -> Int {
+  @approve_naming(@request(tools, action).int_at("id"), tools).int_at("id")
 }
 
 pub fn Party.approved_sale(self, tools: [Int], buyer: Party) -> Int {
@@ -163,7 +170,7 @@ pub fn Party.plan_lot(self, release: Int, tools: [Int]) -> Reply {
 // Where each of these patterns is mounted now.
 pub fn places_of(patterns: [Int]) -> List<Mount> {
   patterns.map(pattern_id => {
-    found = admin().get("/mounts?pattern_id={pattern_id}")
+    found = admin().client.get("/mounts?pattern_id={pattern_id}")
     (plate_id, position) = (found.int_at("items.0.plate_id"), found.int_at("items.0.position"))
     Mount { pattern_id, plate_id, position }
   })
@@ -190,7 +197,11 @@ pub fn Party.remaining(self, release: Int) -> List<Int> {
   json.decode<List<Int>>(@client.get("/releases/{release}").json_at("remaining_tool_ids"))
 }
 
-pub fn Party.status_of(self, tool: Int) -> Text { @client.get("/tools/{tool}").text_at("status") }
+pub fn Party.tool_status(self, tool: Int) -> Text { @client.get("/tools/{tool}").text_at("status") }
+
+pub fn Party.release_status(self, release: Int) -> Text {
+  @client.get("/releases/{release}").text_at("status")
+}
 
 pub fn is_conflict(reply: Reply, code: Str) -> Bool {
   reply.status() == 409 and reply.text_at("code") == code
@@ -266,6 +277,6 @@ pub fn add_old_set(product: Int, tools: [Int]) -> Int {
     with added as (insert into tooling_set (product_id) values ({product}) returning id)
     insert into set_tool select id, unnest({tools}::bigint[]) from added
     """)
-  listed = admin().get("/products/{product}/sets")
+  listed = admin().client.get("/products/{product}/sets")
   listed.int_at("sets.{listed.int_at("sets.size") - 1}.id")
 }

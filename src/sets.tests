@@ -70,7 +70,7 @@ test "a bare plate can't be recorded as the alternative to an open order's patte
     expect is_conflict(keeper.try_set(impeller, [l, x]), "no_pattern")
     expect keeper.client.get("/products/{impeller}/sets").int_at("sets.size") == 1
 
-    id = ashok.approve(ashok.request([p], "scrap").int_at("id")).int_at("id")
+    id = ashok.approved_release([p], "scrap")
     expect is_conflict(keeper.complete(id, places_of([p])), "held_by_order")
 
     casing = keeper.add_product(ashok, "Casing")
