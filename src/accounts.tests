@@ -1,6 +1,6 @@
 import tasks
 import server/scenarios { wait }
-import ./scene { add_customer, add_storekeeper, admin, shared_plate, with_server }
+import ./scene { add_customer, add_storekeeper, admin, is_conflict, shared_plate, with_server }
 
 with scenarios
 
@@ -113,8 +113,8 @@ test "no write is saved with a token that ended while it was on its way" {
 
 test "the first manager's only token is ADMIN_TOKEN, which no route pretends to end" {
   with_server(() => {
-    expect admin().client.post("/accounts/1/token", "").text_at("code") == "token_is_a_setting"
-    expect admin().client.delete("/accounts/1/token").text_at("code") == "token_is_a_setting"
+    expect is_conflict(admin().client.post("/accounts/1/token", ""), "token_is_a_setting")
+    expect is_conflict(admin().client.delete("/accounts/1/token"), "token_is_a_setting")
     expect admin().client.get("/accounts").status() == 200
   })
 }

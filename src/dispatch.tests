@@ -33,7 +33,7 @@ test "only a storekeeper completes a release, only once it's approved, and only 
   with_server(() => {
     shop = shared_plate()
     id = shop.ashok.request([shop.core_box], "scrap").int_at("id")
-    expect shop.keeper.complete(id).text_at("code") == "not_approved"
+    expect is_conflict(shop.keeper.complete(id), "not_approved")
     _ = shop.ashok.approve(id)
     expect shop.ashok.complete(id).status() == 403
     expect admin().complete(id).status() == 403
@@ -45,9 +45,9 @@ test "only a storekeeper completes a release, only once it's approved, and only 
 
     expect shop.keeper.complete(id).int_at("closed_by") == shop.keeper.account_id
     expect shop.ashok.tool_status(shop.core_box) == "scrapped"
-    expect shop.keeper.complete_naming(id, [shop.core_box]).text_at("code") == "already_completed"
-    expect shop.ashok.cancel(id).text_at("code") == "already_completed"
-    expect shop.ashok.request([shop.core_box]).text_at("code") == "tool_gone"
+    expect is_conflict(shop.keeper.complete_naming(id, [shop.core_box]), "already_completed")
+    expect is_conflict(shop.ashok.cancel(id), "already_completed")
+    expect is_conflict(shop.ashok.request([shop.core_box]), "tool_gone")
     expect is_refused_by(
       "stays_gone",
       "update tool set status = 'stored', release_id = null where id = 4",
@@ -60,7 +60,7 @@ test "a withdrawn approval stops the release" {
     shop = shared_plate()
     id = shop.ashok.approved_release([shop.core_box])
     _ = shop.ashok.cancel(id)
-    expect shop.keeper.complete(id).text_at("code") == "canceled"
+    expect is_conflict(shop.keeper.complete(id), "canceled")
     expect shop.ashok.tool_status(shop.core_box) == "stored"
   })
 }
@@ -75,9 +75,9 @@ test "an order holds tooling until it closes or has a complete alternative" {
     spare_box = shop.keeper.add_tool(shop.bharat, "core_box", "B-box")
     spare_pattern = shop.keeper.add_tool(shop.bharat, "pattern", "B-spare")
     _ = shop.keeper.add_set(shop.drum, [spare_pattern, spare_box])
-    expect shop.keeper.complete(id).text_at("code") == "held_by_order"
+    expect is_conflict(shop.keeper.complete(id), "held_by_order")
     _ = shop.keeper.close(order)
-    expect shop.keeper.complete(id).text_at("code") == "held_by_order"
+    expect is_conflict(shop.keeper.complete(id), "held_by_order")
     _ = shop.keeper.mount(spare_pattern, shop.plate, 3)
     expect shop.keeper.complete(id).status() == 200
     expect shop.bharat.can_make(shop.drum) and shop.keeper.order(shop.impeller).status() == 409
@@ -92,11 +92,11 @@ test "a pattern that's mounted after the plan was read doesn't leave on the plat
     late = shop.keeper.add_tool(shop.bharat, "pattern", "B-late")
     _ = shop.keeper.mount(late, shop.plate, 3)
 
-    expect shop.keeper.complete(id, planned).text_at("code") == "unmounting_differs"
+    expect is_conflict(shop.keeper.complete(id, planned), "unmounting_differs")
     too_many = places_of([shop.drum_pattern, late, shop.impeller_pattern])
-    expect shop.keeper.complete(id, too_many).status() == 409
+    expect is_conflict(shop.keeper.complete(id, too_many), "unmounting_differs")
     expect shop.keeper.complete(id, places_of([late, shop.drum_pattern])).status() == 200
-    expect shop.keeper.mount(late, shop.plate, 3).text_at("code") == "tool_gone"
+    expect is_conflict(shop.keeper.mount(late, shop.plate, 3), "tool_gone")
   })
 }
 

@@ -98,7 +98,7 @@ test "of two requests for a tool that come at once, one is refused" {
       (scrapped, returned)
     }
 
-    expect made.status() == 201 and refused.text_at("code") == "already_requested"
+    expect made.status() == 201 and is_conflict(refused, "already_requested")
     expect shop.ashok.client.get("/releases").json_at("items") == "[{made.body}]"
   })
 }
@@ -115,10 +115,10 @@ test "another owner's pattern that's mounted as the plate leaves doesn't go with
 
     mounts = keeper.client.get("/mounts").json_at("items")
     if completed.status() == 200 {
-      expect mounted.text_at("code") == "tool_gone"
+      expect is_conflict(mounted, "tool_gone")
       expect ashok.tool_status(plate) == "returned" and mounts == "[]"
     } else {
-      expect completed.text_at("code") == "unmounting_differs"
+      expect is_conflict(completed, "unmounting_differs")
       expect ashok.tool_status(plate) == "stored" and mounts == "[{mounted.body}]"
     }
   })
@@ -176,7 +176,7 @@ test "a buyer's set that's recorded during the sale is carried over or refused" 
     expect if added.status() == 201 {
       bharat.can_make(hub)
     } else {
-      added.text_at("code") == "tool_gone"
+      is_conflict(added, "tool_gone")
     }
   })
 }

@@ -81,7 +81,7 @@ fn Trial.register(edit self, item: Item, owner: Owner) {
     .put("is_loose", item.is_loose)
   reply = @keeper.client.post("/tools", body.finish())
   if @room.tools.any(tool => tool.item == item and tool.status == "stored") {
-    expect reply.text_at("code") == "tag_taken"
+    expect is_conflict(reply, "tag_taken")
     @room.last_tool_id += 1  // A refused insert uses up an id.
   } else {
     id = @room.register(item, owner)
@@ -201,11 +201,11 @@ fn Trial.approve(edit self, wanted: Items, fate: Fate) -> Release? {
 
   reply = request(party, ids, fate)
   if not are_stored {
-    expect reply.status() == 409 and reply.text_at("code") == "tool_gone"
+    expect is_conflict(reply, "tool_gone")
   } else if fate == :sold(owner) {
     expect reply.status() == 400
   } else if ids.any(id => @is_waiting(id)) {
-    expect reply.status() == 409 and reply.text_at("code") == "already_requested"
+    expect is_conflict(reply, "already_requested")
   } else {
     release = Release { id: reply.int_at("id"), owner, tool_ids: ids.sorted(), fate }
     @consent(release)

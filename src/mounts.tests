@@ -1,6 +1,6 @@
 import tasks
 import server/scenarios
-import ./scene { add_parties, add_storekeeper, is_refused_by, with_server }
+import ./scene { add_parties, add_storekeeper, is_conflict, is_refused_by, with_server }
 
 with scenarios
 
@@ -13,7 +13,7 @@ test "a position holds one pattern, and a pattern that's mounted again moves" {
 
     expect keeper.mount(impeller, plate, 1).status() == 200
     expect keeper.mount(impeller, plate, 1).status() == 200
-    expect keeper.mount(drum, plate, 1).text_at("code") == "position_taken"
+    expect is_conflict(keeper.mount(drum, plate, 1), "position_taken")
     expect keeper.mount(impeller, plate, 4).status() == 200
     expect keeper.mount(drum, plate, 1).status() == 200
     expect keeper.client.get("/mounts?plate_id={plate}").int_at("items.size") == 2

@@ -1,6 +1,6 @@
 import json
 import server/scenarios { anonymous }
-import ./scene { add_customer, add_storekeeper, admin, with_server }
+import ./scene { add_customer, add_storekeeper, admin, is_conflict, with_server }
 
 with scenarios
 
@@ -9,7 +9,7 @@ test "an owner is added once" {
     body = `{"name": "अशोक Pumps"}`
     expect anonymous().post("/owners", body).status() == 401
     expect admin().client.post("/owners", body).text_at("name") == "अशोक Pumps"
-    expect admin().client.post("/owners", body).text_at("code") == "name_taken"
+    expect is_conflict(admin().client.post("/owners", body), "name_taken")
   })
 }
 

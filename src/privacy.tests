@@ -2,7 +2,7 @@
 // to get the same replies from every route.
 import server/scenarios { Reply }
 import server/two_worlds
-import ./scene { Party, Shop, add_customer, places_of, shared_plate, with_server }
+import ./scene { Party, Shop, add_customer, is_conflict, places_of, shared_plate, with_server }
 
 with scenarios
 
@@ -58,7 +58,7 @@ test "Ashok can't tell whose orders hold his tools, for what, or how many" {
 
     gauge = shop.keeper.add_tool(shop.ashok, "other", "A-gauge")
     id = approve_with_addition(shop.ashok, shop.ashok.request([gauge]), shop.core_box)
-    expect shop.keeper.complete(id).text_at("code") == "held_by_order"
+    expect is_conflict(shop.keeper.complete(id), "held_by_order")
     worlds.also_get(["/plan?tool_id={shop.plate}&tool_id={shop.core_box}"])
   })
 }

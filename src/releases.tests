@@ -1,7 +1,7 @@
 import json
 import tasks
 import server/scenarios { move_clock }
-import ./scene { add_account, admin, is_refused_by, shared_plate, with_server }
+import ./scene { add_account, admin, is_conflict, is_refused_by, shared_plate, with_server }
 
 with scenarios
 
@@ -9,7 +9,7 @@ test "a release has only one owner's tools, even if they share a plate" {
   with_server(() => {
     shop = shared_plate()
     expect shop.ashok.request([shop.plate, shop.drum_pattern]).status() == 404
-    expect shop.keeper.request([shop.plate, shop.drum_pattern]).text_at("code") == "several_owners"
+    expect is_conflict(shop.keeper.request([shop.plate, shop.drum_pattern]), "several_owners")
 
     release = shop.keeper.request([shop.impeller_pattern, shop.plate])
     expect release.int_at("owner_id") == shop.ashok.owner_id
@@ -43,7 +43,7 @@ test "only the owner approves, and a manager does for the foundry" {
     )
 
     expect shop.ashok.approve(id).int_at("approved_by") == shop.ashok.account_id
-    expect shop.ashok.approve(id).text_at("code") == "already_approved"
+    expect is_conflict(shop.ashok.approve(id), "already_approved")
 
     // What was approved can't be changed.
     expect is_refused_by("tools_come_before_approval", "insert into release_tool values (1, 4, 2)")
@@ -64,10 +64,11 @@ test "a tool is in one pending release at a time" {
     expect replies.map(reply => reply.status()).sorted() == [201, 409]
     id = shop.ashok.client.get("/releases").int_at("items.0.id")
     _ = shop.ashok.approve(id)
-    expect shop.ashok.request([shop.core_box, shop.plate]).text_at("code") == "already_requested"
+    expect is_conflict(shop.ashok.request([shop.core_box, shop.plate]), "already_requested")
 
     expect shop.ashok.cancel(id).text_at("status") == "canceled"
-    expect shop.ashok.cancel(id).status() == 409 and shop.ashok.approve(id).status() == 409
+    expect is_conflict(shop.ashok.cancel(id), "canceled")
+    expect is_conflict(shop.ashok.approve(id), "canceled")
     expect shop.ashok.request([shop.core_box, shop.plate]).status() == 201
   })
 }
@@ -77,7 +78,7 @@ test "staff cancel any owner's release, and it then has no plan" {
     shop = shared_plate()
     id = shop.ashok.approved_release([shop.plate])
     expect shop.keeper.cancel(id).int_at("closed_by") == shop.keeper.account_id
-    expect shop.ashok.plan(id).text_at("code") == "canceled"
+    expect is_conflict(shop.ashok.plan(id), "canceled")
     expect is_refused_by("release_moves_in_order", "update release set status = 'approved'")
   })
 }

@@ -1,6 +1,8 @@
 import json
 import server/scenarios { Reply }
-import ./scene { Party, add_customer, add_parties, names_in, places_of, shared_plate, with_server }
+import ./scene {
+  Party, add_customer, add_parties, is_conflict, names_in, places_of, shared_plate, with_server,
+}
 
 with scenarios
 
@@ -52,7 +54,7 @@ test "an open order holds tools that are sold, and a buyer is another owner" {
 
     _ = shop.keeper.order(shop.impeller)
     id = shop.ashok.approved_sale([shop.core_box], shop.bharat)
-    expect shop.keeper.complete(id).text_at("code") == "held_by_order"
+    expect is_conflict(shop.keeper.complete(id), "held_by_order")
   })
 }
 
@@ -114,8 +116,7 @@ test "a third customer's order holds a sale, and its product is lost by it" {
     }
 
     expect for_ashok.json_at("held_tool_ids") == "[{core_box}]"
-    refusal = keeper.complete(id)
-    expect refusal.status() == 409 and refusal.text_at("code") == "held_by_order"
+    expect is_conflict(keeper.complete(id), "held_by_order")
 
     _ = keeper.close(hub_order.int_at("id"))
     expect keeper.complete(id).status() == 200
@@ -137,8 +138,7 @@ test "a plate that's sold alone keeps only the buyer's pattern" {
     expect plan.int_at("unmount.size") == 2
     expect plan.int_at("unmount.0.position") == 2 and plan.int_at("unmount.1.position") == 3
 
-    refusal = keeper.complete(id, places_of(patterns))
-    expect refusal.status() == 409 and refusal.text_at("code") == "unmounting_differs"
+    expect is_conflict(keeper.complete(id, places_of(patterns)), "unmounting_differs")
     expect keeper.complete(id, places_of(patterns[1..])).status() == 200
     expect_only_mount(keeper, patterns[0], bought(bharat, "A-plate"), 1)
   })
@@ -171,7 +171,7 @@ test "a buyer's order holds a pattern on the seller's plate, unless the plate is
     expect plan.int_at("unmount.size") == 1 and plan.int_at("unmount.0.pattern.id") == pattern
     expect plan.json_at("held_tool_ids") == "[{pattern}]"
     for list in ["lost_products", "blocking_products"] { expect names_in(plan, list) == ["Drum"] }
-    expect keeper.complete(alone, places_of([pattern])).text_at("code") == "held_by_order"
+    expect is_conflict(keeper.complete(alone, places_of([pattern])), "held_by_order")
     expect ashok.cancel(alone).status() == 200
 
     together = ashok.approved_sale([pattern, plate], bharat)

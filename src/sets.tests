@@ -53,7 +53,7 @@ test "a set lists tools that exist, each once, and a product has at most 50" {
     expect keeper.client.post("/products/9/sets", `{"tool_ids": [1]}`).status() == 404
 
     for _ in 0..50 { _ = keeper.add_set(product, [box]) }
-    expect keeper.client.post(path, `{"tool_ids": [1]}`).text_at("code") == "too_many_sets"
+    expect is_conflict(keeper.client.post(path, `{"tool_ids": [1]}`), "too_many_sets")
   })
 }
 
