@@ -1,6 +1,7 @@
 import tasks
 import server/scenarios { wait }
 import ./scene { add_customer, add_storekeeper, admin, is_conflict, shared_plate, with_server }
+import ./writes { add_writers, every_write }
 
 with scenarios
 
@@ -74,28 +75,10 @@ test "no write is saved with a token that ended while it was on its way" {
   set_time_limit(120s)
   ending = each("DELETE", "POST")
   with_server(() => {
-    shop = shared_plate()
-    (customer, keeper) = (shop.ashok, shop.keeper)
-    manager = scene.add_account("Meera", "manager", 1)
-    for (party, method, path, body) in [
-      (manager, "POST", "/accounts", `{"name": "Mole", "role": "manager"}`),
-      (manager, "POST", "/accounts/6/token", `{    }`),
-      (manager, "DELETE", "/accounts/6/token", `{    }`),
-      (keeper, "POST", "/owners", `{"name": "Chetan"}`),
-      (keeper, "POST", "/tools", `{"owner_id": 2, "kind": "other", "tag": "A-2", "name": "Gauge"}`),
-      (keeper, "PUT", "/mounts/2", `{"plate_id": 1, "position": 3}`),
-      (keeper, "DELETE", "/mounts/2", `{    }`),
-      (keeper, "POST", "/products", `{"customer_id": 2, "name": "Hub"}`),
-      (keeper, "POST", "/products/3/sets", `{"tool_ids": [4]}`),
-      (keeper, "POST", "/orders", `{"product_id": 3, "reference": "PO-1"}`),
-      (keeper, "POST", "/orders/1/close", `{    }`),
-      (keeper, "DELETE", "/sets/3", `{    }`),
-      (customer, "POST", "/releases", `{"action": "scrap", "tool_ids": [4]}`),
-      (customer, "POST", "/releases/1/approve", `{"tool_ids": [4]}`),
-      (keeper, "POST", "/releases/1/complete", `{"tool_ids": [4]}`),
-      (keeper, "POST", "/releases", `{"action": "scrap", "tool_ids": [5]}`),
-      (customer, "POST", "/releases/2/cancel", `{    }`),
-    ] {
+    parties = add_writers(shared_plate())
+    for (role, method, path, given) in every_write {
+      // Only a request that has a body can be slow.
+      (party, body) = (parties[Int(role)], if given.is_empty() { `{    }` } else { given })
       slow = party.with_new_token().client.with_slow_body(2s)
       (late, _) = tasks.all(
         () => slow.call(method, path, body),

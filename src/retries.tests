@@ -2,46 +2,21 @@
 import sql
 import server/scenarios { Reply, kill, move_clock, start }
 import server/test_db
-import ./scene {
-  Boxes, Party, add_account, admin, is_conflict, shared_plate, three_boxes, with_server,
-}
+import ./scene { Boxes, Party, admin, is_conflict, shared_plate, three_boxes, with_server }
+import ./writes { add_writers, ask_for_token, every_write }
 
 with scenarios
-
-type Role = customer | keeper | manager
-
-// One for each route that saves, except for asking for a token. Each succeeds in its turn, starting
-// from `shared_plate`.
-const writes: [(Role, Str, Str, Str)] = [
-  (:manager, "POST", "/accounts", `{"name": "Mohan", "role": "manager"}`),
-  (:manager, "DELETE", "/accounts/6/token", ""),
-  (:keeper, "POST", "/owners", `{"name": "Chetan"}`),
-  (:keeper, "POST", "/tools", `{"owner_id": 2, "kind": "other", "tag": "A-2", "name": "Gauge"}`),
-  (:keeper, "PUT", "/mounts/2", `{"plate_id": 1, "position": 3}`),
-  (:keeper, "DELETE", "/mounts/2", ""),
-  (:keeper, "POST", "/products", `{"customer_id": 2, "name": "Hub"}`),
-  (:keeper, "POST", "/products/3/sets", `{"tool_ids": [4]}`),
-  (:keeper, "POST", "/orders", `{"product_id": 3, "reference": "PO-1"}`),
-  (:keeper, "POST", "/orders/1/close", ""),
-  (:keeper, "DELETE", "/sets/1", ""),
-  (:customer, "POST", "/releases", `{"action": "scrap", "tool_ids": [4]}`),
-  (:customer, "POST", "/releases/1/tools", `{"tool_ids": [5]}`),
-  (:customer, "POST", "/releases/1/approve", `{"tool_ids": [4, 5]}`),
-  (:keeper, "POST", "/releases/1/lots", `{"tool_ids": [4]}`),
-  (:keeper, "POST", "/releases/1/complete", `{"tool_ids": [5]}`),
-  (:keeper, "POST", "/releases", `{"action": "return", "tool_ids": [1]}`),
-  (:customer, "POST", "/releases/2/cancel", ""),
-]
 
 const all_tables: Sql = """
   select query_to_xml('select * from ' || tablename || ' t order by t::text', true, false, '')::text
   from pg_tables where schemaname = 'public' order by tablename
   """
 
-// Each write has a key of its own. `parties` has one for each Role.
+// Each write has a key of its own. Asking for a token is left out, since it ignores its key.
 fn send_each(parties: [Party]) -> List<Reply> {
-  List.filled_by(writes.size, at => {
-    (role, method, path, body) = writes[at]
+  keyed = every_write.filter(write => write != ask_for_token)
+  List.filled_by(keyed.size, at => {
+    (role, method, path, body) = keyed[at]
     parties[Int(role)].with_key("k{at}").client.call(method, path, body)
   })
 }
@@ -50,7 +25,7 @@ test "each write's retry gets the first reply and changes nothing, however late 
   delay = each(1s, 25h, 3650 * 24h)
   with_server(() => {
     shop = shared_plate()
-    parties = [shop.ashok, shop.keeper, add_account("Meera", "manager", 1)]
+    parties = add_writers(shop)
     first = send_each(parties)
     expect first.all(reply => 200 <= reply.status() <= 204)
 
