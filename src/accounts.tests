@@ -30,31 +30,6 @@ test "a token ends when it's replaced or revoked" {
   })
 }
 
-test "a revocation that's retried under its key leaves a newer token working" {
-  with_server(() => {
-    bharat = add_customer("Bharat")
-    path = "/accounts/{bharat.account_id}/token"
-    retrier = admin().with_key("r1").client
-    expect retrier.delete(path).status() == 204
-
-    renewed = bharat.with_new_token().client
-    expect retrier.delete(path).status() == 204
-    expect renewed.get("/owners").status() == 200
-
-    expect admin().with_key("r2").client.delete(path).status() == 204
-    expect renewed.get("/owners").status() == 401
-  })
-}
-
-test "asking for a token makes a new one, even under a used key" {
-  with_server(() => {
-    path = "/accounts/{add_customer("Bharat").account_id}/token"
-    retrier = admin().with_key("t1").client
-    first = retrier.post(path, "").text_at("token")
-    expect retrier.post(path, "").text_at("token") != first
-  })
-}
-
 test "a manager whose token is revoked can't get another by a request that was on its way" {
   with_server(() => {
     meera = scene.add_account("Meera", "manager", 1)

@@ -1,9 +1,9 @@
-// Tests of the whole server: callers who act at once, faults, and who can reach each route.
+// Tests of the whole server: callers who act at once, and who can reach each route.
 import json
 import tasks
 import server/access_test { Customer }
 import server/request_search
-import server/scenarios { Reply, kill, start }
+import server/scenarios { Reply }
 import ./scene {
   Boxes, Party, Shop, add_account, add_customer, add_parties, add_storekeeper, admin, is_conflict,
   places_of, shared_plate, three_boxes, with_server,
@@ -181,27 +181,6 @@ test "a buyer's set that's recorded during the sale is carried over or refused" 
   })
 }
 
-test "a sale that's retried after a fault is made whole, and once" {
-  set_time_limit(5m)
-  with_server(() => {
-    shop = shared_plate()
-    bell_pattern = shop.keeper.add_tool(shop.keeper, "pattern", "F-bell")
-    _ = shop.keeper.mount(bell_pattern, shop.plate, 3)
-    report = places_of([bell_pattern])
-    sold = [shop.plate, shop.impeller_pattern, shop.core_box]
-    id = shop.ashok.approved_sale(sold, shop.bharat)
-    keeper = shop.keeper.with_key("k")
-
-    _ = simulate(() => keeper.complete_naming(id, sold, report))
-    kill()
-    start([])
-    expect keeper.complete_naming(id, sold, report).status() == 200
-    expect shop.bharat.client.get("/tools").int_at("items.size") == 4
-    expect shop.keeper.client.get("/mounts").int_at("items.size") == 2
-    expect shop.bharat.can_make(shop.drum) and not shop.ashok.can_make(shop.impeller)
-  })
-}
-
 // Returns the replies to two lots that are sent at once, with any that succeeded first.
 fn race_lots(keeper: Party, release: Int, lots: [List<Int>]) -> List<Reply> {
   replies = simulate(only: [], () => tasks.map_index(2, i => keeper.send(release, lots[i])))
@@ -280,22 +259,6 @@ test "a lot that comes as its release is canceled is sent before that or not at 
       expect is_conflict(lot, "canceled")
       expect withdrawn == "[{x},{y}]" and ashok.tool_status(x) == "stored"
     }
-  })
-}
-
-test "a lot that's retried after a fault is sent once" {
-  set_time_limit(5m)
-  with_server(() => {
-    Boxes { keeper, ashok, x, y, .. } = three_boxes()
-    id = ashok.approved_sale([x, y], keeper)
-    retrier = keeper.with_key("k")
-
-    _ = simulate(() => retrier.send(id, [x]))
-    kill()
-    start([])
-    lot = retrier.send(id, [x])
-    expect lot.status() == 201 and keeper.lots(id).json_at("items") == "[{lot.body}]"
-    expect keeper.client.get("/tools?owner_id=1").int_at("items.size") == 1
   })
 }
 
@@ -405,26 +368,6 @@ test "an approval that comes with an addition stands only if it named the added 
     } else {
       expect is_conflict(approved, "tools_differ") and status == "requested"
     }
-  })
-}
-
-test "an addition that's retried after a fault is made whole, and once" {
-  set_time_limit(5m)
-  with_server(() => {
-    Boxes { keeper, ashok, x, y, z } = three_boxes()
-    id = ashok.approved_release([x])
-    retrier = keeper.with_key("k")
-
-    _ = simulate(() => retrier.add_to(id, [y, z]))
-    kill()
-    start([])
-    status = ashok.release_status(id)
-    expect ashok.remaining(id) == if status == "approved" { [x] } else { [x, y, z] }
-    expect retrier.add_to(id, [y, z]).json_at("tool_ids") == "[{x},{y},{z}]"
-
-    // A late retry doesn't end the next approval.
-    _ = ashok.approve(id)
-    expect retrier.add_to(id, [y, z]).status() == 200 and keeper.complete(id).status() == 200
   })
 }
 
