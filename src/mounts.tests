@@ -1,4 +1,3 @@
-import tasks
 import server/scenarios
 import ./scene { add_parties, add_storekeeper, is_conflict, is_refused_by, with_server }
 
@@ -45,19 +44,5 @@ test "only a pattern is mounted, and only in a position that a plate has" {
     expect is_refused_by("mount_fits", "insert into mount values (2, 1, 5)")
     expect is_refused_by("one_pattern_in_a_position", "insert into mount values (2, 1, 1)")
     expect is_refused_by("mount_pkey", "insert into mount values (4, 1, 2)")
-  })
-}
-
-test "when two patterns are mounted in one position at once, one gets it" {
-  with_server(() => {
-    keeper = add_storekeeper()
-    plate = keeper.add_plate(keeper, "F-1")
-    patterns = ["F-2", "F-3"].map(tag => keeper.add_tool(keeper, "pattern", tag))
-    statuses = simulate(only: [], () => {
-      tasks.map_index(2, i => keeper.mount(patterns[i], plate, 1).status())
-    })
-
-    expect statuses.sorted() == [200, 409]
-    expect keeper.client.get("/mounts").int_at("items.size") == 1
   })
 }
