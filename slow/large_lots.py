@@ -1,8 +1,8 @@
 #!/usr/bin/env python3
 """Sends 500 full plates as one lot, and 500 more as a lot each."""
-from served import add_account, admin, full_plates, psql, server, timed
+from served import POSITIONS, add_account, admin, fill_plates, fill_products, full_plates, server, timed
 
-PLATES, POSITIONS = 500, 100
+PLATES = 500
 PATTERNS = PLATES * POSITIONS
 
 
@@ -14,20 +14,8 @@ with server():
     ashok_id = admin.add("/owners", name="Ashok")
     ashok, keeper = add_account("customer", ashok_id), add_account("storekeeper")
     with timed("fill the register"):
-        psql(f"""
-            insert into tool (owner_id, kind, tag, name, positions, is_loose)
-              select {ashok_id}, 'plate', lpad(n::text, 50, '𑀧'), 'Plate', {POSITIONS}, false
-              from generate_series(1, {2 * PLATES}) n;
-            insert into tool (owner_id, kind, tag, name, is_loose)
-              select 1, 'pattern', lpad(n::text, 50, '𑀲'), 'Pattern', false from generate_series(1, {2 * PATTERNS}) n;
-            insert into mount
-              select {2 * PLATES} + 1 + n, 1 + n / {POSITIONS}, 1 + n % {POSITIONS}
-              from generate_series(0, {2 * PATTERNS - 1}) n;
-            insert into product (customer_id, name)
-              select 1, lpad(n::text, 200, '𑀠') from generate_series(1, {2 * PATTERNS}) n;
-            insert into tooling_set (product_id) select id from product order by id;
-            insert into set_tool select id, {2 * PLATES} + id from tooling_set;
-            analyze tool, mount, product, tooling_set, set_tool""")
+        fill_plates(2 * PLATES, plate_owner=ashok_id, pattern_owner=1)
+        fill_products(2 * PATTERNS, 1, f"select id, {2 * PLATES} + id from tooling_set")
 
     def approve_return(plates):
         path = f"/releases/{ashok.add('/releases', action='return', tool_ids=plates)}"

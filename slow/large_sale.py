@@ -1,31 +1,18 @@
 #!/usr/bin/env python3
 """Sells 500 plates to the customer whose patterns fill them, while each pattern has an open order."""
-from served import add_account, admin, psql, server, timed
+from served import POSITIONS, add_account, admin, fill_plates, fill_products, psql, server, timed
 
-PLATES, POSITIONS = 500, 100
+PLATES = 500
 PATTERNS = PLATES * POSITIONS
 
 with server():
     ashok_id, bharat_id = admin.add("/owners", name="Ashok"), admin.add("/owners", name="Bharat")
     ashok, keeper = add_account("customer", ashok_id), add_account("storekeeper")
     with timed("fill the register"):
+        fill_plates(PLATES, plate_owner=ashok_id, pattern_owner=bharat_id)
         # Each set names its pattern's plate too, so the sale has to change them all.
-        psql(f"""
-            insert into tool (owner_id, kind, tag, name, positions, is_loose)
-              select {ashok_id}, 'plate', lpad(n::text, 50, '𑀧'), 'Plate', {POSITIONS}, false
-              from generate_series(1, {PLATES}) n;
-            insert into tool (owner_id, kind, tag, name, is_loose)
-              select {bharat_id}, 'pattern', lpad(n::text, 50, '𑀲'), 'Pattern', false
-              from generate_series(1, {PATTERNS}) n;
-            insert into mount
-              select {PLATES} + 1 + n, 1 + n / {POSITIONS}, 1 + n % {POSITIONS}
-              from generate_series(0, {PATTERNS - 1}) n;
-            insert into product (customer_id, name)
-              select {bharat_id}, lpad(n::text, 200, '𑀠') from generate_series(1, {PATTERNS}) n;
-            insert into tooling_set (product_id) select id from product order by id;
-            insert into set_tool select pattern_id - {PLATES}, unnest(array[pattern_id, plate_id]) from mount;
-            insert into casting_order (product_id, reference) select id, 'PO' from product;
-            analyze tool, mount, product, tooling_set, set_tool, casting_order""")
+        with_plates = f"select pattern_id - {PLATES}, unnest(array[pattern_id, plate_id]) from mount"
+        fill_products(PATTERNS, bharat_id, with_plates, on_order=True)
 
     plates = list(range(1, PLATES + 1))
     sale = ashok.add("/releases", action="transfer", tool_ids=plates, buyer_id=bharat_id)

@@ -3,26 +3,10 @@
 import itertools
 from concurrent.futures import ThreadPoolExecutor, wait
 
-from served import add_account, admin, full_plates, psql, server, timed
+from served import POSITIONS, add_account, admin, fill_plates, fill_products, full_plates, server, timed
 
-PLATES, POSITIONS, PRODUCTS = 500, 100, 5000
+PLATES, PRODUCTS = 500, 5000
 PATTERNS = PLATES * POSITIONS
-
-
-def fill(owner_id):
-    psql(f"""
-        insert into tool (owner_id, kind, tag, name, positions, is_loose)
-          select {owner_id}, 'plate', lpad(n::text, 50, 'प'), 'Plate', {POSITIONS}, false
-          from generate_series(1, {PLATES}) n;
-        insert into tool (owner_id, kind, tag, name, is_loose)
-          select 1, 'pattern', lpad(n::text, 50, 'स'), 'Pattern', false from generate_series(1, {PATTERNS}) n;
-        insert into mount
-          select {PLATES} + 1 + n, 1 + n / {POSITIONS}, 1 + n % {POSITIONS}
-          from generate_series(0, {PATTERNS - 1}) n;
-        insert into product (customer_id, name) select 1, n from generate_series(1, {PRODUCTS}) n;
-        insert into tooling_set (product_id) select id from product order by id;
-        insert into set_tool select 1 + n % {PRODUCTS}, {PLATES} + n from generate_series(1, {PATTERNS}) n;
-        analyze tool, mount, product, tooling_set, set_tool""")
 
 
 def take_order(keeper, name):
@@ -36,7 +20,8 @@ with server():
     owner_id = admin.add("/owners", name="Ashok")
     ashok, keeper = add_account("customer", owner_id), add_account("storekeeper")
     with timed("fill the register"):
-        fill(owner_id)
+        fill_plates(PLATES, plate_owner=owner_id, pattern_owner=1)
+        fill_products(PRODUCTS, 1, f"select 1 + n % {PRODUCTS}, {PLATES} + n from generate_series(1, {PATTERNS}) n")
 
     plates = list(range(1, PLATES + 1))
     release = ashok.add("/releases", action="return", tool_ids=plates)

@@ -2,41 +2,20 @@
 """Sends the largest inputs that the limits allow, to a register with a product for each plate."""
 import os
 
-from served import add_account, admin, full_plates, psql, server, timed
+from served import POSITIONS, add_account, admin, fill_plates, fill_products, full_plates, psql, server, timed
 
-PLATES, POSITIONS, SETS, SET_SIZE = 500, 100, 50, 100
+PLATES, SETS, SET_SIZE = 500, 50, 100
 PATTERNS = PLATES * POSITIONS
 PRODUCTS = int(os.environ.get("PRODUCTS", PLATES))
-TAG_SIZE, NAME_SIZE = 50, 200  # in Brahmi letters, which take four bytes each
-
-
-def fill(ashok_id, bharat_id):
-    """Fills Ashok's plates with Bharat's patterns. Over HTTP, that would take minutes."""
-    statements = f"""
-        insert into tool (owner_id, kind, tag, name, positions, is_loose)
-          select {ashok_id}, 'plate', lpad(n::text, {TAG_SIZE}, '𑀧'), 'Plate', {POSITIONS}, false
-          from generate_series(1, {PLATES}) n;
-        insert into tool (owner_id, kind, tag, name, is_loose)
-          select {bharat_id}, 'pattern', lpad(n::text, {TAG_SIZE}, '𑀲'), 'Pattern', false
-          from generate_series(1, {PATTERNS}) n;
-        insert into mount
-          select {PLATES} + 1 + n, 1 + n / {POSITIONS}, 1 + n % {POSITIONS}
-          from generate_series(0, {PATTERNS - 1}) n;
-        insert into product (customer_id, name)
-          select {bharat_id}, lpad(n::text, {NAME_SIZE}, '𑀠') from generate_series(1, {PRODUCTS}) n;
-        insert into tooling_set (product_id) select id from product order by id;
-        insert into set_tool select id, {PLATES} + id * {PATTERNS // PRODUCTS} from tooling_set;
-        insert into casting_order (product_id, reference) select id, 'PO' from product;
-        analyze tool, mount, product, tooling_set, set_tool, casting_order"""
-    psql(statements)
-
 
 with server():
     ashok_id, bharat_id = admin.add("/owners", name="अ" * 200), admin.add("/owners", name="Bharat")
     ashok, bharat = add_account("customer", ashok_id), add_account("customer", bharat_id)
     keeper = add_account("storekeeper")
     with timed("fill the register"):
-        fill(ashok_id, bharat_id)
+        fill_plates(PLATES, plate_owner=ashok_id, pattern_owner=bharat_id)
+        a_pattern_each = f"select id, {PLATES} + id * {PATTERNS // PRODUCTS} from tooling_set"
+        fill_products(PRODUCTS, bharat_id, a_pattern_each, on_order=True)
     plates = list(range(1, PLATES + 1))
     patterns = list(range(PLATES + 1, PLATES + PATTERNS + 1))
 

@@ -1,4 +1,4 @@
-"""Starts the built program for a script, and calls it."""
+"""Starts the built program for a script, fills its register, and calls it."""
 import contextlib
 import http.client
 import json
@@ -9,6 +9,7 @@ import time
 
 PORT = int(os.environ["PORT"])
 ADMIN_TOKEN = secrets.token_hex(16)
+POSITIONS = 100  # the most that a plate has
 
 
 class Caller:
@@ -87,10 +88,42 @@ def psql(statements):
     subprocess.run(["psql", "-q", "-v", "ON_ERROR_STOP=1", "-c", statements, os.environ["DATABASE_URL"]], check=True)
 
 
+def fill_plates(plates, plate_owner, pattern_owner):
+    """Adds the register's first tools: the plates, and then patterns that fill each in turn.
+
+    Over HTTP, that would take minutes. The tags are the longest, in letters that take four bytes each.
+    """
+    patterns = plates * POSITIONS
+    psql(f"""
+        insert into tool (owner_id, kind, tag, name, positions, is_loose)
+          select {plate_owner}, 'plate', lpad(n::text, 50, '𑀧'), 'Plate', {POSITIONS}, false
+          from generate_series(1, {plates}) n;
+        insert into tool (owner_id, kind, tag, name, is_loose)
+          select {pattern_owner}, 'pattern', lpad(n::text, 50, '𑀲'), 'Pattern', false
+          from generate_series(1, {patterns}) n;
+        insert into mount
+          select {plates} + 1 + n, 1 + n / {POSITIONS}, 1 + n % {POSITIONS}
+          from generate_series(0, {patterns - 1}) n;
+        analyze tool, mount""")
+
+
+def fill_products(products, customer, set_tools, on_order=False):
+    """Adds the register's first products, with the longest names. Each has one set, whose id is its own.
+
+    `set_tools` is a query for the sets' rows, as a set's id and a tool's.
+    """
+    psql(f"""
+        insert into product (customer_id, name)
+          select {customer}, lpad(n::text, 200, '𑀠') from generate_series(1, {products}) n;
+        insert into tooling_set (product_id) select id from product order by id;
+        insert into set_tool {set_tools};
+        insert into casting_order (product_id, reference) select id, 'PO' from product where {on_order};
+        analyze product, tooling_set, set_tool, casting_order""")
+
+
 def full_plates(plates, patterns):
     """Returns the report of unmounting these patterns, which fill each of the plates in turn."""
-    positions = len(patterns) // len(plates)
     return [
-        dict(pattern_id=pattern, plate_id=plates[n // positions], position=1 + n % positions)
+        dict(pattern_id=pattern, plate_id=plates[n // POSITIONS], position=1 + n % POSITIONS)
         for n, pattern in enumerate(patterns)
     ]
