@@ -35,8 +35,8 @@ data Place is Json { plate_id: Id<Tools>, position: Position }
 fn mount(staff: Staff, edit tx: Tx, pattern_id: Id<Tools>, place: Place) -> Mount {
   Place { plate_id, position } = place
   register = access.tools_for_staff(staff).read_only()
-  pattern = tools.find_stored(edit tx, register, [pattern_id])[0]
-  plate = tools.find_stored(edit tx, register, [plate_id])[0]
+  pattern = tools.find_one_stored(edit tx, register, pattern_id)
+  plate = tools.find_one_stored(edit tx, register, plate_id)
   error.check(pattern.kind == :pattern, "Only a pattern can be mounted.")
   positions = plate.positions else fail error.bad_request("A pattern is mounted on a plate.")
   error.check(position <= positions, "That plate's last position is {positions}.")

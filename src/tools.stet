@@ -93,3 +93,8 @@ pub fn find_stored(edit tx: Tx, rows: sql.Rows<Tools>, ids: ToolIds) -> List<Too
     tool
   })
 }
+
+pub fn find_one_stored(edit tx: Tx, rows: sql.Rows<Tools>, id: Id<Tools>) -> Tool {
+  // allow(slow-guard): the list that's checked for repeats has one item.
+  find_stored(edit tx, rows, [id])[0]
+}
