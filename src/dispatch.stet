@@ -1,5 +1,5 @@
 // A storekeeper sends an approved release's tools, in lots or all that remain at once.
-// clearance.stet decides whether a lot may go, and a claim in main.stet ties that to the request.
+// clearance.stet decides whether a lot may go, and main.stet's claims tie that to the request.
 import error
 import json { Json }
 import server/db { Tx }
